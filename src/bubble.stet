@@ -1,0 +1,217 @@
+// Follows one bubble of warm air up from the ground, through the morning's readings.
+import ./units { Celsius, Height, Metres, Temperature }
+
+// The bubble cools by 9.8 °C for each kilometre that it rises. To keep that exact, its warmth is
+// counted in millionths of a Celsius unit, of which it loses 98 for each unit of Metres.
+const warmth_scale = 1_000_000
+const cooling_rate = 98
+
+// Cloud forms 125 m up for each °C by which the ground is above its dew point.
+const cloud_rise = 12_500
+
+// The temperature that a bubble starts with. A cooler day can take it below any that's typed.
+pub type StartTemperature = Celsius where -110 <= it <= 60
+
+pub data Reading { height: Height, temperature: Temperature }
+
+// The morning's air. The first reading is at the ground, and so is the dew point. Between two
+// readings, the temperature changes evenly.
+pub type Sounding { pub readonly readings: List<Reading>, pub readonly dew_point: Temperature }
+  claim @readings.size >= 2 and is_ascending(@readings)
+
+pub spec fn is_ascending(readings: [Reading]) -> Bool {
+  every j in 0..readings.size {
+    every i in 0..j { readings[i].height < readings[j].height }
+  }
+}
+
+pub fn Sounding.new(take readings: List<Reading>, dew_point: Temperature) -> Sounding {
+  proved require readings.size >= 2 and is_ascending(readings)
+
+  Sounding { readings, dew_point }
+}
+
+pub fn Sounding.ground(self) -> Height { @readings[0].height }
+pub fn Sounding.highest(self) -> Height { @readings[@readings.size - 1].height }
+
+// A forecast height. It's `absent` if there's no such thing, as with the cloud base on a blue day,
+// and `unknown` if the answer lies above the highest reading.
+pub type Estimate = absent | at(Height) | unknown
+
+pub data Thermal { top: Estimate, cloud_base: Estimate, usable: Estimate }
+
+pub fn Sounding.thermal(self, start: StartTemperature, ceiling: Height?) -> Thermal {
+  // **Unknown above the readings.**
+  claim result.is_within(@highest())
+
+  // **Clear of cloud and airspace.**
+  claim result.is_safe(ceiling)
+
+  // The usable height is in rising air, and below any cloud that could form.
+  claim result.top == @top(start)
+  claim if result.usable is :at(usable) {
+    result.top is not :absent
+      and (if result.top is :at(top) { usable <= top })
+      and (usable - @ground()).units <= (start - @dew_point).units * 12_500
+  }
+
+  // It's no lower than it has to be.
+  claim if result.usable is :at(usable) {
+    result.top == :at(usable) or result.cloud_base == :at(usable) or ceiling == some(usable)
+  }
+
+  top = @top(start)
+  cloud_base = @cloud_base(start, top)
+  limit = lower(top, if cloud_base is :absent { :unknown } else { cloud_base })
+  usable = if ceiling is some(height) { lower(limit, @estimate(height)) } else { limit }
+  is_grounded = usable is :at(height) and height <= @ground()
+  Thermal { top, cloud_base, usable: if is_grounded { :absent } else { usable } }
+}
+
+// No height is given above `highest`.
+pub spec fn Thermal.is_within(self, highest: Height) -> Bool {
+  (if @top is :at(height) { height <= highest })
+    and (if @cloud_base is :at(height) { height <= highest })
+    and (if @usable is :at(height) { height <= highest })
+}
+
+// The usable height is at or below the cloud base and the ceiling. It's never left unknown when the
+// cloud base is known.
+pub spec fn Thermal.is_safe(self, ceiling: Height?) -> Bool {
+  match @usable {
+    :absent => true
+    :at(usable) => (if @cloud_base is :at(base) { usable <= base })
+      and (if ceiling is some(limit) { usable <= limit })
+    :unknown => @cloud_base is :unknown
+  }
+}
+
+// Returns the first height at which the bubble is no warmer than the air around it.
+fn Sounding.top(self, start: StartTemperature) -> Estimate {
+  claim (result is :absent) == (start <= @readings[0].temperature)
+  claim (result is :unknown) == every reading in @readings { @is_warmer_at(start, reading) }
+
+  // **Only through cooler air.**
+  claim if result is :at(top) {
+    @ground() <= top <= @highest() and every reading in @readings {
+      if reading.height < top { @is_warmer_at(start, reading) }
+    }
+  }
+
+  stop = @first_barrier(start) else return :unknown
+  if stop == 0 { return :absent }
+  (below, above) = (@readings[stop - 1], @readings[stop])
+  :at(crossing(below.height, @warmth(start, below), above.height, @warmth(start, above)))
+}
+
+// Returns the position of the lowest reading that's at least as warm as the bubble would be there.
+fn Sounding.first_barrier(self, start: StartTemperature) -> Size? {
+  @readings.find_where(reading => @warmth(start, reading) <= 0)
+}
+
+// The same test as `warmth`, in the spec's words: at 9.8 °C a kilometre, the bubble has lost less
+// than its lead over this reading.
+spec fn Sounding.is_warmer_at(self, start: StartTemperature, reading: Reading) -> Bool {
+  // Hundredths of a degree are compared with tenths of a millimetre.
+  980 * (reading.height.units - @readings[0].height.units)
+    < 10_000_000 * (start.units - reading.temperature.units)
+}
+
+// How much warmer than this reading the bubble would be at its height.
+fn Sounding.warmth(self, start: StartTemperature, reading: Reading) -> Int {
+  (start - reading.temperature).units * warmth_scale
+    - (reading.height - @ground()).units * cooling_rate
+}
+
+// Returns where a warmth that changes evenly between two heights runs out, rounded down.
+fn crossing(low: Height, low_warmth: Int, high: Height, high_warmth: Int) -> Height {
+  require low < high and high_warmth <= 0 < low_warmth
+  claim low <= result <= high
+  claim low_warmth * (high - result).units + high_warmth * (result - low).units >= 0
+  claim low_warmth * ((high - result).units - 1) + high_warmth * ((result - low).units + 1) < 0
+
+  low + Metres.units((high - low).units * low_warmth / (low_warmth - high_warmth))
+}
+
+// Cloud forms only if the bubble gets high enough to cool to its dew point.
+fn Sounding.cloud_base(self, start: StartTemperature, top: Estimate) -> Estimate {
+  base = @ground() + Metres.units(max((start - @dew_point).units, 0) * cloud_rise)
+  match top {
+    :absent => :absent
+    :at(height) => if base <= height { :at(base) } else { :absent }
+    :unknown => @estimate(base)
+  }
+}
+
+fn Sounding.estimate(self, height: Metres) -> Estimate {
+  if height <= @highest() { :at(height) } else { :unknown }
+}
+
+table lower(first: Estimate, second: Estimate) -> Estimate {
+  :absent  | _        => :absent
+  _        | :absent  => :absent
+  :at(a)   | :at(b)   => :at(min(a, b))
+  :unknown | _        => second
+  _        | :unknown => first
+}
+
+// **A cooler day is no better.** An unknown height is above every known one.
+pub proof fn cooler_is_no_higher(
+  sounding: Sounding,
+  cooler: StartTemperature,
+  warmer: StartTemperature,
+  ceiling: Height?,
+) {
+  require cooler <= warmer
+  claim sounding.thermal(cooler, ceiling).usable
+    .is_at_most(sounding.thermal(warmer, ceiling).usable)
+
+  cooler_top_is_no_higher(sounding, cooler, warmer)
+}
+
+proof fn cooler_top_is_no_higher(
+  sounding: Sounding,
+  cooler: StartTemperature,
+  warmer: StartTemperature,
+) {
+  require cooler <= warmer
+  claim sounding.top(cooler).is_at_most(sounding.top(warmer))
+
+  if sounding.first_barrier(cooler) is some(stop)
+      and sounding.first_barrier(warmer) is some(later) {
+    prove stop <= later
+    if stop > 0 {
+      (below, above) = (sounding.readings[stop - 1], sounding.readings[stop])
+      if stop == later {
+        crossing_rises(
+          below.height,
+          sounding.warmth(cooler, below),
+          sounding.warmth(warmer, below),
+          above.height,
+          sounding.warmth(cooler, above),
+          sounding.warmth(warmer, above),
+        )
+      } else {
+        prove above.height <= sounding.readings[later - 1].height
+      }
+    }
+  }
+}
+
+proof fn crossing_rises(
+  low: Height,
+  low_warmth: Int,
+  more_low_warmth: Int,
+  high: Height,
+  high_warmth: Int,
+  more_high_warmth: Int,
+) {
+  require low < high and more_high_warmth <= 0 < low_warmth <= more_low_warmth
+  require more_low_warmth - low_warmth == more_high_warmth - high_warmth
+  claim crossing(low, low_warmth, high, high_warmth)
+    <= crossing(low, more_low_warmth, high, more_high_warmth)
+}
+
+pub spec fn Estimate.is_at_most(self, other: Estimate) -> Bool {
+  self is :absent or other is :unknown or (self is :at(a) and other is :at(b) and a <= b)
+}

@@ -1,0 +1,104 @@
+fn sounding(dew_point: Temperature, pairs: [(Height, Temperature)]) -> Sounding {
+  readings = pairs.map(((height, temperature)) => Reading { height, temperature })
+  Sounding.new(readings, dew_point)
+}
+
+// The air is 10 °C all the way up, so a bubble rises a kilometre for each 9.8 °C that it's warmer.
+fn even_air(dew_point: Temperature) -> Sounding { sounding(dew_point, [(100, 10), (2100, 10)]) }
+
+test "on a blue day, the bubble stops where it has cooled to the air's temperature" {
+  expect even_air(0).thermal(19.8, none)
+    == Thermal { top: :at(1100), cloud_base: :absent, usable: :at(1100) }
+}
+
+test "a bubble that's no warmer than the morning's air stays on the ground" {
+  expect even_air(0).thermal(each(10, 9), 500)
+    == Thermal { top: :absent, cloud_base: :absent, usable: :absent }
+}
+
+test "the cloud base is 125 m up for each degree above the dew point" {
+  expect even_air(13.8).thermal(19.8, none)
+    == Thermal { top: :at(1100), cloud_base: :at(850), usable: :at(850) }
+}
+
+test "cloud forms if the bubble just reaches its base" {
+  expect even_air(11.8).thermal(19.8, none).cloud_base == :at(1100)
+  expect even_air(11.79).thermal(19.8, none).cloud_base is :absent
+}
+
+test "the ceiling limits only the usable height" {
+  expect even_air(13.8).thermal(19.8, 600)
+    == Thermal { top: :at(1100), cloud_base: :at(850), usable: :at(600) }
+}
+
+test "nothing is usable under cloud or airspace that reaches the ground" {
+  expect even_air(each(19.8, 25)).thermal(19.8, none)
+    == Thermal { top: :at(1100), cloud_base: :at(100), usable: :absent }
+  expect even_air(0).thermal(19.8, each(100, 0)).usable is :absent
+}
+
+test "a bubble that's still warmer at the highest reading has an unknown top" {
+  expect even_air(0).thermal(29.6, none).top == :at(2100)
+  expect even_air(0).thermal(29.61, each(none, 2101))
+    == Thermal { top: :unknown, cloud_base: :unknown, usable: :unknown }
+}
+
+test "cloud or a ceiling among the readings settles the usable height under an unknown top" {
+  expect even_air(14).thermal(30, none)
+    == Thermal { top: :unknown, cloud_base: :at(2100), usable: :at(2100) }
+  expect even_air(0).thermal(30, 2100)
+    == Thermal { top: :unknown, cloud_base: :unknown, usable: :at(2100) }
+}
+
+test "an inversion stops the bubble, however cold the air above it is" {
+  capped = sounding(-20, [(0, 10), (500, 15.1), (600, 5), (3000, -30)])
+  expect capped.thermal(20, none).top == :at(500)
+}
+
+test "the extremes of every range don't overflow" {
+  extreme = sounding(each(-100, 60), [(-500, each(-100, 60)), (20_000, each(-100, 60))])
+  expect extreme.thermal(each(-110, 60), each(none, -500, 20_000)).top is not :unknown
+}
+
+type Gap = Int where 1 <= it <= 900
+type Mild = Celsius where -10 <= it <= 30
+
+// Climbs a metre at a time in floats, as the spec describes it. Returns the first height at which
+// the bubble's lead is down to `margin`, or none if it never is.
+fn climb(layers: [(Int, F64)], start: F64, margin: F64) -> Int? {
+  for index in 1..layers.size {
+    ((low, low_air), (high, high_air)) = (layers[index - 1], layers[index])
+    for height in low..=high {
+      air = low_air + (high_air - low_air) * F64(height - low) / F64(high - low)
+      if start - 0.0098 * F64(height - layers[0].0) - air <= margin { return height }
+    }
+  }
+
+  none
+}
+
+test "the top agrees with a climb of a metre at a time" (
+  ground: Mild,
+  first: (Gap, Mild),
+  rest: List<(Gap, Mild)>,
+  start: Mild,
+) {
+  var pairs: List<(Height, Temperature)> = [(200, ground)]
+  for (gap, temperature) in [first] + rest.first_items(8) {
+    pairs.push((pairs[pairs.size - 1].0 + Metres.units(gap * 10_000), temperature))
+  }
+
+  layers = pairs.map(((height, air)) => (height.to_int(:down), F64(air.units) / 100.0))
+
+  // Floats can't settle an exact tie, so the climb is made with it going each way.
+  earliest = climb(layers, F64(start.units) / 100.0, 1e-9)
+  latest = climb(layers, F64(start.units) / 100.0, -1e-9)
+  match sounding(0, pairs).top(start) {
+    :absent => expect earliest == 200
+    :unknown => expect latest is none
+    :at(top) => {
+      expect earliest is some(height) and height - 1 <= top.to_int(:down)
+      expect if latest is some(height) { top.to_int(:down) <= height } else { true }
+    }
+  }
+}
