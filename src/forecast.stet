@@ -1,0 +1,165 @@
+// Turns a worksheet into the day's forecast: the heights at each hour, and when the lift starts and
+// ends, for the expected temperatures and for a slightly cooler day.
+import ./bubble { Estimate, Reading, Sounding, Thermal }
+import ./units { Celsius, Height, Metres, Temperature }
+import ./worksheet { Hour, Worksheet, hours_in_day }
+
+// How much lower every ground temperature is on the cooler day.
+pub const cooling: Celsius = 2
+
+// How far above the ground the usable height has to be for the day to have started.
+pub const working_depth: Metres = 300
+
+// The start and the end are found to the nearest step.
+const step_minutes = 15
+
+// Minutes since midnight.
+pub type Minute = Int where 0 <= it < hours_in_day * 60
+
+pub data HourForecast { hour: Hour, temperature: Temperature, expected: Thermal, cooler: Thermal }
+
+// Whether the lift is deep enough to use. That's `unknown` if the readings end too low to tell.
+pub type Soaring = possible(Window) | impossible | unknown
+
+// The first and the last time that the lift is deep enough. An end is open if it's also the end of
+// the temperatures that were entered, so that the lift may go on beyond it.
+pub data Window {
+  start: Minute,
+  end: Minute,
+  is_start_open: Bool,
+  is_end_open: Bool,
+  has_break: Bool,
+}
+
+// `best` is the usable height at the warmest hour.
+pub data Outlook { soaring: Soaring, best: Estimate }
+
+pub data Forecast {
+  sounding: Sounding,
+  // Every hour from the first that was entered to the last.
+  hours: List<HourForecast>,
+  expected: Outlook,
+  cooler: Outlook,
+}
+
+// What has to be entered before there's a forecast.
+pub table Missing     | message: Str {
+  ground              | "Enter the height of the ground, above sea level."
+  morning_temperature | "Enter this morning's temperature at the ground."
+  dew_point           | "Enter the dew point at the ground."
+  reading_aloft       | "Enter a height above the ground, and its temperature."
+  expected_warmth     | "Enter the ground temperature that you expect, for one hour or more."
+}
+
+pub fn make(sheet: Worksheet) -> Forecast {
+  claim if succeeds {
+    keeps_limits(sheet, result.sounding.highest(), result.hours) and any level in sheet.levels {
+      level.temperature is not none and level.height == result.sounding.highest()
+    }
+  }
+
+  // The best height is one of the hourly ones, so it keeps their limits.
+  claim if succeeds {
+    any row in result.hours {
+      result.expected.best == row.expected.usable and result.cooler.best == row.cooler.usable
+    }
+  }
+
+  sounding = sounding_of(sheet)
+  hours = hourly(sheet, sounding)
+  warmest = hours.max_by(row => row.temperature) else fail Missing.expected_warmth
+  expected = Outlook { soaring: soaring(sheet, sounding, 0), best: warmest.expected.usable }
+  cooler = Outlook { soaring: soaring(sheet, sounding, cooling), best: warmest.cooler.usable }
+  Forecast { sounding, hours, expected, cooler }
+}
+
+spec fn keeps_limits(sheet: Worksheet, highest: Height, hours: [HourForecast]) -> Bool {
+  every row in hours {
+    row.expected.is_within(highest)
+      and row.cooler.is_within(highest)
+      and row.expected.is_safe(sheet.ceiling)
+      and row.cooler.is_safe(sheet.ceiling)
+      and row.cooler.usable.is_at_most(row.expected.usable)
+  }
+}
+
+// A level with no temperature, such as one that only gives a wind, isn't a reading for the bubble.
+fn sounding_of(sheet: Worksheet) -> Sounding {
+  claim if succeeds {
+    every reading in result.readings {
+      any level in sheet.levels {
+        level.height == reading.height and level.temperature == some(reading.temperature)
+      }
+    }
+  }
+
+  ground = sheet.levels.first() else fail Missing.ground
+  if ground.temperature is none { fail Missing.morning_temperature }
+  dew_point = ground.dew_point else fail Missing.dew_point
+  readings = sheet.levels.filter_map(level => {
+    Reading { height: level.height, temperature: try level.temperature }
+  })
+
+  if readings.size < 2 { fail Missing.reading_aloft }
+  Sounding.new(readings, dew_point)
+}
+
+fn hourly(sheet: Worksheet, sounding: Sounding) -> List<HourForecast> {
+  claim keeps_limits(sheet, sounding.highest(), result)
+
+  var hours = List<HourForecast>()
+  for hour in 0..hours_in_day {
+    temperature = ground_temperature(sheet, hour * 60) else continue
+    expected = sounding.thermal(temperature, sheet.ceiling)
+    cooler = sounding.thermal(temperature - cooling, sheet.ceiling)
+    proof bubble.cooler_is_no_higher(sounding, temperature - cooling, temperature, sheet.ceiling)
+    hours.push(HourForecast { hour, temperature, expected, cooler })
+  }
+
+  hours
+}
+
+// The temperature changes evenly between two hours that were entered. Before the first and after
+// the last, there's none.
+pub fn ground_temperature(sheet: Worksheet, minute: Minute) -> Temperature? {
+  var earlier: (Minute, Temperature)? = none
+  for hour, entered in sheet.ground_temperatures {
+    temperature = entered else continue
+    if hour * 60 == minute { return temperature }
+    if hour * 60 > minute {
+      (since, before) = try earlier
+      return before + ((temperature - before) * (minute - since)).div(hour * 60 - since, :floor)
+    }
+
+    earlier = (hour * 60, temperature)
+  }
+
+  none
+}
+
+fn soaring(sheet: Worksheet, sounding: Sounding, cooler_by: Celsius) -> Soaring {
+  needed = sounding.ground() + working_depth
+  var steps = List<(Minute, Bool)>()
+  for minute in 0..hours_in_day * 60 by step_minutes {
+    temperature = ground_temperature(sheet, minute) else continue
+    is_soarable = match sounding.thermal(temperature - cooler_by, sheet.ceiling).usable {
+      :absent => false
+      :at(height) => height >= needed
+      :unknown if sounding.highest() >= needed => true
+      :unknown if sheet.ceiling is some(ceiling) and ceiling < needed => false
+      :unknown => return :unknown
+    }
+
+    steps.push((minute, is_soarable))
+  }
+
+  first = steps.find_where(step => step.1) else return :impossible
+  last = steps.find_last_where(step => step.1) else panic("there's a first, so there's a last")
+  :possible(Window {
+    start: steps[first].0,
+    end: steps[last].0,
+    is_start_open: first == 0,
+    is_end_open: last == steps.size - 1,
+    has_break: steps[first..last].any(step => not step.1),
+  })
+}

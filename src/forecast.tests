@@ -1,0 +1,85 @@
+import ./samples { sheet_of, summer_day }
+import ./worksheet { Level }
+
+const ground = Level { height: 0, temperature: 10, dew_point: -20 }
+
+// In air that's 10 °C all the way up, the lift is 300 m deep when the ground is at 12.94 °C.
+fn even_air(
+  hours: [(Hour, Temperature)],
+  highest: Height = 2000,
+  ceiling: Height? = none,
+) -> Forecast {
+  make(sheet_of([ground, Level { height: highest, temperature: 10 }], hours, ceiling))
+}
+
+fn closed(start: Minute, end: Minute) -> Window {
+  Window { start, end, is_start_open: false, is_end_open: false, has_break: false }
+}
+
+test "a summer day, worked by hand" {
+  day = make(summer_day())
+  expect day.hours.map(row => row.hour) == [9, 10, 11, 12, 13, 14, 15, 16, 17, 18, 19]
+
+  // At noon the bubble is 1.67° warmer at 1,000 m, and 1.13° cooler at 2,000 m.
+  expect day.hours[3].expected
+    == Thermal { top: :at(1596.4285), cloud_base: :at(1525), usable: :at(1525) }
+
+  // Two degrees cooler, it's 1.57° warmer at 500 m, and 0.33° cooler at 1,000 m.
+  expect day.hours[3].cooler
+    == Thermal { top: :at(913.1578), cloud_base: :absent, usable: :at(913.1578) }
+
+  // The lift reaches 450 m when the ground is at 16.65°.
+  expect day.expected
+    == Outlook { soaring: :possible(closed(10 * 60 + 15, 18 * 60 + 30)), best: :at(1800) }
+  expect day.cooler
+    == Outlook { soaring: :possible(closed(11 * 60, 17 * 60 + 30)), best: :at(1650) }
+}
+
+test "temperatures are filled in between the hours that were entered, and nowhere else" {
+  sheet = sheet_of([], [(9, 14), (12, 20), (14, -1)])
+  expect ground_temperature(sheet, 9 * 60) == 14 and ground_temperature(sheet, 14 * 60) == -1
+  expect ground_temperature(sheet, 10 * 60 + 15) == 16.5
+  expect ground_temperature(sheet, 13 * 60) == 9.5
+  expect ground_temperature(sheet, each(0, 9 * 60 - 1, 14 * 60 + 1, 24 * 60 - 1)) is none
+}
+
+test "it says what's missing, in the order that the form is filled in" {
+  expect make(Worksheet.new()) fails :ground
+  expect make(sheet_of([Level { height: 0 }], [])) fails :morning_temperature
+  expect make(sheet_of([Level { ..ground, dew_point: none }], [])) fails :dew_point
+  expect make(sheet_of([ground, Level { height: 900, wind_speed: 20 }], [])) fails :reading_aloft
+  expect even_air([]) fails :expected_warmth
+}
+
+test "a level with only a wind doesn't raise the highest reading" {
+  levels = [ground, Level { height: 500, temperature: 10 }, Level { height: 3000, wind_speed: 40 }]
+  expect make(sheet_of(levels, [(12, 20)])).expected.best is :unknown
+}
+
+test "the day starts when the lift is 300 m deep" {
+  expect even_air([(11, 10), (12, 12.94), (13, 10)]).expected.soaring
+    == :possible(closed(12 * 60, 12 * 60))
+  expect even_air([(11, 10), (12, 12.93), (13, 10)]).expected.soaring is :impossible
+}
+
+test "lift at the first or the last temperature leaves that end open" {
+  expect even_air([(0, 20), (23, 20)]).expected.soaring
+    == :possible(Window { ..closed(0, 23 * 60), is_start_open: true, is_end_open: true })
+}
+
+test "a cool spell in the middle of the day is a break" {
+  expect even_air([(9, 10), (10, 14), (11, 10), (12, 14), (13, 10)]).expected.soaring
+    == :possible(Window { ..closed(9 * 60 + 45, 12 * 60 + 15), has_break: true })
+}
+
+test "readings that end too low can't tell whether the day starts" {
+  expect even_air([(12, 20)], highest: 299).expected
+    == Outlook { soaring: :unknown, best: :unknown }
+  expect even_air([(12, 20)], highest: 300).expected.soaring is :possible(_)
+  expect even_air([(12, 20)], highest: 200, ceiling: 299).expected.soaring is :impossible
+  expect even_air([(12, 11)], highest: 200).expected.soaring is :impossible
+}
+
+test "the coldest temperature has a cooler day too" {
+  expect even_air([(12, -100)]).cooler == Outlook { soaring: :impossible, best: :absent }
+}

@@ -1,0 +1,33 @@
+// Worksheets that the tests of several modules share.
+import ./units { Height, Temperature }
+import ./worksheet { Hour, Level, Worksheet }
+
+pub fn sheet_of(
+  levels: [Level],
+  hours: [(Hour, Temperature)],
+  ceiling: Height? = none,
+) -> Worksheet {
+  var sheet = Worksheet.new()
+  for level in levels {
+    _ = sheet.replace_level(sheet.add_level(level.height), level)
+  }
+
+  for (hour, temperature) in hours { sheet.ground_temperatures[hour] = temperature }
+  sheet.ceiling = ceiling
+  sheet
+}
+
+// A night inversion, a deep layer that's easy to warm, and a lid at 2,000 m.
+pub fn summer_day() -> Worksheet {
+  sheet_of(
+    [
+      Level { height: 150, temperature: 12, dew_point: 10, wind_from: 240, wind_speed: 5 },
+      Level { height: 500, temperature: 14, dew_point: 8, wind_from: 250, wind_speed: 15 },
+      Level { height: 1000, temperature: 11, dew_point: 6, wind_from: 260, wind_speed: 20 },
+      Level { height: 2000, temperature: 4, dew_point: 1, wind_from: 270, wind_speed: 30 },
+      Level { height: 3000, temperature: 2, dew_point: -12, wind_from: 280, wind_speed: 45 },
+    ],
+    [(9, 14), (12, 21), (15, 24), (19, 16)],
+    ceiling: 1800,
+  )
+}
