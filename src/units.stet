@@ -131,6 +131,12 @@ pub fn Units.temperature_with_unit(self, temperature: Celsius) -> Text {
   "{@temperature_text(temperature)} {@temperature_symbol}"
 }
 
+// A difference between two temperatures, which has no offset in Fahrenheit.
+pub fn Units.difference_with_unit(self, difference: Celsius) -> Text {
+  degrees = @degrees(difference) - @degrees(0)
+  "{degrees.text().without_trailing_zeros()} {@temperature_symbol}"
+}
+
 pub fn Units.speed_text(self, speed: Speed) -> Text { "{@whole_speed(speed)}" }
 
 pub fn bearing_text(bearing: Bearing) -> Text { bearing.zero_pad(3) }

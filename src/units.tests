@@ -11,6 +11,8 @@ test "metric values are shown in other units" {
   expect Units.aviation.height_with_unit(1500) == "4921 ft"
   expect Units.us.temperature_with_unit(21.5) == "70.7 °F"
   expect Units.aviation.speed_text(20) == "11"
+  expect Units.us.difference_with_unit(2) == "3.6 °F"
+  expect Units.metric.difference_with_unit(2) == "2 °C"
   expect bearing_text(70) == "070"
 }
 

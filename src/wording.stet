@@ -1,0 +1,66 @@
+// The forecast in words, as both the screen and the briefing give it.
+import ./bubble { Estimate }
+import ./forecast { Minute, Outlook, Window }
+import ./units { Celsius, Units }
+import ./worksheet { Level, Worksheet }
+
+// Air this close to its dew point may hold a layer of cloud, whatever the bubble does.
+const damp_spread: Celsius = 2
+
+pub fn clock(minute: Minute) -> Text { "{(minute / 60).zero_pad(2)}:{(minute % 60).zero_pad(2)}" }
+
+pub fn estimate(height: Estimate, units: Units) -> Text {
+  match height {
+    :absent => "none"
+    :at(known) => units.height_text(known)
+    :unknown => "unknown"
+  }
+}
+
+pub fn cooler_title(units: Units) -> Text {
+  "{units.difference_with_unit(forecast.cooling)} cooler"
+}
+
+pub fn outlook(day: Outlook, units: Units) -> Text {
+  times = match day.soaring {
+    :possible(times) => window(times)
+    :impossible => "too weak to soar"
+    :unknown => "start and end unknown"
+  }
+
+  match day.best {
+    :absent => "no usable lift"
+    :at(best) => "{times}, usable to {units.height_with_unit(best)}"
+    :unknown => "{times}, height unknown"
+  }
+}
+
+fn window(times: Window) -> Text {
+  start = if times.is_start_open { " or before" } else { "" }
+  end = if times.is_end_open { " or later" } else { "" }
+  breaks = if times.has_break { " with gaps" } else { "" }
+  "{clock(times.start)}{start} to {clock(times.end)}{end}{breaks}"
+}
+
+// What a reader should know about the entries before trusting the forecast.
+pub fn cautions(sheet: Worksheet, units: Units) -> List<Text> {
+  var found = sheet.levels.filter_map(level => level_caution(level, units))
+  ground = sheet.levels.first() else return found
+  match sheet.ceiling {
+    none => found.push("No airspace ceiling was entered.")
+    some(ceiling) => if ceiling <= ground.height {
+      found.push("The airspace ceiling isn't above the ground.")
+    }
+  }
+
+  found
+}
+
+fn level_caution(level: Level, units: Units) -> Text? {
+  height = units.height_with_unit(level.height)
+  temperature = level.temperature else return "There's no temperature at {height}, so it's skipped."
+  dew_point = try level.dew_point
+  if dew_point > temperature { return "The dew point at {height} is above the temperature." }
+  if temperature - dew_point > damp_spread { return none }
+  "The air at {height} is damp, so there may be fog or layer cloud."
+}
