@@ -5,7 +5,7 @@ import ./units { Celsius, Units }
 import ./worksheet { Level, Worksheet }
 
 // Air this close to its dew point may hold a layer of cloud, whatever the bubble does.
-const damp_spread: Celsius = 2
+const damp_spread: Celsius = 1
 
 pub fn clock(minute: Minute) -> Text { "{(minute / 60).zero_pad(2)}:{(minute % 60).zero_pad(2)}" }
 

@@ -29,8 +29,8 @@ test "a poor day is called one" {
 
 test "odd or missing entries get a caution" {
   levels = [
-    Level { height: 100, temperature: 10, dew_point: 7.9 },
-    Level { height: 500, temperature: 8, dew_point: 6 },
+    Level { height: 100, temperature: 10, dew_point: 8.9 },
+    Level { height: 500, temperature: 8, dew_point: 7 },
     Level { height: 900, temperature: 5, dew_point: 5.1 },
     Level { height: 1500, wind_speed: 30 },
   ]

@@ -1,0 +1,135 @@
+// The briefing, as plain text that fits in 80 columns and can be pinned up or mailed.
+import time
+import unicode
+import ./bubble { Estimate, Thermal }
+import ./forecast { Forecast, HourForecast }
+import ./units { Height, Units, bearing_text }
+import ./wording
+import ./worksheet { Level, Worksheet }
+
+// Fails with what's missing if the worksheet doesn't have enough for a forecast.
+pub fn write(date: time.Date, sheet: Worksheet, units: Units) -> Text {
+  day = forecast.make(sheet)
+  outlooks: List<List<Text>> = [
+    ["Expected", wording.outlook(day.expected, units)],
+    [wording.cooler_title(units), wording.outlook(day.cooler, units)],
+  ]
+
+  sections = [
+    "THERMAL BRIEFING FOR {date}\n",
+    unicode.format_table(outlooks, []),
+    limits(sheet, day, units),
+    "HOUR BY HOUR\n{hourly_table(sheet, day, units)}",
+    "MORNING READINGS\n{readings_table(sheet, units)}",
+    notes(units),
+  ]
+
+  sections.join("\n")
+}
+
+fn limits(sheet: Worksheet, day: Forecast, units: Units) -> Text {
+  ground = units.height_with_unit(day.sounding.ground())
+  highest = units.height_with_unit(day.sounding.highest())
+  var text = "Heights are above sea level, and the ground is at {ground}.\n"
+  text.add("The highest reading is at {highest}. Any height above that is marked unknown.\n")
+  if sheet.ceiling is some(ceiling) {
+    text.add("The airspace ceiling is {units.height_with_unit(ceiling)}.\n")
+  }
+
+  for caution in wording.cautions(sheet, units) { text.add("Caution: {caution}\n") }
+  text
+}
+
+fn hourly_table(sheet: Worksheet, day: Forecast, units: Units) -> Text {
+  height = units.height_symbol
+  var rows: List<List<Text>> = [
+    ["Time", "Ground", "Top", "Cloud", "Usable", "Limit", "Wind", "Cooler", "Change"],
+    ["", units.temperature_symbol, height, height, height, "", units.speed_symbol, height, height],
+  ]
+
+  for row in day.hours {
+    rows.push([
+      wording.clock(row.hour * 60),
+      units.temperature_text(row.temperature),
+      wording.estimate(row.expected.top, units),
+      wording.estimate(row.expected.cloud_base, units),
+      wording.estimate(row.expected.usable, units),
+      limit(row.expected, sheet.ceiling),
+      strongest_wind(sheet.levels, row.expected.usable, units),
+      wording.estimate(row.cooler.usable, units),
+      change(row, units),
+    ])
+  }
+
+  unicode.format_table(rows, [:left, :right, :right, :right, :right, :left, :right, :right, :right])
+}
+
+// What holds the usable height down.
+fn limit(thermal: Thermal, ceiling: Height?) -> Str {
+  :at(usable) = thermal.usable else return ""
+  if ceiling == usable {
+    "airspace"
+  } else if thermal.cloud_base == :at(usable) {
+    "cloud"
+  } else {
+    "top"
+  }
+}
+
+fn strongest_wind(levels: [Level], usable: Estimate, units: Units) -> Text {
+  reached = levels.filter(level => match usable {
+    :absent => level.height == levels[0].height
+    :at(height) => level.height <= height
+    :unknown => true
+  })
+
+  winds = reached.filter_map(level => (try level.wind_speed, level.wind_from))
+  (speed, direction) = winds.max_by(wind => wind.0) else return ""
+  prefix = if direction is some(bearing) { "{bearing_text(bearing)}/" } else { "" }
+  prefix + units.speed_text(speed)
+}
+
+// This subtracts the heights as they're shown, so that the row adds up.
+fn change(row: HourForecast, units: Units) -> Text {
+  match (row.expected.usable, row.cooler.usable) {
+    (:absent, _) => ""
+    (_, :absent) => "lost"
+    (:at(expected), :at(cooler)) => "{units.whole_height(cooler) - units.whole_height(expected)}"
+    (:unknown, _) | (_, :unknown) => "unknown"
+  }
+}
+
+fn readings_table(sheet: Worksheet, units: Units) -> Text {
+  degrees = units.temperature_symbol
+  var rows: List<List<Text>> = [
+    ["Height", "Temperature", "Dew point", "Wind from", "Speed"],
+    [units.height_symbol, degrees, degrees, "°", units.speed_symbol],
+  ]
+
+  for level in sheet.levels {
+    rows.push([
+      units.height_text(level.height),
+      level.temperature.map(value => units.temperature_text(value)) else "",
+      level.dew_point.map(value => units.temperature_text(value)) else "",
+      level.wind_from.map(value => bearing_text(value)) else "",
+      level.wind_speed.map(value => units.speed_text(value)) else "",
+    ])
+  }
+
+  unicode.format_table(rows, [:right, :right, :right, :right, :right])
+}
+
+fn notes(units: Units) -> Text {
+  depth = units.height_with_unit(forecast.working_depth)
+  """
+    NOTES
+    Top is where a dry bubble from the ground is no warmer than the air around it.
+    Usable is the lowest of the top, the cloud base and the airspace ceiling. No
+    clearance from cloud or airspace has been taken off.
+    Wind is the strongest that was entered up to the usable height.
+    Cooler is the usable height if the ground is {wording.cooler_title(units)} than expected.
+    The day lasts while the usable height is at least {depth} above the ground.
+    Real thermals often die sooner, once the ground begins to cool.
+
+    """
+}

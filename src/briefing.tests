@@ -1,0 +1,82 @@
+import ./samples { sheet_of, summer_day }
+
+fn briefing_of(sheet: Worksheet, units: Units = :metric) -> Text {
+  write(time.Date.of(2027, 6, 12) else panic("that's a date"), sheet, units)
+}
+
+// The cells of the hourly row for this time.
+fn row_at(text: Str, time: Str) -> Text {
+  line = text.lines().first_where(line => line.starts_with(time)) else panic("there's no {time}")
+  line.words().list().join(" ")
+}
+
+test "the briefing for a summer day" {
+  (before_notes, _) = briefing_of(summer_day()).cut_text("\nNOTES")
+  expect before_notes == """
+    THERMAL BRIEFING FOR 2027-06-12
+
+    Expected     10:15 to 18:30, usable to 1800 m
+    2 °C cooler  11:00 to 17:30, usable to 1650 m
+
+    Heights are above sea level, and the ground is at 150 m.
+    The highest reading is at 3000 m. Any height above that is marked unknown.
+    The airspace ceiling is 1800 m.
+
+    HOUR BY HOUR
+    Time   Ground   Top  Cloud  Usable  Limit       Wind  Cooler  Change
+               °C     m      m       m              km/h       m       m
+    09:00    14.0   278   none     278  top        240/5    none    lost
+    10:00    16.3   429   none     429  top        240/5     300    -129
+    11:00    18.7   823   none     823  top       250/15     450    -373
+    12:00    21.0  1596   1525    1525  cloud     260/20     913    -612
+    13:00    22.0  1953   1650    1650  cloud     260/20    1239    -411
+    14:00    23.0  2111   1775    1775  cloud     260/20    1525    -250
+    15:00    24.0  2239   1900    1800  airspace  260/20    1650    -150
+    16:00    22.0  1953   1650    1650  cloud     260/20    1239    -411
+    17:00    20.0  1239   none    1239  top       260/20     650    -589
+    18:00    18.0   650   none     650  top       250/15     407    -243
+    19:00    16.0   407   none     407  top        240/5     278    -129
+
+    MORNING READINGS
+    Height  Temperature  Dew point  Wind from  Speed
+         m           °C         °C          °   km/h
+       150         12.0       10.0        240      5
+       500         14.0        8.0        250     15
+      1000         11.0        6.0        260     20
+      2000          4.0        1.0        270     30
+      3000          2.0      -12.0        280     45
+
+    """
+}
+
+test "the briefing is in the units that are shown" {
+  text = briefing_of(summer_day(), :us)
+  expect text.contains("3.6 °F cooler  11:00 to 17:30, usable to 5413 ft")
+  expect row_at(text, "15:00") == "15:00 75.2 7348 6233 5905 airspace 260/11 5413 -492"
+  expect text.contains("at least 984 ft above the ground")
+}
+
+test "heights above the highest reading are marked unknown" {
+  levels = [
+    Level { height: 0, temperature: 10, dew_point: -20 },
+    Level { height: 1000, temperature: 10, wind_speed: 30 },
+  ]
+
+  text = briefing_of(sheet_of(levels, [(8, 9), (12, 21), (13, 25)]))
+  expect row_at(text, "08:00") == "08:00 9.0 none none none none"
+  expect row_at(text, "12:00") == "12:00 21.0 unknown unknown unknown 30 918 unknown"
+  expect row_at(text, "13:00") == "13:00 25.0 unknown unknown unknown 30 unknown unknown"
+  expect text.contains("Caution: No airspace ceiling was entered.")
+}
+
+test "there's no briefing without a forecast" { expect briefing_of(Worksheet.new()) fails :ground }
+
+test "the widest briefing fits in 80 columns" {
+  levels = [
+    Level { height: -500, temperature: -100, dew_point: -100, wind_from: 360, wind_speed: 500 },
+    Level { height: 4000, temperature: -100 },
+  ]
+
+  sheet = sheet_of(levels, [(0, 60), (12, -100), (23, 60)], each(none, 3500))
+  expect briefing_of(sheet, each(Units.all)).lines().all(line => line.char_count() <= 80)
+}
