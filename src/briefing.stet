@@ -2,6 +2,7 @@
 import time
 import unicode
 import ./bubble { Estimate, Thermal }
+import ./cells { Column }
 import ./forecast { Forecast, HourForecast }
 import ./units { Height, Units, bearing_text }
 import ./wording
@@ -100,20 +101,13 @@ fn change(row: HourForecast, units: Units) -> Text {
 }
 
 fn readings_table(sheet: Worksheet, units: Units) -> Text {
-  degrees = units.temperature_symbol
   var rows: List<List<Text>> = [
     ["Height", "Temperature", "Dew point", "Wind from", "Speed"],
-    [units.height_symbol, degrees, degrees, "°", units.speed_symbol],
+    Column.all.map(column => "{column.unit(units)}"),
   ]
 
   for level in sheet.levels {
-    rows.push([
-      units.height_text(level.height),
-      level.temperature.map(value => units.temperature_text(value)) else "",
-      level.dew_point.map(value => units.temperature_text(value)) else "",
-      level.wind_from.map(value => bearing_text(value)) else "",
-      level.wind_speed.map(value => units.speed_text(value)) else "",
-    ])
+    rows.push(Column.all.map(column => column.text(level, units) else ""))
   }
 
   unicode.format_table(rows, [:right, :right, :right, :right, :right])

@@ -1,0 +1,125 @@
+// The places on the form where a number can be typed, and how each is shown and stored.
+import ./units { Unreadable, Units, bearing_text, read_bearing }
+import ./worksheet { Conflict, Hour, Level, Worksheet, hours_in_day }
+
+pub table Column | title: Str {
+  height         | "Height"
+  temperature    | "Temp"
+  dew_point      | "Dew"
+  wind_from      | "From"
+  wind_speed     | "Wind"
+}
+
+// `new_level` is the blank row below the levels, where typing a height adds one.
+pub type Cell = ceiling | level(row: Size, column: Column) | new_level | hour(Hour)
+
+pub data Refusal { message: Text }
+
+// The first cell of a row of the readings, which may be the blank one.
+pub fn row_start(sheet: Worksheet, row: Size) -> Cell {
+  if row < sheet.levels.size { :level(row, :height) } else { :new_level }
+}
+
+// Returns what the cell holds, or an empty text if it's blank.
+pub fn Cell.text(self, sheet: Worksheet, units: Units) -> Text {
+  shown = match self {
+    :ceiling => sheet.ceiling.map(height => units.height_text(height))
+    :level(row, column) => column.text(sheet.levels[row], units)
+    :new_level => none
+    :hour(hour) => sheet.ground_temperatures[hour].map(value => units.temperature_text(value))
+  }
+
+  shown else ""
+}
+
+pub fn Column.text(self, level: Level, units: Units) -> Text? {
+  match self {
+    :height => units.height_text(level.height)
+    :temperature => units.temperature_text(try level.temperature)
+    :dew_point => units.temperature_text(try level.dew_point)
+    :wind_from => bearing_text(try level.wind_from)
+    :wind_speed => units.speed_text(try level.wind_speed)
+  }
+}
+
+pub fn Column.unit(self, units: Units) -> Str {
+  match self {
+    :height => units.height_symbol
+    :temperature | :dew_point => units.temperature_symbol
+    :wind_from => "°"
+    :wind_speed => units.speed_symbol
+  }
+}
+
+// Stores what was typed, and returns where the cell is now, since a height can move its row.
+pub fn Cell.store(self, edit sheet: Worksheet, typed: Str, units: Units) -> Cell {
+  // **A number changes its own cell, or nothing.**
+  claim if fails { sheet == old sheet }
+  claim self is :ceiling or sheet.ceiling == old sheet.ceiling
+  claim self is :level(_, _) | :new_level or sheet.levels == old sheet.levels
+  claim every hour in 0..hours_in_day {
+    self == :hour(hour) or sheet.ground_temperatures[hour] == (old sheet.ground_temperatures)[hour]
+  }
+
+  {
+    match self {
+      :ceiling => sheet.ceiling = units.read_height(typed)
+      :level(row, column) => {
+        level = column.with_value(sheet.levels[row], typed, units)
+        return :level(sheet.replace_level(row, level), column)
+      }
+      :new_level => return :level(sheet.add_level(units.read_height(typed)), :height)
+      :hour(hour) => sheet.ground_temperatures[hour] = units.read_temperature(typed)
+    }
+  } catch e {
+    message: Text = match e {
+      Unreadable(unreadable) => "That has to be {unreadable.expected}."
+      Conflict(conflict) => conflict.message
+    }
+
+    fail Refusal { message }
+  }
+
+  self
+}
+
+fn Column.with_value(self, level: Level, typed: Str, units: Units) -> Level {
+  match self {
+    :height => Level { ..level, height: units.read_height(typed) }
+    :temperature => Level { ..level, temperature: units.read_temperature(typed) }
+    :dew_point => Level { ..level, dew_point: units.read_temperature(typed) }
+    :wind_from => Level { ..level, wind_from: read_bearing(typed) }
+    :wind_speed => Level { ..level, wind_speed: units.read_speed(typed) }
+  }
+}
+
+// Blanks the cell, and returns the one that's in its place. Erasing a height removes its row.
+pub fn Cell.erase(self, edit sheet: Worksheet) -> Cell {
+  match self {
+    :ceiling => sheet.ceiling = none
+    :level(row, column) => {
+      if column.erased_from(sheet.levels[row]) is some(level) {
+        _ = sheet.replace_level(row, level)
+      } else {
+        sheet.remove_level(row)
+        return row_start(sheet, row)
+      }
+    } catch conflict {
+      fail Refusal { message: conflict.message }
+    }
+    :new_level => {}
+    :hour(hour) => sheet.ground_temperatures[hour] = none
+  }
+
+  self
+}
+
+fn Column.erased_from(self, level: Level) -> Level? {
+  match self {
+    :height => none
+    :temperature => Level { ..level, temperature: none }
+    :dew_point => Level { ..level, dew_point: none }
+    :wind_from => Level { ..level, wind_from: none }
+    :wind_speed => Level { ..level, wind_speed: none }
+  }
+}
