@@ -1,0 +1,117 @@
+// The form as it's being filled in: the worksheet, the cursor and the number that's half typed.
+import ./cells { Cell, Column, row_start }
+import ./units { Units }
+import ./worksheet { Hour, Worksheet, hours_in_day }
+
+const usual_first_hour = 9
+
+// `next` follows the order in which the form is filled in, and `section` skips to its next part.
+pub type Move = up | down | left | right | next | section
+
+pub type Action = type_char(Char) | backspace | cancel | erase | move(Move) | switch_units
+
+pub type Form {
+  pub readonly sheet: Worksheet,
+  pub readonly units: Units,
+  pub readonly cursor: Cell,
+  // What's been typed at the cursor and isn't stored yet. It always starts empty, so a value that
+  // was rounded for display is never read back.
+  pub readonly entry: Text = "",
+  // Why the last action was refused.
+  pub readonly refusal: Text? = none,
+  // Where the cursor goes when it comes back to the hours.
+  pub readonly last_hour: Hour,
+}
+
+pub fn Form.new(take sheet: Worksheet, units: Units) -> Form {
+  last_hour =
+    sheet.ground_temperatures.find_where(entered => entered is not none) else usual_first_hour
+  Form { cursor: row_start(sheet, 0), sheet, units, last_hour }
+}
+
+pub fn Form.apply(edit self, action: Action) {
+  // **Units are only for display.** Nor can they change what a half-typed number means.
+  claim if action is :switch_units {
+    @sheet == old @sheet
+      and @entry == old @entry
+      and @units == if @entry.is_empty() { (old @units).next() } else { old @units }
+  }
+
+  // Looking around in other units doesn't round anything either.
+  claim if action is :move(_) and (old @entry).is_empty() { @sheet == old @sheet }
+  claim if action is :type_char(_) | :backspace | :cancel { @sheet == old @sheet }
+
+  @refusal = none
+  match action {
+    :type_char(char) => @entry.push_char(char)
+    :backspace => _ = @entry.pop()
+    :cancel => @entry.clear()
+    :erase => if @entry.is_empty() { @erase() } else { @entry.clear() }
+    :move(move) => if @store_entry() { @go_to(@destination(move)) }
+    :switch_units => if @entry.is_empty() { @units = @units.next() }
+  }
+}
+
+// The worksheet as it would be if the entry were stored now, so that the forecast can follow each
+// key. While the entry would be refused, it's the stored worksheet.
+pub fn Form.preview(self) -> Worksheet {
+  var draft = copy @sheet
+  if not @entry.is_empty() {
+    _ = @cursor.store(edit draft, @entry, @units) catch _ { return @sheet }
+  }
+
+  draft
+}
+
+// Returns false if the entry is refused, and then it stays to be corrected.
+fn Form.store_entry(edit self) -> Bool {
+  if @entry.is_empty() { return true }
+  @cursor = @cursor.store(edit @sheet, @entry, @units) catch refusal {
+    @refusal = refusal.message
+    return false
+  }
+
+  @entry.clear()
+  true
+}
+
+fn Form.erase(edit self) {
+  @cursor = @cursor.erase(edit @sheet) catch refusal {
+    @refusal = refusal.message
+    return
+  }
+}
+
+fn Form.go_to(edit self, cell: Cell) {
+  @cursor = cell
+  if cell is :hour(hour) { @last_hour = hour }
+}
+
+// The cursor stays where it is at an edge of the form.
+fn Form.destination(self, move: Move) -> Cell {
+  match (@cursor, move) {
+    (:ceiling, :down | :next | :section) => row_start(@sheet, 0)
+    (:ceiling, _) => :ceiling
+
+    (:level(0, _), :up) => :ceiling
+    (:level(row, column), :up) => :level(row - 1, column)
+    (:level(row, column), :down) if row + 1 < @sheet.levels.size => :level(row + 1, column)
+    (:level(_, _), :down) => :new_level
+    (:level(row, :wind_speed), :next) => row_start(@sheet, row + 1)
+    (:level(row, column), :left) => :level(row, Column.all.get(Int(column) - 1) else column)
+    (:level(row, column), :right | :next) =>
+      :level(row, Column.all.get(Int(column) + 1) else column)
+    (:level(_, _), :section) => :hour(@last_hour)
+
+    (:new_level, :up) if @sheet.levels.is_empty() => :ceiling
+    (:new_level, :up) => :level(@sheet.levels.size - 1, :height)
+    (:new_level, :down | :next | :section) => :hour(@last_hour)
+    (:new_level, :left | :right) => :new_level
+
+    (:hour(_), :up) => :new_level
+    (:hour(_), :down) => @cursor
+    (:hour(hour), :left) => :hour(max(hour - 1, 0))
+    (:hour(hour), :right | :next) => :hour(min(hour + 1, hours_in_day - 1))
+    (:hour(_), :section) => :ceiling
+  }
+}

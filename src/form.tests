@@ -1,0 +1,94 @@
+import ./samples { sheet_of, summer_day }
+import ./worksheet { Level }
+
+// Types the text, in which a comma stands for Enter.
+fn Form.type_in(edit self, text: Str) {
+  for char in text.chars {
+    @apply(if char == ',' { :move(:next) } else { :type_char(char) })
+  }
+}
+
+fn cursor_after(moves: [Move]) -> Cell {
+  var form = Form.new(summer_day(), :metric)
+  for move in moves { form.apply(:move(move)) }
+  form.cursor
+}
+
+test "a whole worksheet is filled in with numbers and Enter" {
+  var form = Form.new(Worksheet.new(), :metric)
+  form.type_in("150,12,10,240,5,2000,4,,,,,14,,21.5,")
+  levels = [
+    Level { height: 150, temperature: 12, dew_point: 10, wind_from: 240, wind_speed: 5 },
+    Level { height: 2000, temperature: 4 },
+  ]
+
+  expect form.sheet == sheet_of(levels, [(9, 14), (11, 21.5)])
+}
+
+test "the cursor follows a new level to its place" {
+  var form = Form.new(sheet_of([Level { height: 0 }, Level { height: 900 }], []), :metric)
+  form.type_in(",,,,,,,,,,400,7,")
+  expect form.sheet.levels[1] == Level { height: 400, temperature: 7 }
+  expect form.cursor == :level(1, :dew_point)
+}
+
+test "the arrows stop at the edges, and Tab goes round the sections" {
+  expect cursor_after([:up, :up, :left]) is :ceiling
+  expect cursor_after([:left, :right, :down, :down, :up]) == :level(1, :temperature)
+  expect cursor_after([:right, :right, :right, :right, :right]) == :level(0, :wind_speed)
+  expect cursor_after([:section, :up, :up]) == :level(4, :height)
+  expect cursor_after([:section, :right, :section, :section, :section]) == :hour(10)
+  expect cursor_after([Move.section] + List.filled(30, Move.left)) == :hour(0)
+  expect cursor_after([Move.section] + List.filled(30, Move.next)) == :hour(23)
+}
+
+test "an entry that's refused stays to be corrected" {
+  var form = Form.new(summer_day(), :metric)
+  form.type_in(",125,")
+  expect form.entry == "125" and form.cursor == :level(0, :temperature)
+  expect form.refusal is not none and form.sheet == summer_day()
+
+  form.apply(:backspace)
+  form.type_in(".5,")
+  expect form.refusal is none and form.sheet.levels[0].temperature == 12.5
+}
+
+test "the preview follows each key, and the worksheet doesn't" {
+  var form = Form.new(summer_day(), :metric)
+  form.type_in(",-")
+  expect form.preview() == summer_day()
+  form.type_in("3")
+  expect form.preview().levels[0].temperature == -3 and form.sheet == summer_day()
+  form.apply(each(Action.cancel, Action.erase))
+  expect form.preview() == summer_day() and form.entry.is_empty()
+}
+
+test "going through every cell in other units changes nothing" {
+  var form = Form.new(summer_day(), :metric)
+  for units in [Units.aviation, Units.us, Units.metric] {
+    form.apply(:switch_units)
+    form.type_in(",".repeat(50))
+    form.apply(:move(:section))
+    expect form.units == units and form.sheet == summer_day()
+  }
+}
+
+type Digit = Int where 0 <= it <= 9
+type Step = digit(Digit) | act(Action)
+
+test "the cursor is always on the form, and what's stored is what was previewed" (
+  steps: List<Step>,
+  is_blank: Bool,
+) {
+  var form = Form.new(if is_blank { Worksheet.new() } else { summer_day() }, :metric)
+  for step in steps {
+    previewed = form.preview()
+    match step {
+      :digit(digit) => form.type_in("{digit}")
+      :act(action) => form.apply(action)
+    }
+
+    if form.cursor is :level(row, _) { expect row < form.sheet.levels.size }
+    if step is :act(:move(_)) { expect form.sheet == previewed }
+  }
+}
