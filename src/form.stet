@@ -3,7 +3,7 @@ import ./cells { Cell, Column, row_start }
 import ./units { Units }
 import ./worksheet { Hour, Worksheet, hours_in_day }
 
-const usual_first_hour = 9
+pub const usual_first_hour = 9
 
 // `next` follows the order in which the form is filled in, and `section` skips to its next part.
 pub type Move = up | down | left | right | next | section
