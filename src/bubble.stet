@@ -34,6 +34,11 @@ pub fn Sounding.new(take readings: List<Reading>, dew_point: Temperature) -> Sou
 pub fn Sounding.ground(self) -> Height { @readings[0].height }
 pub fn Sounding.highest(self) -> Height { @readings[@readings.size - 1].height }
 
+// The bubble's temperature once it has risen to this height, to the nearest 0.01 °C.
+pub fn Sounding.bubble_at(self, start: StartTemperature, height: Height) -> Celsius {
+  start - Celsius.units((height - @ground()).units * cooling_rate).div(warmth_scale, :half_even)
+}
+
 // A forecast height. It's `absent` if there's no such thing, as with the cloud base on a blue day,
 // and `unknown` if the answer lies above the highest reading.
 pub type Estimate = absent | at(Height) | unknown

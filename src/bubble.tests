@@ -6,6 +6,10 @@ fn sounding(dew_point: Temperature, pairs: [(Height, Temperature)]) -> Sounding 
 // The air is 10 °C all the way up, so a bubble rises a kilometre for each 9.8 °C that it's warmer.
 fn even_air(dew_point: Temperature) -> Sounding { sounding(dew_point, [(100, 10), (2100, 10)]) }
 
+test "the bubble cools by 9.8 °C a kilometre" {
+  expect even_air(0).bubble_at(20, 100) == 20 and even_air(0).bubble_at(20, 1600) == 5.3
+}
+
 test "on a blue day, the bubble stops where it has cooled to the air's temperature" {
   expect even_air(0).thermal(19.8, none)
     == Thermal { top: :at(1100), cloud_base: :absent, usable: :at(1100) }

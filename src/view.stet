@@ -1,11 +1,12 @@
 // What the screen shows, and what each key does.
 import extra/term_ui as ui
 import extra/tui { Event, Style }
+import ./chart
 import ./forecast { Forecast }
 import ./form { Action, Form }
 import ./grids
 import ./wording
-import ./worksheet { Worksheet }
+import ./worksheet { Hour, Worksheet }
 
 const outlook_label_width = 15
 
@@ -15,7 +16,12 @@ pub fn show(edit form: Form) {
   sheet = form.preview()
   ui.label("Morning Thermal Worksheet", style: Style { bold: true })
   day = outlook(sheet, form)
-  ui.row(height: :fill, () => grids.readings(form))
+  selected_hour: Hour? = if form.cursor is :hour(hour) { hour } else { none }
+  ui.row(height: :fill, gap: 1, () => {
+    grids.readings(form)
+    ui.canvas((edit frame) => chart.draw(edit frame, sheet, day, selected_hour, form.units))
+  })
+
   grids.hours(form, day)
   status_line(sheet, form)
   ui.label(help(form), style: Style { dim: true })

@@ -1,0 +1,81 @@
+import ./cells { Cell }
+import ./samples { sheet_of, summer_day }
+
+// The size that the chart has on a screen of 80 by 24.
+const usual_size = (35, 11)
+
+fn chart_of(sheet: Worksheet, hour: Hour? = none, size: (Int, Int) = usual_size) -> Text {
+  var frame = Frame.new(size)
+  day: Forecast? = forecast.make(sheet) catch _ { none }
+  draw(edit frame, sheet, day, hour, :metric)
+  frame.text()
+}
+
+test "the chart of a summer day at noon" {
+  expect chart_of(summer_day(), 12).lines().map(line => "{line.trim_end()}") == [
+    "      dew air bubble 12:00     km/h",
+    " 3000┤ ⠈⠢⢄     ⠘⡄              → 45",
+    "     │    ⠑⠤⡀   ⢣",
+    "     │      ⠈⠢⢄ ⠘⡄",
+    " 2000┤╌╌╌╌╌╌╌╌╌⠱⡀⠱⡀╌╌╌╌ceiling → 30",
+    "     │cloud~~~~~⠱⡀⠘⢄~~~~~~~~~~",
+    "     │           ⠱⡀⠈⢳⢄",
+    " 1000┤            ⠱⡀ ⠱⡑⡄       → 20",
+    "  500┤             ⢱  ⢘⠌⠢⡀     → 15",
+    "  150┤              ⢣⢀⠎  ⠈⠢⡀   ↗  5",
+    "     -15  -5     5    15    25   °C",
+  ]
+}
+
+test "every kind of edit changes the chart" {
+  (cell, typed) = each(
+    (Cell.ceiling, "1200"),
+    (Cell.level(2, :height), "1400"),
+    (Cell.level(2, :temperature), "13"),
+    (Cell.level(2, :dew_point), "3"),
+    (Cell.level(2, :wind_from), "180"),
+    (Cell.level(2, :wind_speed), "21"),
+    (Cell.new_level, "4000"),
+    (Cell.hour(15), "22"),
+  )
+
+  var sheet = summer_day()
+  _ = cell.store(edit sheet, typed, :metric)
+  expect chart_of(sheet, 15) != chart_of(summer_day(), 15)
+}
+
+test "it shows the warmest hour, unless one that has a forecast is selected" {
+  expect chart_of(summer_day(), each(none, 3)).contains("bubble 15:00")
+}
+
+test "a bubble that leaves the readings is marked" {
+  levels = [
+    Level { height: 0, temperature: 10, dew_point: 0 },
+    Level { height: 500, temperature: 8 },
+  ]
+  expect chart_of(sheet_of(levels, [(12, 25)])).contains("bubble 12:00 ↑?")
+}
+
+test "there's a chart before there's a forecast" {
+  expect chart_of(Worksheet.new()).contains("The chart needs two readings.")
+  levels = [Level { height: 0, temperature: 10 }, Level { height: 500 }]
+  expect chart_of(sheet_of(levels, [])).contains("dew air")
+}
+
+test "an arrow points the way that the wind blows" {
+  expect [0, 22, 23, 90, 180, 270, 337, 338, 360].map(from => downwind_arrow(from)).join("")
+    == "↓↓↙←↑→↘↓↓"
+}
+
+test "any worksheet can be drawn at any size" (
+  levels: List<Level>,
+  hours: List<(Hour, Temperature)>,
+  ceiling: Height?,
+  hour: Hour?,
+  size: (u8, u8),
+) {
+  var ordered = levels.sorted_by(level => level.height)
+  ordered.dedup_by(level => level.height)
+  sheet = sheet_of(ordered, hours, ceiling)
+  expect chart_of(sheet, hour, (Int(size.0), Int(size.1))) succeeds
+}
