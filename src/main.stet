@@ -1,17 +1,25 @@
-// thermal
+// thermal [FOLDER] [--date DATE]
 //
-// Shows the worksheet on the terminal until the forecaster quits.
+// Shows a day's worksheet on the terminal, and keeps it in FOLDER as it changes.
 import cli
 import io
 import screen_io { ScreenIo }
+import system
 import terminal
+import time
+import zone
 import extra/term_ui as ui
+import ./archive { Archive, Damaged }
 import ./form { Form }
 import ./view
-import ./worksheet { Worksheet }
 
 // Forecasts the day's thermals from the morning's readings.
-data Options is cli.Cli {}
+data Options {
+  folder: cli.File?,  // where worksheets and briefings are kept (default: worksheets)
+  date: time.Date?,   // the day to open, such as 2027-06-12 (default: today)
+}
+
+Options is cli.Cli { folder as "FOLDER", date as "--date DATE" }
 
 // How long the program has to finish after a signal such as SIGTERM.
 const time_to_stop = 5s
@@ -20,26 +28,84 @@ const time_to_stop = 5s
 // keys.
 const screen_options = ui.Options { uses_mouse: false, uses_alt: false }
 
+type Failure { message: LogLine }
+
+type State { form: Form, archive: Archive }
+
+fn today() -> time.Date {
+  local = zone.local(system.time_zone()) catch e {
+    fail Failure { message: "can't tell today's date, so give --date: {e}" }
+  }
+
+  local.to_local(Clock.now()).date
+}
+
+// Two copies on one folder would save over each other's edits.
+fn lock_folder(folder: Path) -> io.Lock {
+  {
+    io.make_folders(folder)
+    io.lock("{folder}/", 0s)
+  } catch e {
+    if e.reason is :busy {
+      fail Failure { message: "another copy is using that folder" }
+    }
+
+    fail Failure { message: "can't use the folder: {e}" }
+  }
+}
+
+fn open(folder: Path, date: time.Date) -> State {
+  opened = Archive.open(folder, date) catch e {
+    message: LogLine = match e {
+      io.Error(error) => "can't read {error}"
+      Damaged(damaged) => "{damaged.name} is damaged, and was left as it is: {damaged.error}"
+    }
+
+    fail Failure { message }
+  }
+
+  State { form: Form.new(opened.sheet, opened.units), archive: opened }
+}
+
 // Takes over the terminal, runs the view until it ends, and then puts the terminal back.
-fn run_on_screen(edit form: Form) -> ui.Ending {
+fn run_on_screen(edit state: State) -> ui.Ending {
   (ending, received) = terminal.full_screen(time_to_stop, screen => with ScreenIo = screen.io() {
-    ui.run(edit form, screen_options, (edit draft, edit provider) => with ui.View = edit provider {
-      view.show(edit draft)
+    ui.run(edit state, screen_options, (edit draft, edit provider) => with ui.View = edit provider {
+      view.show(edit draft.form, edit draft.archive)
     })
-  })
+  }) catch e {
+    fail Failure { message: "can't use the terminal: {e}" }
+  }
 
   // If a signal stopped the program, it exits by that signal once main has returned.
   if received is some(signal) { Signals.exit_with_signal(signal) }
   ending
 }
 
-fn main() -> u8 {
-  _ = cli.read<Options>("thermal") catch e { return cli.report(e) }
-  var form = Form.new(Worksheet.new(), :metric)
-  ending = run_on_screen(edit form) catch e {
-    return io.report(1, "thermal: can't use the terminal: {e}")
-  }
+fn save_at_exit(edit state: State) {
+  state.archive.save(state.form.sheet, state.form.units) catch e {
+    if state.archive.sheet == state.form.sheet {
+      fail Failure { message: "can't save the units: {e}" }
+    }
 
+    Console.print(archive.sheet_file(state.form.sheet))
+    fail Failure { message: "can't save the worksheet, so it's printed above: {e}" }
+  }
+}
+
+fn run(options: Options) -> ui.Ending {
+  folder: Path = if options.folder is some(given) { given.path() } else { "worksheets" }
+  date = options.date else today()
+  _lock = lock_folder(folder)
+  var state = open(folder, date)
+  ending = run_on_screen(edit state)
+  save_at_exit(edit state)
+  ending
+}
+
+fn main() -> u8 {
+  options = cli.read<Options>("thermal") catch e { return cli.report(e) }
+  ending = run(options) catch failure { return io.report(1, "thermal: {failure.message}") }
   match ending {
     :quit => 0
     :interrupted => 130  // as a shell reports Ctrl-C

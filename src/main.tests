@@ -1,38 +1,168 @@
-// These tests run the real main on a fake terminal. Time is simulated, so waiting takes no time.
-import sockets { FakeSignals }
-import system { FakeEnv, FakeLog, FakeStdin, FakeStdout }
-import unix { FakeTerminal }
+// These tests run the real main on a simulated machine.
+import json
+import extra/tui
+import server/scenarios {
+  HostProcess, becomes_true, power_loss, read_file, run_command, set_disk_fault, start_command,
+  wait, write_file,
+}
+import ./samples { summer_day }
+import ./worksheet { Worksheet }
+import ./units
 
-with Env = FakeEnv.new(),
-  Log = FakeLog.new(),
-  Signals = FakeSignals.new(),
-  Stdin = FakeStdin { input: [], stays_open: true },
-  Stdout, Console = FakeStdout.new(),
-  Terminal = FakeTerminal.new()
+const arguments = "days --date 2027-06-12"
+const sheet_path = "days/2027-06-12.json"
 
-test "q quits, and the terminal is put back" {
-  // If the q were lost, the program would rightly keep running.
-  run_as_written()
-  Stdin.after(1s, "150\r")
-  Stdin.after(2s, "q")
-  expect main() == 0 and Terminal.mode is :normal
-  expect Stdout.out.contains("Morning Thermal Worksheet")
+// Runs the scene on a machine that has a summer day's worksheet.
+fn with_summer_day(scene: fn()) {
+  file = archive.sheet_file(summer_day())
+  scenarios.run(main, autostart: false, files: [(sheet_path, file)], scene)
 }
 
-test "Ctrl-C isn't a success" {
-  run_as_written()
-  Stdin.after(1s, "\x03")
-  expect main() == 130
+fn screen(app: HostProcess) -> Text {
+  var pane = tui.Pane.new(80, 24, 0)
+  _ = pane.push(app.terminal_output().bytes)
+  pane.frame(0).text()
 }
 
-test "the terminal is put back after SIGTERM" {
-  run_as_written()  // If the signal were lost, the program would rightly keep running.
-  Signals.after(1s, :term)
-  _ = main()
-  expect Terminal.mode is :normal and Signals.exit_signal == :term
+// Types the keys, and waits for the screen to show the text.
+fn press(app: HostProcess, keys: Str, expected: Str) {
+  app.type_text(keys)
+  expect becomes_true(1s, () => screen(app).contains(expected))
 }
 
-test "it says so if there's no terminal" {
-  Terminal.attached = false
-  expect main() == 1 and Log.lines.any(line => line.contains("can't use the terminal"))
+fn launch(command: Str = arguments) -> HostProcess {
+  app = start_command(command, has_terminal: true)
+  expect becomes_true(1s, () => screen(app).contains("Morning Thermal Worksheet"))
+  app
+}
+
+fn quit(app: HostProcess) {
+  app.type_text("q")
+  expect app.wait_for_exit(1s) == 0 and has_left_screen(app)
+}
+
+fn has_left_screen(app: HostProcess) -> Bool { app.terminal_output().contains("\x1b[?1049l") }
+
+fn saved_ground() -> units.Height? {
+  json.decode<Worksheet>(try read_file(sheet_path)).levels[0].height
+}
+
+test "today's worksheet is there again after a restart" with scenarios {
+  scenarios.run(main, autostart: false, settings: ["TZ=UTC"], () => {
+    first = launch("")
+    press(first, "150\r12\r", "Enter the dew point")
+    quit(first)
+    expect read_file("worksheets/{time.date(Clock.now())}.json") is not none
+    expect screen(launch("")).contains("Ground     150   12.0")
+  })
+}
+
+test "switching units leaves the readings' file alone, and carries over to the next day"
+    with scenarios {
+  with_summer_day(() => {
+    app = launch()
+    press(app, "uu\r\r\r\r\r\r", "Air °F")
+    quit(app)
+    expect read_file(sheet_path) == archive.sheet_file(summer_day())
+
+    next_day = screen(launch("days --date 2027-06-13"))
+    expect next_day.contains("Air °F") and next_day.contains("No forecast yet")
+  })
+}
+
+test "an edit survives a power cut a moment later" with scenarios {
+  with_summer_day(() => {
+    press(launch(), "175\r", "Ground     175")
+    wait(500ms)
+    power_loss()
+    expect saved_ground() == 175
+  })
+}
+
+test "whatever fails during a save, the worksheet is the old one or the new one" with scenarios {
+  with_summer_day(() => {
+    simulate(() => {
+      app = start_command(arguments, has_terminal: true)
+      app.type_text("175\r")
+      wait(1s)
+      app.signal(:kill)
+    })
+
+    expect saved_ground() is some(150 | 175)
+  })
+}
+
+test "the last edit is saved at Ctrl-C, which isn't a success" with scenarios {
+  with_summer_day(() => {
+    app = launch()
+    app.type_text("175\r\x03")
+    expect app.wait_for_exit(1s) == 130 and saved_ground() == 175
+  })
+}
+
+test "the last edit is saved at a signal" with scenarios {
+  with_summer_day(() => {
+    app = launch()
+    press(app, "175\r", "Ground     175")
+    app.signal(each(:term, :hup))
+    expect app.wait_for_exit(1s) != 0 and saved_ground() == 175 and has_left_screen(app)
+  })
+}
+
+test "a save that fails is shown, and is tried again" with scenarios {
+  with_summer_day(() => {
+    app = launch()
+    set_disk_fault(:full)
+    press(app, "175\r", "Not saved")
+    expect saved_ground() == 150
+
+    set_disk_fault(:ok)
+    expect becomes_true(1s, () => saved_ground() == 175 and not screen(app).contains("Not saved"))
+  })
+}
+
+test "a worksheet that can't be saved is printed at the end" with scenarios {
+  with_summer_day(() => {
+    app = launch()
+    set_disk_fault(:full)
+    app.type_text("175\rq")
+    expect app.wait_for_exit(1s) == 1
+    expect app.terminal_output().contains(`"height": 175.0000`)
+  })
+}
+
+test "a second copy is refused while the first has the folder" with scenarios {
+  with_summer_day(() => {
+    first = launch()
+    second = run_command(arguments)
+    expect second.exit_code == 1 and second.stderr == "thermal: another copy is using that folder\n"
+    press(first, "175\r", "Ground     175")
+    quit(first)
+    expect screen(launch()).contains("Ground     175")
+  })
+}
+
+test "a damaged worksheet is reported, and left alone" with scenarios {
+  damaged = each(
+    "shopping list",
+    "",
+    `{"levels":[{"height":500},{"height":100}]}`,
+    `{"levels":[{"height":100,"temperature":900}]}`,
+    `{"levels":[],"pressure":1013}`,
+  )
+
+  with_summer_day(() => {
+    write_file(sheet_path, damaged)
+    result = run_command(arguments)
+    expect result.exit_code == 1 and result.stderr.contains(`"2027-06-12.json" is damaged`)
+    expect read_file(sheet_path) == damaged
+  })
+}
+
+test "it says so if there's no terminal, or no such date" with scenarios {
+  with_summer_day(() => {
+    result = run_command(arguments)
+    expect result.exit_code == 1 and result.stderr.contains("can't use the terminal")
+    expect run_command("days --date 2027-02-30").exit_code == 2
+  })
 }

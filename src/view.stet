@@ -1,6 +1,7 @@
 // What the screen shows, and what each key does.
 import extra/term_ui as ui
 import extra/tui { Event, Style }
+import ./archive { Archive }
 import ./chart
 import ./forecast { Forecast }
 import ./form { Action, Form }
@@ -9,12 +10,19 @@ import ./wording
 import ./worksheet { Hour, Worksheet }
 
 const outlook_label_width = 15
+const alarm = Style { color: :red, bold: true }
 
-pub fn show(edit form: Form) {
+// How soon an edit is saved, and how often a save that failed is tried again.
+const save_interval = 200ms
+
+pub fn show(edit form: Form, edit archive: Archive) {
   ui.intercept_keys(event => handle(edit form, event))
+  if not archive.holds(form.sheet, form.units) and ui.every("save", save_interval) {
+    archive.autosave(form.sheet, form.units)
+  }
 
   sheet = form.preview()
-  ui.label("Morning Thermal Worksheet", style: Style { bold: true })
+  ui.label("Morning Thermal Worksheet for {archive.date}", style: Style { bold: true })
   day = outlook(sheet, form)
   selected_hour: Hour? = if form.cursor is :hour(hour) { hour } else { none }
   ui.row(height: :fill, gap: 1, () => {
@@ -23,7 +31,7 @@ pub fn show(edit form: Form) {
   })
 
   grids.hours(form, day)
-  status_line(sheet, form)
+  status_line(sheet, form, archive)
   ui.label(help(form), style: Style { dim: true })
 }
 
@@ -81,9 +89,10 @@ fn outlook(sheet: Worksheet, form: Form) -> Forecast? {
   day
 }
 
-fn status_line(sheet: Worksheet, form: Form) {
-  if form.refusal is some(message) {
-    return ui.label(message, style: Style { color: :red, bold: true })
+fn status_line(sheet: Worksheet, form: Form, archive: Archive) {
+  if form.refusal is some(message) { return ui.label(message, style: alarm) }
+  if archive.autosave_failure is some(reason) and not archive.holds(form.sheet, form.units) {
+    return ui.label("Not saved: {reason}", style: alarm)
   }
 
   cautions = wording.cautions(sheet, form.units)

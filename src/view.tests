@@ -1,5 +1,9 @@
 // A Session runs the view with no terminal.
+import system { FakeDisk }
+import time
 import ./samples { summer_day }
+
+with Fs, Disk, FileInfo, FileControl = FakeDisk.new()
 
 const up = "\x1b[A"
 const down = "\x1b[B"
@@ -8,9 +12,10 @@ const left = "\x1b[D"
 const escape = "\x1b"
 
 fn frame_after(edit form: Form, keys: Str, size: (Int, Int) = (80, 24)) -> tui.Frame {
+  var archive = Archive.open("days", time.Date.of(2027, 6, 12) else panic("that's a date"))
   var session = ui.Session.new(size)
   session.send_keys(keys, uses_alt: false)
-  session.render((edit provider) => with ui.View = edit provider { show(edit form) })
+  session.render((edit provider) => with ui.View = edit provider { show(edit form, edit archive) })
 }
 
 // The screen after these keys are typed into a summer day's worksheet.

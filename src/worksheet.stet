@@ -1,4 +1,5 @@
 // What the forecaster enters for one day. Nothing here knows which units are on the screen.
+import json { Json }
 import ./units { Bearing, Height, Speed, Temperature }
 
 pub const hours_in_day = 24
@@ -20,9 +21,12 @@ pub type Worksheet {
   // What's expected at each hour of the day.
   pub ground_temperatures: [Temperature?; hours_in_day] = [none; hours_in_day],
 }
+  // allow(slow-guard): levels are typed by hand, so a file has tens of them.
   claim every j in 0..@levels.size {
     every i in 0..j { @levels[i].height < @levels[j].height }
   }
+
+pub Worksheet is Json { is_saved = true }
 
 // No edit may turn a level aloft into the ground, since every forecast would change unnoticed.
 pub table Conflict | message: Str {
