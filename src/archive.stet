@@ -2,6 +2,7 @@
 import io
 import json { Json }
 import time
+import ./briefing
 import ./units { Units }
 import ./worksheet { Worksheet }
 
@@ -16,6 +17,7 @@ pub type Archive {
   // What the files hold.
   pub readonly sheet: Worksheet,
   pub readonly units: Units,
+  briefing_text: Text?,
   // Why the latest autosave failed, if it did.
   pub readonly autosave_failure: Text? = none,
 }
@@ -27,15 +29,22 @@ pub data Damaged { name: Text, error: json.Error }
 pub fn Archive.open(folder: Path, date: time.Date) -> Archive {
   sheet = load<Worksheet>(folder, sheet_name(date)) else Worksheet.new()
   settings = load<Settings>(folder, settings_name) else Settings { units: :metric }
-  Archive { folder, date, sheet, units: settings.units }
+  briefing_text = read(folder, briefing_name(date)).map(bytes => bytes.utf8_lossy())
+  Archive { folder, date, sheet, units: settings.units, briefing_text }
 }
 
 const settings_name = "settings.json"
 
 fn sheet_name(date: time.Date) -> Text { "{date}.json" }
 
+pub fn briefing_name(date: time.Date) -> Text { "{date}.txt" }
+
+fn read(folder: Path, name: Str) -> List<u8>? {
+  io.read("{folder}/{name}") catch io.Error { reason: :missing, .. } { none }
+}
+
 fn load<T: Json + Owned>(folder: Path, name: Str) -> T? {
-  bytes = io.read("{folder}/{name}") catch io.Error { reason: :missing, .. } { return none }
+  bytes = try read(folder, name)
   json.decode_saved<T>(bytes) catch error { fail Damaged { name, error } }
 }
 
@@ -60,6 +69,26 @@ pub fn Archive.save(edit self, sheet: Worksheet, units: Units) {
 pub fn Archive.autosave(edit self, sheet: Worksheet, units: Units) {
   @autosave_failure = none
   @save(sheet, units) catch e { @autosave_failure = "{e.reason}" }
+}
+
+// Fails with what's missing if there's no forecast yet.
+pub fn Archive.save_briefing(edit self, sheet: Worksheet, units: Units) {
+  text = briefing.write(@date, sheet, units)
+  io.save("{@folder}/{briefing_name(@date)}", text)
+  @briefing_text = text
+}
+
+pub type BriefingState = unsaved | current | out_of_date
+
+// A briefing that was saved in other units is still current.
+pub fn Archive.briefing_state(self, sheet: Worksheet) -> BriefingState {
+  saved = @briefing_text else return :unsaved
+  for units in Units.all {
+    text = briefing.write(@date, sheet, units) catch _missing { break }
+    if text == saved { return :current }
+  }
+
+  :out_of_date
 }
 
 pub fn sheet_file(sheet: Worksheet) -> Text {

@@ -10,8 +10,7 @@ import time
 import zone
 import extra/term_ui as ui
 import ./archive { Archive, Damaged }
-import ./form { Form }
-import ./view
+import ./view { App }
 
 // Forecasts the day's thermals from the morning's readings.
 data Options {
@@ -29,8 +28,6 @@ const time_to_stop = 5s
 const screen_options = ui.Options { uses_mouse: false, uses_alt: false }
 
 type Failure { message: LogLine }
-
-type State { form: Form, archive: Archive }
 
 fn today() -> time.Date {
   local = zone.local(system.time_zone()) catch e {
@@ -54,7 +51,7 @@ fn lock_folder(folder: Path) -> io.Lock {
   }
 }
 
-fn open(folder: Path, date: time.Date) -> State {
+fn open(folder: Path, date: time.Date) -> App {
   opened = Archive.open(folder, date) catch e {
     message: LogLine = match e {
       io.Error(error) => "can't read {error}"
@@ -64,14 +61,14 @@ fn open(folder: Path, date: time.Date) -> State {
     fail Failure { message }
   }
 
-  State { form: Form.new(opened.sheet, opened.units), archive: opened }
+  App.new(opened)
 }
 
 // Takes over the terminal, runs the view until it ends, and then puts the terminal back.
-fn run_on_screen(edit state: State) -> ui.Ending {
+fn run_on_screen(edit app: App) -> ui.Ending {
   (ending, received) = terminal.full_screen(time_to_stop, screen => with ScreenIo = screen.io() {
-    ui.run(edit state, screen_options, (edit draft, edit provider) => with ui.View = edit provider {
-      view.show(edit draft.form, edit draft.archive)
+    ui.run(edit app, screen_options, (edit draft, edit provider) => with ui.View = edit provider {
+      view.show(edit draft)
     })
   }) catch e {
     fail Failure { message: "can't use the terminal: {e}" }
@@ -82,13 +79,11 @@ fn run_on_screen(edit state: State) -> ui.Ending {
   ending
 }
 
-fn save_at_exit(edit state: State) {
-  state.archive.save(state.form.sheet, state.form.units) catch e {
-    if state.archive.sheet == state.form.sheet {
-      fail Failure { message: "can't save the units: {e}" }
-    }
+fn save_at_exit(edit app: App) {
+  app.archive.save(app.form.sheet, app.form.units) catch e {
+    if app.archive.sheet == app.form.sheet { fail Failure { message: "can't save the units: {e}" } }
 
-    Console.print(archive.sheet_file(state.form.sheet))
+    Console.print(archive.sheet_file(app.form.sheet))
     fail Failure { message: "can't save the worksheet, so it's printed above: {e}" }
   }
 }
@@ -97,9 +92,13 @@ fn run(options: Options) -> ui.Ending {
   folder: Path = if options.folder is some(given) { given.path() } else { "worksheets" }
   date = options.date else today()
   _lock = lock_folder(folder)
-  var state = open(folder, date)
-  ending = run_on_screen(edit state)
-  save_at_exit(edit state)
+  var app = open(folder, date)
+  ending = run_on_screen(edit app)
+  save_at_exit(edit app)
+  if app.archive.briefing_state(app.form.sheet) is :out_of_date {
+    io.print_error("thermal: {archive.briefing_name(date)} doesn't match the worksheet any more")
+  }
+
   ending
 }
 

@@ -11,6 +11,7 @@ import ./units
 
 const arguments = "days --date 2027-06-12"
 const sheet_path = "days/2027-06-12.json"
+const briefing_path = "days/2027-06-12.txt"
 
 // Runs the scene on a machine that has a summer day's worksheet.
 fn with_summer_day(scene: fn()) {
@@ -128,6 +129,42 @@ test "a worksheet that can't be saved is printed at the end" with scenarios {
     app.type_text("175\rq")
     expect app.wait_for_exit(1s) == 1
     expect app.terminal_output().contains(`"height": 175.0000`)
+  })
+}
+
+test "s saves the briefing, and it stays current in other units and after a restart"
+    with scenarios {
+  with_summer_day(() => {
+    app = launch()
+    expect screen(app).contains("briefing not saved")
+    press(app, "s", "Saved the briefing as 2027-06-12.txt.")
+    expect read_file(briefing_path) is some(text) and text.contains("usable to 1800 m")
+
+    press(app, "u", "usable to 5905 ft")
+    quit(app)
+    expect not (app.terminal_output() + app.stderr()).contains("doesn't match")
+    expect screen(launch()).contains("briefing saved")
+  })
+}
+
+test "an edit makes the saved briefing out of date, which is said at the end too" with scenarios {
+  with_summer_day(() => {
+    app = launch()
+    press(app, "s\x1b[A1200\r", "saved briefing is out of date")
+    quit(app)
+    expect (app.terminal_output() + app.stderr()).contains("2027-06-12.txt doesn't match")
+
+    press(launch(), "s", "briefing saved")
+    expect read_file(briefing_path) is some(text) and text.contains("usable to 1200 m")
+  })
+}
+
+test "a briefing that can't be saved isn't called saved" with scenarios {
+  with_summer_day(() => {
+    app = launch()
+    set_disk_fault(:full)
+    press(app, "s", "Briefing not saved: ")
+    expect screen(app).contains("briefing not saved") and read_file(briefing_path) is none
   })
 }
 

@@ -1,54 +1,84 @@
 // What the screen shows, and what each key does.
+import io
 import extra/term_ui as ui
-import extra/tui { Event, Style }
-import ./archive { Archive }
+import extra/tui { Event, Run, Style }
+import ./archive { Archive, briefing_name }
+import ./briefing
 import ./chart
-import ./forecast { Forecast }
+import ./forecast { Forecast, Missing }
 import ./form { Action, Form }
 import ./grids
 import ./wording
 import ./worksheet { Hour, Worksheet }
 
 const outlook_label_width = 15
+const good = Style { color: :green }
+const caution = Style { color: :yellow }
 const alarm = Style { color: :red, bold: true }
 
 // How soon an edit is saved, and how often a save that failed is tried again.
 const save_interval = 200ms
 
-pub fn show(edit form: Form, edit archive: Archive) {
-  ui.intercept_keys(event => handle(edit form, event))
-  if not archive.holds(form.sheet, form.units) and ui.every("save", save_interval) {
-    archive.autosave(form.sheet, form.units)
-  }
-
-  sheet = form.preview()
-  ui.label("Morning Thermal Worksheet for {archive.date}", style: Style { bold: true })
-  day = outlook(sheet, form)
-  selected_hour: Hour? = if form.cursor is :hour(hour) { hour } else { none }
-  ui.row(height: :fill, gap: 1, () => {
-    grids.readings(form)
-    ui.canvas((edit frame) => chart.draw(edit frame, sheet, day, selected_hour, form.units))
-  })
-
-  grids.hours(form, day)
-  status_line(sheet, form, archive)
-  ui.label(help(form), style: Style { dim: true })
+pub type App {
+  pub readonly form: Form,
+  pub archive: Archive,
+  is_reading_briefing: Bool = false,
+  // What became of a request to save the briefing. It's shown until the next key.
+  notice: Run? = none,
 }
 
-// Returns false for an event that the form has no use for.
-fn handle(edit form: Form, event: Event) -> Bool {
-  if action_for(event, not form.entry.is_empty()) is some(action) {
-    form.apply(action)
+pub fn App.new(take archive: Archive) -> App {
+  App { form: Form.new(archive.sheet, archive.units), archive }
+}
+
+pub fn show(edit app: App) {
+  ui.intercept_keys(event => app.handle(event))
+  if not app.archive.holds(app.form.sheet, app.form.units) and ui.every("save", save_interval) {
+    app.archive.autosave(app.form.sheet, app.form.units)
+  }
+
+  sheet = app.form.preview()
+  title_line(app.archive, sheet)
+  if app.is_reading_briefing { briefing_page(app) } else { form_page(app.form, sheet) }
+  status_line(app, sheet)
+  ui.label(help(app), style: Style { dim: true })
+}
+
+// Returns false for an event that's left to the widgets, such as an arrow that scrolls the
+// briefing.
+fn App.handle(edit self, event: Event) -> Bool {
+  @notice = none
+  if action_for(event, not @form.entry.is_empty()) is some(action)
+      and (action is :switch_units or not @is_reading_briefing) {
+    @form.apply(action)
     return true
   }
 
   match event {
-    :paste(text) => for char in text.trim().chars { form.apply(:type_char(char)) }
+    :paste(text) if not @is_reading_briefing => {
+      for char in text.trim().chars { @form.apply(:type_char(char)) }
+    }
+    :key(:char('b'), :plain) => @is_reading_briefing = not @is_reading_briefing
+    :key(:escape, _) => @is_reading_briefing = false
+    :key(:char('s'), :plain) => @notice = @save_briefing()
     :key(:char('q'), :plain) => ui.quit()
     else => return false
   }
 
   true
+}
+
+fn App.save_briefing(edit self) -> Run {
+  @archive.save_briefing(@form.sheet, @form.units) catch e {
+    reason: Text = match e {
+      Missing(missing) => missing.message
+      io.Error(error) => "{error.reason}"
+    }
+
+    return Run { text: "Briefing not saved: {reason}", style: alarm }
+  }
+
+  Run { text: "Saved the briefing as {briefing_name(@archive.date)}.", style: good }
 }
 
 // Once a number is begun, every character goes into it. So "1,5" or "1O0" is refused as a whole,
@@ -73,11 +103,44 @@ fn action_for(event: Event, is_typing: Bool) -> Action? {
 // A comma, a long dash or a true minus sign begins an entry too, so that it isn't dropped unseen.
 fn starts_number(char: Char) -> Bool { char is '0'..='9' | '-' | '+' | '.' | ',' | '–' | '−' }
 
+fn title_line(archive: Archive, sheet: Worksheet) {
+  ui.row(gap: 1, () => {
+    ui.label("Morning Thermal Worksheet for {archive.date}", style: Style { bold: true })
+    ui.spacer()
+    match archive.briefing_state(sheet) {
+      :unsaved => ui.label("briefing not saved", style: Style { dim: true })
+      :current => ui.label("briefing saved", style: good)
+      :out_of_date => ui.label("saved briefing is out of date", style: caution)
+    }
+  })
+}
+
+fn briefing_page(app: App) {
+  text = briefing.write(app.archive.date, app.form.sheet, app.form.units) catch missing {
+    "There's no briefing yet. {missing.message}"
+  }
+
+  ui.separator()
+  ui.scroll("briefing", () => ui.text(text))
+}
+
+// `sheet` includes the number that's being typed.
+fn form_page(form: Form, sheet: Worksheet) {
+  day = outlook(sheet, form)
+  selected_hour: Hour? = if form.cursor is :hour(hour) { hour } else { none }
+  ui.row(height: :fill, gap: 1, () => {
+    grids.readings(form)
+    ui.canvas((edit frame) => chart.draw(edit frame, sheet, day, selected_hour, form.units))
+  })
+
+  grids.hours(form, day)
+}
+
 // Draws the two lines that sum up the day, and returns the forecast if there is one.
 fn outlook(sheet: Worksheet, form: Form) -> Forecast? {
   day = forecast.make(sheet) catch missing {
     ui.label("No forecast yet.")
-    ui.label(missing.message, style: Style { color: :yellow })
+    ui.label(missing.message, style: caution)
     return none
   }
 
@@ -89,21 +152,26 @@ fn outlook(sheet: Worksheet, form: Form) -> Forecast? {
   day
 }
 
-fn status_line(sheet: Worksheet, form: Form, archive: Archive) {
+fn status_line(app: App, sheet: Worksheet) {
+  form = app.form
+  if app.notice is some(notice) { return ui.label(notice.text, style: notice.style) }
   if form.refusal is some(message) { return ui.label(message, style: alarm) }
-  if archive.autosave_failure is some(reason) and not archive.holds(form.sheet, form.units) {
+  if app.archive.autosave_failure is some(reason)
+      and not app.archive.holds(form.sheet, form.units) {
     return ui.label("Not saved: {reason}", style: alarm)
   }
 
   cautions = wording.cautions(sheet, form.units)
   first = cautions.first() else return ui.label("")
   others = if cautions.size > 1 { " (+{cautions.size - 1} more)" } else { "" }
-  ui.label(first + others, style: Style { color: :yellow })
+  ui.label(first + others, style: caution)
 }
 
-fn help(form: Form) -> Str {
-  if form.entry.is_empty() {
-    "0-9 type  Enter/arrows/Tab move  x erase  u units  q quit"
+fn help(app: App) -> Str {
+  if app.is_reading_briefing {
+    "arrows scroll  s save the briefing  u units  b back  q quit"
+  } else if app.form.entry.is_empty() {
+    "Enter/Tab/arrows move  x erase  u units  b briefing  s save it  q quit"
   } else {
     "Enter or an arrow stores the number  Backspace corrects it  Esc cancels it"
   }

@@ -12,10 +12,12 @@ const left = "\x1b[D"
 const escape = "\x1b"
 
 fn frame_after(edit form: Form, keys: Str, size: (Int, Int) = (80, 24)) -> tui.Frame {
-  var archive = Archive.open("days", time.Date.of(2027, 6, 12) else panic("that's a date"))
-  var session = ui.Session.new(size)
+  archive = Archive.open("days", time.Date.of(2027, 6, 12) else panic("that's a date"))
+  var app = App { form, archive }, session = ui.Session.new(size)
   session.send_keys(keys, uses_alt: false)
-  session.render((edit provider) => with ui.View = edit provider { show(edit form, edit archive) })
+  frame = session.render((edit provider) => with ui.View = edit provider { show(edit app) })
+  form = app.form
+  frame
 }
 
 // The screen after these keys are typed into a summer day's worksheet.
@@ -95,8 +97,27 @@ test "the readings scroll to keep the cursor in sight" {
     and screen_after(keys + up.repeat(40)).contains("↓ more")
 }
 
-test "a screen of any size can be drawn" (columns: u8, rows: u8, is_on_hours: Bool) {
+test "b shows the briefing, which scrolls and can't be typed in" {
+  expect screen_after("b").contains("THERMAL BRIEFING FOR 2027-06-12")
+  expect screen_after("b{down.repeat(40)}").contains("Real thermals often die sooner")
+  expect screen_after("bu").contains("usable to 5905 ft")
+  expect screen_after("b{down}x175\r{each("b", escape)}") == screen_after("")
+}
+
+test "a briefing can't be read or saved without a forecast" {
+  var form = Form.new(Worksheet.new(), :metric)
+  expect frame_after(edit form, "b").text().contains("There's no briefing yet. Enter the height")
+  expect frame_after(edit form, "s").text().contains("Briefing not saved: Enter the height")
+}
+
+test "a screen of any size can be drawn" (
+  columns: u8,
+  rows: u8,
+  is_on_hours: Bool,
+  is_reading: Bool,
+) {
   var form = Form.new(summer_day(), :metric)
-  frame = frame_after(edit form, if is_on_hours { "\t" } else { "" }, (Int(columns), Int(rows)))
+  keys = "{if is_on_hours { "\t" } else { "" }}{if is_reading { "b" } else { "" }}"
+  frame = frame_after(edit form, keys, (Int(columns), Int(rows)))
   expect frame.rows == rows
 }
