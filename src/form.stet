@@ -8,7 +8,10 @@ pub const usual_first_hour = 9
 // `next` follows the order in which the form is filled in, and `section` skips to its next part.
 pub type Move = up | down | left | right | next | section
 
-pub type Action = type_char(Char) | backspace | cancel | erase | move(Move) | switch_units
+pub type Action = type_char(Char) | backspace | cancel | erase | undo | move(Move) | switch_units
+
+// The form as it was just before an edit.
+type Snapshot { sheet: Worksheet, cursor: Cell }
 
 pub type Form {
   pub readonly sheet: Worksheet,
@@ -20,7 +23,8 @@ pub type Form {
   // Why the last action was refused.
   pub readonly refusal: Text? = none,
   // Where the cursor goes when it comes back to the hours.
-  pub readonly last_hour: Hour,
+  last_hour: Hour,
+  history: List<Frozen<Snapshot>> = [],
 }
 
 pub fn Form.new(take sheet: Worksheet, units: Units) -> Form {
@@ -47,6 +51,7 @@ pub fn Form.apply(edit self, action: Action) {
     :backspace => _ = @entry.pop()
     :cancel => @entry.clear()
     :erase => if @entry.is_empty() { @erase() } else { @entry.clear() }
+    :undo => if @entry.is_empty() { @undo() } else { @entry.clear() }
     :move(move) => if @store_entry() { @go_to(@destination(move)) }
     :switch_units => if @entry.is_empty() { @units = @units.next() }
   }
@@ -66,20 +71,39 @@ pub fn Form.preview(self) -> Worksheet {
 // Returns false if the entry is refused, and then it stays to be corrected.
 fn Form.store_entry(edit self) -> Bool {
   if @entry.is_empty() { return true }
+  before = Snapshot { sheet: @sheet, cursor: @cursor }
   @cursor = @cursor.store(edit @sheet, @entry, @units) catch refusal {
     @refusal = refusal.message
     return false
   }
 
+  @remember(before)
   @entry.clear()
   true
 }
 
 fn Form.erase(edit self) {
+  before = Snapshot { sheet: @sheet, cursor: @cursor }
   @cursor = @cursor.erase(edit @sheet) catch refusal {
     @refusal = refusal.message
     return
   }
+
+  @remember(before)
+}
+
+fn Form.remember(edit self, take before: Snapshot) {
+  if before.sheet != @sheet { @history.push(Frozen.of(before)) }
+}
+
+fn Form.undo(edit self) {
+  before = @history.pop() else {
+    @refusal = "There's nothing to undo."
+    return
+  }
+
+  @sheet = before.sheet
+  @go_to(before.cursor)
 }
 
 fn Form.go_to(edit self, cell: Cell) {

@@ -73,6 +73,17 @@ test "going through every cell in other units changes nothing" {
   }
 }
 
+test "undo brings back a row that was erased, and puts the cursor on it" {
+  var form = Form.new(summer_day(), :metric)
+  for action in [Action.move(:down), :erase, :move(:section), :erase, :erase, :undo, :undo] {
+    form.apply(action)
+  }
+
+  expect form.sheet == summer_day() and form.cursor == :level(1, :height)
+  form.apply(:undo)
+  expect form.refusal == "There's nothing to undo."
+}
+
 type Digit = Int where 0 <= it <= 9
 type Step = digit(Digit) | act(Action)
 
@@ -91,4 +102,17 @@ test "the cursor is always on the form, and what's stored is what was previewed"
     if form.cursor is :level(row, _) { expect row < form.sheet.levels.size }
     if step is :act(:move(_)) { expect form.sheet == previewed }
   }
+}
+
+test "every edit can be undone" (steps: List<Step>) {
+  var form = Form.new(summer_day(), :metric)
+  for step in steps {
+    match step {
+      :digit(digit) => form.type_in("{digit},")
+      :act(action) => form.apply(action)
+    }
+  }
+
+  for _ in 0..=steps.size { form.apply(:undo) }
+  expect form.sheet == summer_day()
 }

@@ -89,6 +89,7 @@ fn action_for(event: Event, is_typing: Bool) -> Action? {
     :key(:backspace, _) => :backspace
     :key(:escape, _) => :cancel
     :key(:delete, _) | :key(:char('x'), :plain) => :erase
+    :key(:char('z'), :plain) => :undo
     :key(:up, _) => :move(:up)
     :key(:down, _) => :move(:down)
     :key(:left, _) => :move(:left)
@@ -171,7 +172,7 @@ fn help(app: App) -> Str {
   if app.is_reading_briefing {
     "arrows scroll  s save the briefing  u units  b back  q quit"
   } else if app.form.entry.is_empty() {
-    "Enter/Tab/arrows move  x erase  u units  b briefing  s save it  q quit"
+    "Enter/Tab/arrows move  x erase  z undo  u units  b briefing  s save it  q quit"
   } else {
     "Enter or an arrow stores the number  Backspace corrects it  Esc cancels it"
   }

@@ -83,6 +83,8 @@ test "a slip in a number is refused, and isn't taken for another number or a com
   expect form.sheet == summer_day() and form.units is :metric
 }
 
+test "z undoes an edit" { expect screen_after("{down}xz{up}") == screen_after("") }
+
 test "a pasted number is typed in" { expect cursor_after("\x1b[200~ 175\n\x1b[201~") == "175" }
 
 test "the hours scroll to keep the cursor in sight" {
