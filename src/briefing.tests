@@ -1,4 +1,5 @@
 import ./samples { sheet_of, summer_day }
+import ./units
 
 fn briefing_of(sheet: Worksheet, units: Units = :metric) -> Text {
   write(time.Date.of(2027, 6, 12) else panic("that's a date"), sheet, units)
@@ -79,4 +80,64 @@ test "the widest briefing fits in 80 columns" {
 
   sheet = sheet_of(levels, [(0, 60), (12, -100), (23, 60)], each(none, 3500))
   expect briefing_of(sheet, each(Units.all)).lines().all(line => line.char_count() <= 80)
+}
+
+// These make weather that's close to real, so that the top, the cloud and the ceiling all compete.
+type Gap = Int where 1 <= it <= 1500
+type Change = units.Celsius where -10 <= it <= 3
+type Warm = units.Celsius where 5 <= it <= 35
+type Low = units.Metres where 0 <= it <= 4000
+
+fn weather(dew_point: Warm, layers: [(Gap, Change)]) -> List<Level> {
+  var height: Height = 100, temperature: units.Temperature = 12
+  var levels: List<Level> = [Level { height, temperature, dew_point: dew_point - 20 }]
+  for (gap, change) in layers {
+    height += units.Metres(gap)
+    temperature += change
+    levels.push(Level { height, temperature })
+  }
+
+  levels
+}
+
+// The number that's just after `prefix` in the text.
+fn number_after(text: Str, prefix: Str) -> Int? {
+  (try (try text.cut_text(prefix).1).words().first()).to_int()
+}
+
+// Puts "none" below every height, and "unknown" above them.
+fn rank(cell: Str) -> Int {
+  match cell {
+    "none" => Int.min_value()
+    "unknown" => Int.max_value()
+    else => cell.to_int() else panic("{cell} isn't a height")
+  }
+}
+
+test "the printed heights keep their limits, in every unit" (
+  dew_point: Warm,
+  first: (Gap, Change),
+  rest: List<(Gap, Change)>,
+  temperatures: (Warm, Warm),
+  ceiling: Low?,
+  shown_in: Units,
+) {
+  levels = weather(dew_point, [first] + rest.first_items(6))
+  sheet = sheet_of(levels, [(10, temperatures.0), (14, temperatures.1)], ceiling)
+  text = briefing_of(sheet, shown_in)
+  highest = number_after(text, "The highest reading is at ") else panic("it's always given")
+  printed_ceiling = number_after(text, "The airspace ceiling is ")
+  expect highest == shown_in.whole_height(levels[levels.size - 1].height)
+  expect printed_ceiling == ceiling.map(height => shown_in.whole_height(height))
+
+  for hour in 10..=14 {
+    row = row_at(text, "{hour}:00")
+    cells = row.words().filter(word => word is not "top" | "cloud" | "airspace")
+    [_, _, top, cloud, usable, cooler, ..] = cells else panic("{row} is too short")
+    expect [top, cloud, usable, cooler].all(cell => cell == "unknown" or rank(cell) <= highest)
+    expect rank(cooler) <= rank(usable) <= rank(top)
+    expect cloud == "none" or rank(usable) <= rank(cloud)
+    if printed_ceiling is some(limit) and usable != "unknown" { expect rank(usable) <= limit }
+    if printed_ceiling is some(limit) and usable == "unknown" { expect limit >= highest }
+  }
 }
