@@ -53,12 +53,26 @@ pub fn Column.unit(self, units: Units) -> Str {
 
 // Stores what was typed, and returns where the cell is now, since a height can move its row.
 pub fn Cell.store(self, edit sheet: Worksheet, typed: Str, units: Units) -> Cell {
-  // **A number changes its own cell, or nothing.**
+  // **A refused number changes nothing,** and one that's stored stays in its part of the form.
   claim if fails { sheet == old sheet }
   claim self is :ceiling or sheet.ceiling == old sheet.ceiling
   claim self is :level(_, _) | :new_level or sheet.levels == old sheet.levels
   claim every hour in 0..hours_in_day {
     self == :hour(hour) or sheet.ground_temperatures[hour] == (old sheet.ground_temperatures)[hour]
+  }
+
+  // What's stored is what the text stands for.
+  claim if self is :ceiling and units.read_height(typed) returns height {
+    succeeds and sheet.ceiling == some(height)
+  }
+
+  claim if self is :hour(hour) and units.read_temperature(typed) returns temperature {
+    succeeds and sheet.ground_temperatures[hour] == some(temperature)
+  }
+
+  claim if succeeds and self is :level(row, column) {
+    result is :level(moved, _)
+      and sheet.levels[moved] == column.with_value((old sheet.levels)[row], typed, units)
   }
 
   {

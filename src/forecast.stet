@@ -52,6 +52,12 @@ pub table Missing     | message: Str {
 }
 
 pub fn make(sheet: Worksheet) -> Forecast {
+  claim if has_sounding(sheet)
+      and any entered in sheet.ground_temperatures { entered is not none } {
+    succeeds
+  }
+
+  // **Every hour keeps its limits,** on both days.
   claim if succeeds {
     keeps_limits(sheet, result.sounding.highest(), result.hours) and any level in sheet.levels {
       level.temperature is not none and level.height == result.sounding.highest()
@@ -73,6 +79,13 @@ pub fn make(sheet: Worksheet) -> Forecast {
   Forecast { sounding, hours, expected, cooler }
 }
 
+spec fn has_sounding(sheet: Worksheet) -> Bool {
+  sheet.levels.size >= 2
+    and sheet.levels[0].temperature is not none
+    and sheet.levels[0].dew_point is not none
+    and any index in 1..sheet.levels.size { sheet.levels[index].temperature is not none }
+}
+
 spec fn keeps_limits(sheet: Worksheet, highest: Height, hours: [HourForecast]) -> Bool {
   every row in hours {
     row.expected.is_within(highest)
@@ -85,6 +98,17 @@ spec fn keeps_limits(sheet: Worksheet, highest: Height, hours: [HourForecast]) -
 
 // A level with no temperature, such as one that only gives a wind, isn't a reading for the bubble.
 fn sounding_of(sheet: Worksheet) -> Sounding {
+  claim if has_sounding(sheet) { succeeds }
+
+  // No reading is left out or made up.
+  claim if succeeds {
+    every level in sheet.levels {
+      if level.temperature is some(temperature) {
+        result.readings.has(Reading { height: level.height, temperature })
+      }
+    }
+  }
+
   claim if succeeds {
     every reading in result.readings {
       any level in sheet.levels {
@@ -106,6 +130,7 @@ fn sounding_of(sheet: Worksheet) -> Sounding {
 
 fn hourly(sheet: Worksheet, sounding: Sounding) -> List<HourForecast> {
   claim keeps_limits(sheet, sounding.highest(), result)
+  claim if any entered in sheet.ground_temperatures { entered is not none } { result.size > 0 }
 
   var hours = List<HourForecast>()
   for hour in 0..hours_in_day {
@@ -122,6 +147,10 @@ fn hourly(sheet: Worksheet, sounding: Sounding) -> List<HourForecast> {
 // The temperature changes evenly between two hours that were entered. Before the first and after
 // the last, there's none.
 pub fn ground_temperature(sheet: Worksheet, minute: Minute) -> Temperature? {
+  claim if minute % 60 == 0 and sheet.ground_temperatures[minute / 60] is some(entered) {
+    result == some(entered)
+  }
+
   var earlier: (Minute, Temperature)? = none
   for hour, entered in sheet.ground_temperatures {
     temperature = entered else continue
