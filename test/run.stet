@@ -1,7 +1,8 @@
 // Types into the built program, PROGRAM, on a terminal of its own, and checks what it draws.
 //
-// Keep this to starting, a key or two and quitting. Test whole screens with a ui.Session.
+// It fills in a short worksheet, saves the briefing and quits.
 import exec
+import io
 import net
 import settings
 import tasks
@@ -25,16 +26,22 @@ fn main() {
     input_permit: exec.any_input(),
   }
 
-  // To pass arguments, write "{program} ARG" in place of `program`.
   :started(child) = exec.start(program, options) else panic("it didn't start")
   terminal = Exec.stream(child, :input) else panic("it has no terminal")
   var screen = tui.Pane.new(80, 24, 0)
   wait_for(terminal, edit screen, "Enter the height of the ground")
-  terminal.add("150\r".bytes)
-  wait_for(terminal, edit screen, "Enter this morning's temperature")
+  terminal.add("150\r12\r10\r\r\r2000\r4\r\t14\r\r\r21\r".bytes)
+  wait_for(terminal, edit screen, "09:00 or before to 12:00 or later, usable to 1525 m")
+  terminal.add("s".bytes)
+  wait_for(terminal, edit screen, "Saved the briefing")
   terminal.add("q".bytes)
 
   // Read to the end, since it can't end while the terminal's buffer is full.
   while tasks.limit_waits(10s, () => terminal.next()) is not none {}
   if not exec.wait_for_end(child) is :exited(0) { panic("it didn't end cleanly") }
+
+  // The files are named after today.
+  [sheet, briefing] = io.list_names("worksheets") else panic("it didn't save two files")
+  if not io.read_text("worksheets/{sheet}").contains("2000.0000") { panic("wrong worksheet") }
+  if not io.read_text("worksheets/{briefing}").contains("to 1525 m") { panic("wrong briefing") }
 }
