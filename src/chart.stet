@@ -16,6 +16,7 @@ const min_rows = 2
 
 // The temperature axis begins and ends at a multiple of this many °C.
 const axis_step = 5
+const tick_steps = [5, 10, 20, 50, 100]
 const columns_between_ticks = 5
 
 const air = Style { color: :red }
@@ -65,6 +66,9 @@ pub fn draw(edit frame: Frame, sheet: Worksheet, day: Forecast?, hour: Hour?, un
 
   lines.paint(edit frame)
   name_rules(edit frame, scale, ceiling_row, cloud_row)
+  if sheet.ceiling is some(height) and height > scale.top {
+    put_at_right(edit frame, scale, scale.row(scale.top), "ceiling ↑", airspace)
+  }
 }
 
 fn charted_hour(day: Forecast, hour: Hour?) -> HourForecast {
@@ -145,13 +149,15 @@ fn draw_axes(edit frame: Frame, scale: Scale, levels: [Level], units: Units) {
 
   frame.put(frame.columns - 4, 0, units.speed_symbol.pad_start(4), muted)
   frame.put(frame.columns - 2, frame.rows - 1, units.temperature_symbol, muted)
-  var free_column = 0
-  for degrees in scale.coldest.to_int(:floor)..=scale.warmest.to_int(:floor) by axis_step {
-    column = scale.x(Celsius(degrees)) / dots_across
-    if column < free_column { continue }
-    text = units.temperature_text(Celsius(degrees)).without_trailing_zeros()
-    frame.put(column - text.size / 2, frame.rows - 1, text, muted)
-    free_column = column + columns_between_ticks
+  (coldest, warmest) = (scale.coldest.to_int(:floor), scale.warmest.to_int(:floor))
+  step = tick_steps.first_where(degrees => {
+    degrees * scale.columns >= columns_between_ticks * (warmest - coldest)
+  }) else return
+
+  for tick in coldest.ceil_div(step)..=warmest.floor_div(step) {
+    temperature = Celsius(tick * step)
+    text = units.temperature_text(temperature).without_trailing_zeros()
+    frame.put(scale.x(temperature) / dots_across - text.size / 2, frame.rows - 1, text, muted)
   }
 }
 
@@ -172,7 +178,9 @@ fn draw_rules(edit frame: Frame, scale: Scale, ceiling_row: Size?, cloud_row: Si
 // The names are at opposite ends, since the two rules may share a row.
 fn name_rules(edit frame: Frame, scale: Scale, ceiling_row: Size?, cloud_row: Size?) {
   if cloud_row is some(row) { frame.put(height_columns, row, "cloud", Style {}) }
-  if ceiling_row is some(row) {
-    frame.put(height_columns + scale.columns - "ceiling".size, row, "ceiling", airspace)
-  }
+  if ceiling_row is some(row) { put_at_right(edit frame, scale, row, "ceiling", airspace) }
+}
+
+fn put_at_right(edit frame: Frame, scale: Scale, row: Size, text: Str, style: Style) {
+  frame.put(height_columns + scale.columns - text.char_count(), row, text, style)
 }

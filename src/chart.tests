@@ -23,7 +23,7 @@ test "the chart of a summer day at noon" {
     " 1000┤            ⠱⡀ ⠱⡑⡄       → 20",
     "  500┤             ⢱  ⢘⠌⠢⡀     → 15",
     "  150┤              ⢣⢀⠎  ⠈⠢⡀   ↗  5",
-    "     -15  -5     5    15    25   °C",
+    "       -10    0    10    20      °C",
   ]
 }
 
@@ -54,6 +54,12 @@ test "a bubble that leaves the readings is marked" {
     Level { height: 500, temperature: 8 },
   ]
   expect chart_of(sheet_of(levels, [(12, 25)])).contains("bubble 12:00 ↑?")
+}
+
+test "a ceiling above the readings is pointed to" {
+  var sheet = summer_day()
+  sheet.ceiling = 3001
+  expect chart_of(sheet).lines()[1].contains("ceiling ↑")
 }
 
 test "there's a chart before there's a forecast" {
