@@ -184,6 +184,7 @@ proof fn cooler_top_is_no_higher(
 
   if sounding.first_barrier(cooler) is some(stop)
       and sounding.first_barrier(warmer) is some(later) {
+    // The warmer bubble is stopped by the same reading or a higher one.
     prove stop <= later
     if stop > 0 {
       (below, above) = (sounding.readings[stop - 1], sounding.readings[stop])
@@ -196,8 +197,6 @@ proof fn cooler_top_is_no_higher(
           sounding.warmth(cooler, above),
           sounding.warmth(warmer, above),
         )
-      } else {
-        prove above.height <= sounding.readings[later - 1].height
       }
     }
   }
