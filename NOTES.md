@@ -20,3 +20,28 @@
 6. A number that I type is stored as I typed it or refused with a reason, and changes no other.
 7. What I've entered is never lost without my being told, and a file that can't be read is never
    overwritten.
+
+## Other rules
+- Heights run from -500 to 20,000 m, temperatures from -100 to 60 °C, and winds up to 500 km/h.
+  Temperatures take one decimal, and the rest are whole numbers.
+- Heights are shown rounded down, so 1,000 m is 3280 ft. Everything else is rounded to the nearest.
+- A forecast needs the ground's height, temperature and dew point, a temperature aloft and one hour.
+  The ceiling may be blank, with a caution.
+- A level with no temperature doesn't count as the highest reading.
+- Under an unknown top, the usable height is still known if the cloud base or the ceiling is no higher
+  than the highest reading.
+- Dew points aloft and winds don't change any height. A dew point within 1 °C of its temperature gets
+  a caution about layer cloud, and one above it is accepted with a caution.
+- If there's lift at the first or the last hour that was entered, the time says "or before" or "or
+  later". If the lift stops and starts again, it says "with gaps".
+- Readings stay in order of height. Two can't share a height, none can be below the ground, and the
+  ground can't be removed before the others.
+- Once a number is begun, every character goes into it, so letters aren't commands until it's stored
+  or canceled. Ctrl-C or a signal drops a half-typed number, and saves the rest.
+- An edit is saved within 200 ms. A failed save is shown and tried again. If it still fails at the
+  end, the worksheet is printed and the exit code is 1.
+- The briefing is saved only by `s`, in the units on the screen, and replaces that day's earlier one.
+  If it no longer matches the worksheet, the title says so, and so does a message at the end.
+- The display units carry over to the next day, in the folder's settings.json. Nothing else does.
+- Undo goes back as far as the start of this run.
+- Only one copy of the program can use a folder at a time.
