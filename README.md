@@ -79,7 +79,8 @@ And besides:
 
 - A bubble is warmer than every reading below its top, and the top is unknown just when it's warmer
   than all of them. No temperature that was entered aloft is left out.
-- Switching units doesn't change the stored readings, and nor does moving about the form.
+- Switching units doesn't change the stored readings, and nor does moving about the form with
+  nothing typed.
 - A number that's refused changes nothing.
 - The text that's written for a worksheet reads back as the same worksheet.
 
