@@ -50,7 +50,7 @@ pub fn Sounding.thermal(self, start: StartTemperature, ceiling: Height?) -> Ther
   claim result.is_within(@highest())
 
   // **Clear of cloud and airspace.**
-  claim result.is_safe(ceiling)
+  claim result.is_safe(ceiling, @highest())
 
   // The usable height is in rising air, and below any cloud that could form.
   claim result.top == @top(start)
@@ -60,7 +60,22 @@ pub fn Sounding.thermal(self, start: StartTemperature, ceiling: Height?) -> Ther
       and (usable - @ground()).units <= (start - @dew_point).units * 12_500
   }
 
-  // It's no lower than it has to be.
+  // **Lift is never hidden.** There's none only if the bubble can't leave the ground, or if cloud
+  // or airspace reaches the ground.
+  claim (result.usable is :absent)
+    == (result.top is :absent
+      or result.top == :at(@ground())
+      or start <= @dew_point
+      or (ceiling is some(limit) and limit <= @ground()))
+
+  // Cloud forms where the bubble has cooled to its dew point, if it gets that high.
+  claim match result.cloud_base {
+    :absent => result.top is :absent or (result.top is :at(top) and top.units < @dew_height(start))
+    :at(base) => base.units == @dew_height(start) and result.cloud_base.is_at_most(result.top)
+    :unknown => result.top is :unknown and @highest().units < @dew_height(start)
+  }
+
+  // The usable height is no lower than it has to be.
   claim if result.usable is :at(usable) {
     result.top == :at(usable) or result.cloud_base == :at(usable) or ceiling == some(usable)
   }
@@ -73,6 +88,12 @@ pub fn Sounding.thermal(self, start: StartTemperature, ceiling: Height?) -> Ther
   Thermal { top, cloud_base, usable: if is_grounded { :absent } else { usable } }
 }
 
+// Where the bubble has cooled to the ground's dew point, in tenths of a millimetre. That's 125 m up
+// for each degree.
+spec fn Sounding.dew_height(self, start: StartTemperature) -> Int {
+  @readings[0].height.units + 12_500 * max(start.units - @dew_point.units, 0)
+}
+
 // No height is given above `highest`.
 pub spec fn Thermal.is_within(self, highest: Height) -> Bool {
   (if @top is :at(height) { height <= highest })
@@ -80,14 +101,16 @@ pub spec fn Thermal.is_within(self, highest: Height) -> Bool {
     and (if @usable is :at(height) { height <= highest })
 }
 
-// The usable height is at or below the cloud base and the ceiling. It's never left unknown when the
-// cloud base is known.
-pub spec fn Thermal.is_safe(self, ceiling: Height?) -> Bool {
+// The usable height is at or below the cloud base and the ceiling. An unknown one stands for more
+// than `highest`, so the top, the cloud base and the ceiling all have to be above that.
+pub spec fn Thermal.is_safe(self, ceiling: Height?, highest: Height) -> Bool {
   match @usable {
     :absent => true
     :at(usable) => (if @cloud_base is :at(base) { usable <= base })
       and (if ceiling is some(limit) { usable <= limit })
-    :unknown => @cloud_base is :unknown
+    :unknown => @top is :unknown
+      and @cloud_base is :unknown
+      and (if ceiling is some(limit) { highest < limit })
   }
 }
 

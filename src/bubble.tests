@@ -54,6 +54,11 @@ test "cloud or a ceiling among the readings settles the usable height under an u
     == Thermal { top: :unknown, cloud_base: :unknown, usable: :at(2100) }
 }
 
+test "a site below sea level has usable lift that's below sea level too" {
+  expect sounding(-20, [(-400, 10), (1600, 10)]).thermal(11.96, none).usable == :at(-200)
+  expect sounding(-20, [(-400, 10), (1600, 10)]).thermal(19.8, 0).usable == :at(0)
+}
+
 test "an inversion stops the bubble, however cold the air above it is" {
   capped = sounding(-20, [(0, 10), (500, 15.1), (600, 5), (3000, -30)])
   expect capped.thermal(20, none).top == :at(500)

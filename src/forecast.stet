@@ -90,8 +90,8 @@ spec fn keeps_limits(sheet: Worksheet, highest: Height, hours: [HourForecast]) -
   every row in hours {
     row.expected.is_within(highest)
       and row.cooler.is_within(highest)
-      and row.expected.is_safe(sheet.ceiling)
-      and row.cooler.is_safe(sheet.ceiling)
+      and row.expected.is_safe(sheet.ceiling, highest)
+      and row.cooler.is_safe(sheet.ceiling, highest)
       and row.cooler.usable.is_at_most(row.expected.usable)
   }
 }
