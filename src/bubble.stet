@@ -12,6 +12,9 @@ const cloud_rise = 12_500
 // The temperature that a bubble starts with. A cooler day can take it below any that's typed.
 pub type StartTemperature = Celsius where -110 <= it <= 60
 
+// Far more than the ranges of temperatures and heights can reach.
+type Warmth = Int where -40_000_000_000 <= it <= 40_000_000_000
+
 pub data Reading { height: Height, temperature: Temperature }
 
 // The morning's air. The first reading is at the ground, and so is the dew point. Between two
@@ -52,8 +55,9 @@ pub fn Sounding.thermal(self, start: StartTemperature, ceiling: Height?) -> Ther
   // **Clear of cloud and airspace.**
   claim result.is_safe(ceiling, @highest())
 
-  // The usable height is in rising air, and below any cloud that could form.
   claim result.top == @top(start)
+
+  // The usable height is in rising air, and below any cloud that could form.
   claim if result.usable is :at(usable) {
     result.top is not :absent
       and (if result.top is :at(top) { usable <= top })
@@ -126,6 +130,26 @@ fn Sounding.top(self, start: StartTemperature) -> Estimate {
     }
   }
 
+  // That holds between the readings too, at every height below the top.
+  claim every layer in 1..@readings.size {
+    every height: Height {
+      if @spans(layer, height.units) and not result.is_at_most(:at(height)) {
+        @is_warmer_within(start, layer, height.units)
+      }
+    }
+  } by {
+    warmer_below_the_stop(self, start, layer, height)
+  }
+
+  // **As high as it can.** A tenth of a millimetre further up, or at the reading that it has
+  // reached, it's no warmer than the air.
+  claim if result is :at(top) {
+    any layer in 1..@readings.size {
+      @spans(layer, top.units)
+        and not @is_warmer_within(start, layer, min(top.units + 1, @readings[layer].height.units))
+    }
+  }
+
   stop = @first_barrier(start) else return :unknown
   if stop == 0 { return :absent }
   (below, above) = (@readings[stop - 1], @readings[stop])
@@ -145,14 +169,29 @@ spec fn Sounding.is_warmer_at(self, start: StartTemperature, reading: Reading) -
     < 10_000_000 * (start.units - reading.temperature.units)
 }
 
+// Whether the height is between the reading at `layer` and the one below it.
+spec fn Sounding.spans(self, layer: Int, height: Int) -> Bool {
+  @readings[layer - 1].height.units <= height <= @readings[layer].height.units
+}
+
+// The same test for any height that the layer spans, where the air's temperature is a mix of the
+// two readings'. Both sides are multiplied by the layer's depth, to keep that exact.
+spec fn Sounding.is_warmer_within(self, start: StartTemperature, layer: Int, height: Int) -> Bool {
+  (below, above) = (@readings[layer - 1], @readings[layer])
+  (low, high) = (below.height.units, above.height.units)
+  air = below.temperature.units * (high - height) + above.temperature.units * (height - low)
+  980 * (height - @readings[0].height.units) * (high - low)
+    < 10_000_000 * (start.units * (high - low) - air)
+}
+
 // How much warmer than this reading the bubble would be at its height.
-fn Sounding.warmth(self, start: StartTemperature, reading: Reading) -> Int {
+fn Sounding.warmth(self, start: StartTemperature, reading: Reading) -> Warmth {
   (start - reading.temperature).units * warmth_scale
     - (reading.height - @ground()).units * cooling_rate
 }
 
 // Returns where a warmth that changes evenly between two heights runs out, rounded down.
-fn crossing(low: Height, low_warmth: Int, high: Height, high_warmth: Int) -> Height {
+fn crossing(low: Height, low_warmth: Warmth, high: Height, high_warmth: Warmth) -> Height {
   require low < high and high_warmth <= 0 < low_warmth
   claim low <= result <= high
   claim low_warmth * (high - result).units + high_warmth * (result - low).units >= 0
@@ -181,6 +220,28 @@ table lower(first: Estimate, second: Estimate) -> Estimate {
   :at(a)   | :at(b)   => :at(min(a, b))
   :unknown | _        => second
   _        | :unknown => first
+}
+
+// The bubble's lead changes evenly through a layer. So it lasts all the way if it's there at both
+// ends, and otherwise as far as the crossing.
+proof fn warmer_below_the_stop(
+  sounding: Sounding,
+  start: StartTemperature,
+  layer: Int,
+  height: Height,
+) {
+  require 1 <= layer < sounding.readings.size
+
+  spec below = sounding.readings[layer - 1]
+  spec above = sounding.readings[layer]
+  spec low_warmth = sounding.warmth(start, below)
+  spec high_warmth = sounding.warmth(start, above)
+  claim if sounding.spans(layer, height.units)
+      and low_warmth > 0
+      and (high_warmth > 0
+        or height < crossing(below.height, low_warmth, above.height, high_warmth)) {
+    sounding.is_warmer_within(start, layer, height.units)
+  }
 }
 
 // **A cooler day is no better.** An unknown height is above every known one.
@@ -227,11 +288,11 @@ proof fn cooler_top_is_no_higher(
 
 proof fn crossing_rises(
   low: Height,
-  low_warmth: Int,
-  more_low_warmth: Int,
+  low_warmth: Warmth,
+  more_low_warmth: Warmth,
   high: Height,
-  high_warmth: Int,
-  more_high_warmth: Int,
+  high_warmth: Warmth,
+  more_high_warmth: Warmth,
 ) {
   require low < high and more_high_warmth <= 0 < low_warmth <= more_low_warmth
   require more_low_warmth - low_warmth == more_high_warmth - high_warmth
