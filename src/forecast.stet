@@ -52,9 +52,12 @@ pub table Missing     | message: Str {
 }
 
 pub fn make(sheet: Worksheet) -> Forecast {
-  claim if has_sounding(sheet)
-      and any entered in sheet.ground_temperatures { entered is not none } {
-    succeeds
+  claim succeeds
+    == (has_sounding(sheet) and any entered in sheet.ground_temperatures { entered is not none })
+
+  // **It's made from what was entered,** so the bubble's claims are about this worksheet.
+  claim if succeeds {
+    is_sounding_of(sheet, result.sounding) and follows_bubbles(sheet, result.sounding, result.hours)
   }
 
   // **Every hour keeps its limits,** on both days.
@@ -86,6 +89,37 @@ spec fn has_sounding(sheet: Worksheet) -> Bool {
     and any index in 1..sheet.levels.size { sheet.levels[index].temperature is not none }
 }
 
+// No reading is left out or made up, and the dew point is the ground's.
+spec fn is_sounding_of(sheet: Worksheet, sounding: Sounding) -> Bool {
+  sheet.levels.first() is some(ground)
+    and ground.height == sounding.ground()
+    and ground.dew_point == some(sounding.dew_point)
+    and every level in sheet.levels {
+      if level.temperature is some(temperature) {
+        sounding.readings.has(Reading { height: level.height, temperature })
+      }
+    }
+    and every reading in sounding.readings {
+      any level in sheet.levels {
+        level.height == reading.height and level.temperature == some(reading.temperature)
+      }
+    }
+}
+
+// Each hour that has a temperature has one row, in order. That has the bubble which starts at this
+// temperature, and the one which starts 2 °C cooler.
+spec fn follows_bubbles(sheet: Worksheet, sounding: Sounding, hours: [HourForecast]) -> Bool {
+  every hour in 0..hours_in_day {
+    ground_temperature(sheet, hour * 60) is none or any row in hours { row.hour == hour }
+  }
+    and every later in 1..hours.size { hours[later - 1].hour < hours[later].hour }
+    and every row in hours {
+      ground_temperature(sheet, row.hour * 60) == some(row.temperature)
+        and row.expected == sounding.thermal(row.temperature, sheet.ceiling)
+        and row.cooler == sounding.thermal(row.temperature - 2, sheet.ceiling)
+    }
+}
+
 spec fn keeps_limits(sheet: Worksheet, highest: Height, hours: [HourForecast]) -> Bool {
   every row in hours {
     row.expected.is_within(highest)
@@ -98,24 +132,8 @@ spec fn keeps_limits(sheet: Worksheet, highest: Height, hours: [HourForecast]) -
 
 // A level with no temperature, such as one that only gives a wind, isn't a reading for the bubble.
 fn sounding_of(sheet: Worksheet) -> Sounding {
-  claim if has_sounding(sheet) { succeeds }
-
-  // No reading is left out or made up.
-  claim if succeeds {
-    every level in sheet.levels {
-      if level.temperature is some(temperature) {
-        result.readings.has(Reading { height: level.height, temperature })
-      }
-    }
-  }
-
-  claim if succeeds {
-    every reading in result.readings {
-      any level in sheet.levels {
-        level.height == reading.height and level.temperature == some(reading.temperature)
-      }
-    }
-  }
+  claim succeeds == has_sounding(sheet)
+  claim if succeeds { is_sounding_of(sheet, result) }
 
   ground = sheet.levels.first() else fail Missing.ground
   if ground.temperature is none { fail Missing.morning_temperature }
@@ -130,7 +148,8 @@ fn sounding_of(sheet: Worksheet) -> Sounding {
 
 fn hourly(sheet: Worksheet, sounding: Sounding) -> List<HourForecast> {
   claim keeps_limits(sheet, sounding.highest(), result)
-  claim if any entered in sheet.ground_temperatures { entered is not none } { result.size > 0 }
+  claim follows_bubbles(sheet, sounding, result)
+  claim (result.size > 0) == any entered in sheet.ground_temperatures { entered is not none }
 
   var hours = List<HourForecast>()
   for hour in 0..hours_in_day {
@@ -151,19 +170,58 @@ pub fn ground_temperature(sheet: Worksheet, minute: Minute) -> Temperature? {
     result == some(entered)
   }
 
+  // There's one just from the first hour that was entered to the last.
+  claim (result is not none)
+    == (any hour, entered in sheet.ground_temperatures {
+      entered is not none and hour * 60 <= minute
+    }
+      and any hour, entered in sheet.ground_temperatures {
+        entered is not none and hour * 60 >= minute
+      })
+
+  // It's on the straight line between the nearest two.
+  claim every later in 0..hours_in_day {
+    every sooner in 0..later {
+      if sheet.ground_temperatures[sooner] is some(from)
+          and sheet.ground_temperatures[later] is some(to)
+          and sooner * 60 < minute < later * 60
+          and every hour in sooner + 1..later { sheet.ground_temperatures[hour] is none } {
+        result == some(between(from, to, minute - sooner * 60, (later - sooner) * 60))
+      }
+    }
+  }
+
   var earlier: (Minute, Temperature)? = none
   for hour, entered in sheet.ground_temperatures {
+    invariant match earlier {
+      none => every past in 0..hour { sheet.ground_temperatures[past] is none }
+      some((since, before)) => since % 60 == 0
+        and since < min(minute, hour * 60)
+        and sheet.ground_temperatures[since / 60] == some(before)
+        and every past in since / 60 + 1..hour { sheet.ground_temperatures[past] is none }
+    }
+
     temperature = entered else continue
     if hour * 60 == minute { return temperature }
     if hour * 60 > minute {
       (since, before) = try earlier
-      return before + ((temperature - before) * (minute - since)).div(hour * 60 - since, :floor)
+      return between(before, temperature, minute - since, hour * 60 - since)
     }
 
     earlier = (hour * 60, temperature)
   }
 
   none
+}
+
+// The temperature when `elapsed` minutes of an even change have passed, rounded down.
+fn between(from: Temperature, to: Temperature, elapsed: Minute, duration: Minute) -> Temperature {
+  require elapsed < duration
+  claim result.units * duration
+    <= from.units * (duration - elapsed) + to.units * elapsed
+    < (result.units + 1) * duration
+
+  from + ((to - from) * elapsed).div(duration, :floor)
 }
 
 fn soaring(sheet: Worksheet, sounding: Sounding, cooler_by: Celsius) -> Soaring {
