@@ -49,6 +49,8 @@ pub type Estimate = absent | at(Height) | unknown
 pub data Thermal { top: Estimate, cloud_base: Estimate, usable: Estimate }
 
 pub fn Sounding.thermal(self, start: StartTemperature, ceiling: Height?) -> Thermal {
+  claim never panics
+
   // **Unknown above the readings.**
   claim result.is_within(@highest())
 

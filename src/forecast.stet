@@ -6,6 +6,7 @@ import ./worksheet { Hour, Worksheet, hours_in_day }
 
 // How much lower every ground temperature is on the cooler day.
 pub const cooling: Celsius = 2
+type Cooling = Celsius where 0 <= it <= cooling
 
 // How far above the ground the usable height has to be for the day to have started.
 pub const working_depth: Metres = 300
@@ -67,16 +68,46 @@ pub fn make(sheet: Worksheet) -> Forecast {
     }
   }
 
-  // The best height is one of the hourly ones, so it keeps their limits.
+  // The best height is one of the hourly ones, so it keeps their limits, and none is higher.
   claim if succeeds {
     any row in result.hours {
       result.expected.best == row.expected.usable and result.cooler.best == row.cooler.usable
     }
   }
 
+  claim if succeeds {
+    is_best(result.hours, result.expected.best, result.cooler.best)
+  }
+
+  // **The start and the end** are the first and the last quarter hour with 300 m of usable height.
+  claim if succeeds {
+    sums_up(sheet, result.sounding, 0, result.expected.soaring)
+      and sums_up(sheet, result.sounding, 2, result.cooler.soaring)
+  }
+
+  // Nobody is told to fly under airspace that leaves less than that, or on readings that end lower.
+  claim if succeeds
+      and (result.expected.soaring is :possible(_) or result.cooler.soaring is :possible(_)) {
+    result.sounding.highest() >= sheet.levels[0].height + 300
+      and (if sheet.ceiling is some(ceiling) { ceiling >= sheet.levels[0].height + 300 })
+  }
+
   sounding = sounding_of(sheet)
   hours = hourly(sheet, sounding)
   warmest = hours.max_by(row => row.temperature) else fail Missing.expected_warmth
+  prove every row in hours {
+    row.expected.usable.is_at_most(warmest.expected.usable)
+      and row.cooler.usable.is_at_most(warmest.cooler.usable)
+  } by {
+    bubble.cooler_is_no_higher(sounding, row.temperature, warmest.temperature, sheet.ceiling)
+    bubble.cooler_is_no_higher(
+      sounding,
+      row.temperature - 2,
+      warmest.temperature - 2,
+      sheet.ceiling,
+    )
+  }
+
   expected = Outlook { soaring: soaring(sheet, sounding, 0), best: warmest.expected.usable }
   cooler = Outlook { soaring: soaring(sheet, sounding, cooling), best: warmest.cooler.usable }
   Forecast { sounding, hours, expected, cooler }
@@ -130,6 +161,56 @@ spec fn keeps_limits(sheet: Worksheet, highest: Height, hours: [HourForecast]) -
   }
 }
 
+spec fn is_best(hours: [HourForecast], expected: Estimate, cooler: Estimate) -> Bool {
+  every row in hours {
+    row.expected.usable.is_at_most(expected) and row.cooler.usable.is_at_most(cooler)
+  }
+}
+
+// Whether there's 300 m of usable height above the ground.
+spec type Lift = enough | too_little | in_doubt
+
+spec fn lift_at(sheet: Worksheet, sounding: Sounding, cooler_by: Cooling, minute: Minute) -> Lift {
+  temperature = ground_temperature(sheet, minute) else return :too_little
+  needed = sounding.ground() + 300
+  match sounding.thermal(temperature - cooler_by, sheet.ceiling).usable {
+    :at(height) if height >= needed => :enough
+    :absent | :at(_) => :too_little
+    // An unknown height is somewhere between the highest reading and the ceiling.
+    :unknown if sounding.highest() >= needed => :enough
+    :unknown if sheet.ceiling is some(ceiling) and ceiling < needed => :too_little
+    :unknown => :in_doubt
+  }
+}
+
+spec fn sums_up(sheet: Worksheet, sounding: Sounding, cooler_by: Cooling, day: Soaring) -> Bool {
+  match day {
+    :unknown => any minute in 0..24 * 60 by 15 {
+      lift_at(sheet, sounding, cooler_by, minute) is :in_doubt
+    }
+    :impossible => every minute in 0..24 * 60 by 15 {
+      lift_at(sheet, sounding, cooler_by, minute) is :too_little
+    }
+    :possible(window) => window.start % 15 == 0
+      and window.end % 15 == 0
+      and lift_at(sheet, sounding, cooler_by, window.start) is :enough
+      and lift_at(sheet, sounding, cooler_by, window.end) is :enough
+      and every minute in 0..24 * 60 by 15 {
+        window.start <= minute <= window.end
+          or lift_at(sheet, sounding, cooler_by, minute) is :too_little
+      }
+      and window.has_break == any minute in 0..24 * 60 by 15 {
+        window.start < minute < window.end
+          and lift_at(sheet, sounding, cooler_by, minute) is not :enough
+      }
+      and window.is_start_open
+        == every minute in 0..window.start by 15 { ground_temperature(sheet, minute) is none }
+      and window.is_end_open == every minute in 0..24 * 60 by 15 {
+        minute <= window.end or ground_temperature(sheet, minute) is none
+      }
+  }
+}
+
 // A level with no temperature, such as one that only gives a wind, isn't a reading for the bubble.
 fn sounding_of(sheet: Worksheet) -> Sounding {
   claim succeeds == has_sounding(sheet)
@@ -166,6 +247,7 @@ fn hourly(sheet: Worksheet, sounding: Sounding) -> List<HourForecast> {
 // The temperature changes evenly between two hours that were entered. Before the first and after
 // the last, there's none.
 pub fn ground_temperature(sheet: Worksheet, minute: Minute) -> Temperature? {
+  claim never panics
   claim if minute % 60 == 0 and sheet.ground_temperatures[minute / 60] is some(entered) {
     result == some(entered)
   }
@@ -224,10 +306,28 @@ fn between(from: Temperature, to: Temperature, elapsed: Minute, duration: Minute
   from + ((to - from) * elapsed).div(duration, :floor)
 }
 
-fn soaring(sheet: Worksheet, sounding: Sounding, cooler_by: Celsius) -> Soaring {
+fn soaring(sheet: Worksheet, sounding: Sounding, cooler_by: Cooling) -> Soaring {
+  claim sums_up(sheet, sounding, cooler_by, result)
+
   needed = sounding.ground() + working_depth
   var steps = List<(Minute, Bool)>()
   for minute in 0..hours_in_day * 60 by step_minutes {
+    invariant every step in steps {
+      step.0 < minute
+        and step.0 % 15 == 0
+        and ground_temperature(sheet, step.0) is not none
+        and lift_at(sheet, sounding, cooler_by, step.0)
+          == if step.1 { :enough } else { :too_little }
+    }
+
+    invariant every j in 0..steps.size {
+      every i in 0..j { steps[i].0 < steps[j].0 }
+    }
+
+    invariant every past in 0..minute by 15 {
+      ground_temperature(sheet, past) is none or any step in steps { step.0 == past }
+    }
+
     temperature = ground_temperature(sheet, minute) else continue
     is_soarable = match sounding.thermal(temperature - cooler_by, sheet.ceiling).usable {
       :absent => false

@@ -1,4 +1,4 @@
-import ./samples { sheet_of, summer_day }
+import ./samples { Weather, sheet_of, summer_day }
 import ./worksheet { Level }
 
 const ground = Level { height: 0, temperature: 10, dew_point: -20 }
@@ -80,6 +80,90 @@ test "readings that end too low can't tell whether the day starts" {
   expect even_air([(12, 11)], highest: 200).expected.soaring is :impossible
 }
 
+test "a day needs 300 m below the ceiling, however high the bubble goes" {
+  expect even_air([(12, 25)], ceiling: 200).expected
+    == Outlook { soaring: :impossible, best: :at(200) }
+  expect even_air([(12, 25)], ceiling: 299).cooler.soaring is :impossible
+  expect even_air([(12, 25)], ceiling: 300).cooler.soaring is :possible(_)
+}
+
 test "the coldest temperature has a cooler day too" {
   expect even_air([(12, -100)]).cooler == Outlook { soaring: :impossible, best: :absent }
+}
+
+// The rest is a plain model of the start and the end. It never works out a top, and only asks
+// whether anything stops the bubble in its first 300 m. It counts in metres and hundredths of a
+// degree.
+
+// The ground's temperature at each quarter hour that has one.
+fn quarter_hours(sheet: Worksheet) -> List<(Int, Int)> {
+  var quarters = List<(Int, Int)>()
+  for hour, entered in sheet.ground_temperatures {
+    to = (entered else continue).units
+    (since, from) = quarters.last() else (hour * 60, to)
+    for minute in since + 15..hour * 60 by 15 {
+      quarters.push((minute, from + ((to - from) * (minute - since)).floor_div(hour * 60 - since)))
+    }
+
+    quarters.push((hour * 60, to))
+  }
+
+  quarters
+}
+
+// Returns none if the readings end before that's settled.
+fn climbs_300_metres(sheet: Worksheet, start: Int) -> Bool? {
+  site = sheet.levels[0]
+  air = sheet.levels.filter_map(level => {
+    ((level.height - site.height).to_int(:floor), (try level.temperature).units)
+  })
+
+  if sheet.ceiling is some(ceiling) and ceiling < site.height + 300 { return false }
+  spread = start - (site.dew_point else panic("there's a forecast")).units
+  if spread * 125 <= min(air[air.size - 1].0, 299) * 100 { return false }
+  for index, (high, high_air) in air {
+    if high < 300 {
+      if (start - high_air) * 100 <= high * 98 { return false }
+    } else {
+      (low, low_air) = air[index - 1]
+      return spread * 125 >= 300 * 100
+        and (start - 294) * (high - low) >= low_air * (high - 300) + high_air * (300 - low)
+    }
+  }
+
+  none
+}
+
+fn plain_soaring(sheet: Worksheet, cooler_by: Int) -> Soaring {
+  quarters = quarter_hours(sheet)
+  var good = List<Int>()
+  for (minute, temperature) in quarters {
+    climbs = climbs_300_metres(sheet, temperature - cooler_by) else return :unknown
+    if climbs { good.push(minute) }
+  }
+
+  start = good.min() else return :impossible
+  end = good[good.size - 1]
+  :possible(Window {
+    start,
+    end,
+    is_start_open: start == quarters[0].0,
+    is_end_open: end == quarters[quarters.size - 1].0,
+    has_break: good.size != (end - start) / 15 + 1,
+  })
+}
+
+test "the start and the end agree with a plain model" (weather: Weather) {
+  sheet = weather.sheet()
+  day = make(sheet)
+  expect day.expected.soaring == plain_soaring(sheet, 0)
+  expect day.cooler.soaring == plain_soaring(sheet, 200)
+}
+
+test "a cooler day never starts sooner or ends later" (weather: Weather) {
+  day = make(weather.sheet())
+  if day.cooler.soaring is :possible(cooler) {
+    expect day.expected.soaring is :possible(expected)
+      and expected.start <= cooler.start <= cooler.end <= expected.end
+  }
 }

@@ -1,5 +1,5 @@
 // Worksheets that the tests of several modules share.
-import ./units { Height, Temperature }
+import ./units { Celsius, Height, Metres, Temperature }
 import ./worksheet { Hour, Level, Worksheet }
 
 pub fn sheet_of(
@@ -30,4 +30,42 @@ pub fn summer_day() -> Worksheet {
     [(9, 14), (12, 21), (15, 24), (19, 16)],
     ceiling: 1800,
   )
+}
+
+type Site = Int where -450 <= it <= 1500
+type Gap = Int where 1 <= it <= 900
+type Change = Celsius where -9 <= it <= 2
+type Spread = Celsius where -1 <= it <= 12
+type Warming = Celsius where -1 <= it <= 14
+type Headroom = Int where -50 <= it <= 2500
+
+// A generated day that's close to a real one, so that the top, the cloud and the ceiling all
+// compete.
+pub type Weather {
+  ground: Site,
+  spread: Spread,
+  first_layer: (Gap, Change),
+  other_layers: List<(Gap, Change)>,
+  first_hour: (Hour, Warming),
+  other_hours: List<(Hour, Warming)>,
+  headroom: Headroom?,
+}
+
+pub fn Weather.sheet(self) -> Worksheet {
+  morning: Temperature = 12
+  var height: Height = Metres(@ground), temperature = morning
+  var levels: List<Level> = [Level { height, temperature, dew_point: morning - @spread }]
+  for (gap, change) in [@first_layer] + @other_layers.first_items(5) {
+    height += Metres(gap)
+    temperature += change
+    levels.push(Level { height, temperature })
+  }
+
+  var hours = List<(Hour, Temperature)>()
+  for (hour, warming) in [@first_hour] + @other_hours.first_items(4) {
+    hours.push((hour, morning + warming))
+  }
+
+  ceiling: Height? = if @headroom is some(room) { Metres(@ground + room) } else { none }
+  sheet_of(levels, hours, ceiling)
 }
