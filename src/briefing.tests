@@ -1,4 +1,7 @@
-import ./samples { sheet_of, summer_day }
+import ./samples {
+  Weather, height_symbol, printed_estimate, printed_height, printed_temperature, sheet_of,
+  summer_day,
+}
 import ./units
 
 fn briefing_of(sheet: Worksheet, units: Units = :metric) -> Text {
@@ -54,6 +57,11 @@ test "the briefing is in the units that are shown" {
   text = briefing_of(summer_day(), :us)
   expect text.contains("3.6 °F cooler  11:00 to 17:30, usable to 5413 ft")
   expect row_at(text, "15:00") == "15:00 75.2 7348 6233 5905 airspace 260/11 5413 -492"
+  expect text.contains("Expected       10:15 to 18:30, usable to 5905 ft")
+  expect text.contains("the ground is at 492 ft.")
+  expect row_at(text, "        ") == "°F ft ft ft kt ft ft"
+  expect row_at(text, "    ft") == "ft °F °F ° kt"
+  expect row_at(text, "  9842") == "9842 35.6 10.4 280 24"
   expect text.contains("at least 984 ft above the ground")
 }
 
@@ -139,5 +147,28 @@ test "the printed heights keep their limits, in every unit" (
     expect cloud == "none" or rank(usable) <= rank(cloud)
     if printed_ceiling is some(limit) and usable != "unknown" { expect rank(usable) <= limit }
     if printed_ceiling is some(limit) and usable == "unknown" { expect limit >= highest }
+  }
+}
+
+test "the briefing gives each hour's forecast, in the units that it names" (
+  weather: Weather,
+  shown_in: Units,
+) {
+  text = briefing_of(weather.sheet(), shown_in)
+  day = forecast.make(weather.sheet())
+  [_, symbols, ..] =
+    (text.cut_text("HOUR BY HOUR\n").1 else "").lines() else panic("there's no table")
+  expect symbols.words().filter(word => word == height_symbol(shown_in)).size == 5
+
+  for row in day.hours {
+    line = row_at(text, "{row.hour.zero_pad(2)}:00")
+    cells = line.words().filter(word => word is not "top" | "cloud" | "airspace")
+    heights = [row.expected.top, row.expected.cloud_base, row.expected.usable, row.cooler.usable]
+    expect cells[1] == printed_temperature(row.temperature, shown_in)
+    expect cells[2..6].join(" ")
+      == heights.map(height => printed_estimate(height, shown_in, "none", "unknown")).join(" ")
+    if row.expected.usable is :at(_) and row.cooler.usable is :at(_) {
+      expect cells[6] == "{rank(cells[5]) - rank(cells[4])}"
+    }
   }
 }

@@ -4,10 +4,15 @@ import ./samples { sheet_of, summer_day }
 // The size that the chart has on a screen of 80 by 24.
 const usual_size = (35, 11)
 
-fn chart_of(sheet: Worksheet, hour: Hour? = none, size: (Int, Int) = usual_size) -> Text {
+fn chart_of(
+  sheet: Worksheet,
+  hour: Hour? = none,
+  size: (Int, Int) = usual_size,
+  units: Units = :metric,
+) -> Text {
   var frame = Frame.new(size)
   day: Forecast? = forecast.make(sheet) catch _ { none }
-  draw(edit frame, sheet, day, hour, :metric)
+  draw(edit frame, sheet, day, hour, units)
   frame.text()
 }
 
@@ -25,6 +30,24 @@ test "the chart of a summer day at noon" {
     "  150┤              ⢣⢀⠎  ⠈⠢⡀   ↗  5",
     "       -10    0    10    20      °C",
   ]
+}
+
+test "the axes are in the units that are shown" {
+  lines = chart_of(summer_day(), 12, units: :us).lines()
+  expect lines[0].ends_with(" kt")
+  expect lines[1].starts_with(" 9842┤") and lines[1].ends_with("→ 24")
+  expect lines[10].words().list() == ["14", "32", "50", "68", "°F"]
+}
+
+test "the bubble isn't drawn above the highest temperature, though the chart goes on" {
+  levels = [
+    Level { height: 0, temperature: 10, dew_point: -20 },
+    Level { height: 500, temperature: 8 },
+    Level { height: 2000, wind_speed: 30 },
+  ]
+
+  (above, rest) = chart_of(sheet_of(levels, [(12, 25)])).cut_text("  500┤")
+  expect rest is not none and not above.char_list().any(char => char is '⠁'..='⣿')
 }
 
 test "every kind of edit changes the chart" {

@@ -1,5 +1,6 @@
 // Worksheets that the tests of several modules share.
-import ./units { Celsius, Height, Metres, Temperature }
+import ./bubble { Estimate }
+import ./units { Celsius, Height, Metres, Temperature, Units }
 import ./worksheet { Hour, Level, Worksheet }
 
 pub fn sheet_of(
@@ -68,4 +69,28 @@ pub fn Weather.sheet(self) -> Worksheet {
 
   ceiling: Height? = if @headroom is some(room) { Metres(@ground + room) } else { none }
   sheet_of(levels, hours, ceiling)
+}
+
+// The rest says how numbers should be printed, without using the program's own conversions.
+
+pub fn height_symbol(units: Units) -> Str {
+  if units is :metric { "m" } else { "ft" }
+}
+
+pub fn printed_height(height: Height, units: Units) -> Text {
+  "{height.units.floor_div(if units is :metric { 10_000 } else { 3048 })}"
+}
+
+pub fn printed_estimate(estimate: Estimate, units: Units, absent: Str, unknown: Str) -> Text {
+  match estimate {
+    :absent => absent
+    :at(height) => printed_height(height, units)
+    :unknown => unknown
+  }
+}
+
+pub fn printed_temperature(temperature: Temperature, units: Units) -> Text {
+  thousandths = if units is :us { temperature.units * 18 + 32_000 } else { temperature.units * 10 }
+  tenths = (thousandths + 50).floor_div(100)
+  "{if tenths < 0 { "-" } else { "" }}{tenths.abs() / 10}.{tenths.abs() % 10}"
 }

@@ -1,7 +1,10 @@
 // A Session runs the view with no terminal.
 import system { FakeDisk }
 import time
-import ./samples { summer_day }
+import ./samples {
+  Weather, height_symbol, printed_estimate, printed_height, printed_temperature, summer_day,
+}
+import ./units { Units }
 
 with Fs, Disk, FileInfo, FileControl = FakeDisk.new()
 
@@ -74,6 +77,72 @@ test "u changes what's shown, and not what's stored" {
   expect frame_after(edit form, "uu").text().contains("Ground     492   53.6   50.0    240      3")
   expect form.sheet == summer_day()
   expect screen_after("uuu") == screen_after("")
+}
+
+test "u switches every number on the screen, along with its heading" {
+  screen = screen_after("uu")
+  for text in [
+    "Expected       10:15 to 18:30, usable to 5905 ft",
+    "3.6 °F cooler  11:00 to 17:30, usable to 5413 ft",
+    "Readings, in ft above sea level",
+    "Height Air °F Dew °F   From     kt",
+    "Ceiling   5905",
+    "9842   35.6   10.4    280     24",
+    "The day, in ft above sea level (? is unknown: above 9842 ft)",
+    "Ground °F   57.2  61.4  65.6  69.8",
+    "Top          915  1407  2702  5237",
+    "Cloud base     -     -     -  5003",
+    "Usable       915  1407  2702  5003",
+    "If cooler      -   984  1477  2995",
+    "9842┤",
+  ] {
+    expect screen.contains(text)
+  }
+}
+
+// What's under this hour in the table of the day, from its time down.
+fn column_at(screen: Str, hour: Hour) -> List<Text> {
+  lines = screen.lines()
+  first = lines.find_where(line => line.starts_with("│Time")) else panic("there's no table")
+  time = "{hour.zero_pad(2)}:00"
+  left_edge = lines[first].cut_text(time).0.char_count() - 1
+  lines[first..first + 6].map(line => {
+    line.char_list()[left_edge..left_edge + 6].map(char => "{char}").join("").replace(" ", "")
+  })
+}
+
+test "the screen gives each hour's forecast, in the units that it names" (
+  weather: Weather,
+  units: Units,
+) {
+  var form = Form.new(weather.sheet(), units)
+  screen = frame_after(edit form, "", (160, 24)).text()  // This is wide enough for every hour.
+  day = forecast.make(form.sheet)
+  symbol = height_symbol(units)
+  highest = printed_height(form.sheet.levels[form.sheet.levels.size - 1].height, units)
+  expect screen.contains(
+    "The day, in {symbol} above sea level (? is unknown: above {highest} {symbol})"
+  )
+
+  for hour in 0..24 {
+    shown = column_at(screen, hour)
+    row = day.hours.first_where(each_row => each_row.hour == hour) else {
+      expect shown[1..] == ["·", "", "", "", ""]
+      continue
+    }
+
+    heights = [row.expected.top, row.expected.cloud_base, row.expected.usable, row.cooler.usable]
+    expect shown[1] == printed_temperature(row.temperature, units)
+    expect shown[2..] == heights.map(height => printed_estimate(height, units, "-", "?"))
+  }
+
+  for (line, summary) in [(screen.lines()[1], day.expected), (screen.lines()[2], day.cooler)] {
+    expect line.trim_end().ends_with(match summary.best {
+      :absent => "no usable lift"
+      :at(best) => "usable to {printed_height(best, units)} {symbol}"
+      :unknown => "height unknown"
+    })
+  }
 }
 
 test "a slip in a number is refused, and isn't taken for another number or a command" {
