@@ -70,9 +70,20 @@ pub fn Cell.store(self, edit sheet: Worksheet, typed: Str, units: Units) -> Cell
     succeeds and sheet.ground_temperatures[hour] == some(temperature)
   }
 
+  claim if self is :ceiling and units.read_height(typed) fails { fails }
+  claim if self is :hour(_) and units.read_temperature(typed) fails { fails }
+
+  // A row may move, and the other rows stay as they were.
   claim if succeeds and self is :level(row, column) {
     result is :level(moved, _)
       and sheet.levels[moved] == column.with_value((old sheet.levels)[row], typed, units)
+      and sheet.levels.without(moved) == (old sheet.levels).without(row)
+  }
+
+  claim if succeeds and self is :new_level {
+    result is :level(added, _)
+      and sheet.levels[added] == Level { height: units.read_height(typed) }
+      and sheet.levels.without(added) == old sheet.levels
   }
 
   {
@@ -98,6 +109,19 @@ pub fn Cell.store(self, edit sheet: Worksheet, typed: Str, units: Units) -> Cell
 }
 
 fn Column.with_value(self, level: Level, typed: Str, units: Units) -> Level {
+  claim if succeeds { @is_only_change(level, result) }
+  claim if succeeds and self is :height { result.height == units.read_height(typed) }
+  claim if succeeds and self is :temperature {
+    result.temperature == some(units.read_temperature(typed))
+  }
+
+  claim if succeeds and self is :dew_point {
+    result.dew_point == some(units.read_temperature(typed))
+  }
+
+  claim if succeeds and self is :wind_from { result.wind_from == some(read_bearing(typed)) }
+  claim if succeeds and self is :wind_speed { result.wind_speed == some(units.read_speed(typed)) }
+
   match self {
     :height => Level { ..level, height: units.read_height(typed) }
     :temperature => Level { ..level, temperature: units.read_temperature(typed) }
@@ -107,8 +131,33 @@ fn Column.with_value(self, level: Level, typed: Str, units: Units) -> Level {
   }
 }
 
+// The two levels differ in this column at most.
+spec fn Column.is_only_change(self, before: Level, after: Level) -> Bool {
+  (self is :height or after.height == before.height)
+    and (self is :temperature or after.temperature == before.temperature)
+    and (self is :dew_point or after.dew_point == before.dew_point)
+    and (self is :wind_from or after.wind_from == before.wind_from)
+    and (self is :wind_speed or after.wind_speed == before.wind_speed)
+}
+
 // Blanks the cell, and returns the one that's in its place. Erasing a height removes its row.
 pub fn Cell.erase(self, edit sheet: Worksheet) -> Cell {
+  // **Nothing else is erased.**
+  claim if fails { sheet == old sheet }
+  claim sheet.ceiling == if self is :ceiling { none } else { old sheet.ceiling }
+  claim every hour in 0..hours_in_day {
+    sheet.ground_temperatures[hour]
+      == if self == :hour(hour) { none } else { (old sheet.ground_temperatures)[hour] }
+  }
+
+  claim match self {
+    :level(row, :height) => fails or sheet.levels == (old sheet.levels).without(row)
+    :level(row, column) => succeeds
+      and sheet.levels.without(row) == (old sheet.levels).without(row)
+      and column.is_only_change((old sheet.levels)[row], sheet.levels[row])
+    :ceiling | :new_level | :hour(_) => succeeds and sheet.levels == old sheet.levels
+  }
+
   match self {
     :ceiling => sheet.ceiling = none
     :level(row, column) => {

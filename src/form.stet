@@ -45,6 +45,16 @@ pub fn Form.apply(edit self, action: Action) {
   claim if action is :move(_) and (old @entry).is_empty() { @sheet == old @sheet }
   claim if action is :type_char(_) | :backspace | :cancel { @sheet == old @sheet }
 
+  // **A number is never dropped on the way out of its cell.** It's stored, or it stays with a
+  // reason.
+  claim if action is :move(_) and (old self).with_entry() returns stored {
+    @sheet == stored and @entry.is_empty() and @refusal is none
+  }
+
+  claim if action is :move(_) and (old self).with_entry() fails refusal {
+    @sheet == old @sheet and @entry == old @entry and @refusal == some(refusal.message)
+  }
+
   @refusal = none
   match action {
     :type_char(char) => @entry.push_char(char)
@@ -60,11 +70,12 @@ pub fn Form.apply(edit self, action: Action) {
 // The worksheet as it would be if the entry were stored now, so that the forecast can follow each
 // key. While the entry would be refused, it's the stored worksheet.
 pub fn Form.preview(self) -> Worksheet {
-  var draft = copy @sheet
-  if not @entry.is_empty() {
-    _ = @cursor.store(edit draft, @entry, @units) catch _ { return @sheet }
-  }
+  @with_entry() catch _refusal { @sheet }
+}
 
+fn Form.with_entry(self) -> Worksheet {
+  var draft = copy @sheet
+  if not @entry.is_empty() { _ = @cursor.store(edit draft, @entry, @units) }
   draft
 }
 

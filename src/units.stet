@@ -94,12 +94,38 @@ fn Units.temperature_of(self, degrees: Degrees) -> Temperature? {
 fn nearest(dividend: Int, divisor: Int) -> Int { (2 * dividend + divisor).floor_div(2 * divisor) }
 
 pub fn Units.read_height(self, text: Str) -> Height {
+  // It's the number that was typed, in metres or feet, and any that's in range is accepted.
+  claim if parsed_int(text) is some(whole) and -5_000_000 <= @exact_height(whole) <= 200_000_000 {
+    succeeds and result.units == @exact_height(whole)
+  } else {
+    fails
+  }
+
   if text.to_int() is some(whole) and @height_of(whole) is some(height) { return height }
   low = min_height.units.ceil_div(@height_unit().units)
   fail Unreadable { expected: "a whole number from {low} to {@height_with_unit(max_height)}" }
 }
 
+// In tenths of a millimetre.
+spec fn Units.exact_height(self, whole: Int) -> Int {
+  whole * if self is :metric { 10_000 } else { 3048 }
+}
+
 pub fn Units.read_temperature(self, text: Str) -> Temperature {
+  // Celsius is stored exactly, and Fahrenheit to within half of 0.01 °C.
+  claim if succeeds {
+    Degrees.read(text) is some(typed)
+      and if self is :us {
+        -4 <= result.units * 9 - (typed.units - 320) * 50 <= 4
+      } else {
+        result.units == typed.units * 10
+      }
+  }
+
+  claim succeeds
+    == (Degrees.read(text) is some(typed)
+      and if self is :us { -148 <= typed <= 140 } else { -100 <= typed <= 60 })
+
   if Degrees.read(text) is some(degrees) and @temperature_of(degrees) is some(temperature) {
     return temperature
   }
@@ -109,12 +135,29 @@ pub fn Units.read_temperature(self, text: Str) -> Temperature {
 }
 
 pub fn Units.read_speed(self, text: Str) -> Speed {
+  claim if parsed_int(text) is some(whole) and 0 <= @exact_speed(whole) <= 500_000 {
+    succeeds and result.units == @exact_speed(whole)
+  } else {
+    fails
+  }
+
   if text.to_int() is some(whole) and @speed_of(whole) is some(speed) { return speed }
   high = max_speed.units / @speed_unit().units
   fail Unreadable { expected: "a whole number from 0 to {high} {@speed_symbol}" }
 }
 
+// In metres an hour.
+spec fn Units.exact_speed(self, whole: Int) -> Int {
+  whole * if self is :metric { 1000 } else { 1852 }
+}
+
 pub fn read_bearing(text: Str) -> Bearing {
+  claim if parsed_int(text) is some(whole) and 0 <= whole <= 360 {
+    succeeds and result == whole
+  } else {
+    fails
+  }
+
   if text.to_int() is some(whole) and Bearing.of(whole) is some(bearing) { return bearing }
   fail Unreadable { expected: "a whole number from 0 to 360" }
 }

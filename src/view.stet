@@ -47,6 +47,9 @@ pub fn show(edit app: App) {
 // Returns false for an event that's left to the widgets, such as an arrow that scrolls the
 // briefing.
 fn App.handle(edit self, event: Event) -> Bool {
+  claim if event is :key(:char('u'), _) { @form.sheet == old @form.sheet }
+  claim if old @is_reading_briefing { @form.sheet == old @form.sheet }
+
   @notice = none
   if action_for(event, not @form.entry.is_empty()) is some(action)
       and (action is :switch_units or not @is_reading_briefing) {
