@@ -38,10 +38,12 @@
   ground can't be removed before the others.
 - Once a number is begun, every character goes into it, so letters aren't commands until it's stored
   or canceled. Ctrl-C or a signal drops a half-typed number, and saves the rest.
-- An edit is saved within 200 ms. A failed save is shown and tried again. If it still fails at the
-  end, the worksheet is printed and the exit code is 1.
+- An edit is saved within 200 ms. A failed save is shown and tried again, even if the edit is undone,
+  since it may have replaced the file. If it still fails at the end, the worksheet is printed and the
+  exit code is 1.
 - The briefing is saved only by `s`, in the units on the screen, and replaces that day's earlier one.
-  If it no longer matches the worksheet, the title says so, and so does a message at the end.
+  If it no longer matches the worksheet, or a failed save may have changed it, the title says that
+  it's out of date, and so does a message at the end.
 - The display units carry over to the next day, in the folder's settings.json. Nothing else does.
 - Undo goes back as far as the start of this run.
 - Only one copy of the program can use a folder at a time.

@@ -18,6 +18,10 @@ pub type Archive {
   pub readonly sheet: Worksheet,
   pub readonly units: Units,
   briefing_text: Text?,
+  // A save that fails may still have replaced its file. Until one succeeds, it may hold either.
+  is_sheet_in_doubt: Bool = false,
+  are_units_in_doubt: Bool = false,
+  is_briefing_in_doubt: Bool = false,
   // Why the latest autosave failed, if it did.
   pub readonly autosave_failure: Text? = none,
 }
@@ -49,19 +53,29 @@ fn load<T: Json + Owned>(folder: Path, name: Str) -> T? {
 }
 
 pub fn Archive.holds(self, sheet: Worksheet, units: Units) -> Bool {
-  sheet == @sheet and units == @units
+  @holds_sheet(sheet) and @holds_units(units)
 }
+
+pub fn Archive.holds_sheet(self, sheet: Worksheet) -> Bool {
+  sheet == @sheet and not @is_sheet_in_doubt
+}
+
+fn Archive.holds_units(self, units: Units) -> Bool { units == @units and not @are_units_in_doubt }
 
 // Writes whichever of the two has changed.
 pub fn Archive.save(edit self, sheet: Worksheet, units: Units) {
-  if sheet != @sheet {
+  if not @holds_sheet(sheet) {
+    @is_sheet_in_doubt = true
     io.save("{@folder}/{sheet_name(@date)}", sheet_file(sheet))
     @sheet = sheet
+    @is_sheet_in_doubt = false
   }
 
-  if units != @units {
+  if not @holds_units(units) {
+    @are_units_in_doubt = true
     io.save("{@folder}/{settings_name}", json.encode(Settings { units }) + "\n")
     @units = units
+    @are_units_in_doubt = false
   }
 }
 
@@ -74,8 +88,10 @@ pub fn Archive.autosave(edit self, sheet: Worksheet, units: Units) {
 // Fails with what's missing if there's no forecast yet.
 pub fn Archive.save_briefing(edit self, sheet: Worksheet, units: Units) {
   text = briefing.write(@date, sheet, units)
+  if @briefing_text != text { @is_briefing_in_doubt = true }
   io.save("{@folder}/{briefing_name(@date)}", text)
   @briefing_text = text
+  @is_briefing_in_doubt = false
 }
 
 pub type BriefingState = unsaved | current | out_of_date
@@ -83,6 +99,7 @@ pub type BriefingState = unsaved | current | out_of_date
 // A briefing that was saved in other units is still current.
 pub fn Archive.briefing_state(self, sheet: Worksheet) -> BriefingState {
   saved = @briefing_text else return :unsaved
+  if @is_briefing_in_doubt { return :out_of_date }
   for units in Units.all {
     text = briefing.write(@date, sheet, units) catch _missing { break }
     if text == saved { return :current }

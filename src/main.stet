@@ -81,7 +81,9 @@ fn run_on_screen(edit app: App) -> ui.Ending {
 
 fn save_at_exit(edit app: App) {
   app.archive.save(app.form.sheet, app.form.units) catch e {
-    if app.archive.sheet == app.form.sheet { fail Failure { message: "can't save the units: {e}" } }
+    if app.archive.holds_sheet(app.form.sheet) {
+      fail Failure { message: "can't save the units: {e}" }
+    }
 
     Console.print(archive.sheet_file(app.form.sheet))
     fail Failure { message: "can't save the worksheet, so it's printed above: {e}" }

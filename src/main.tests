@@ -93,6 +93,31 @@ test "whatever fails during a save, the worksheet is the old one or the new one"
   })
 }
 
+test "whatever fails, a clean exit means that the file has what was on the form" with scenarios {
+  (keys, ground) = each(("q", 175), ("zq", 150))
+  with_summer_day(() => {
+    exit_code = simulate(() => {
+      app = start_command(arguments, has_terminal: true)
+      app.type_text("175\r")
+      wait(300ms)  // That's time for one autosave, and not for a second try.
+      app.type_text(keys)
+      app.wait_for_exit(1m)
+    })
+
+    power_loss()
+    if exit_code == 0 { expect saved_ground() == units.Metres(ground) }
+  })
+}
+
+test "the last edit is saved when the input ends" with scenarios {
+  with_summer_day(() => {
+    app = launch()
+    press(app, "175\r", "Ground     175")
+    app.close_input()
+    expect app.wait_for_exit(1s) == 130 and saved_ground() == 175
+  })
+}
+
 test "the last edit is saved at Ctrl-C, which isn't a success" with scenarios {
   with_summer_day(() => {
     app = launch()
@@ -119,6 +144,46 @@ test "a save that fails is shown, and is tried again" with scenarios {
 
     set_disk_fault(:ok)
     expect becomes_true(1s, () => saved_ground() == 175 and not screen(app).contains("Not saved"))
+  })
+}
+
+// A save syncs the new file, renames it and syncs the folder. So it can fail with the file
+// replaced.
+test "an edit that's undone after a failed save doesn't come back" with scenarios {
+  with_summer_day(() => {
+    app = launch()
+    set_disk_fault(:error_after(each(0, 1)))
+    press(app, "175\r", "Not saved")
+    press(app, "z", "Ground     150")
+    set_disk_fault(:ok)
+    quit(app)
+    expect saved_ground() == 150
+  })
+}
+
+test "nor do units that were switched back" with scenarios {
+  with_summer_day(() => {
+    app = launch()
+    set_disk_fault(:error_after(1))
+    press(app, "u", "Not saved")
+    press(app, "uu", "Readings, in m ")
+    set_disk_fault(:ok)
+    quit(app)
+    expect screen(launch()).contains("Readings, in m ")
+  })
+}
+
+test "a briefing isn't called saved when a failed save may have replaced it" with scenarios {
+  with_summer_day(() => {
+    app = launch()
+    press(app, "s", "briefing saved")
+    set_disk_fault(:error_after(1))
+    press(app, "\x1b[A2500\rs", "Briefing not saved: ")
+    set_disk_fault(:ok)
+    press(app, "z", "usable to 1800 m")
+    expect read_file(briefing_path) is some(text) and text.contains("usable to 1900 m")
+    expect not screen(app).contains("briefing saved")
+    press(app, "s", "briefing saved")
   })
 }
 
