@@ -31,6 +31,8 @@ pub data Damaged { name: Text, error: json.Error }
 // A missing file is a blank one. Any other that can't be read is a failure, so that it isn't
 // overwritten.
 pub fn Archive.open(folder: Path, date: time.Date) -> Archive {
+  claim never uses files except [files.read]
+
   sheet = load<Worksheet>(folder, sheet_name(date)) else Worksheet.new()
   settings = load<Settings>(folder, settings_name) else Settings { units: :metric }
   briefing_text = read(folder, briefing_name(date)).map(bytes => bytes.utf8_lossy())
@@ -44,10 +46,14 @@ fn sheet_name(date: time.Date) -> Text { "{date}.json" }
 pub fn briefing_name(date: time.Date) -> Text { "{date}.txt" }
 
 fn read(folder: Path, name: Str) -> List<u8>? {
+  claim if succeeds and result is none { io.read failed io.Error { reason: :missing, .. } }
+
   io.read("{folder}/{name}") catch io.Error { reason: :missing, .. } { none }
 }
 
 fn load<T: Json + Owned>(folder: Path, name: Str) -> T? {
+  claim if succeeds and result is none { read returned none }
+
   bytes = try read(folder, name)
   json.decode_saved<T>(bytes) catch error { fail Damaged { name, error } }
 }
@@ -64,6 +70,14 @@ fn Archive.holds_units(self, units: Units) -> Bool { units == @units and not @ar
 
 // Writes whichever of the two has changed.
 pub fn Archive.save(edit self, sheet: Worksheet, units: Units) {
+  // **A worksheet only counts as saved once it has been written.**
+  claim if succeeds { @holds(sheet, units) }
+  claim if @holds_sheet(sheet) and not (old self).holds_sheet(sheet) {
+    any io.save(_, contents, is_durable) returned _ {
+      contents == sheet_file(sheet).bytes and is_durable
+    }
+  }
+
   if not @holds_sheet(sheet) {
     @is_sheet_in_doubt = true
     io.save("{@folder}/{sheet_name(@date)}", sheet_file(sheet))

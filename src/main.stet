@@ -12,6 +12,10 @@ import extra/term_ui as ui
 import ./archive { Archive, Damaged }
 import ./view { App }
 
+// **Nothing is written until the folder is locked, and the day's files have been read.**
+claim before io.save(_, _, _) { io.lock returned _ and Archive.open returned _ }
+claim never uses files except [files.read, io.make_folders, io.lock, io.save]
+
 // Forecasts the day's thermals from the morning's readings.
 data Options {
   folder: cli.File?,  // where worksheets and briefings are kept (default: worksheets)
@@ -80,6 +84,11 @@ fn run_on_screen(edit app: App) -> ui.Ending {
 }
 
 fn save_at_exit(edit app: App) {
+  // **The worksheet is saved, or else it's printed.**
+  claim app.form.sheet == old app.form.sheet
+  claim app.archive.holds_sheet(app.form.sheet)
+    or (fails and any Console.print(text) returned _ { text == archive.sheet_file(app.form.sheet) })
+
   app.archive.save(app.form.sheet, app.form.units) catch e {
     if app.archive.holds_sheet(app.form.sheet) {
       fail Failure { message: "can't save the units: {e}" }
@@ -91,11 +100,20 @@ fn save_at_exit(edit app: App) {
 }
 
 fn run(options: Options) -> ui.Ending {
+  // However the screen ends, the worksheet is saved afterwards, and a failure there is reported.
+  claim after run_on_screen(_) returned _ { save_at_exit called }
+  claim after run_on_screen(_) failed _ { save_at_exit called }
+  claim if succeeds { save_at_exit returned _ }
+
   folder: Path = if options.folder is some(given) { given.path() } else { "worksheets" }
   date = options.date else today()
   _lock = lock_folder(folder)
   var app = open(folder, date)
-  ending = run_on_screen(edit app)
+  ending = run_on_screen(edit app) catch failure {
+    save_at_exit(edit app)
+    fail failure
+  }
+
   save_at_exit(edit app)
   if app.archive.briefing_state(app.form.sheet) is :out_of_date {
     io.print_error("thermal: {archive.briefing_name(date)} doesn't match the worksheet any more")

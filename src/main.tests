@@ -2,8 +2,8 @@
 import json
 import extra/tui
 import server/scenarios {
-  HostProcess, becomes_true, power_loss, read_file, run_command, set_disk_fault, start_command,
-  wait, write_file,
+  HostProcess, becomes_true, main_host, power_loss, read_file, run_command, set_disk_fault,
+  start_command, wait, write_file,
 }
 import ./samples { summer_day }
 import ./worksheet { Worksheet }
@@ -258,6 +258,29 @@ test "a damaged worksheet is reported, and left alone" with scenarios {
     result = run_command(arguments)
     expect result.exit_code == 1 and result.stderr.contains(`"2027-06-12.json" is damaged`)
     expect read_file(sheet_path) == damaged
+  })
+}
+
+test "a file that can't be read isn't taken for a blank one" with scenarios {
+  path = each(sheet_path, briefing_path, "days/settings.json")
+  with_summer_day(() => {
+    if path != sheet_path { write_file(path, `{"units":"metric"}`) }
+    before = read_file(path)
+    main_host().edit_disk(disk => disk.denied = [path])
+    result = run_command(arguments)
+    expect result.exit_code == 1 and result.stderr.contains("can't read")
+
+    main_host().edit_disk(disk => disk.denied = [])
+    expect read_file(path) == before
+  })
+}
+
+test "damaged settings are reported, and left alone" with scenarios {
+  with_summer_day(() => {
+    write_file("days/settings.json", `{"units":"furlongs"}`)
+    result = run_command(arguments)
+    expect result.exit_code == 1 and result.stderr.contains("is damaged")
+    expect read_file("days/settings.json") == `{"units":"furlongs"}`
   })
 }
 
