@@ -78,6 +78,19 @@ test "heights above the highest reading are marked unknown" {
   expect text.contains("Caution: No airspace ceiling was entered.")
 }
 
+test "the wind is the strongest up to the usable height, and airspace is named in a tie" {
+  levels = [
+    Level { height: 0, temperature: 10, dew_point: 12, wind_speed: 10 },
+    Level { height: 500, wind_from: 90, wind_speed: 40 },
+    Level { height: 800, wind_speed: 20 },
+    Level { height: 2000, temperature: 5, wind_speed: 90 },
+  ]
+
+  text = briefing_of(sheet_of(levels, [(11, 16), (12, 20)], ceiling: 1000))
+  expect row_at(text, "11:00").contains("500 500 cloud 090/40")
+  expect row_at(text, "12:00").contains("1000 1000 airspace 090/40")
+}
+
 test "there's no briefing without a forecast" { expect briefing_of(Worksheet.new()) fails :ground }
 
 test "the widest briefing fits in 80 columns" {

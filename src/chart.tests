@@ -79,6 +79,14 @@ test "a bubble that leaves the readings is marked" {
   expect chart_of(sheet_of(levels, [(12, 25)])).contains("bubble 12:00 ↑?")
 }
 
+test "the bubble is drawn to its top, through the ceiling" {
+  var open = summer_day(), closed = summer_day()
+  (open.ceiling, closed.ceiling) = (none, 150)
+
+  // The ceiling's own line is in row 9.
+  expect chart_of(closed, 15).lines()[..9] == chart_of(open, 15).lines()[..9]
+}
+
 test "a ceiling above the readings is pointed to" {
   var sheet = summer_day()
   sheet.ceiling = 3001

@@ -53,6 +53,7 @@ pub table Missing     | message: Str {
 }
 
 pub fn make(sheet: Worksheet) -> Forecast {
+  claim never panics
   claim succeeds
     == (has_sounding(sheet) and any entered in sheet.ground_temperatures { entered is not none })
 

@@ -59,7 +59,7 @@ test "the preview follows each key, and the worksheet doesn't" {
   expect form.preview() == summer_day()
   form.type_in("3")
   expect form.preview().levels[0].temperature == -3 and form.sheet == summer_day()
-  form.apply(each(Action.cancel, Action.erase))
+  form.apply(each(Action.cancel, Action.erase, Action.undo))
   expect form.preview() == summer_day() and form.entry.is_empty()
 }
 
@@ -115,4 +115,24 @@ test "every edit can be undone" (steps: List<Step>) {
 
   for _ in 0..=steps.size { form.apply(:undo) }
   expect form.sheet == summer_day()
+}
+
+test "undo goes back through each earlier worksheet in turn" (steps: List<Step>) {
+  var form = Form.new(summer_day(), :metric), earlier = List<Worksheet>()
+  for step in steps {
+    before = form.sheet
+    match step {
+      :digit(digit) => form.type_in("{digit},")
+      :act(:undo) => continue
+      :act(action) => form.apply(action)
+    }
+
+    if form.sheet != before { earlier.push(before) }
+  }
+
+  form.apply(:cancel)
+  for sheet in reverse earlier {
+    form.apply(:undo)
+    expect form.sheet == sheet
+  }
 }

@@ -58,6 +58,13 @@ test "today's worksheet is there again after a restart" with scenarios {
   })
 }
 
+test "today is the local date" with scenarios {
+  // The simulated clock starts at 09:00 UTC on 1 March.
+  scenarios.run(main, autostart: false, settings: ["TZ=HST10"], () => {
+    expect screen(launch("")).contains("for 2027-02-28")
+  })
+}
+
 test "switching units leaves the readings' file alone, and carries over to the next day"
     with scenarios {
   with_summer_day(() => {
@@ -77,6 +84,31 @@ test "an edit survives a power cut a moment later" with scenarios {
     wait(500ms)
     power_loss()
     expect saved_ground() == 175
+  })
+}
+
+test "an edit is saved within 200 ms, though the typing goes on" with scenarios {
+  with_summer_day(() => {
+    app = launch()
+    app.type_text("175\r")
+    for _ in 0..7 {
+      wait(30ms)
+      app.type_text("1\x7f")
+    }
+
+    expect saved_ground() == 175
+  })
+}
+
+test "a half-typed number is never saved" with scenarios {
+  with_summer_day(() => {
+    app = launch()
+    press(app, "175\r\x1b[D18", "Ground      18")
+    wait(500ms)
+    expect saved_ground() == 175
+
+    app.type_text("\x03")
+    expect app.wait_for_exit(1s) == 130 and saved_ground() == 175
   })
 }
 
@@ -139,7 +171,7 @@ test "a save that fails is shown, and is tried again" with scenarios {
   with_summer_day(() => {
     app = launch()
     set_disk_fault(:full)
-    press(app, "175\r", "Not saved")
+    press(app, "175\r" + each("", "b"), "Not saved")
     expect saved_ground() == 150
 
     set_disk_fault(:ok)
@@ -194,6 +226,23 @@ test "a worksheet that can't be saved is printed at the end" with scenarios {
     app.type_text("175\rq")
     expect app.wait_for_exit(1s) == 1
     expect app.terminal_output().contains(`"height": 175.0000`)
+  })
+}
+
+test "units that can't be saved are reported at the end" with scenarios {
+  with_summer_day(() => {
+    app = launch()
+    set_disk_fault(:full)
+    app.type_text("uq")
+    expect app.wait_for_exit(1s) == 1
+    expect (app.terminal_output() + app.stderr()).contains("can't save the units")
+  })
+}
+
+test "the briefing is saved in the units on the screen" with scenarios {
+  with_summer_day(() => {
+    press(launch(), "us", "briefing saved")
+    expect read_file(briefing_path) is some(text) and text.contains("usable to 5905 ft")
   })
 }
 

@@ -63,6 +63,15 @@ test "the forecast follows a number before it's stored" {
   expect screen_after("{up}1200\x7f").contains("no usable lift")
 }
 
+test "the chart follows a number before it's stored, and the hour that the cursor is on" {
+  expect screen_after("{down.repeat(4)}3500").contains("3500┤")
+  expect screen_after("\t{right}").contains("bubble 10:00")
+}
+
+test "a caution is in the units that are shown" {
+  expect screen_after("u{down}{right}x").contains("There's no temperature at 1640 ft")
+}
+
 test "heights above the highest reading are marked unknown" {
   screen = screen_after("{up}x{down.repeat(4)}xx")
   expect screen.contains("height unknown") and screen.contains("? is unknown: above 1000 m")
@@ -147,14 +156,28 @@ test "the screen gives each hour's forecast, in the units that it names" (
 
 test "a slip in a number is refused, and isn't taken for another number or a command" {
   var form = Form.new(summer_day(), :metric)
-  screen = frame_after(edit form, right + each("1,5", "1O", "12u", "1x", "−5", "1 2") + "\r").text()
+  screen = frame_after(
+    edit form,
+    right + each("1,5", ",5", "1O", "12u", "1x", "−5", "–5", "1 2") + "\r",
+  ).text()
   expect screen.contains("That has to be a number from -100.0 to 60.0 °C")
   expect form.sheet == summer_day() and form.units is :metric
 }
 
+test "a sign or a point at the start of a number is kept" {
+  (typed, shown) = each(("-5", "-5.0"), ("+5", "5.0"), (".5", "0.5"), ("-.5", "-0.5"))
+  expect cursor_after("{right}{typed}\r{left}") == shown
+}
+
+test "x and Delete blank a cell" { expect cursor_after(right + each("x", "\x1b[3~")) == "·" }
+
 test "z undoes an edit" { expect screen_after("{down}xz{up}") == screen_after("") }
 
 test "a pasted number is typed in" { expect cursor_after("\x1b[200~ 175\n\x1b[201~") == "175" }
+
+test "nothing is pasted into the form from behind the briefing" {
+  expect screen_after("b\x1b[200~175\x1b[201~b") == screen_after("")
+}
 
 test "the hours scroll to keep the cursor in sight" {
   expect cursor_after("\t{left.repeat(9)}7.5\r{left}") == "7.5"
