@@ -69,28 +69,58 @@ evenly between the heights and the hours that you enter, and never beyond them.
 
 ## What's proved
 
-For every worksheet, at every hour, on both the expected and the cooler day:
+**The forecast,** for every worksheet, on both the expected and the cooler day:
 
+- There's one just when enough has been entered, and making it never panics. It uses every
+  temperature aloft, the ground's dew point, the ceiling, and each hour's temperature as it was
+  entered or evenly filled in.
 - No height is forecast above the highest reading that has a temperature.
-- A forecast usable height is never above the cloud base or the airspace ceiling.
-- The cooler day's usable height is never above the expected one.
+- The bubble is warmer than the air at every height below its top, between the readings too, and it
+  could go no higher. The top is unknown just when it's warmer than every reading.
+- The cloud base is 125 m up for each °C above the ground's dew point, if the bubble gets there.
+- The usable height is the lowest of the top, the cloud base and the ceiling. There's none just when
+  that isn't above the ground, and it's unknown only when all three are above the readings.
+- The day's best height is the highest of the hourly ones.
+- The start and the end are the first and last quarter hours with 300 m of usable height, and a gap or
+  an open end is marked. Neither is given if the ceiling or the highest reading is lower than that.
+- At no hour is the cooler day's usable height above the expected one.
 
-And besides:
+These stop at the numbers. Putting them on the screen and in the briefing is only tested.
 
-- A bubble is warmer than every reading below its top, and the top is unknown just when it's warmer
-  than all of them. No temperature that was entered aloft is left out.
-- Switching units doesn't change the stored readings, and nor does moving about the form with
-  nothing typed.
-- A number that's refused changes nothing.
+**The form:**
+
+- Switching units doesn't change the stored readings, and nor does moving about with nothing typed.
+- A number is stored as it was typed, in its own cell and no other. Fahrenheit is kept to the nearest
+  0.01 °C, and the rest exactly.
+- Leaving a cell stores the number, or keeps it there with a reason and changes no reading.
+- Erasing changes nothing outside its cell, or its row if it's a height.
+
+These start from an action, such as typing a character. Which key gives which action is only tested,
+and so is that a good number is accepted in a row of the readings.
+
+**The files:**
+
 - The text that's written for a worksheet reads back as the same worksheet.
+- No file is saved until the folder has been locked and the day's files have been opened.
+- However the screen ends, there's then a last save of any changes to the worksheet. If that fails,
+  the worksheet is printed.
 
-These are about the numbers, before they're put on the screen or in the briefing. They don't rule out
-a panic, and overflow and indexes are checked at run time.
+These don't cover the files' names, what's on the disk after a crash, or the saves along the way.
+
+## What's checked at run time
+
+Outside the forecast, the proofs don't rule out a panic, and overflow and indexes are checked as the
+program runs. A worksheet's ranges and the order of its heights are checked when its file is read.
 
 ## What's only tested
 
-- The printed heights keep those limits in every unit, for generated weather.
-- The top agrees with a plain climb of a metre at a time.
-- Filling in the hours, the start and the end, the chart, the keys and undo.
-- A number shows as it was typed, in its own cell and no other.
-- Saving, through a power cut, a signal, a full disk, a damaged file and a second copy of the program.
+- Each hour's numbers on the screen and in the briefing are the forecast's, in the units that their
+  headings name, and the printed heights keep their limits. That's tried on generated weather.
+- The cooler day never starts sooner or ends later.
+- The chart, the cautions, the briefing's winds, the keys and undo.
+- A number shows as it was typed.
+- An edit is saved within 200 ms, and through a power cut, a signal, a full disk, a save that fails
+  partway and a second copy of the program.
+- A file that's damaged or can't be read is reported, and left alone.
+
+The top, the start and the end are also compared with plain models, in case a claim is itself wrong.

@@ -57,9 +57,8 @@ pub fn Sounding.thermal(self, start: StartTemperature, ceiling: Height?) -> Ther
   // **Clear of cloud and airspace.**
   claim result.is_safe(ceiling, @highest())
 
-  claim result.top == @top(start)
-
   // The usable height is in rising air, and below any cloud that could form.
+  claim result.top == @top(start)
   claim if result.usable is :at(usable) {
     result.top is not :absent
       and (if result.top is :at(top) { usable <= top })

@@ -96,6 +96,8 @@ pub fn make(sheet: Worksheet) -> Forecast {
   sounding = sounding_of(sheet)
   hours = hourly(sheet, sounding)
   warmest = hours.max_by(row => row.temperature) else fail Missing.expected_warmth
+
+  // Every other hour is a cooler day than the warmest, so it's no higher.
   prove every row in hours {
     row.expected.usable.is_at_most(warmest.expected.usable)
       and row.cooler.usable.is_at_most(warmest.cooler.usable)

@@ -12,7 +12,7 @@ import extra/term_ui as ui
 import ./archive { Archive, Damaged }
 import ./view { App }
 
-// **Nothing is written until the folder is locked, and the day's files have been read.**
+// **No file is saved until the folder is locked, and the day's files have been read.**
 claim before io.save(_, _, _) { io.lock returned _ and Archive.open returned _ }
 claim never uses files except [files.read, io.make_folders, io.lock, io.save]
 
