@@ -164,6 +164,22 @@ test "a slip in a number is refused, and isn't taken for another number or a com
   expect form.sheet == summer_day() and form.units is :metric
 }
 
+// A weather report writes -5 °C as M05.
+test "a slip at the start of a number is refused too" {
+  var form = Form.new(summer_day(), :metric)
+  screen = frame_after(edit form, right + each("M05", "_5", "—5", "l2") + "\r").text()
+  expect form.sheet == summer_day()
+  expect screen.contains("That has to be a number from -100.0 to 60.0 °C")
+}
+
+// That's how Enter arrives if it's typed before the screen is up.
+test "a line feed ends a number" {
+  expect screen_after("{right}13\n9\n").contains("Ground     150   13.0    9.0")
+}
+
+// Some terminals send it for that key.
+test "Ctrl-H is Backspace" { expect cursor_after("176\x085") == "175" }
+
 test "a sign or a point at the start of a number is kept" {
   (typed, shown) = each(("-5", "-5.0"), ("+5", "5.0"), (".5", "0.5"), ("-.5", "-0.5"))
   expect cursor_after("{right}{typed}\r{left}") == shown
