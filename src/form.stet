@@ -44,6 +44,7 @@ pub fn Form.apply(edit self, action: Action) {
   // Looking around in other units doesn't round anything either.
   claim if action is :move(_) and (old @entry).is_empty() { @sheet == old @sheet }
   claim if action is :type_char(_) | :backspace | :cancel { @sheet == old @sheet }
+  claim if action is :type_char(char) { @entry == "{old @entry}{char}" }
 
   // **A number is never dropped on the way out of its cell.** It's stored, or it stays with a
   // reason.

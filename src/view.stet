@@ -50,6 +50,14 @@ fn App.handle(edit self, event: Event) -> Bool {
   claim if event is :key(:char('u'), _) { @form.sheet == old @form.sheet }
   claim if old @is_reading_briefing { @form.sheet == old @form.sheet }
 
+  // **No character is left out of a number.** Only a command or a space can come before one.
+  claim if event is :key(:char(char), :plain)
+      and not old @is_reading_briefing
+      and (char is not ' ' | 'b' | 'q' | 's' | 'u' | 'x' | 'z'
+        or not (old @form.entry).is_empty()) {
+    @form.entry == "{old @form.entry}{char}"
+  }
+
   @notice = none
   if action_for(event, not @form.entry.is_empty()) is some(action)
       and (action is :switch_units or not @is_reading_briefing) {
