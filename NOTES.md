@@ -36,8 +36,10 @@
   later". If the lift stops and starts again, it says "with gaps".
 - Readings stay in order of height. Two can't share a height, none can be below the ground, and the
   ground can't be removed before the others.
-- Once a number is begun, every character goes into it, so letters aren't commands until it's stored
-  or canceled. Ctrl-C or a signal drops a half-typed number, and saves the rest.
+- Any character but a space or a command begins a number. Then every character goes into it, so
+  letters aren't commands until it's stored or canceled.
+- A line feed counts as Enter, and Ctrl-H as Backspace.
+- Ctrl-C or a signal drops a half-typed number, and saves the rest.
 - An edit is saved within 200 ms. A failed save is shown and tried again, even if the edit is undone,
   since it may have replaced the file. If it still fails at the end, the worksheet is printed and the
   exit code is 1.

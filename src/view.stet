@@ -92,12 +92,12 @@ fn App.save_briefing(edit self) -> Run {
   Run { text: "Saved the briefing as {briefing_name(@archive.date)}.", style: good }
 }
 
-// Once a number is begun, every character goes into it. So "1,5" or "1O0" is refused as a whole,
-// and isn't taken for 15 or 10.
+// Once a number is begun, every character goes into it. So "1,5" or "M05" is refused as a whole,
+// and isn't taken for 15 or 5. Ctrl-H and Ctrl-J are other ways that Backspace and Enter arrive.
 fn action_for(event: Event, is_typing: Bool) -> Action? {
   match event {
     :key(:char(char), :plain) if is_typing or starts_number(char) => :type_char(char)
-    :key(:backspace, _) => :backspace
+    :key(:backspace, _) | :key(:char('h'), :ctrl) => :backspace
     :key(:escape, _) => :cancel
     :key(:delete, _) | :key(:char('x'), :plain) => :erase
     :key(:char('z'), :plain) => :undo
@@ -105,15 +105,15 @@ fn action_for(event: Event, is_typing: Bool) -> Action? {
     :key(:down, _) => :move(:down)
     :key(:left, _) => :move(:left)
     :key(:right, _) => :move(:right)
-    :key(:enter, _) => :move(:next)
+    :key(:enter, _) | :key(:char('j'), :ctrl) => :move(:next)
     :key(:tab, _) => :move(:section)
     :key(:char('u'), :plain) => :switch_units
     else => none
   }
 }
 
-// A comma, a long dash or a true minus sign begins an entry too, so that it isn't dropped unseen.
-fn starts_number(char: Char) -> Bool { char is '0'..='9' | '-' | '+' | '.' | ',' | '–' | '−' }
+// Anything but a space or a command begins an entry, so that it isn't dropped unseen.
+fn starts_number(char: Char) -> Bool { char is not ' ' | 'b' | 'q' | 's' | 'u' | 'x' | 'z' }
 
 fn title_line(archive: Archive, sheet: Worksheet) {
   ui.row(gap: 1, () => {
