@@ -57,3 +57,7 @@ test "what isn't a number, or is too fine or too large for one, is refused" {
   expect units.read_speed(text) fails Unreadable { .. }
   expect read_bearing(text) fails Unreadable { .. }
 }
+
+test "a stray e in a temperature isn't an exponent" {
+  expect each(Units.all).read_temperature(each("1e1", "2E1", "15e-1")) fails Unreadable { .. }
+}
