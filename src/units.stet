@@ -122,9 +122,11 @@ pub fn Units.read_temperature(self, text: Str) -> Temperature {
       }
   }
 
+  // It's accepted just if it's in range, and has nothing but digits, a sign and a point.
   claim succeeds
     == (Degrees.read(text) is some(typed)
-      and if self is :us { -148 <= typed <= 140 } else { -100 <= typed <= 60 })
+      and (if self is :us { -148 <= typed <= 140 } else { -100 <= typed <= 60 })
+      and every byte in text.bytes { byte is '0'..='9' | '+' | '-' | '.' })
 
   if Degrees.read(text) is some(degrees) and @temperature_of(degrees) is some(temperature) {
     return temperature
