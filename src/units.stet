@@ -128,7 +128,11 @@ pub fn Units.read_temperature(self, text: Str) -> Temperature {
       and (if self is :us { -148 <= typed <= 140 } else { -100 <= typed <= 60 })
       and every byte in text.bytes { byte is '0'..='9' | '+' | '-' | '.' })
 
-  if Degrees.read(text) is some(degrees) and @temperature_of(degrees) is some(temperature) {
+  // Decimal would read a stray e as an exponent.
+  is_plain = text.bytes.all(byte => byte.is_digit() or byte is '+' | '-' | '.')
+  if is_plain
+      and Degrees.read(text) is some(degrees)
+      and @temperature_of(degrees) is some(temperature) {
     return temperature
   }
 
