@@ -87,6 +87,11 @@ test "the bubble is drawn to its top, through the ceiling" {
   expect chart_of(closed, 15).lines()[..9] == chart_of(open, 15).lines()[..9]
 }
 
+test "a ceiling at 1,800 m isn't drawn on a line that's labelled 2,000" {
+  line = chart_of(summer_day()).lines().first_where(line => line.contains("ceiling"))
+  expect line is some(text) and text.starts_with(" 1800┤")
+}
+
 test "a ceiling above the readings is pointed to" {
   var sheet = summer_day()
   sheet.ceiling = 3001
