@@ -1,5 +1,5 @@
 import ./cells { Cell }
-import ./samples { sheet_of, summer_day }
+import ./samples { Weather, printed_height, sheet_of, summer_day }
 
 // The size that the chart has on a screen of 80 by 24.
 const usual_size = (35, 11)
@@ -90,6 +90,36 @@ test "the bubble is drawn to its top, through the ceiling" {
 test "a ceiling at 1,800 m isn't drawn on a line that's labelled 2,000" {
   line = chart_of(summer_day()).lines().first_where(line => line.contains("ceiling"))
   expect line is some(text) and text.starts_with(" 1800┤")
+}
+
+// The axis has no greater height beside the line or below it, and no smaller one above it.
+fn expect_line_at(chart: Str, name: Str, height: Height, units: Units) {
+  lines = chart.lines()
+  position = lines.find_where(line => line.contains(name)) else panic("there's no {name}")
+  printed = printed_height(height, units).to_int() else panic("that's a number")
+  for row, line in lines {
+    label = line.cut_text("┤").0.trim().to_int() else continue
+    expect if row < position { label >= printed } else { label <= printed }
+  }
+}
+
+type Rows = Int where 4 <= it <= 40
+
+test "neither the ceiling nor the cloud base can be read off as higher than it is" (
+  weather: Weather,
+  units: Units,
+  rows: Rows,
+) {
+  sheet = weather.sheet()
+  day = forecast.make(sheet)
+  for row in day.hours {
+    chart = chart_of(sheet, row.hour, (35, rows), units)
+    if row.expected.cloud_base is :at(base) { expect_line_at(chart, "cloud", base, units) }
+    if sheet.ceiling is some(ceiling)
+        and day.sounding.ground() <= ceiling <= day.sounding.highest() {
+      expect_line_at(chart, "ceiling", ceiling, units)
+    }
+  }
 }
 
 test "a ceiling above the readings is pointed to" {
