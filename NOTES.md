@@ -34,6 +34,8 @@
   a caution about layer cloud, and one above it is accepted with a caution.
 - If there's lift at the first or the last hour that was entered, the time says "or before" or "or
   later". If the lift stops and starts again, it says "with gaps".
+- A row of the chart is labelled with the lowest reading, ceiling or cloud base that falls in it, and
+  has the wind of its lowest reading.
 - Readings stay in order of height. Two can't share a height, none can be below the ground, and the
   ground can't be removed before the others.
 - Any character but a space or a command begins a number. Then every character goes into it, so

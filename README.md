@@ -13,7 +13,7 @@ Expected       10:15 to 18:30, usable to 1800 m
 │        Height Air °C Dew °C   From   km/h│  3000┤ ⠈⠢⢄     ⠘⡄              → 45
 │Ceiling   1800                            │      │    ⠑⠤⡀   ⢣
 │Ground     150   12.0   10.0    240      5│      │      ⠈⠢⢄ ⠘⡄
-│           500   14.0    8.0    250     15│  2000┤╌╌╌╌╌╌╌╌╌⠱⡀⠱⡀╌╌╌╌ceiling → 30
+│           500   14.0    8.0    250     15│  1800┤╌╌╌╌╌╌╌╌╌⠱⡀⠱⡀╌╌╌╌ceiling → 30
 │          1000   11.0    6.0    260     20│      │          ⠱⡀⠘⢄
 │          2000    4.0    1.0    270     30│      │           ⠱⡀⠈⢢
 │          3000    2.0  -12.0    280     45│  1000┤            ⠱⡀ ⠱⡀        → 20

@@ -44,15 +44,20 @@ pub fn draw(edit frame: Frame, sheet: Worksheet, day: Forecast?, hour: Hour?, un
 
   shown = day.map(known => charted_hour(known, hour))
   draw_legend(edit frame, shown)
-  draw_axes(edit frame, scale, sheet.levels, units)
-
-  ceiling_row = if sheet.ceiling is some(height) { scale.row_if_shown(height) } else { none }
-  cloud_row = if shown?.expected.cloud_base is some(:at(base)) {
-    scale.row_if_shown(base)
+  ceiling = if sheet.ceiling is some(height) { scale.if_shown(height) } else { none }
+  cloud_base = if shown?.expected.cloud_base is some(:at(base)) {
+    scale.if_shown(base)
   } else {
     none
   }
 
+  heights = sheet.levels.map(level => level.height) + [ceiling, cloud_base].filter_map(rule => rule)
+  draw_height_axis(edit frame, scale, heights, units)
+  draw_winds(edit frame, scale, sheet.levels, units)
+  draw_temperature_axis(edit frame, scale, units)
+
+  ceiling_row = ceiling.map(height => scale.row(height))
+  cloud_row = cloud_base.map(height => scale.row(height))
   draw_rules(edit frame, scale, ceiling_row, cloud_row)
 
   var lines = Dots.new()
@@ -111,8 +116,8 @@ fn Scale.dot(self, temperature: Celsius, height: Height) -> Dot {
 
 fn Scale.row(self, height: Height) -> Size { @y(height) / dots_down }
 
-fn Scale.row_if_shown(self, height: Height) -> Size? {
-  if @bottom <= height <= @top { @row(height) } else { none }
+fn Scale.if_shown(self, height: Height) -> Height? {
+  if @bottom <= height <= @top { height } else { none }
 }
 
 // A bubble whose top is unknown is drawn only as far as the highest reading.
@@ -135,19 +140,29 @@ fn draw_legend(edit frame: Frame, shown: HourForecast?) {
   frame.put(height_columns + 8, 0, "bubble {wording.clock(row.hour * 60)}{mark}", rising)
 }
 
-fn draw_axes(edit frame: Frame, scale: Scale, levels: [Level], units: Units) {
+// Where several heights share a row, the lowest is the one that's labelled. So the ceiling and the
+// cloud base never look higher than they are.
+fn draw_height_axis(edit frame: Frame, scale: Scale, heights: [Height], units: Units) {
   for row in 1..=scale.rows { frame.put(height_columns - 1, row, "│", muted) }
+  for height in reverse heights.sorted() {
+    label = units.height_text(height).pad_start(height_columns - 1) + "┤"
+    frame.put(0, scale.row(height), label, muted)
+  }
+}
 
-  // Where several levels share a row, the lowest is the one that's labelled.
+// Where several levels share a row, it has the wind of the lowest.
+fn draw_winds(edit frame: Frame, scale: Scale, levels: [Level], units: Units) {
   for level in reverse levels {
     row = scale.row(level.height)
-    frame.put(0, row, units.height_text(level.height).pad_start(height_columns - 1) + "┤", muted)
     arrow = level.wind_from.map(bearing => downwind_arrow(bearing)) else " "
     speed = level.wind_speed.map(value => units.speed_text(value)) else ""
     frame.put(frame.columns - wind_columns, row, " {arrow}{speed.pad_start(3)}", Style {})
   }
 
   frame.put(frame.columns - 4, 0, units.speed_symbol.pad_start(4), muted)
+}
+
+fn draw_temperature_axis(edit frame: Frame, scale: Scale, units: Units) {
   frame.put(frame.columns - 2, frame.rows - 1, units.temperature_symbol, muted)
   (coldest, warmest) = (scale.coldest.to_int(:floor), scale.warmest.to_int(:floor))
   step = tick_steps.first_where(degrees => {

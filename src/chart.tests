@@ -22,8 +22,8 @@ test "the chart of a summer day at noon" {
     " 3000┤ ⠈⠢⢄     ⠘⡄              → 45",
     "     │    ⠑⠤⡀   ⢣",
     "     │      ⠈⠢⢄ ⠘⡄",
-    " 2000┤╌╌╌╌╌╌╌╌╌⠱⡀⠱⡀╌╌╌╌ceiling → 30",
-    "     │cloud~~~~~⠱⡀⠘⢄~~~~~~~~~~",
+    " 1800┤╌╌╌╌╌╌╌╌╌⠱⡀⠱⡀╌╌╌╌ceiling → 30",
+    " 1525┤cloud~~~~~⠱⡀⠘⢄~~~~~~~~~~",
     "     │           ⠱⡀⠈⢳⢄",
     " 1000┤            ⠱⡀ ⠱⡑⡄       → 20",
     "  500┤             ⢱  ⢘⠌⠢⡀     → 15",
