@@ -91,6 +91,18 @@ test "the wind is the strongest up to the usable height, and airspace is named i
   expect row_at(text, "12:00").contains("1000 1000 airspace 090/40")
 }
 
+test "a wind above the ceiling is left out, even if the usable height is unknown" {
+  levels = [
+    Level { height: 0, temperature: 10, dew_point: -20 },
+    Level { height: 1000, temperature: 5, wind_speed: 20 },
+    Level { height: 1200, wind_speed: 30 },
+    Level { height: 5000, wind_speed: 120 },
+  ]
+
+  text = briefing_of(sheet_of(levels, [(12, 25)], ceiling: 1200))
+  expect row_at(text, "12:00") == "12:00 25.0 unknown unknown unknown 30 unknown unknown"
+}
+
 test "there's no briefing without a forecast" { expect briefing_of(Worksheet.new()) fails :ground }
 
 test "the widest briefing fits in 80 columns" {
