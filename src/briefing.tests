@@ -197,3 +197,36 @@ test "the briefing gives each hour's forecast, in the units that it names" (
     }
   }
 }
+
+type Rise = Int where 1 <= it <= 4000
+type Gust = Int where 1 <= it <= 200
+
+test "each hour's wind is the strongest that a pilot could meet" (
+  weather: Weather,
+  winds: List<(Rise, Gust)>,
+) {
+  var sheet = weather.sheet()
+  ground = sheet.levels[0].height
+  for (rise, speed) in winds.first_items(6) {
+    level = Level { height: ground + units.Metres(rise), wind_speed: units.KmPerHour(speed) }
+    position = sheet.add_level(level.height) catch :height_taken { continue }
+    _ = sheet.replace_level(position, level)
+  }
+
+  text = briefing_of(sheet)
+  for row in forecast.make(sheet).hours {
+    var strongest = 0
+    for level in sheet.levels {
+      if row.expected.usable is :absent { break }
+      if row.expected.usable is :at(usable) and level.height > usable { break }
+      if sheet.ceiling is some(ceiling) and level.height > ceiling { break }
+      strongest = max(strongest, (level.wind_speed else continue).to_int(:floor))
+    }
+
+    // After the usable height come the wind, if there is one, and the cooler day's two cells.
+    cells = row_at(text, "{row.hour.zero_pad(2)}:00")
+      .words()
+      .filter(word => word is not "top" | "cloud" | "airspace")
+    expect (if cells.size == 8 { rank(cells[5]) } else { 0 }) == strongest
+  }
+}
