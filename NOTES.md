@@ -30,6 +30,7 @@
 - A level with no temperature doesn't count as the highest reading.
 - Under an unknown top, the usable height is still known if the cloud base or the ceiling is no higher
   than the highest reading.
+- Where the usable height is unknown, the briefing's wind is the strongest up to the ceiling.
 - Dew points aloft and winds don't change any height. A dew point within 1 °C of its temperature gets
   a caution about layer cloud, and one above it is accepted with a caution.
 - If there's lift at the first or the last hour that was entered, the time says "or before" or "or

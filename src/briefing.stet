@@ -56,7 +56,7 @@ fn hourly_table(sheet: Worksheet, day: Forecast, units: Units) -> Text {
       wording.estimate(row.expected.cloud_base, units),
       wording.estimate(row.expected.usable, units),
       limit(row.expected, sheet.ceiling),
-      strongest_wind(sheet.levels, row.expected.usable, units),
+      strongest_wind(sheet, row.expected.usable, units),
       wording.estimate(row.cooler.usable, units),
       change(row, units),
     ])
@@ -77,11 +77,11 @@ fn limit(thermal: Thermal, ceiling: Height?) -> Str {
   }
 }
 
-fn strongest_wind(levels: [Level], usable: Estimate, units: Units) -> Text {
-  reached = levels.filter(level => match usable {
-    :absent => level.height == levels[0].height
+fn strongest_wind(sheet: Worksheet, usable: Estimate, units: Units) -> Text {
+  reached = sheet.levels.filter(level => match usable {
+    :absent => level.height == sheet.levels[0].height
     :at(height) => level.height <= height
-    :unknown => true
+    :unknown => if sheet.ceiling is some(ceiling) { level.height <= ceiling } else { true }
   })
 
   winds = reached.filter_map(level => (try level.wind_speed, level.wind_from))
