@@ -42,6 +42,10 @@ fn quit(app: HostProcess) {
   expect app.wait_for_exit(1s) == 0 and has_left_screen(app)
 }
 
+fn has_said(app: HostProcess, message: Str) -> Bool {
+  (app.terminal_output() + app.stderr()).contains(message)
+}
+
 fn has_left_screen(app: HostProcess) -> Bool { app.terminal_output().contains("\x1b[?1049l") }
 
 fn saved_ground() -> units.Height? {
@@ -270,6 +274,29 @@ test "an edit makes the saved briefing out of date, which is said at the end too
 
     press(launch(), "s", "briefing saved")
     expect read_file(briefing_path) is some(text) and text.contains("usable to 1200 m")
+  })
+}
+
+test "that's said too if the briefing was left by a save that failed" with scenarios {
+  with_summer_day(() => {
+    app = launch()
+    set_disk_fault(:error_after(1))
+    press(app, "s", "Briefing not saved: ")
+    set_disk_fault(:ok)
+    press(app, "\x1b[A1200\r", "usable to 1200 m")
+    quit(app)
+    expect read_file(briefing_path) is some(text) and text.contains("usable to 1800 m")
+    expect has_said(app, "2027-06-12.txt doesn't match")
+  })
+}
+
+test "and if the worksheet can't be saved at the end" with scenarios {
+  with_summer_day(() => {
+    app = launch()
+    press(app, "s", "briefing saved")
+    set_disk_fault(:full)
+    app.type_text("\x1b[A1200\rq")
+    expect app.wait_for_exit(1s) == 1 and has_said(app, "2027-06-12.txt doesn't match")
   })
 }
 
