@@ -5,6 +5,7 @@ import server/scenarios {
   HostProcess, becomes_true, main_host, power_loss, read_file, run_command, set_disk_fault,
   start_command, wait, write_file,
 }
+import ./briefing
 import ./samples { summer_day }
 import ./worksheet { Worksheet }
 import ./units
@@ -297,6 +298,46 @@ test "and if the worksheet can't be saved at the end" with scenarios {
     set_disk_fault(:full)
     app.type_text("\x1b[A1200\rq")
     expect app.wait_for_exit(1s) == 1 and has_said(app, "2027-06-12.txt doesn't match")
+  })
+}
+
+type Syncs = Int where 0 <= it <= 4
+type Incident = save_briefing | lower_ceiling | undo | fill_disk | fail_syncs(Syncs) | mend_disk
+type Incidents = List<Incident> where it.size <= 8
+
+test "whatever happens, a briefing that's left is right or is reported" (
+  incidents: Incidents,
+  is_interrupted: Bool,
+) with scenarios {
+  with_summer_day(() => {
+    app = launch()
+    var sheet = summer_day(), ceiling = 1800
+    for incident in incidents {
+      match incident {
+        :save_briefing => app.type_text("s")
+        :lower_ceiling => {
+          ceiling -= 100
+          app.type_text("\x1b[A{ceiling}\r")
+        }
+        :undo => {
+          ceiling = min(ceiling + 100, 1800)
+          app.type_text("z")
+        }
+        :fill_disk => set_disk_fault(:full, optional: true)
+        :fail_syncs(after) => set_disk_fault(:error_after(after), optional: true)
+        :mend_disk => set_disk_fault(:ok)
+      }
+
+      wait(250ms)
+    }
+
+    app.type_text(if is_interrupted { "\x03" } else { "q" })
+    expect app.wait_for_exit(1s) is not none
+    sheet.ceiling = units.Metres(ceiling)
+    date = time.Date.of(2027, 6, 12) else panic("that's a date")
+    if read_file(briefing_path) is some(text) and text != briefing.write(date, sheet, :metric) {
+      expect has_said(app, "2027-06-12.txt doesn't match")
+    }
   })
 }
 
