@@ -103,9 +103,19 @@ pub fn Archive.autosave(edit self, sheet: Worksheet, units: Units) {
 pub fn Archive.save_briefing(edit self, sheet: Worksheet, units: Units) {
   text = briefing.write(@date, sheet, units)
   if @briefing_text != text { @is_briefing_in_doubt = true }
-  io.save("{@folder}/{briefing_name(@date)}", text)
+  path: Path = "{@folder}/{briefing_name(@date)}"
+  io.save(path, text) catch e {
+    // The day's first save can fail and still leave a file.
+    if @briefing_text is none and may_exist(path) { @briefing_text = text }
+    fail e
+  }
+
   @briefing_text = text
   @is_briefing_in_doubt = false
+}
+
+fn may_exist(path: Path) -> Bool {
+  io.exists(path) catch _unknown { true }
 }
 
 pub type BriefingState = unsaved | current | out_of_date

@@ -99,6 +99,23 @@ fn save_at_exit(edit app: App) {
   }
 }
 
+// The save comes first, since the terminal may be gone or stuck.
+fn finish(edit app: App) {
+  save_at_exit(edit app) catch failure {
+    print_warnings(app)
+    fail failure
+  }
+
+  print_warnings(app)
+}
+
+fn print_warnings(app: App) {
+  if app.archive.briefing_state(app.form.sheet) is :out_of_date {
+    name = archive.briefing_name(app.archive.date)
+    io.print_error("thermal: {name} doesn't match the worksheet any more")
+  }
+}
+
 fn run(options: Options) -> ui.Ending {
   // However the screen ends, the worksheet is saved afterwards, and a failure there is reported.
   claim after run_on_screen(_) returned _ { save_at_exit called }
@@ -110,15 +127,11 @@ fn run(options: Options) -> ui.Ending {
   _lock = lock_folder(folder)
   var app = open(folder, date)
   ending = run_on_screen(edit app) catch failure {
-    save_at_exit(edit app)
+    finish(edit app)
     fail failure
   }
 
-  save_at_exit(edit app)
-  if app.archive.briefing_state(app.form.sheet) is :out_of_date {
-    io.print_error("thermal: {archive.briefing_name(date)} doesn't match the worksheet any more")
-  }
-
+  finish(edit app)
   ending
 }
 

@@ -240,7 +240,7 @@ test "units that can't be saved are reported at the end" with scenarios {
     set_disk_fault(:full)
     app.type_text("uq")
     expect app.wait_for_exit(1s) == 1
-    expect (app.terminal_output() + app.stderr()).contains("can't save the units")
+    expect has_said(app, "can't save the units")
   })
 }
 
@@ -261,7 +261,7 @@ test "s saves the briefing, and it stays current in other units and after a rest
 
     press(app, "u", "usable to 5905 ft")
     quit(app)
-    expect not (app.terminal_output() + app.stderr()).contains("doesn't match")
+    expect not has_said(app, "doesn't match")
     expect screen(launch()).contains("briefing saved")
   })
 }
@@ -271,7 +271,7 @@ test "an edit makes the saved briefing out of date, which is said at the end too
     app = launch()
     press(app, "s\x1b[A1200\r", "saved briefing is out of date")
     quit(app)
-    expect (app.terminal_output() + app.stderr()).contains("2027-06-12.txt doesn't match")
+    expect has_said(app, "2027-06-12.txt doesn't match")
 
     press(launch(), "s", "briefing saved")
     expect read_file(briefing_path) is some(text) and text.contains("usable to 1200 m")
