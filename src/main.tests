@@ -117,6 +117,16 @@ test "a half-typed number is never saved" with scenarios {
   })
 }
 
+test "a number that Ctrl-C drops is reported" with scenarios {
+  (keys, is_dropped) = each(("\x1b[A1200", true), ("\x1b[A1200\r", false))
+  with_summer_day(() => {
+    app = launch()
+    press(app, keys, "usable to 1200 m")
+    app.type_text("\x03")
+    expect app.wait_for_exit(1s) == 130 and has_said(app, "wasn't stored") == is_dropped
+  })
+}
+
 test "whatever fails during a save, the worksheet is the old one or the new one" with scenarios {
   with_summer_day(() => {
     simulate(() => {
