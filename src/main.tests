@@ -127,6 +127,43 @@ test "a number that Ctrl-C drops is reported" with scenarios {
   })
 }
 
+table Keystroke | sent: Str {
+  one           | "1"
+  nine          | "9"
+  enter         | "\r"
+  up            | "\x1b[A"
+  backspace     | "\x7f"
+}
+
+type Keystrokes = List<Keystroke> where it.size <= 8
+type Stop = ctrl_c | end_of_input | terminate | hang_up
+
+// The rows of the ceiling and the readings, without the chart beside them.
+fn readings_on(app: HostProcess) -> List<Text> {
+  screen(app).lines()[5..13].map(line => "{line.split_text("│").get(1) else ""}")
+}
+
+test "however it's stopped, the readings come back as they were shown, or it says that they won't" (
+  keys: Keystrokes,
+  stop: Stop,
+) with scenarios {
+  with_summer_day(() => {
+    app = launch()
+    for key in keys { app.type_text(key.sent) }
+    wait(50ms)
+    shown = readings_on(app)
+    match stop {
+      :ctrl_c => app.type_text("\x03")
+      :end_of_input => app.close_input()
+      :terminate => app.signal(:term)
+      :hang_up => app.signal(:hup)
+    }
+
+    expect app.wait_for_exit(1s) is not none
+    expect has_said(app, "wasn't stored") or readings_on(launch()) == shown
+  })
+}
+
 test "whatever fails during a save, the worksheet is the old one or the new one" with scenarios {
   with_summer_day(() => {
     simulate(() => {
