@@ -42,7 +42,7 @@
 - Any character but a space or a command begins a number. Then every character goes into it, so
   letters aren't commands until it's stored or canceled.
 - A line feed counts as Enter, and Ctrl-H as Backspace.
-- Ctrl-C or a signal drops a half-typed number, and saves the rest.
+- Ctrl-C or a signal drops a half-typed number, says so, and saves the rest.
 - An edit is saved within 200 ms. A failed save is shown and tried again, even if the edit is undone,
   since it may have replaced the file. If it still fails at the end, the worksheet is printed and the
   exit code is 1.

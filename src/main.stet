@@ -110,6 +110,10 @@ fn finish(edit app: App) {
 }
 
 fn print_warnings(app: App) {
+  if not app.form.entry.is_empty() {
+    io.print_error("thermal: the number that was being typed wasn't stored")
+  }
+
   if app.archive.briefing_state(app.form.sheet) is :out_of_date {
     name = archive.briefing_name(app.archive.date)
     io.print_error("thermal: {name} doesn't match the worksheet any more")
