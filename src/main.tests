@@ -231,6 +231,17 @@ test "a save that fails is shown, and is tried again" with scenarios {
   })
 }
 
+test "a save that fails isn't hidden by the news that the briefing was saved" with scenarios {
+  with_summer_day(() => {
+    app = launch()
+    main_host().edit_disk(disk => disk.denied = [sheet_path])
+    press(app, "175\r", "Not saved")
+    press(app, "s", "Saved the briefing")
+    wait(1s)
+    expect screen(app).contains("Not saved")
+  })
+}
+
 // A save syncs the new file, renames it and syncs the folder. So it can fail with the file
 // replaced.
 test "an edit that's undone after a failed save doesn't come back" with scenarios {
