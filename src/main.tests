@@ -242,6 +242,19 @@ test "a save that fails isn't hidden by the news that the briefing was saved" wi
   })
 }
 
+test "nor by any two keys" with scenarios {
+  keys = ["s", "b", "z", "x", "u", "\r", "\t", "\x1b[D", "-", "999"]
+  typed = each(keys) + each(keys)
+  with_summer_day(() => {
+    app = launch()
+    set_disk_fault(:full)
+    press(app, "175\r", "Not saved")
+    app.type_text(typed)
+    wait(1s)
+    expect screen(app).contains("Not saved")
+  })
+}
+
 // A save syncs the new file, renames it and syncs the folder. So it can fail with the file
 // replaced.
 test "an edit that's undone after a failed save doesn't come back" with scenarios {
