@@ -40,6 +40,7 @@ pub fn show(edit app: App) {
   sheet = app.form.preview()
   title_line(app.archive, sheet)
   if app.is_reading_briefing { briefing_page(app) } else { form_page(app.form, sheet) }
+  save_failure_line(app)
   status_line(app, sheet)
   ui.label(help(app), style: Style { dim: true })
 }
@@ -164,15 +165,18 @@ fn outlook(sheet: Worksheet, form: Form) -> Forecast? {
   day
 }
 
+// This has a line of its own, so that no other message can hide it.
+fn save_failure_line(app: App) {
+  if app.archive.autosave_failure is some(reason)
+      and not app.archive.holds(app.form.sheet, app.form.units) {
+    ui.label("Not saved: {reason}", style: alarm)
+  }
+}
+
 fn status_line(app: App, sheet: Worksheet) {
   form = app.form
   if app.notice is some(notice) { return ui.label(notice.text, style: notice.style) }
   if form.refusal is some(message) { return ui.label(message, style: alarm) }
-  if app.archive.autosave_failure is some(reason)
-      and not app.archive.holds(form.sheet, form.units) {
-    return ui.label("Not saved: {reason}", style: alarm)
-  }
-
   cautions = wording.cautions(sheet, form.units)
   first = cautions.first() else return ui.label("")
   others = if cautions.size > 1 { " (+{cautions.size - 1} more)" } else { "" }
