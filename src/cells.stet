@@ -73,6 +73,11 @@ pub fn Cell.store(self, edit sheet: Worksheet, typed: Str, units: Units) -> Cell
   claim if self is :ceiling and units.read_height(typed) fails { fails }
   claim if self is :hour(_) and units.read_temperature(typed) fails { fails }
 
+  // Only a height can be refused for the sake of the other rows.
+  claim if self is :level(row, column) and column is not :height and row < old sheet.levels.size {
+    succeeds == column.accepts(typed, units)
+  }
+
   // A row may move, and the other rows stay as they were.
   claim if succeeds and self is :level(row, column) {
     result is :level(moved, _)
@@ -109,6 +114,7 @@ pub fn Cell.store(self, edit sheet: Worksheet, typed: Str, units: Units) -> Cell
 }
 
 fn Column.with_value(self, level: Level, typed: Str, units: Units) -> Level {
+  claim succeeds == @accepts(typed, units)
   claim if succeeds { @is_only_change(level, result) }
   claim if succeeds and self is :height { result.height == units.read_height(typed) }
   claim if succeeds and self is :temperature {
@@ -128,6 +134,15 @@ fn Column.with_value(self, level: Level, typed: Str, units: Units) -> Level {
     :dew_point => Level { ..level, dew_point: units.read_temperature(typed) }
     :wind_from => Level { ..level, wind_from: read_bearing(typed) }
     :wind_speed => Level { ..level, wind_speed: units.read_speed(typed) }
+  }
+}
+
+spec fn Column.accepts(self, typed: Str, units: Units) -> Bool {
+  match self {
+    :height => units.read_height(typed) succeeds
+    :temperature | :dew_point => units.read_temperature(typed) succeeds
+    :wind_from => read_bearing(typed) succeeds
+    :wind_speed => units.read_speed(typed) succeeds
   }
 }
 

@@ -56,6 +56,11 @@ pub fn Form.apply(edit self, action: Action) {
     @sheet == old @sheet and @entry == old @entry and @refusal == some(refusal.message)
   }
 
+  // **Only the cell at the cursor is erased,** or else the number that's being typed there.
+  claim if action is :erase {
+    @sheet == if (old @entry).is_empty() { (old self).with_cursor_erased() } else { old @sheet }
+  }
+
   @refusal = none
   match action {
     :type_char(char) => @entry.push_char(char)
@@ -77,6 +82,12 @@ pub fn Form.preview(self) -> Worksheet {
 fn Form.with_entry(self) -> Worksheet {
   var draft = copy @sheet
   if not @entry.is_empty() { _ = @cursor.store(edit draft, @entry, @units) }
+  draft
+}
+
+spec fn Form.with_cursor_erased(self) -> Worksheet {
+  var draft = copy @sheet
+  _ = @cursor.erase(edit draft) catch _refusal { return @sheet }
   draft
 }
 
