@@ -32,6 +32,7 @@ pub data Damaged { name: Text, error: json.Error }
 // overwritten.
 pub fn Archive.open(folder: Path, date: time.Date) -> Archive {
   claim never uses files except [files.read]
+  claim if succeeds { load never failed _ and read never failed _ }
 
   sheet = load<Worksheet>(folder, sheet_name(date)) else Worksheet.new()
   settings = load<Settings>(folder, settings_name) else Settings { units: :metric }
@@ -63,6 +64,9 @@ pub fn Archive.holds(self, sheet: Worksheet, units: Units) -> Bool {
 }
 
 pub fn Archive.holds_sheet(self, sheet: Worksheet) -> Bool {
+  // The claims about saving rest on this.
+  claim if result { sheet == @sheet }
+
   sheet == @sheet and not @is_sheet_in_doubt
 }
 
@@ -72,7 +76,7 @@ fn Archive.holds_units(self, units: Units) -> Bool { units == @units and not @ar
 pub fn Archive.save(edit self, sheet: Worksheet, units: Units) {
   // **A worksheet only counts as saved once it has been written.**
   claim if succeeds { @holds(sheet, units) }
-  claim if @holds_sheet(sheet) and not (old self).holds_sheet(sheet) {
+  claim if @sheet != old @sheet or (@holds_sheet(sheet) and not (old self).holds_sheet(sheet)) {
     any io.save(_, contents, is_durable) returned _ {
       contents == sheet_file(sheet).bytes and is_durable
     }
@@ -134,6 +138,9 @@ pub fn Archive.briefing_state(self, sheet: Worksheet) -> BriefingState {
 
 pub fn sheet_file(sheet: Worksheet) -> Text {
   claim json.try_decode<Worksheet>(result) == sheet
+
+  // That goes for the stricter reader too, which is the one that `load` uses.
+  claim json.decode_saved<Worksheet>(result) returns read_back and read_back == sheet
 
   json.pretty(json.encode(sheet)) + "\n"
 }
