@@ -1,4 +1,6 @@
 fn sounding(dew_point: Temperature, pairs: [(Height, Temperature)]) -> Sounding {
+  require pairs.size >= 2 and every index in 1..pairs.size { pairs[index - 1].0 < pairs[index].0 }
+
   readings = pairs.map(((height, temperature)) => Reading { height, temperature })
   Sounding.new(readings, dew_point)
 }

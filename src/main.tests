@@ -412,6 +412,10 @@ test "whatever happens, a briefing that's left is right or is reported" (
   })
 }
 
+test "a saved briefing is out of date once there's no forecast" with scenarios {
+  with_summer_day(() => press(launch(), "s\x1b[Cx", "saved briefing is out of date"))
+}
+
 test "a briefing that can't be saved isn't called saved" with scenarios {
   with_summer_day(() => {
     app = launch()
