@@ -10,6 +10,14 @@
   aloft and the same dew point.
 - **Should there be a margin below cloud or airspace?** None is taken off, since the rules differ
   from place to place. The briefing says so.
+- **Should saturated air aloft count as a cloud base?** Only the ground's dew point sets one. A
+  reading at 1,000 m that's at its dew point gets a caution, and the usable height can still be
+  1,800 m. The alternative is to end the usable height at that reading.
+- **Is "too weak to soar" right under low cloud or airspace?** It's said of any day with less than
+  300 m of usable height, however high the bubble goes. The alternative is to name the limit.
+- **Does every edit have to be visible in the chart?** It's redrawn at each key, but it needs two
+  readings, and it may look the same after a small change, or one to a ceiling that's above it or to
+  a wind that shares a row. The tables always show the edit. The alternative is a larger chart.
 
 ## Rules that must always hold
 1. No height is forecast above the highest reading. What may lie above it is marked unknown.
@@ -23,7 +31,7 @@
 
 ## Other rules
 - Heights run from -500 to 20,000 m, temperatures from -100 to 60 °C, and winds up to 500 km/h.
-  Temperatures take one decimal, and the rest are whole numbers.
+  Temperatures take one decimal, and the rest are whole numbers. None takes an exponent.
 - Heights are shown rounded down, so 1,000 m is 3280 ft. Everything else is rounded to the nearest.
 - A forecast needs the ground's height, temperature and dew point, a temperature aloft and one hour.
   The ceiling may be blank, with a caution.

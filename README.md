@@ -89,19 +89,21 @@ These stop at the numbers. Putting them on the screen and in the briefing is onl
 
 **The form:**
 
+- Every character that's typed goes into the number, except a space or a command before it's begun.
 - Switching units doesn't change the stored readings, and nor does moving about with nothing typed.
 - A number is stored as it was typed, in its own cell and no other. Fahrenheit is kept to the nearest
-  0.01 °C, and the rest exactly.
+  0.01 °C, and the rest exactly. Any that's in range is accepted, unless it's a reading's height.
 - Leaving a cell stores the number, or keeps it there with a reason and changes no reading.
-- Erasing changes nothing outside its cell, or its row if it's a height.
+- Erasing changes nothing outside the cursor's cell, or its row if it's a height.
 
-These start from an action, such as typing a character. Which key gives which action is only tested,
-and so is that a good number is accepted in a row of the readings.
+The first starts from a key, and the rest from an action, such as moving down. Which key gives which
+action is only tested, and so are Backspace, pasting, and that a reading's good height is accepted.
 
 **The files:**
 
 - The text that's written for a worksheet reads back as the same worksheet.
-- No file is saved until the folder has been locked and the day's files have been opened.
+- No file is saved until the folder has been locked and the day's files have been opened, nor if one
+  of them then failed to load.
 - However the screen ends, there's then a last save of any changes to the worksheet. If that fails,
   the worksheet is printed.
 
@@ -117,10 +119,15 @@ program runs. A worksheet's ranges and the order of its heights are checked when
 - Each hour's numbers on the screen and in the briefing are the forecast's, in the units that their
   headings name, and the printed heights keep their limits. That's tried on generated weather.
 - The cooler day never starts sooner or ends later.
-- The chart, the cautions, the briefing's winds, the keys and undo.
+- The chart's axis never puts the ceiling or the cloud base higher than it is.
+- Each hour's wind in the briefing is the strongest up to the usable height, or up to the ceiling if
+  that height is unknown.
+- The rest of the chart, the cautions, the keys and undo.
 - A number shows as it was typed.
 - An edit is saved within 200 ms, and through a power cut, a signal, a full disk, a save that fails
   partway and a second copy of the program.
+- A failing save stays on the screen. A half-typed number that's dropped is reported at the end, and
+  so is a saved briefing that no longer matches.
 - A file that's damaged or can't be read is reported, and left alone.
 
 The top, the start and the end are also compared with plain models, in case a claim is itself wrong.
