@@ -1,23 +1,7 @@
 # Notes
 
 ## Open questions
-- **When does the day end?** The spec compares each hour's bubble with the morning's readings, so
-  that's what is done. Real thermals die sooner, once the ground is cooler than the air that it has
-  already warmed. The briefing says so. Should the forecast end earlier?
-- **How much rising air is a start?** The day starts when the usable height is 300 m (984 ft) above
-  the ground, and ends the last time that it is.
-- **How much is "slightly cooler"?** 2 °C (3.6 °F) off every ground temperature, with the same air
-  aloft and the same dew point.
-- **Should there be a margin below cloud or airspace?** None is taken off, since the rules differ
-  from place to place. The briefing says so.
-- **Should saturated air aloft count as a cloud base?** Only the ground's dew point sets one. A
-  reading at 1,000 m that's at its dew point gets a caution, and the usable height can still be
-  1,800 m. The alternative is to end the usable height at that reading.
-- **Is "too weak to soar" right under low cloud or airspace?** It's said of any day with less than
-  300 m of usable height, however high the bubble goes. The alternative is to name the limit.
-- **Does every edit have to be visible in the chart?** It's redrawn at each key, but it needs two
-  readings, and it may look the same after a small change, or one to a ceiling that's above it or to
-  a wind that shares a row. The tables always show the edit. The alternative is a larger chart.
+None.
 
 ## Rules that must always hold
 1. No height is forecast above the highest reading. What may lie above it is marked unknown.
@@ -28,6 +12,9 @@
 6. A number that I type is stored as I typed it or refused with a reason, and changes no other.
 7. What I've entered is never lost without my being told, and a file that can't be read is never
    overwritten.
+8. No lift is forecast while the ground is more than 1.5 °C below its warmest so far that day.
+9. At every other time the heights are the bubble's, so rule 8 changes no day's start or best height.
+10. A day is called too weak only when the bubble's own top limits its best height.
 
 ## Other rules
 - Heights run from -500 to 20,000 m, temperatures from -100 to 60 °C, and winds up to 500 km/h.
@@ -35,16 +22,32 @@
 - Heights are shown rounded down, so 1,000 m is 3280 ft. Everything else is rounded to the nearest.
 - A forecast needs the ground's height, temperature and dew point, a temperature aloft and one hour.
   The ceiling may be blank, with a caution.
+- The day needs 300 m (984 ft) of usable height above the ground.
+- The cooler day has 2 °C (3.6 °F) off every ground temperature, with the same air aloft and the same
+  dew point.
+- No margin is taken off below cloud or airspace.
+- Rule 8 goes by the stored temperatures, at every hour and quarter hour, entered or filled in, and
+  stops both days at the same times. At exactly 1.5 °C (2.7 °F) below, the bubble still rises, so lift
+  returns if the ground warms to that again.
+- An hour that rule 8 stops has no top, cloud base or usable height, even where they'd have been
+  unknown, and looks like one that's too cold for a bubble. In the briefing its Limit says "cooling",
+  whether or not a bubble would otherwise have risen, and the notes give the rule.
+- A day with some lift but too little is "airspace too low to soar", "cloud too low to soar" or "too
+  weak to soar", as the ceiling, the cloud base or the top limits its best height. A tie goes to the
+  first of these, as in the Limit column. If that height is unknown, the ceiling is the reason. The
+  expected and the cooler day each have their own.
 - A level with no temperature doesn't count as the highest reading.
 - Under an unknown top, the usable height is still known if the cloud base or the ceiling is no higher
   than the highest reading.
 - Where the usable height is unknown, the briefing's wind is the strongest up to the ceiling.
 - Dew points aloft and winds don't change any height. A dew point within 1 °C of its temperature gets
-  a caution about layer cloud, and one above it is accepted with a caution.
+  a caution about layer cloud, and one above it is accepted with a caution. Even saturated air aloft
+  caps nothing, since a morning layer often burns off.
 - If there's lift at the first or the last hour that was entered, the time says "or before" or "or
   later". If the lift stops and starts again, it says "with gaps".
 - A row of the chart is labelled with the lowest reading, ceiling or cloud base that falls in it, and
   has the wind of its lowest reading.
+- The chart needn't show an edit that's too small for it or outside it.
 - Readings stay in order of height. Two can't share a height, none can be below the ground, and the
   ground can't be removed before the others.
 - Any character but a space or a command begins a number. Then every character goes into it, so
