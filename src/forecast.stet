@@ -5,8 +5,8 @@ import ./units { Celsius, Height, Metres, Temperature }
 import ./worksheet { Hour, Worksheet, hours_in_day }
 
 // How much lower every ground temperature is on the cooler day.
-pub const cooling: Celsius = 2
-type Cooling = Celsius where 0 <= it <= cooling
+pub const cooler_drop: Celsius = 2
+type Drop = Celsius where 0 <= it <= cooler_drop
 
 // How far above the ground the usable height has to be for the day to have started.
 pub const working_depth: Metres = 300
@@ -112,7 +112,7 @@ pub fn make(sheet: Worksheet) -> Forecast {
   }
 
   expected = Outlook { soaring: soaring(sheet, sounding, 0), best: warmest.expected.usable }
-  cooler = Outlook { soaring: soaring(sheet, sounding, cooling), best: warmest.cooler.usable }
+  cooler = Outlook { soaring: soaring(sheet, sounding, cooler_drop), best: warmest.cooler.usable }
   Forecast { sounding, hours, expected, cooler }
 }
 
@@ -173,7 +173,7 @@ spec fn is_best(hours: [HourForecast], expected: Estimate, cooler: Estimate) -> 
 // Whether there's 300 m of usable height above the ground.
 spec type Lift = enough | too_little | in_doubt
 
-spec fn lift_at(sheet: Worksheet, sounding: Sounding, cooler_by: Cooling, minute: Minute) -> Lift {
+spec fn lift_at(sheet: Worksheet, sounding: Sounding, cooler_by: Drop, minute: Minute) -> Lift {
   temperature = ground_temperature(sheet, minute) else return :too_little
   needed = sounding.ground() + 300
   match sounding.thermal(temperature - cooler_by, sheet.ceiling).usable {
@@ -186,7 +186,7 @@ spec fn lift_at(sheet: Worksheet, sounding: Sounding, cooler_by: Cooling, minute
   }
 }
 
-spec fn sums_up(sheet: Worksheet, sounding: Sounding, cooler_by: Cooling, day: Soaring) -> Bool {
+spec fn sums_up(sheet: Worksheet, sounding: Sounding, cooler_by: Drop, day: Soaring) -> Bool {
   match day {
     :unknown => any minute in 0..24 * 60 by 15 {
       lift_at(sheet, sounding, cooler_by, minute) is :in_doubt
@@ -239,8 +239,13 @@ fn hourly(sheet: Worksheet, sounding: Sounding) -> List<HourForecast> {
   for hour in 0..hours_in_day {
     temperature = ground_temperature(sheet, hour * 60) else continue
     expected = sounding.thermal(temperature, sheet.ceiling)
-    cooler = sounding.thermal(temperature - cooling, sheet.ceiling)
-    proof bubble.cooler_is_no_higher(sounding, temperature - cooling, temperature, sheet.ceiling)
+    cooler = sounding.thermal(temperature - cooler_drop, sheet.ceiling)
+    proof bubble.cooler_is_no_higher(
+      sounding,
+      temperature - cooler_drop,
+      temperature,
+      sheet.ceiling,
+    )
     hours.push(HourForecast { hour, temperature, expected, cooler })
   }
 
@@ -309,7 +314,7 @@ fn between(from: Temperature, to: Temperature, elapsed: Minute, duration: Minute
   from + ((to - from) * elapsed).div(duration, :floor)
 }
 
-fn soaring(sheet: Worksheet, sounding: Sounding, cooler_by: Cooling) -> Soaring {
+fn soaring(sheet: Worksheet, sounding: Sounding, cooler_by: Drop) -> Soaring {
   claim sums_up(sheet, sounding, cooler_by, result)
 
   needed = sounding.ground() + working_depth

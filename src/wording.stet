@@ -18,7 +18,7 @@ pub fn estimate(height: Estimate, units: Units) -> Text {
 }
 
 pub fn cooler_title(units: Units) -> Text {
-  "{units.difference_with_unit(forecast.cooling)} cooler"
+  "{units.difference_with_unit(forecast.cooler_drop)} cooler"
 }
 
 pub fn outlook(day: Outlook, units: Units) -> Text {
