@@ -19,8 +19,8 @@ test "the briefing for a summer day" {
   expect before_notes == """
     THERMAL BRIEFING FOR 2027-06-12
 
-    Expected     10:15 to 18:30, usable to 1800 m
-    2 °C cooler  11:00 to 17:30, usable to 1650 m
+    Expected     10:15 to 15:45, usable to 1800 m
+    2 °C cooler  11:00 to 15:45, usable to 1650 m
 
     Heights are above sea level, and the ground is at 150 m.
     The highest reading is at 3000 m. Any height above that is marked unknown.
@@ -36,10 +36,10 @@ test "the briefing for a summer day" {
     13:00    22.0  1953   1650    1650  cloud     260/20    1239    -411
     14:00    23.0  2111   1775    1775  cloud     260/20    1525    -250
     15:00    24.0  2239   1900    1800  airspace  260/20    1650    -150
-    16:00    22.0  1953   1650    1650  cloud     260/20    1239    -411
-    17:00    20.0  1239   none    1239  top       260/20     650    -589
-    18:00    18.0   650   none     650  top       250/15     407    -243
-    19:00    16.0   407   none     407  top        240/5     278    -129
+    16:00    22.0  none   none    none             240/5    none
+    17:00    20.0  none   none    none             240/5    none
+    18:00    18.0  none   none    none             240/5    none
+    19:00    16.0  none   none    none             240/5    none
 
     MORNING READINGS
     Height  Temperature  Dew point  Wind from  Speed
@@ -55,9 +55,9 @@ test "the briefing for a summer day" {
 
 test "the briefing is in the units that are shown" {
   text = briefing_of(summer_day(), :us)
-  expect text.contains("3.6 °F cooler  11:00 to 17:30, usable to 5413 ft")
+  expect text.contains("3.6 °F cooler  11:00 to 15:45, usable to 5413 ft")
   expect row_at(text, "15:00") == "15:00 75.2 7348 6233 5905 airspace 260/11 5413 -492"
-  expect text.contains("Expected       10:15 to 18:30, usable to 5905 ft")
+  expect text.contains("Expected       10:15 to 15:45, usable to 5905 ft")
   expect text.contains("the ground is at 492 ft.")
   expect row_at(text, "        ") == "°F ft ft ft kt ft ft"
   expect row_at(text, "    ft") == "ft °F °F ° kt"

@@ -1,5 +1,5 @@
 import ./cells { Cell }
-import ./samples { Weather, printed_height, sheet_of, summer_day }
+import ./samples { Weather, printed_height, sheet_of, summer_air, summer_day }
 
 // The size that the chart has on a screen of 80 by 24.
 const usual_size = (35, 11)
@@ -69,6 +69,15 @@ test "every kind of edit changes the chart" {
 
 test "it shows the warmest hour, unless one that has a forecast is selected" {
   expect chart_of(summer_day(), each(none, 3)).contains("bubble 15:00")
+}
+
+test "an hour when the ground has cooled has no rising bubble, and no cloud" {
+  // The ground is at 20 °C then. Above the bottom row, the chart is the same as at 11 °C.
+  cooled = chart_of(summer_day(), 17).lines()
+  too_cold = chart_of(summer_air([(17, 11), (19, 24)]), 17).lines()
+  expect cooled[0].contains("bubble 17:00") and cooled[..9] == too_cold[..9]
+  expect cooled[..9] != chart_of(summer_air([(17, 20), (19, 24)]), 17).lines()[..9]
+  expect not chart_of(summer_day(), 16).contains("cloud")
 }
 
 test "a bubble that leaves the readings is marked" {

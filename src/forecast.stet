@@ -8,6 +8,11 @@ import ./worksheet { Hour, Worksheet, hours_in_day }
 pub const cooler_drop: Celsius = 2
 type Drop = Celsius where 0 <= it <= cooler_drop
 
+// How far the ground can fall below its warmest so far, and still send up a bubble.
+pub const max_fall: Celsius = 1.5
+
+const no_bubble = Thermal { top: :absent, cloud_base: :absent, usable: :absent }
+
 // How far above the ground the usable height has to be for the day to have started.
 pub const working_depth: Metres = 300
 
@@ -140,8 +145,19 @@ spec fn is_sounding_of(sheet: Worksheet, sounding: Sounding) -> Bool {
     }
 }
 
-// Each hour that has a temperature has one row, in order. That has the bubble which starts at this
-// temperature, and the one which starts 2 °C cooler.
+// Whether the ground is more than 1.5 °C below what it was at any minute of the day so far.
+spec fn has_cooled(sheet: Worksheet, minute: Minute) -> Bool {
+  ground_temperature(sheet, minute) is some(now) and any past in 0..minute {
+    ground_temperature(sheet, past) is some(before) and before.units - now.units > 150
+  }
+}
+
+spec fn is_empty(thermal: Thermal) -> Bool {
+  thermal.top is :absent and thermal.cloud_base is :absent and thermal.usable is :absent
+}
+
+// Each hour that has a temperature has one row, in order. Unless the ground has cooled, that has
+// the bubble which starts at this temperature, and the one which starts 2 °C cooler.
 spec fn follows_bubbles(sheet: Worksheet, sounding: Sounding, hours: [HourForecast]) -> Bool {
   every hour in 0..hours_in_day {
     ground_temperature(sheet, hour * 60) is none or any row in hours { row.hour == hour }
@@ -149,8 +165,12 @@ spec fn follows_bubbles(sheet: Worksheet, sounding: Sounding, hours: [HourForeca
     and every later in 1..hours.size { hours[later - 1].hour < hours[later].hour }
     and every row in hours {
       ground_temperature(sheet, row.hour * 60) == some(row.temperature)
-        and row.expected == sounding.thermal(row.temperature, sheet.ceiling)
-        and row.cooler == sounding.thermal(row.temperature - 2, sheet.ceiling)
+        and if has_cooled(sheet, row.hour * 60) {
+          is_empty(row.expected) and is_empty(row.cooler)
+        } else {
+          row.expected == sounding.thermal(row.temperature, sheet.ceiling)
+            and row.cooler == sounding.thermal(row.temperature - 2, sheet.ceiling)
+        }
     }
 }
 
@@ -175,6 +195,7 @@ spec type Lift = enough | too_little | in_doubt
 
 spec fn lift_at(sheet: Worksheet, sounding: Sounding, cooler_by: Drop, minute: Minute) -> Lift {
   temperature = ground_temperature(sheet, minute) else return :too_little
+  if has_cooled(sheet, minute) { return :too_little }
   needed = sounding.ground() + 300
   match sounding.thermal(temperature - cooler_by, sheet.ceiling).usable {
     :at(height) if height >= needed => :enough
@@ -238,8 +259,8 @@ fn hourly(sheet: Worksheet, sounding: Sounding) -> List<HourForecast> {
   var hours = List<HourForecast>()
   for hour in 0..hours_in_day {
     temperature = ground_temperature(sheet, hour * 60) else continue
-    expected = sounding.thermal(temperature, sheet.ceiling)
-    cooler = sounding.thermal(temperature - cooler_drop, sheet.ceiling)
+    expected = thermal_at(sheet, sounding, 0, hour * 60)
+    cooler = thermal_at(sheet, sounding, cooler_drop, hour * 60)
     proof bubble.cooler_is_no_higher(
       sounding,
       temperature - cooler_drop,
@@ -250,6 +271,22 @@ fn hourly(sheet: Worksheet, sounding: Sounding) -> List<HourForecast> {
   }
 
   hours
+}
+
+// Once the ground has cooled, the air is warmer than the morning's readings say, and nothing rises.
+fn thermal_at(sheet: Worksheet, sounding: Sounding, cooler_by: Drop, minute: Minute) -> Thermal {
+  temperature = ground_temperature(sheet, minute) else return no_bubble
+  if is_cooling(sheet, minute) { return no_bubble }
+  sounding.thermal(temperature - cooler_by, sheet.ceiling)
+}
+
+// A temperature that's filled in is never a peak, so only the entered ones need to be compared.
+fn is_cooling(sheet: Worksheet, minute: Minute) -> Bool {
+  claim result == has_cooled(sheet, minute)
+
+  now = ground_temperature(sheet, minute) else return false
+  so_far = sheet.ground_temperatures[..minute / 60 + 1]
+  so_far.any(entered => entered is some(before) and before - now > max_fall)
 }
 
 // The temperature changes evenly between two hours that were entered. Before the first and after
@@ -336,8 +373,8 @@ fn soaring(sheet: Worksheet, sounding: Sounding, cooler_by: Drop) -> Soaring {
       ground_temperature(sheet, past) is none or any step in steps { step.0 == past }
     }
 
-    temperature = ground_temperature(sheet, minute) else continue
-    is_soarable = match sounding.thermal(temperature - cooler_by, sheet.ceiling).usable {
+    if ground_temperature(sheet, minute) is none { continue }
+    is_soarable = match thermal_at(sheet, sounding, cooler_by, minute).usable {
       :absent => false
       :at(height) => height >= needed
       :unknown if sounding.highest() >= needed => true

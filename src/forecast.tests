@@ -1,4 +1,4 @@
-import ./samples { Weather, sheet_of, summer_day }
+import ./samples { Weather, sheet_of, summer_air, summer_day }
 import ./worksheet { Level }
 
 const ground = Level { height: 0, temperature: 10, dew_point: -20 }
@@ -28,11 +28,11 @@ test "a summer day, worked by hand" {
   expect day.hours[3].cooler
     == Thermal { top: :at(913.1578), cloud_base: :absent, usable: :at(913.1578) }
 
-  // The lift reaches 450 m when the ground is at 16.65°.
+  // The lift reaches 450 m when the ground is at 16.65°. It's last at 22.5° at 15:45.
   expect day.expected
-    == Outlook { soaring: :possible(closed(10 * 60 + 15, 18 * 60 + 30)), best: :at(1800) }
+    == Outlook { soaring: :possible(closed(10 * 60 + 15, 15 * 60 + 45)), best: :at(1800) }
   expect day.cooler
-    == Outlook { soaring: :possible(closed(11 * 60, 17 * 60 + 30)), best: :at(1650) }
+    == Outlook { soaring: :possible(closed(11 * 60, 15 * 60 + 45)), best: :at(1650) }
 }
 
 test "temperatures are filled in between the hours that were entered, and nowhere else" {
@@ -91,9 +91,56 @@ test "the coldest temperature has a cooler day too" {
   expect even_air([(12, -100)]).cooler == Outlook { soaring: :impossible, best: :absent }
 }
 
+const nothing = Thermal { top: :absent, cloud_base: :absent, usable: :absent }
+
+// The hours at which neither day has a bubble.
+fn dead_hours(day: Forecast) -> List<Hour> {
+  day.hours.filter(row => row.expected == nothing and row.cooler == nothing).map(row => row.hour)
+}
+
+test "the bubble rises at 1.5 °C below the warmest, and not at any less" {
+  day = make(summer_air([(9, 14), (12, 21), (15, 24), (16, 22.5)]))
+  expect day.expected.soaring
+    == :possible(Window { ..closed(10 * 60 + 15, 16 * 60), is_end_open: true })
+  expect day.hours[7].expected.usable == :at(1712.5)
+
+  // The screen shows 22.49 as 22.5.
+  colder = make(summer_air([(9, 14), (12, 21), (15, 24), (16, each(22.4, 22.49))]))
+  expect colder.expected.soaring == :possible(closed(10 * 60 + 15, 15 * 60 + 45))
+  expect dead_hours(colder) == [16]
+}
+
+test "a slow fall counts from the warmest, and not from the hour before" {
+  day = make(summer_air([(9, 14), (12, 21), (15, 24), (16, 23), (17, 22), (18, 21), (19, 20)]))
+  expect day.expected.soaring == :possible(closed(10 * 60 + 15, 16 * 60 + 30))
+  expect day.cooler.soaring == :possible(closed(11 * 60, 16 * 60 + 30))
+  expect day.expected.best == :at(1800) and day.cooler.best == :at(1650)
+}
+
+test "lift returns after a shower at lunchtime" {
+  day = make(summer_air([(9, 14), (12, 22), (13, 19), (14, 21), (15, 24), (18, 22.5), (19, 20)]))
+  expect day.expected.soaring == :possible(Window { ..closed(10 * 60, 18 * 60), has_break: true })
+  expect day.cooler.soaring
+    == :possible(Window { ..closed(10 * 60 + 45, 18 * 60), has_break: true })
+  expect day.expected.best == :at(1800) and day.cooler.best == :at(1650)
+  expect dead_hours(day) == [13, 19] and day.hours[5].expected.usable == :at(1525)
+}
+
+test "a warm hour in the night counts as the warmest so far" {
+  day = even_air([(0, 22), (1, 10), (14, 20)])
+  expect day.expected.soaring == :possible(Window { ..closed(0, 0), is_start_open: true })
+  expect dead_hours(day).size == 14
+}
+
+test "heights that would be unknown are none once the ground has cooled" {
+  day = even_air([(15, 20), (17, 18)], highest: 200)
+  expect day.hours[1].expected == Thermal { top: :unknown, cloud_base: :unknown, usable: :unknown }
+  expect dead_hours(day) == [17] and day.expected.soaring is :unknown
+}
+
 // The rest is a plain model of the start and the end. It never works out a top, and only asks
-// whether anything stops the bubble in its first 300 m. It counts in metres and hundredths of a
-// degree.
+// whether the ground has cooled, or anything stops the bubble in its first 300 m. It counts in
+// metres and hundredths of a degree.
 
 // The ground's temperature at each quarter hour that has one.
 fn quarter_hours(sheet: Worksheet) -> List<(Int, Int)> {
@@ -136,8 +183,10 @@ fn climbs_300_metres(sheet: Worksheet, start: Int) -> Bool? {
 
 fn plain_soaring(sheet: Worksheet, cooler_by: Int) -> Soaring {
   quarters = quarter_hours(sheet)
-  var good = List<Int>()
+  var good = List<Int>(), warmest = quarters[0].1
   for (minute, temperature) in quarters {
+    warmest = max(warmest, temperature)
+    if temperature < warmest - 150 { continue }
     climbs = climbs_300_metres(sheet, temperature - cooler_by) else return :unknown
     if climbs { good.push(minute) }
   }

@@ -19,7 +19,10 @@ pub fn sheet_of(
 }
 
 // A night inversion, a deep layer that's easy to warm, and a lid at 2,000 m.
-pub fn summer_day() -> Worksheet {
+pub fn summer_day() -> Worksheet { summer_air([(9, 14), (12, 21), (15, 24), (19, 16)]) }
+
+// The summer day's readings, with other hours or another ceiling.
+pub fn summer_air(hours: [(Hour, Temperature)], ceiling: Height = 1800) -> Worksheet {
   sheet_of(
     [
       Level { height: 150, temperature: 12, dew_point: 10, wind_from: 240, wind_speed: 5 },
@@ -28,8 +31,8 @@ pub fn summer_day() -> Worksheet {
       Level { height: 2000, temperature: 4, dew_point: 1, wind_from: 270, wind_speed: 30 },
       Level { height: 3000, temperature: 2, dew_point: -12, wind_from: 280, wind_speed: 45 },
     ],
-    [(9, 14), (12, 21), (15, 24), (19, 16)],
-    ceiling: 1800,
+    hours,
+    ceiling,
   )
 }
 

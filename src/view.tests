@@ -37,17 +37,23 @@ fn cursor_after(keys: Str, size: (Int, Int) = (80, 24)) -> Text {
 
 test "a summer day fits on the screen" {
   screen = screen_after("")
-  expect screen.contains("Expected       10:15 to 18:30, usable to 1800 m")
-  expect screen.contains("2 °C cooler    11:00 to 17:30, usable to 1650 m")
+  expect screen.contains("Expected       10:15 to 15:45, usable to 1800 m")
+  expect screen.contains("2 °C cooler    11:00 to 15:45, usable to 1650 m")
   expect screen.contains("Ground     150   12.0   10.0    240      5")
   expect screen.contains(
     "Time       09:00 10:00 11:00 12:00 13:00 14:00 15:00 16:00 17:00 18:00 19:00"
   )
   expect screen.contains(
-    "Usable       278   429   823  1525  1650  1775  1800  1650  1239   650   407"
+    "Top          278   429   823  1596  1953  2111  2239     -     -     -     -"
   )
   expect screen.contains(
-    "If cooler      -   300   450   913  1239  1525  1650  1239   650   407   278"
+    "Cloud base     -     -     -  1525  1650  1775  1900     -     -     -     -"
+  )
+  expect screen.contains(
+    "Usable       278   429   823  1525  1650  1775  1800     -     -     -     -"
+  )
+  expect screen.contains(
+    "If cooler      -   300   450   913  1239  1525  1650     -     -     -     -"
   )
 }
 
@@ -76,7 +82,7 @@ test "heights above the highest reading are marked unknown" {
   screen = screen_after("{up}x{down.repeat(4)}xx")
   expect screen.contains("height unknown") and screen.contains("? is unknown: above 1000 m")
   expect screen.contains(
-    "Usable       278   429   823     ?     ?     ?     ?     ?     ?   650   407"
+    "Usable       278   429   823     ?     ?     ?     ?     -     -     -     -"
   )
   expect screen.contains("No airspace ceiling was entered.")
 }
@@ -91,8 +97,8 @@ test "u changes what's shown, and not what's stored" {
 test "u switches every number on the screen, along with its heading" {
   screen = screen_after("uu")
   for text in [
-    "Expected       10:15 to 18:30, usable to 5905 ft",
-    "3.6 °F cooler  11:00 to 17:30, usable to 5413 ft",
+    "Expected       10:15 to 15:45, usable to 5905 ft",
+    "3.6 °F cooler  11:00 to 15:45, usable to 5413 ft",
     "Readings, in ft above sea level",
     "Height Air °F Dew °F   From     kt",
     "Ceiling   5905",
