@@ -55,7 +55,7 @@ fn hourly_table(sheet: Worksheet, day: Forecast, units: Units) -> Text {
       wording.estimate(row.expected.top, units),
       wording.estimate(row.expected.cloud_base, units),
       wording.estimate(row.expected.usable, units),
-      limit(row.expected, sheet.ceiling),
+      if row.is_cooling { "cooling" } else { limit(row.expected, sheet.ceiling) },
       strongest_wind(sheet, row.expected.usable, units),
       wording.estimate(row.cooler.usable, units),
       change(row, units),
@@ -115,6 +115,7 @@ fn readings_table(sheet: Worksheet, units: Units) -> Text {
 
 fn notes(units: Units) -> Text {
   depth = units.height_with_unit(forecast.working_depth)
+  fall = units.difference_with_unit(forecast.max_fall)
   """
     NOTES
     Top is where a dry bubble from the ground is no warmer than the air around it.
@@ -123,7 +124,7 @@ fn notes(units: Units) -> Text {
     Wind is the strongest that was entered up to the usable height.
     Cooler is the usable height if the ground is {wording.cooler_title(units)} than expected.
     The day lasts while the usable height is at least {depth} above the ground.
-    Real thermals often die sooner, once the ground begins to cool.
+    Lift stops while the ground is more than {fall} below its warmest so far.
 
     """
 }

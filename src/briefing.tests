@@ -1,8 +1,9 @@
 import ./samples {
   Weather, height_symbol, printed_estimate, printed_height, printed_temperature, sheet_of,
-  summer_day,
+  summer_air, summer_day,
 }
 import ./units
+import ./worksheet { Hour }
 
 fn briefing_of(sheet: Worksheet, units: Units = :metric) -> Text {
   write(time.Date.of(2027, 6, 12) else panic("that's a date"), sheet, units)
@@ -36,10 +37,10 @@ test "the briefing for a summer day" {
     13:00    22.0  1953   1650    1650  cloud     260/20    1239    -411
     14:00    23.0  2111   1775    1775  cloud     260/20    1525    -250
     15:00    24.0  2239   1900    1800  airspace  260/20    1650    -150
-    16:00    22.0  none   none    none             240/5    none
-    17:00    20.0  none   none    none             240/5    none
-    18:00    18.0  none   none    none             240/5    none
-    19:00    16.0  none   none    none             240/5    none
+    16:00    22.0  none   none    none  cooling    240/5    none
+    17:00    20.0  none   none    none  cooling    240/5    none
+    18:00    18.0  none   none    none  cooling    240/5    none
+    19:00    16.0  none   none    none  cooling    240/5    none
 
     MORNING READINGS
     Height  Temperature  Dew point  Wind from  Speed
@@ -101,6 +102,43 @@ test "a wind above the ceiling is left out, even if the usable height is unknown
 
   text = briefing_of(sheet_of(levels, [(12, 25)], ceiling: 1200))
   expect row_at(text, "12:00") == "12:00 25.0 unknown unknown unknown 30 unknown unknown"
+}
+
+// The hours whose Limit is "cooling".
+fn cooling_hours(text: Str) -> List<Int> {
+  text.lines().filter(line => line.contains(" cooling ")).filter_map(line => line[..2].to_int())
+}
+
+test "an hour says cooling just when the ground is more than 1.5 °C below its warmest so far" {
+  shower: List<(Hour, units.Temperature)> = [
+    (9, 14),
+    (12, 22),
+    (13, 19),
+    (14, 21),
+    (15, 24),
+    (18, 22.5),
+    (19, 20),
+  ]
+  expect cooling_hours(briefing_of(summer_air(shower))) == [13, 19]
+  expect cooling_hours(briefing_of(summer_air([(9, 14), (12, 21), (15, 24), (16, 22.5)])))
+    .is_empty()
+  expect cooling_hours(briefing_of(summer_air([(9, 14), (12, 21), (15, 24), (16, 22.4)]))) == [16]
+}
+
+test "an hour says cooling even if it's too cold for a bubble anyway" {
+  text = briefing_of(summer_air([(4, 11), (6, 9), (12, 21)]))
+  expect row_at(text, "05:00") == "05:00 10.0 none none none 240/5 none"
+  expect row_at(text, "06:00") == "06:00 9.0 none none none cooling 240/5 none"
+}
+
+test "the notes say when lift stops, in the units that are shown" {
+  (shown_in, fall) =
+    each((Units.metric, "1.5 °C"), (Units.aviation, "1.5 °C"), (Units.us, "2.7 °F"))
+  text = briefing_of(summer_day(), shown_in)
+  expect text.ends_with(
+    "Lift stops while the ground is more than {fall} below its warmest so far.\n"
+  )
+  expect not text.contains("Real thermals")
 }
 
 test "there's no briefing without a forecast" { expect briefing_of(Worksheet.new()) fails :ground }
@@ -165,7 +203,7 @@ test "the printed heights keep their limits, in every unit" (
 
   for hour in 10..=14 {
     row = row_at(text, "{hour}:00")
-    cells = row.words().filter(word => word is not "top" | "cloud" | "airspace")
+    cells = row.words().filter(word => word is not "top" | "cloud" | "airspace" | "cooling")
     [_, _, top, cloud, usable, cooler, ..] = cells else panic("{row} is too short")
     expect [top, cloud, usable, cooler].all(cell => cell == "unknown" or rank(cell) <= highest)
     expect rank(cooler) <= rank(usable) <= rank(top)
@@ -187,7 +225,7 @@ test "the briefing gives each hour's forecast, in the units that it names" (
 
   for row in day.hours {
     line = row_at(text, "{row.hour.zero_pad(2)}:00")
-    cells = line.words().filter(word => word is not "top" | "cloud" | "airspace")
+    cells = line.words().filter(word => word is not "top" | "cloud" | "airspace" | "cooling")
     heights = [row.expected.top, row.expected.cloud_base, row.expected.usable, row.cooler.usable]
     expect cells[1] == printed_temperature(row.temperature, shown_in)
     expect cells[2..6].join(" ")
@@ -196,6 +234,19 @@ test "the briefing gives each hour's forecast, in the units that it names" (
       expect cells[6] == "{rank(cells[5]) - rank(cells[4])}"
     }
   }
+}
+
+test "no height is printed for an hour when the ground has cooled" (weather: Weather) {
+  text = briefing_of(weather.sheet())
+  var warmest = Int.min_value(), cooled = List<Int>()
+  for row in forecast.make(weather.sheet()).hours {
+    warmest = max(warmest, row.temperature.units)
+    if warmest - row.temperature.units <= 150 { continue }
+    cooled.push(row.hour)
+    expect row_at(text, "{row.hour.zero_pad(2)}:00").ends_with(" none none none cooling none")
+  }
+
+  expect cooling_hours(text) == cooled
 }
 
 type Rise = Int where 1 <= it <= 4000
@@ -226,7 +277,7 @@ test "each hour's wind is the strongest that a pilot could meet" (
     // After the usable height come the wind, if there is one, and the cooler day's two cells.
     cells = row_at(text, "{row.hour.zero_pad(2)}:00")
       .words()
-      .filter(word => word is not "top" | "cloud" | "airspace")
+      .filter(word => word is not "top" | "cloud" | "airspace" | "cooling")
     expect (if cells.size == 8 { rank(cells[5]) } else { 0 }) == strongest
   }
 }

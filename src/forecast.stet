@@ -22,7 +22,14 @@ const step_minutes = 15
 // Minutes since midnight.
 pub type Minute = Int where 0 <= it < hours_in_day * 60
 
-pub data HourForecast { hour: Hour, temperature: Temperature, expected: Thermal, cooler: Thermal }
+pub data HourForecast {
+  hour: Hour,
+  temperature: Temperature,
+  // The ground is too far below its warmest so far, so neither day has a bubble.
+  is_cooling: Bool,
+  expected: Thermal,
+  cooler: Thermal,
+}
 
 // Whether the lift is deep enough to use. That's `unknown` if the readings end too low to tell.
 pub type Soaring = possible(Window) | impossible | unknown
@@ -165,7 +172,8 @@ spec fn follows_bubbles(sheet: Worksheet, sounding: Sounding, hours: [HourForeca
     and every later in 1..hours.size { hours[later - 1].hour < hours[later].hour }
     and every row in hours {
       ground_temperature(sheet, row.hour * 60) == some(row.temperature)
-        and if has_cooled(sheet, row.hour * 60) {
+        and row.is_cooling == has_cooled(sheet, row.hour * 60)
+        and if row.is_cooling {
           is_empty(row.expected) and is_empty(row.cooler)
         } else {
           row.expected == sounding.thermal(row.temperature, sheet.ceiling)
@@ -267,7 +275,13 @@ fn hourly(sheet: Worksheet, sounding: Sounding) -> List<HourForecast> {
       temperature,
       sheet.ceiling,
     )
-    hours.push(HourForecast { hour, temperature, expected, cooler })
+    hours.push(HourForecast {
+      hour,
+      temperature,
+      is_cooling: is_cooling(sheet, hour * 60),
+      expected,
+      cooler,
+    })
   }
 
   hours
