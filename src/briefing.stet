@@ -1,7 +1,7 @@
 // The briefing, as plain text that fits in 80 columns and can be pinned up or mailed.
 import time
 import unicode
-import ./bubble { Estimate, Thermal }
+import ./bubble { Estimate }
 import ./cells { Column }
 import ./forecast { Forecast, HourForecast }
 import ./units { Height, Units, bearing_text }
@@ -55,7 +55,7 @@ fn hourly_table(sheet: Worksheet, day: Forecast, units: Units) -> Text {
       wording.estimate(row.expected.top, units),
       wording.estimate(row.expected.cloud_base, units),
       wording.estimate(row.expected.usable, units),
-      if row.is_cooling { "cooling" } else { limit(row.expected, sheet.ceiling) },
+      limit(row, sheet.ceiling),
       strongest_wind(sheet, row.expected.usable, units),
       wording.estimate(row.cooler.usable, units),
       change(row, units),
@@ -65,16 +65,8 @@ fn hourly_table(sheet: Worksheet, day: Forecast, units: Units) -> Text {
   unicode.format_table(rows, [:left, :right, :right, :right, :right, :left, :right, :right, :right])
 }
 
-// What holds the usable height down.
-fn limit(thermal: Thermal, ceiling: Height?) -> Str {
-  :at(usable) = thermal.usable else return ""
-  if ceiling == usable {
-    "airspace"
-  } else if thermal.cloud_base == :at(usable) {
-    "cloud"
-  } else {
-    "top"
-  }
+fn limit(row: HourForecast, ceiling: Height?) -> Str {
+  if row.is_cooling { "cooling" } else { row.expected.limit(ceiling)?.name else "" }
 }
 
 fn strongest_wind(sheet: Worksheet, usable: Estimate, units: Units) -> Text {

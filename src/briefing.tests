@@ -131,6 +131,19 @@ test "an hour says cooling even if it's too cold for a bubble anyway" {
   expect row_at(text, "06:00") == "06:00 9.0 none none none cooling 240/5 none"
 }
 
+test "the ceiling is the reason when a poor day's height is unknown" {
+  levels = [
+    Level { height: 150, temperature: 12, dew_point: 2 },
+    Level { height: 300, temperature: 11 },
+  ]
+
+  text = briefing_of(sheet_of(levels, [(9, 14), (15, 20), (17, 18)], ceiling: 400))
+  expect text.contains("Expected     airspace too low to soar, height unknown\n")
+  expect text.contains("2 °C cooler  airspace too low to soar, height unknown\n")
+  expect row_at(text, "16:00") == "16:00 19.0 unknown unknown unknown unknown unknown"
+  expect row_at(text, "17:00") == "17:00 18.0 none none none cooling none"
+}
+
 test "the notes say when lift stops, in the units that are shown" {
   (shown_in, fall) =
     each((Units.metric, "1.5 °C"), (Units.aviation, "1.5 °C"), (Units.us, "2.7 °F"))

@@ -93,6 +93,14 @@ pub fn Sounding.thermal(self, start: StartTemperature, ceiling: Height?) -> Ther
   Thermal { top, cloud_base, usable: if is_grounded { :absent } else { usable } }
 }
 
+pub type Limit = airspace | cloud | top
+
+// What holds the usable height down, if there's one and it's known. A tie goes to the first.
+pub fn Thermal.limit(self, ceiling: Height?) -> Limit? {
+  :at(usable) = @usable else return none
+  if ceiling == usable { :airspace } else if @cloud_base == :at(usable) { :cloud } else { :top }
+}
+
 // Where the bubble has cooled to the ground's dew point, in tenths of a millimetre. That's 125 m up
 // for each degree.
 spec fn Sounding.dew_height(self, start: StartTemperature) -> Int {

@@ -1,6 +1,6 @@
 // Turns a worksheet into the day's forecast: the heights at each hour, and when the lift starts and
 // ends, for the expected temperatures and for a slightly cooler day.
-import ./bubble { Estimate, Reading, Sounding, Thermal }
+import ./bubble { Estimate, Limit, Reading, Sounding, Thermal }
 import ./units { Celsius, Height, Metres, Temperature }
 import ./worksheet { Hour, Worksheet, hours_in_day }
 
@@ -44,8 +44,8 @@ pub data Window {
   has_break: Bool,
 }
 
-// `best` is the usable height at the warmest hour.
-pub data Outlook { soaring: Soaring, best: Estimate }
+// `best` is the usable height at the warmest hour. If that's known, `limit` is what holds it down.
+pub data Outlook { soaring: Soaring, best: Estimate, limit: Limit? }
 
 pub data Forecast {
   sounding: Sounding,
@@ -123,8 +123,18 @@ pub fn make(sheet: Worksheet) -> Forecast {
     )
   }
 
-  expected = Outlook { soaring: soaring(sheet, sounding, 0), best: warmest.expected.usable }
-  cooler = Outlook { soaring: soaring(sheet, sounding, cooler_drop), best: warmest.cooler.usable }
+  expected = Outlook {
+    soaring: soaring(sheet, sounding, 0),
+    best: warmest.expected.usable,
+    limit: warmest.expected.limit(sheet.ceiling),
+  }
+
+  cooler = Outlook {
+    soaring: soaring(sheet, sounding, cooler_drop),
+    best: warmest.cooler.usable,
+    limit: warmest.cooler.limit(sheet.ceiling),
+  }
+
   Forecast { sounding, hours, expected, cooler }
 }
 

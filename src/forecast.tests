@@ -29,10 +29,14 @@ test "a summer day, worked by hand" {
     == Thermal { top: :at(913.1578), cloud_base: :absent, usable: :at(913.1578) }
 
   // The lift reaches 450 m when the ground is at 16.65°. It's last at 22.5° at 15:45.
-  expect day.expected
-    == Outlook { soaring: :possible(closed(10 * 60 + 15, 15 * 60 + 45)), best: :at(1800) }
+  expect day.expected == Outlook {
+    soaring: :possible(closed(10 * 60 + 15, 15 * 60 + 45)),
+    best: :at(1800),
+    limit: :airspace,
+  }
+
   expect day.cooler
-    == Outlook { soaring: :possible(closed(11 * 60, 15 * 60 + 45)), best: :at(1650) }
+    == Outlook { soaring: :possible(closed(11 * 60, 15 * 60 + 45)), best: :at(1650), limit: :cloud }
 }
 
 test "temperatures are filled in between the hours that were entered, and nowhere else" {
@@ -74,7 +78,7 @@ test "a cool spell in the middle of the day is a break" {
 
 test "readings that end too low can't tell whether the day starts" {
   expect even_air([(12, 20)], highest: 299).expected
-    == Outlook { soaring: :unknown, best: :unknown }
+    == Outlook { soaring: :unknown, best: :unknown, limit: none }
   expect even_air([(12, 20)], highest: 300).expected.soaring is :possible(_)
   expect even_air([(12, 20)], highest: 200, ceiling: 299).expected.soaring is :impossible
   expect even_air([(12, 11)], highest: 200).expected.soaring is :impossible
@@ -82,13 +86,14 @@ test "readings that end too low can't tell whether the day starts" {
 
 test "a day needs 300 m below the ceiling, however high the bubble goes" {
   expect even_air([(12, 25)], ceiling: 200).expected
-    == Outlook { soaring: :impossible, best: :at(200) }
+    == Outlook { soaring: :impossible, best: :at(200), limit: :airspace }
   expect even_air([(12, 25)], ceiling: 299).cooler.soaring is :impossible
   expect even_air([(12, 25)], ceiling: 300).cooler.soaring is :possible(_)
 }
 
 test "the coldest temperature has a cooler day too" {
-  expect even_air([(12, -100)]).cooler == Outlook { soaring: :impossible, best: :absent }
+  expect even_air([(12, -100)]).cooler
+    == Outlook { soaring: :impossible, best: :absent, limit: none }
 }
 
 const nothing = Thermal { top: :absent, cloud_base: :absent, usable: :absent }

@@ -69,6 +69,12 @@ test "the forecast follows a number before it's stored" {
   expect screen_after("{up}1200\x7f").contains("no usable lift")
 }
 
+test "the screen says why a day can't be soared" {
+  screen = screen_after("{up}449")
+  expect screen.contains("Expected       airspace too low to soar, usable to 449 m")
+  expect screen.contains("2 °C cooler    airspace too low to soar, usable to 449 m")
+}
+
 test "the chart follows a number before it's stored, and the hour that the cursor is on" {
   expect screen_after("{down.repeat(4)}3500").contains("3500┤")
   expect screen_after("\t{right}").contains("bubble 10:00")

@@ -1,5 +1,5 @@
 // The forecast in words, as both the screen and the briefing give it.
-import ./bubble { Estimate }
+import ./bubble { Estimate, Limit }
 import ./forecast { Minute, Outlook, Window }
 import ./units { Celsius, Units }
 import ./worksheet { Level, Worksheet }
@@ -24,7 +24,7 @@ pub fn cooler_title(units: Units) -> Text {
 pub fn outlook(day: Outlook, units: Units) -> Text {
   times = match day.soaring {
     :possible(times) => window(times)
-    :impossible => "too weak to soar"
+    :impossible => reason(day.limit)
     :unknown => "start and end unknown"
   }
 
@@ -33,6 +33,13 @@ pub fn outlook(day: Outlook, units: Units) -> Text {
     :at(best) => "{times}, usable to {units.height_with_unit(best)}"
     :unknown => "{times}, height unknown"
   }
+}
+
+// Why a day can't be soared. Only the ceiling can rule out a day whose best height is unknown.
+table reason(limit: Limit?) -> Str {
+  some(:airspace) or none => "airspace too low to soar"
+  some(:cloud)            => "cloud too low to soar"
+  some(:top)              => "too weak to soar"
 }
 
 fn window(times: Window) -> Text {

@@ -1,4 +1,5 @@
-import ./samples { sheet_of }
+import ./samples { sheet_of, summer_air }
+import ./units { Height, Metres }
 
 const midday = Window {
   start: 9 * 60 + 45,
@@ -9,22 +10,69 @@ const midday = Window {
 }
 
 test "an outlook gives the start, the end and the best height" {
-  expect outlook(Outlook { soaring: :possible(midday), best: :at(1500) }, :aviation)
+  expect outlook(Outlook { soaring: :possible(midday), best: :at(1500), limit: :cloud }, :aviation)
     == "09:45 to 17:00, usable to 4921 ft"
 }
 
 test "an outlook says what isn't known" {
   vague = Window { ..midday, is_start_open: true, is_end_open: true, has_break: true }
-  expect outlook(Outlook { soaring: :possible(vague), best: :unknown }, :metric)
+  expect outlook(Outlook { soaring: :possible(vague), best: :unknown, limit: none }, :metric)
     == "09:45 or before to 17:00 or later with gaps, height unknown"
-  expect outlook(Outlook { soaring: :unknown, best: :unknown }, :metric)
+  expect outlook(Outlook { soaring: :unknown, best: :unknown, limit: none }, :metric)
     == "start and end unknown, height unknown"
 }
 
 test "a poor day is called one" {
-  expect outlook(Outlook { soaring: :impossible, best: :at(250) }, :metric)
+  expect outlook(Outlook { soaring: :impossible, best: :at(250), limit: :top }, :metric)
     == "too weak to soar, usable to 250 m"
-  expect outlook(Outlook { soaring: :impossible, best: :absent }, :metric) == "no usable lift"
+  expect outlook(Outlook { soaring: :impossible, best: :absent, limit: none }, :metric)
+    == "no usable lift"
+}
+
+// The lines for the expected and the cooler day.
+fn outlooks(sheet: Worksheet) -> List<Text> {
+  day = forecast.make(sheet)
+  [outlook(day.expected, :metric), outlook(day.cooler, :metric)]
+}
+
+fn summer_under(ceiling: Height) -> List<Text> {
+  outlooks(summer_air([(9, 14), (12, 21), (15, 24), (19, 16)], ceiling))
+}
+
+test "a strong day under a low ceiling isn't called weak" {
+  expect summer_under(449) == List.filled(2, "airspace too low to soar, usable to 449 m")
+  expect summer_under(450)[0] == "10:15 to 15:45, usable to 450 m"
+  expect summer_under(150) == ["no usable lift", "no usable lift"]
+}
+
+test "the expected and the cooler day each have their own reason" {
+  expect outlooks(summer_air([(9, 14), (15, 16.5)], ceiling: 400))
+    == ["airspace too low to soar, usable to 400 m", "too weak to soar, usable to 311 m"]
+}
+
+test "low cloud is named, unless the ceiling is as low" {
+  levels = [
+    Level { height: 150, temperature: 12, dew_point: 11.5 },
+    Level { height: 2000, temperature: -5 },
+  ]
+
+  var sheet = sheet_of(levels, [(9, 12.5), (15, 13.5), (18, 12.5)])
+  expect outlooks(sheet) == ["cloud too low to soar, usable to 400 m", "no usable lift"]
+  sheet.ceiling = 400
+  expect outlooks(sheet)[0] == "airspace too low to soar, usable to 400 m"
+}
+
+test "a day isn't called weak if the cloud base or the ceiling is level with its top" {
+  // The bubble stops at 250 m, where it has cooled to 9.55 °C. That's the cloud base too.
+  levels = [
+    Level { height: 0, temperature: 10, dew_point: 10 },
+    Level { height: 250, temperature: 9.55 },
+  ]
+
+  (ceiling, why) = each((251, "cloud"), (250, "airspace"))
+  sheet = sheet_of(levels, [(12, 12)], Metres(ceiling))
+  expect forecast.make(sheet).hours[0].expected.top == :at(250)
+  expect outlooks(sheet)[0] == "{why} too low to soar, usable to 250 m"
 }
 
 test "odd or missing entries get a caution" {
