@@ -109,6 +109,15 @@ pub fn make(sheet: Worksheet) -> Forecast {
   hours = hourly(sheet, sounding)
   warmest = hours.max_by(row => row.temperature) else fail Missing.expected_warmth
 
+  prove not warmest.is_cooling by {
+    cooled_since_entered(sheet, warmest.hour * 60)
+    prove every hour in 0..hours_in_day {
+      if sheet.ground_temperatures[hour] is some(entered) {
+        ground_temperature(sheet, hour * 60) == some(entered) and entered <= warmest.temperature
+      }
+    }
+  }
+
   // Every other hour is a cooler day than the warmest, so it's no higher.
   prove every row in hours {
     row.expected.usable.is_at_most(warmest.expected.usable)
@@ -309,6 +318,7 @@ fn is_cooling(sheet: Worksheet, minute: Minute) -> Bool {
   claim result == has_cooled(sheet, minute)
 
   now = ground_temperature(sheet, minute) else return false
+  proof cooled_since_entered(sheet, minute)
   so_far = sheet.ground_temperatures[..minute / 60 + 1]
   so_far.any(entered => entered is some(before) and before - now > max_fall)
 }
@@ -418,4 +428,63 @@ fn soaring(sheet: Worksheet, sounding: Sounding, cooler_by: Drop) -> Soaring {
     is_end_open: last == steps.size - 1,
     has_break: steps[first..last].any(step => not step.1),
   })
+}
+
+// To have cooled from any minute is to have cooled from an hour that was entered.
+proof fn cooled_since_entered(sheet: Worksheet, minute: Minute) {
+  claim has_cooled(sheet, minute)
+    == (ground_temperature(sheet, minute) is some(now) and any hour in 0..minute / 60 + 1 {
+      sheet.ground_temperatures[hour] is some(entered) and entered.units - now.units > 150
+    })
+
+  prove every past in 0..minute { peaks_when_entered(sheet, past, minute) } by {
+    peak_is_entered(sheet, past, minute)
+  }
+
+  prove every hour in 0..minute / 60 + 1 {
+    sheet.ground_temperatures[hour] is none
+      or ground_temperature(sheet, hour * 60) == sheet.ground_temperatures[hour]
+  }
+}
+
+// If the ground was warmer at `past`, then an hour that was entered by now was at least as warm.
+spec fn peaks_when_entered(sheet: Worksheet, past: Minute, minute: Minute) -> Bool {
+  if ground_temperature(sheet, past) is some(before)
+      and ground_temperature(sheet, minute) is some(now)
+      and before > now {
+    any hour in 0..minute / 60 + 1 {
+      sheet.ground_temperatures[hour] is some(entered) and entered >= before
+    }
+  }
+}
+
+proof fn peak_is_entered(sheet: Worksheet, past: Minute, minute: Minute) {
+  require past < minute
+  claim peaks_when_entered(sheet, past, minute)
+
+  if ground_temperature(sheet, past) is some(before)
+      and (past % 60 != 0 or sheet.ground_temperatures[past / 60] is none) {
+    spec hours = range_list(0, hours_in_day)
+    spec sooner = hours.find_last_where(
+      hour => hour * 60 <= past and sheet.ground_temperatures[hour] is not none
+    ) else 0
+    spec later = hours.find_where(
+      hour => hour * 60 >= past and sheet.ground_temperatures[hour] is not none
+    ) else 0
+    prove sooner * 60 < past < later * 60
+    prove every hour in sooner + 1..later { sheet.ground_temperatures[hour] is none }
+    prove sheet.ground_temperatures[sooner] is not none
+      and sheet.ground_temperatures[later] is not none
+    if sheet.ground_temperatures[sooner] is some(from)
+        and sheet.ground_temperatures[later] is some(to) {
+      spec duration = (later - sooner) * 60
+      prove before == between(from, to, past - sooner * 60, duration)
+      prove before <= max(from, to)
+      if minute < later * 60 and from < to {
+        prove ground_temperature(sheet, minute)
+          == some(between(from, to, minute - sooner * 60, duration))
+        prove before <= between(from, to, minute - sooner * 60, duration)
+      }
+    }
+  }
 }
