@@ -105,6 +105,27 @@ pub fn make(sheet: Worksheet) -> Forecast {
       and (if sheet.ceiling is some(ceiling) { ceiling >= sheet.levels[0].height + 300 })
   }
 
+  // **Cooling takes away no day's start, nor its best height.**
+  claim if succeeds {
+    starts_on_time(sheet, result.sounding, 0, result.expected.soaring)
+      and starts_on_time(sheet, result.sounding, 2, result.cooler.soaring)
+  }
+
+  claim if succeeds {
+    every row in result.hours {
+      result.sounding.thermal(row.temperature, sheet.ceiling).usable
+          .is_at_most(result.expected.best)
+        and result.sounding.thermal(row.temperature - 2, sheet.ceiling).usable
+          .is_at_most(result.cooler.best)
+    }
+  }
+
+  // **No flight is planned on dead air.** Any cooling between the start and the end is a marked
+  // gap.
+  claim if succeeds {
+    avoids_cooling(sheet, result.expected.soaring) and avoids_cooling(sheet, result.cooler.soaring)
+  }
+
   sounding = sounding_of(sheet)
   hours = hourly(sheet, sounding)
   warmest = hours.max_by(row => row.temperature) else fail Missing.expected_warmth
@@ -120,8 +141,9 @@ pub fn make(sheet: Worksheet) -> Forecast {
 
   // Every other hour is a cooler day than the warmest, so it's no higher.
   prove every row in hours {
-    row.expected.usable.is_at_most(warmest.expected.usable)
-      and row.cooler.usable.is_at_most(warmest.cooler.usable)
+    sounding.thermal(row.temperature, sheet.ceiling).usable.is_at_most(warmest.expected.usable)
+      and sounding.thermal(row.temperature - 2, sheet.ceiling).usable
+        .is_at_most(warmest.cooler.usable)
   } by {
     bubble.cooler_is_no_higher(sounding, row.temperature, warmest.temperature, sheet.ceiling)
     bubble.cooler_is_no_higher(
@@ -144,6 +166,8 @@ pub fn make(sheet: Worksheet) -> Forecast {
     limit: warmest.cooler.limit(sheet.ceiling),
   }
 
+  proof start_is_kept(sheet, sounding, 0, expected.soaring)
+  proof start_is_kept(sheet, sounding, 2, cooler.soaring)
   Forecast { sounding, hours, expected, cooler }
 }
 
@@ -221,8 +245,16 @@ spec fn is_best(hours: [HourForecast], expected: Estimate, cooler: Estimate) -> 
 spec type Lift = enough | too_little | in_doubt
 
 spec fn lift_at(sheet: Worksheet, sounding: Sounding, cooler_by: Drop, minute: Minute) -> Lift {
+  if has_cooled(sheet, minute) {
+    :too_little
+  } else {
+    bubble_lift(sheet, sounding, cooler_by, minute)
+  }
+}
+
+// The same, if a bubble rose whether or not the ground had cooled.
+spec fn bubble_lift(sheet: Worksheet, sounding: Sounding, cooler_by: Drop, minute: Minute) -> Lift {
   temperature = ground_temperature(sheet, minute) else return :too_little
-  if has_cooled(sheet, minute) { return :too_little }
   needed = sounding.ground() + 300
   match sounding.thermal(temperature - cooler_by, sheet.ceiling).usable {
     :at(height) if height >= needed => :enough
@@ -259,6 +291,29 @@ spec fn sums_up(sheet: Worksheet, sounding: Sounding, cooler_by: Drop, day: Soar
       and window.is_end_open == every minute in 0..24 * 60 by 15 {
         minute <= window.end or ground_temperature(sheet, minute) is none
       }
+  }
+}
+
+// No bubble would have been deep enough before the start, even if cooling were left out.
+spec fn starts_on_time(
+  sheet: Worksheet,
+  sounding: Sounding,
+  cooler_by: Drop,
+  day: Soaring,
+) -> Bool {
+  day is :unknown or every minute in 0..24 * 60 by 15 {
+    (day is :possible(window) and window.start <= minute)
+      or bubble_lift(sheet, sounding, cooler_by, minute) is :too_little
+  }
+}
+
+spec fn avoids_cooling(sheet: Worksheet, day: Soaring) -> Bool {
+  if day is :possible(window) {
+    not has_cooled(sheet, window.start)
+      and not has_cooled(sheet, window.end)
+      and (window.has_break or every minute in 0..24 * 60 by 15 {
+        not (window.start <= minute <= window.end and has_cooled(sheet, minute))
+      })
   }
 }
 
@@ -486,5 +541,45 @@ proof fn peak_is_entered(sheet: Worksheet, past: Minute, minute: Minute) {
         prove before <= between(from, to, minute - sooner * 60, duration)
       }
     }
+  }
+}
+
+proof fn start_is_kept(sheet: Worksheet, sounding: Sounding, cooler_by: Drop, day: Soaring) {
+  require sums_up(sheet, sounding, cooler_by, day)
+  claim starts_on_time(sheet, sounding, cooler_by, day)
+
+  prove every minute in 0..24 * 60 by 15 {
+    bubble_lift(sheet, sounding, cooler_by, minute) is :too_little
+      or any past in 0..minute + 1 by 15 {
+        lift_at(sheet, sounding, cooler_by, past) is not :too_little
+      }
+  } by {
+    lift_came_first(sheet, sounding, cooler_by, minute)
+  }
+}
+
+// If cooling stops a good bubble, then an earlier hour was warmer, and had one at least as good.
+proof fn lift_came_first(sheet: Worksheet, sounding: Sounding, cooler_by: Drop, minute: Minute) {
+  require minute % 15 == 0
+  claim bubble_lift(sheet, sounding, cooler_by, minute) is :too_little
+    or any past in 0..minute + 1 by 15 {
+      lift_at(sheet, sounding, cooler_by, past) is not :too_little
+    }
+
+  decreases minute
+
+  cooled_since_entered(sheet, minute)
+  if has_cooled(sheet, minute) and ground_temperature(sheet, minute) is some(now) {
+    spec hour = sheet.ground_temperatures.find_where(
+      entered => entered is some(before) and before > now
+    ) else 0
+    prove hour * 60 < minute
+    if ground_temperature(sheet, hour * 60) is some(before) {
+      bubble.cooler_is_no_higher(sounding, now - cooler_by, before - cooler_by, sheet.ceiling)
+      lift_came_first(sheet, sounding, cooler_by, hour * 60)
+    }
+  } else {
+    prove lift_at(sheet, sounding, cooler_by, minute)
+      == bubble_lift(sheet, sounding, cooler_by, minute)
   }
 }
