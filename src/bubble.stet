@@ -267,7 +267,7 @@ pub proof fn cooler_is_no_higher(
   cooler_top_is_no_higher(sounding, cooler, warmer)
 }
 
-proof fn cooler_top_is_no_higher(
+pub proof fn cooler_top_is_no_higher(
   sounding: Sounding,
   cooler: StartTemperature,
   warmer: StartTemperature,

@@ -126,6 +126,27 @@ pub fn make(sheet: Worksheet) -> Forecast {
     avoids_cooling(sheet, result.expected.soaring) and avoids_cooling(sheet, result.cooler.soaring)
   }
 
+  // **The limit is that of the warmest hour,** on each day.
+  claim if succeeds {
+    any row in result.hours {
+      names_limit(result.expected, row.expected, sheet.ceiling)
+        and names_limit(result.cooler, row.cooler, sheet.ceiling)
+        and every other in result.hours { other.temperature <= row.temperature }
+    }
+  }
+
+  // **Nobody is sent home for the wrong reason.** If the top is blamed, no bubble goes any higher.
+  claim if succeeds {
+    is_fairly_blamed(sheet, result.expected) and is_fairly_blamed(sheet, result.cooler)
+  }
+
+  claim if succeeds {
+    every row in result.hours {
+      (if result.expected.limit is some(:top) { row.expected.top.is_at_most(result.expected.best) })
+        and (if result.cooler.limit is some(:top) { row.cooler.top.is_at_most(result.cooler.best) })
+    }
+  }
+
   sounding = sounding_of(sheet)
   hours = hourly(sheet, sounding)
   warmest = hours.max_by(row => row.temperature) else fail Missing.expected_warmth
@@ -152,6 +173,14 @@ pub fn make(sheet: Worksheet) -> Forecast {
       warmest.temperature - 2,
       sheet.ceiling,
     )
+  }
+
+  prove every row in hours {
+    row.expected.top.is_at_most(warmest.expected.top)
+      and row.cooler.top.is_at_most(warmest.cooler.top)
+  } by {
+    bubble.cooler_top_is_no_higher(sounding, row.temperature, warmest.temperature)
+    bubble.cooler_top_is_no_higher(sounding, row.temperature - 2, warmest.temperature - 2)
   }
 
   expected = Outlook {
@@ -314,6 +343,28 @@ spec fn avoids_cooling(sheet: Worksheet, day: Soaring) -> Bool {
       and (window.has_break or every minute in 0..24 * 60 by 15 {
         not (window.start <= minute <= window.end and has_cooled(sheet, minute))
       })
+  }
+}
+
+// The limit is the first of the ceiling, the cloud base and the top that's at the best height.
+spec fn names_limit(day: Outlook, thermal: Thermal, ceiling: Height?) -> Bool {
+  :at(best) = day.best else return day.limit is none
+  day.best == thermal.usable and match day.limit {
+    some(:airspace) => ceiling == some(best)
+    some(:cloud) => thermal.cloud_base == day.best and ceiling != some(best)
+    some(:top) =>
+      thermal.top == day.best and thermal.cloud_base != day.best and ceiling != some(best)
+    none => false
+  }
+}
+
+// If a day can't be soared, what's blamed is less than 300 m above the ground. That's the limit, or
+// the ceiling if the best height is unknown.
+spec fn is_fairly_blamed(sheet: Worksheet, day: Outlook) -> Bool {
+  day.soaring is not :impossible or match day.best {
+    :absent => true
+    :at(best) => best < sheet.levels[0].height + 300
+    :unknown => sheet.ceiling is some(ceiling) and ceiling < sheet.levels[0].height + 300
   }
 }
 

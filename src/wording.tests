@@ -1,4 +1,5 @@
-import ./samples { sheet_of, summer_air }
+import ./bubble { Thermal }
+import ./samples { Weather, sheet_of, summer_air }
 import ./units { Height, Metres }
 
 const midday = Window {
@@ -73,6 +74,31 @@ test "a day isn't called weak if the cloud base or the ceiling is level with its
   sheet = sheet_of(levels, [(12, 12)], Metres(ceiling))
   expect forecast.make(sheet).hours[0].expected.top == :at(250)
   expect outlooks(sheet)[0] == "{why} too low to soar, usable to 250 m"
+}
+
+// This finds the reason from all of the day's hours, and not from its warmest.
+fn plain_reason(thermals: [Thermal], ceiling: Height?) -> Str {
+  if thermals.any(thermal => thermal.usable is :unknown) { return "airspace too low to soar" }
+  heights =
+    thermals.filter_map(thermal => if thermal.usable is :at(height) { some(height) } else { none })
+  best = heights.max() else return "no usable lift"
+  if ceiling == best { return "airspace too low to soar" }
+  is_cloudy =
+    thermals.any(thermal => thermal.usable == :at(best) and thermal.cloud_base == :at(best))
+  if is_cloudy { "cloud too low to soar" } else { "too weak to soar" }
+}
+
+test "a day that can't be soared names what limits its best height" (weather: Weather) {
+  sheet = weather.sheet()
+  day = forecast.make(sheet)
+  for (summary, thermals) in [
+    (day.expected, day.hours.map(row => row.expected)),
+    (day.cooler, day.hours.map(row => row.cooler)),
+  ] {
+    if summary.soaring is :impossible {
+      expect outlook(summary, :metric).starts_with(plain_reason(thermals, sheet.ceiling))
+    }
+  }
 }
 
 test "odd or missing entries get a caution" {
