@@ -120,8 +120,7 @@ pub fn make(sheet: Worksheet) -> Forecast {
     }
   }
 
-  // **No flight is planned on dead air.** Any cooling between the start and the end is a marked
-  // gap.
+  // **No flight is planned on dead air.** Any cooling within the day's times is marked as a gap.
   claim if succeeds {
     avoids_cooling(sheet, result.expected.soaring) and avoids_cooling(sheet, result.cooler.soaring)
   }
@@ -135,11 +134,12 @@ pub fn make(sheet: Worksheet) -> Forecast {
     }
   }
 
-  // **Nobody is sent home for the wrong reason.** If the top is blamed, no bubble goes any higher.
+  // **Nobody is sent home for the wrong reason.**
   claim if succeeds {
     is_fairly_blamed(sheet, result.expected) and is_fairly_blamed(sheet, result.cooler)
   }
 
+  // If the top is blamed, then no bubble goes any higher all day.
   claim if succeeds {
     every row in result.hours {
       (if result.expected.limit is some(:top) { row.expected.top.is_at_most(result.expected.best) })
@@ -151,6 +151,7 @@ pub fn make(sheet: Worksheet) -> Forecast {
   hours = hourly(sheet, sounding)
   warmest = hours.max_by(row => row.temperature) else fail Missing.expected_warmth
 
+  // No hour was warmer than the warmest, so it keeps its bubble.
   prove not warmest.is_cooling by {
     cooled_since_entered(sheet, warmest.hour * 60)
     prove every hour in 0..hours_in_day {
@@ -195,7 +196,10 @@ pub fn make(sheet: Worksheet) -> Forecast {
     limit: warmest.cooler.limit(sheet.ceiling),
   }
 
+  // Cooling only follows a warmer hour, so it can't delay the expected day's start.
   proof start_is_kept(sheet, sounding, 0, expected.soaring)
+
+  // The same goes for the cooler day.
   proof start_is_kept(sheet, sounding, 2, cooler.soaring)
   Forecast { sounding, hours, expected, cooler }
 }
@@ -564,6 +568,8 @@ spec fn peaks_when_entered(sheet: Worksheet, past: Minute, minute: Minute) -> Bo
   }
 }
 
+// `past` is an entered hour, or lies between two. If the ground is warming between them, it can
+// only be cooler again after the second. Otherwise the first was at least as warm.
 proof fn peak_is_entered(sheet: Worksheet, past: Minute, minute: Minute) {
   require past < minute
   claim peaks_when_entered(sheet, past, minute)
@@ -579,16 +585,12 @@ proof fn peak_is_entered(sheet: Worksheet, past: Minute, minute: Minute) {
     ) else 0
     prove sooner * 60 < past < later * 60
     prove every hour in sooner + 1..later { sheet.ground_temperatures[hour] is none }
-    prove sheet.ground_temperatures[sooner] is not none
-      and sheet.ground_temperatures[later] is not none
     if sheet.ground_temperatures[sooner] is some(from)
         and sheet.ground_temperatures[later] is some(to) {
       spec duration = (later - sooner) * 60
       prove before == between(from, to, past - sooner * 60, duration)
       prove before <= max(from, to)
       if minute < later * 60 and from < to {
-        prove ground_temperature(sheet, minute)
-          == some(between(from, to, minute - sooner * 60, duration))
         prove before <= between(from, to, minute - sooner * 60, duration)
       }
     }
@@ -624,13 +626,9 @@ proof fn lift_came_first(sheet: Worksheet, sounding: Sounding, cooler_by: Drop, 
     spec hour = sheet.ground_temperatures.find_where(
       entered => entered is some(before) and before > now
     ) else 0
-    prove hour * 60 < minute
     if ground_temperature(sheet, hour * 60) is some(before) {
       bubble.cooler_is_no_higher(sounding, now - cooler_by, before - cooler_by, sheet.ceiling)
       lift_came_first(sheet, sounding, cooler_by, hour * 60)
     }
-  } else {
-    prove lift_at(sheet, sounding, cooler_by, minute)
-      == bubble_lift(sheet, sounding, cooler_by, minute)
   }
 }
