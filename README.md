@@ -7,8 +7,8 @@ each key.
 
 ```text
 Morning Thermal Worksheet for 2027-06-12                          briefing saved
-Expected       10:15 to 18:30, usable to 1800 m
-2 °C cooler    11:00 to 17:30, usable to 1650 m
+Expected       10:15 to 15:45, usable to 1800 m
+2 °C cooler    11:00 to 15:45, usable to 1650 m
 ╭ Readings, in m above sea level ──────────╮       dew air bubble 11:00     km/h
 │        Height Air °C Dew °C   From   km/h│  3000┤ ⠈⠢⢄     ⠘⡄              → 45
 │Ceiling   1800                            │      │    ⠑⠤⡀   ⢣
@@ -23,10 +23,10 @@ Expected       10:15 to 18:30, usable to 1800 m
 ╭ The day, in m above sea level (? is unknown: above 3000 m) ──────────────────╮
 │Time       09:00 10:00 11:00 12:00 13:00 14:00 15:00 16:00 17:00 18:00 19:00  │
 │Ground °C   14.0  16.3  18.7  21.0  22.0  23.0  24.0  22.0  20.0  18.0  16.0  │
-│Top          278   429   823  1596  1953  2111  2239  1953  1239   650   407  │
-│Cloud base     -     -     -  1525  1650  1775  1900  1650     -     -     -  │
-│Usable       278   429   823  1525  1650  1775  1800  1650  1239   650   407  │
-│If cooler      -   300   450   913  1239  1525  1650  1239   650   407   278  │
+│Top          278   429   823  1596  1953  2111  2239     -     -     -     -  │
+│Cloud base     -     -     -  1525  1650  1775  1900     -     -     -     -  │
+│Usable       278   429   823  1525  1650  1775  1800     -     -     -     -  │
+│If cooler      -   300   450   913  1239  1525  1650     -     -     -     -  │
 ╰──────────────────────────────────────────────────────────────────────────────╯
 
 Enter/Tab/arrows move  x erase  z undo  u units  b briefing  s save it  q quit
@@ -64,8 +64,12 @@ evenly between the heights and the hours that you enter, and never beyond them.
 - **Cloud base.** It's 125 m up for each °C between the ground's temperature and its dew point, if the
   bubble gets that high.
 - **Usable.** It's the lowest of the top, the cloud base and the airspace ceiling, with no margin.
+- **Cooling.** No bubble rises, on either day, while the ground is more than 1.5 °C below its warmest
+  so far, since the day has by then warmed the air that was measured. This is a rule of thumb. It
+  knows only the hours that were entered, so a warm hour in the night counts too.
 - **Start and end.** They're the first and last quarter hours with 300 m of usable height above the
-  ground.
+  ground. A day with some lift but less than that is "airspace too low to soar", "cloud too low to
+  soar" or "too weak to soar", as the ceiling, the cloud base or the top limits its best height.
 
 ## What's proved
 
@@ -75,6 +79,9 @@ evenly between the heights and the hours that you enter, and never beyond them.
   temperature aloft, the ground's dew point, the ceiling, and each hour's temperature as it was
   entered or evenly filled in.
 - No height is forecast above the highest reading that has a temperature.
+- An hour has no top, cloud base or usable height if the ground is more than 1.5 °C below what it was
+  at any earlier minute, and just those hours are marked as cooling. The next three points are about
+  the other hours.
 - The bubble is warmer than the air at every height below its top, between the readings too, and it
   could go no higher. The top is unknown just when it's warmer than every reading.
 - The cloud base is 125 m up for each °C above the ground's dew point, if the bubble gets there.
@@ -83,9 +90,16 @@ evenly between the heights and the hours that you enter, and never beyond them.
 - The day's best height is the highest of the hourly ones.
 - The start and the end are the first and last quarter hours with 300 m of usable height, and a gap or
   an open end is marked. Neither is given if the ceiling or the highest reading is lower than that.
+- A quarter hour that's cooling is never the start or the end, and one between them is marked as a
+  gap. Cooling never delays a start or lowers a best height.
+- A day's limit is the first of the ceiling, the cloud base and the top that's at its best height, at
+  its warmest hour. If it's the top, no hour's bubble goes higher.
+- If a day has some lift but can't be soared, its limit is less than 300 m above the ground, or the
+  ceiling is if the best height is unknown.
 - At no hour is the cooler day's usable height above the expected one.
 
-These stop at the numbers. Putting them on the screen and in the briefing is only tested.
+These stop at the numbers and the limits. Putting them into words, on the screen and in the briefing,
+is only tested.
 
 **The form:**
 
@@ -118,6 +132,8 @@ program runs. A worksheet's ranges and the order of its heights are checked when
 
 - Each hour's numbers on the screen and in the briefing are the forecast's, in the units that their
   headings name, and the printed heights keep their limits. That's tried on generated weather.
+- The briefing says "cooling" at just the hours that are, and a day that can't be soared is given the
+  words for its limit. That's tried on generated weather too.
 - The cooler day never starts sooner or ends later.
 - The chart's axis never puts the ceiling or the cloud base higher than it is.
 - Each hour's wind in the briefing is the strongest up to the usable height, or up to the ceiling if
@@ -130,4 +146,5 @@ program runs. A worksheet's ranges and the order of its heights are checked when
   so is a saved briefing that no longer matches.
 - A file that's damaged or can't be read is reported, and left alone.
 
-The top, the start and the end are also compared with plain models, in case a claim is itself wrong.
+The top, the start, the end and a poor day's reason are also compared with plain models, in case a
+claim is itself wrong.
