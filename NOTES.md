@@ -1,7 +1,10 @@
 # Notes
 
 ## Open questions
-None.
+1. A height with a wind and no temperature still gets the caution "There's no temperature at 550 m, so
+   it's skipped.", though its speed now counts toward the wind cap. Should that be reworded?
+2. A blank wind limit shows as 27 kt, but it's 50 km/h, and 27 kt is 50.004 km/h. So a wind that's
+   typed as 27 kt passes it, unless the limit is typed as 27 too. Should it count as only reaching it?
 
 ## Rules that must always hold
 1. No height is forecast above the highest reading. What may lie above it is marked unknown.
@@ -15,11 +18,16 @@ None.
 8. No lift is forecast while the ground is more than 1.5 °C below its warmest so far that day.
 9. At every other time the heights are the bubble's, so rule 8 changes no day's start or best height.
 10. A day is called too weak only when the bubble's own top limits its best height.
+11. The usable height never reaches into wind that's over the limit.
+12. There's no climb without a usable height, and the cooler day never climbs better than the expected
+    one.
+13. Where the wind never passes the limit, it changes no height and no time.
 
 ## Other rules
 - Heights run from -500 to 20,000 m, temperatures from -100 to 60 °C, and winds up to 500 km/h.
   Temperatures take one decimal, and the rest are whole numbers. None takes an exponent.
-- Heights are shown rounded down, so 1,000 m is 3280 ft. Everything else is rounded to the nearest.
+- Heights and climbs are shown rounded down, so 1,000 m is 3280 ft. Everything else is rounded to the
+  nearest. A climb has one decimal, and is in m/s with metres and in kt with feet.
 - A forecast needs the ground's height, temperature and dew point, a temperature aloft and one hour.
   The ceiling may be blank, with a caution.
 - The day needs 300 m (984 ft) of usable height above the ground.
@@ -32,21 +40,44 @@ None.
 - An hour that rule 8 stops has no top, cloud base or usable height, even where they'd have been
   unknown, and looks like one that's too cold for a bubble. In the briefing its Limit says "cooling",
   whether or not a bubble would otherwise have risen, and the notes give the rule.
-- A day with some lift but too little is "airspace too low to soar", "cloud too low to soar" or "too
-  weak to soar", as the ceiling, the cloud base or the top limits its best height. A tie goes to the
-  first of these, as in the Limit column. If that height is unknown, the ceiling is the reason. The
-  expected and the cooler day each have their own.
+- The wind limit belongs to the day's worksheet, and is typed like any wind speed. Blank means 50 km/h,
+  which is shown dimmed. Right from the ceiling reaches it, Left goes back, and Enter, Down and Tab
+  leave it as they leave the ceiling.
+- Speeds are filled in evenly between the heights that have one, with or without a temperature, and
+  never above the highest. A blank speed at the ground counts as calm, and gets the last caution, even
+  if no speed was entered at all.
+- The wind cap is the height where the wind first passes the limit, even if it drops again higher up.
+  Only reaching the limit isn't passing it, going by the stored speeds. A ground wind over the limit
+  puts the cap at the ground, and so does one at the limit that's stronger just above.
+- The cap holds down the usable height on both days just as the ceiling does, and changes neither the
+  top nor the cloud base. The briefing and the chart give it even if it's above the highest reading,
+  since it comes from speeds that were entered.
+- With the cap at the ground, an hour that would otherwise have had a usable height, known or not, has
+  none, and its Limit is "wind". A day with such an hour is just "too windy to soar".
+- A day with some lift but too little is "airspace too low to soar", "too windy to soar", "cloud too
+  low to soar" or "too weak to soar", as the ceiling, the cap, the cloud base or the top limits its
+  best height. A tie goes to the first of these, as in the Limit column. If that height is unknown,
+  the lower of the ceiling and the cap is the reason. The expected and the cooler day each have their
+  own.
 - A level with no temperature doesn't count as the highest reading.
-- Under an unknown top, the usable height is still known if the cloud base or the ceiling is no higher
-  than the highest reading.
-- Where the usable height is unknown, the briefing's wind is the strongest up to the ceiling.
-- Dew points aloft and winds don't change any height. A dew point within 1 °C of its temperature gets
-  a caution about layer cloud, and one above it is accepted with a caution. Even saturated air aloft
-  caps nothing, since a morning layer often burns off.
+- Under an unknown top, the usable height is still known if the cloud base, the ceiling or the cap is
+  no higher than the highest reading.
+- Where the usable height is unknown, the briefing's Limit is blank, and its wind is the strongest up
+  to the lower of the ceiling and the cap.
+- The climb is 2 m/s for each kilometre of depth, less 0.5 m/s, and from 0 to 5 m/s. The depth runs
+  from the ground to what the usable height would be with no ceiling, so the cap shortens it.
+- The climb is none when there's no usable height. Otherwise it's unknown when the depth is, even under
+  a known ceiling, and even if the readings go high enough for 5 m/s. So is a day's best climb if any
+  hour's is.
+- Dew points aloft and wind directions don't change any height. A dew point within 1 °C of its
+  temperature gets a caution about layer cloud, and one above it is accepted with a caution. Even
+  saturated air aloft caps nothing, since a morning layer often burns off.
 - If there's lift at the first or the last hour that was entered, the time says "or before" or "or
   later". If the lift stops and starts again, it says "with gaps".
-- A row of the chart is labelled with the lowest reading, ceiling or cloud base that falls in it, and
-  has the wind of its lowest reading.
+- A row of the chart is labelled with the lowest reading, ceiling, cap or cloud base that falls in it,
+  and has the wind of its lowest reading. Lines that share a row are all named.
+- The Time row has ← or → on a side where hours that have a temperature are out of sight. If the hours
+  leave no column for →, one fewer is shown.
 - The chart needn't show an edit that's too small for it or outside it.
 - Readings stay in order of height. Two can't share a height, none can be below the ground, and the
   ground can't be removed before the others.
