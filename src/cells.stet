@@ -11,7 +11,7 @@ pub table Column | title: Str {
 }
 
 // `new_level` is the blank row below the levels, where typing a height adds one.
-pub type Cell = ceiling | level(row: Size, column: Column) | new_level | hour(Hour)
+pub type Cell = ceiling | wind_limit | level(row: Size, column: Column) | new_level | hour(Hour)
 
 pub data Refusal { message: Text }
 
@@ -24,6 +24,7 @@ pub fn row_start(sheet: Worksheet, row: Size) -> Cell {
 pub fn Cell.text(self, sheet: Worksheet, units: Units) -> Text {
   shown = match self {
     :ceiling => sheet.ceiling.map(height => units.height_text(height))
+    :wind_limit => sheet.wind_limit.map(speed => units.speed_text(speed))
     :level(row, column) => column.text(sheet.levels[row], units)
     :new_level => none
     :hour(hour) => sheet.ground_temperatures[hour].map(value => units.temperature_text(value))
@@ -56,6 +57,7 @@ pub fn Cell.store(self, edit sheet: Worksheet, typed: Str, units: Units) -> Cell
   // **A refused number changes nothing,** and one that's stored stays in its part of the form.
   claim if fails { sheet == old sheet }
   claim self is :ceiling or sheet.ceiling == old sheet.ceiling
+  claim self is :wind_limit or sheet.wind_limit == old sheet.wind_limit
   claim self is :level(_, _) | :new_level or sheet.levels == old sheet.levels
   claim every hour in 0..hours_in_day {
     self == :hour(hour) or sheet.ground_temperatures[hour] == (old sheet.ground_temperatures)[hour]
@@ -66,11 +68,16 @@ pub fn Cell.store(self, edit sheet: Worksheet, typed: Str, units: Units) -> Cell
     succeeds and sheet.ceiling == some(height)
   }
 
+  claim if self is :wind_limit and units.read_speed(typed) returns speed {
+    succeeds and sheet.wind_limit == some(speed)
+  }
+
   claim if self is :hour(hour) and units.read_temperature(typed) returns temperature {
     succeeds and sheet.ground_temperatures[hour] == some(temperature)
   }
 
   claim if self is :ceiling and units.read_height(typed) fails { fails }
+  claim if self is :wind_limit and units.read_speed(typed) fails { fails }
   claim if self is :hour(_) and units.read_temperature(typed) fails { fails }
 
   // Only a height can be refused for the sake of the other rows.
@@ -94,6 +101,7 @@ pub fn Cell.store(self, edit sheet: Worksheet, typed: Str, units: Units) -> Cell
   {
     match self {
       :ceiling => sheet.ceiling = units.read_height(typed)
+      :wind_limit => sheet.wind_limit = units.read_speed(typed)
       :level(row, column) => {
         level = column.with_value(sheet.levels[row], typed, units)
         return :level(sheet.replace_level(row, level), column)
@@ -160,6 +168,7 @@ pub fn Cell.erase(self, edit sheet: Worksheet) -> Cell {
   // **Nothing else is erased.**
   claim if fails { sheet == old sheet }
   claim sheet.ceiling == if self is :ceiling { none } else { old sheet.ceiling }
+  claim sheet.wind_limit == if self is :wind_limit { none } else { old sheet.wind_limit }
   claim every hour in 0..hours_in_day {
     sheet.ground_temperatures[hour]
       == if self == :hour(hour) { none } else { (old sheet.ground_temperatures)[hour] }
@@ -170,11 +179,12 @@ pub fn Cell.erase(self, edit sheet: Worksheet) -> Cell {
     :level(row, column) => succeeds
       and sheet.levels.without(row) == (old sheet.levels).without(row)
       and column.is_only_change((old sheet.levels)[row], sheet.levels[row])
-    :ceiling | :new_level | :hour(_) => succeeds and sheet.levels == old sheet.levels
+    :ceiling | :wind_limit | :new_level | :hour(_) => succeeds and sheet.levels == old sheet.levels
   }
 
   match self {
     :ceiling => sheet.ceiling = none
+    :wind_limit => sheet.wind_limit = none
     :level(row, column) => {
       if column.erased_from(sheet.levels[row]) is some(level) {
         _ = sheet.replace_level(row, level)

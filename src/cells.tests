@@ -1,7 +1,7 @@
 import ./samples { summer_day }
 
 fn every_cell(sheet: Worksheet) -> List<Cell> {
-  var cells: List<Cell> = [:ceiling]
+  var cells: List<Cell> = [:ceiling, :wind_limit]
   for row in 0..sheet.levels.size {
     for column in Column.all { cells.push(:level(row, column)) }
   }
@@ -37,6 +37,12 @@ test "erasing blanks one cell" {
     expect cell.erase(edit sheet) == cell
     expect cell.text(sheet, :metric).is_empty() and differences(summer_day(), sheet) == [cell]
   }
+}
+
+test "an erased wind limit is blank again" {
+  var sheet = summer_day()
+  _ = Cell.wind_limit.store(edit sheet, "28", :metric)
+  expect Cell.wind_limit.erase(edit sheet) is :wind_limit and sheet == summer_day()
 }
 
 test "a height puts its row in order" {

@@ -137,8 +137,10 @@ fn Form.go_to(edit self, cell: Cell) {
 // The cursor stays where it is at an edge of the form.
 fn Form.destination(self, move: Move) -> Cell {
   match (@cursor, move) {
-    (:ceiling, :down | :next | :section) => row_start(@sheet, 0)
-    (:ceiling, _) => :ceiling
+    (:ceiling | :wind_limit, :down | :next | :section) => row_start(@sheet, 0)
+    (:ceiling | :wind_limit, :left) => :ceiling
+    (:ceiling | :wind_limit, :right) => :wind_limit
+    (:ceiling | :wind_limit, :up) => @cursor
 
     (:level(0, _), :up) => :ceiling
     (:level(row, column), :up) => :level(row - 1, column)

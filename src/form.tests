@@ -42,6 +42,16 @@ test "the arrows stop at the edges, and Tab goes round the sections" {
   expect cursor_after([Move.section] + List.filled(30, Move.next)) == :hour(23)
 }
 
+test "the wind limit is to the right of the ceiling, and is left in the same ways" {
+  expect cursor_after([:up, :right]) is :wind_limit
+  expect cursor_after([:up, :right, :right, :up]) is :wind_limit
+  expect cursor_after([:up, :right, :left]) is :ceiling
+
+  way_out = each(Move.next, Move.down, Move.section)
+  expect cursor_after([:up, :right, way_out]) == :level(0, :height)
+  expect cursor_after([:up, way_out]) == :level(0, :height)
+}
+
 test "an entry that's refused stays to be corrected" {
   var form = Form.new(summer_day(), :metric)
   form.type_in(",125,")

@@ -7,7 +7,7 @@ import ./forecast { Forecast, HourForecast }
 import ./form { Form, usual_first_hour }
 import ./units { Units }
 import ./wording
-import ./worksheet { Hour, hours_in_day }
+import ./worksheet { Hour, hours_in_day, usual_wind_limit }
 
 const label_width = 7
 const cell_width = 7
@@ -26,7 +26,7 @@ pub fn readings(form: Form) {
   ui.panel(title, width: :fixed(width), height: :fill, () => {
     headings = Column.all.map(column => heading(column, form.units).pad_start(cell_width))
     ui.label(" ".repeat(label_width) + headings.join(""), style: muted)
-    line([label("Ceiling", label_width), input(form, :ceiling, cell_width)])
+    limits_row(form)
     ui.with_size((_, rows) => level_rows(form, rows))
   })
 }
@@ -40,12 +40,23 @@ fn heading(column: Column, units: Units) -> Text {
   }
 }
 
+// The ceiling is above the heights, and the wind limit is above the speeds.
+fn limits_row(form: Form) {
+  between = cell_width * (Column.all.size - 2)
+  line([
+    label("Ceiling", label_width),
+    input(form, :ceiling, cell_width),
+    label("Wind limit".pad_start(between), between),
+    input(form, :wind_limit, cell_width, form.units.speed_text(usual_wind_limit)),
+  ])
+}
+
 fn level_rows(form: Form, room: Size) {
   count = form.sheet.levels.size
   current = match form.cursor {
     :level(row, _) => row
     :new_level => count
-    :ceiling | :hour(_) => 0
+    :ceiling | :wind_limit | :hour(_) => 0
   }
 
   (first, end) = window(current - room / 2, count + 1, room)

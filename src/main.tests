@@ -83,6 +83,28 @@ test "switching units leaves the readings' file alone, and carries over to the n
   })
 }
 
+test "a worksheet from before there was a wind limit opens with a blank one" with scenarios {
+  with_summer_day(() => {
+    write_file(sheet_path, `{"ceiling":1800.0000,"levels":[{"height":150.0000}]}`)
+    expect screen(launch()).contains("Ceiling   1800           Wind limit     50")
+  })
+}
+
+test "a wind limit that's typed in knots is saved exactly, for that day alone" with scenarios {
+  with_summer_day(() => {
+    app = launch()
+    press(app, "u\x1b[A\x1b[C13\r", "Wind limit     13")
+    press(app, "uu", "Wind limit     24")
+    quit(app)
+    expect json.decode<Worksheet>(read_file(sheet_path) else "").wind_limit == 24.076
+
+    again = launch()
+    expect screen(again).contains("Wind limit     24")
+    quit(again)
+    expect screen(launch("days --date 2027-06-13")).contains("Wind limit     50")
+  })
+}
+
 test "an edit survives a power cut a moment later" with scenarios {
   with_summer_day(() => {
     press(launch(), "175\r", "Ground     175")
@@ -132,6 +154,7 @@ table Keystroke | sent: Str {
   nine          | "9"
   enter         | "\r"
   up            | "\x1b[A"
+  right         | "\x1b[C"
   backspace     | "\x7f"
 }
 

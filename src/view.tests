@@ -75,6 +75,29 @@ test "the screen says why a day can't be soared" {
   expect screen.contains("2 °C cooler    airspace too low to soar, usable to 449 m")
 }
 
+test "a blank wind limit shows as 50 km/h, above the wind speeds" {
+  expect screen_after("").contains("│Ceiling   1800           Wind limit     50│")
+  expect screen_after("u").contains("│Ceiling   5905           Wind limit     27│")
+}
+
+test "the wind limit is dimmed only while it's blank" {
+  (keys, is_blank) = each(("", true), ("{up}{right}50\r", false))
+  var form = Form.new(summer_day(), :metric)
+  ceiling_row = frame_after(edit form, keys).runs()[5]
+  expect ceiling_row.first_where(run => run.text.contains(" 50"))?.style.dim == is_blank
+}
+
+test "the wind limit is typed, erased and undone like any wind speed" {
+  expect cursor_after("{up}{right}28{right}") == "28"
+  expect cursor_after("{up}{right}28{right}{each("x", "z")}") == "50"
+  expect cursor_after("{up}{right}28{right}x{down}z") == "28"
+
+  var form = Form.new(summer_day(), :metric)
+  screen = frame_after(edit form, "{up}{right}{each("501", "4.5")}\r").text()
+  expect screen.contains("That has to be a whole number from 0 to 500 km/h.")
+  expect form.sheet == summer_day()
+}
+
 test "the chart follows a number before it's stored, and the hour that the cursor is on" {
   expect screen_after("{down.repeat(4)}3500").contains("3500┤")
   expect screen_after("\t{right}").contains("bubble 10:00")

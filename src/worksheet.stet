@@ -5,6 +5,9 @@ import ./units { Bearing, Height, Speed, Temperature }
 pub const hours_in_day = 24
 pub type Hour = Int where 0 <= it < hours_in_day
 
+// What a blank wind limit means.
+pub const usual_wind_limit: Speed = 50
+
 // What was measured at one height. Any of it may be left blank.
 pub data Level {
   height: Height,
@@ -16,6 +19,7 @@ pub data Level {
 
 pub type Worksheet {
   pub ceiling: Height? = none,
+  pub wind_limit: Speed? = none,
   // The first level is the ground.
   pub readonly levels: List<Level> = [],
   // What's expected at each hour of the day.
