@@ -5,6 +5,7 @@ import ./bubble { Estimate }
 import ./cells { Column }
 import ./forecast { Forecast, HourForecast }
 import ./units { Height, Units, bearing_text }
+import ./wind
 import ./wording
 import ./worksheet { Level, Worksheet }
 
@@ -37,6 +38,8 @@ fn limits(sheet: Worksheet, day: Forecast, units: Units) -> Text {
     text.add("The airspace ceiling is {units.height_with_unit(ceiling)}.\n")
   }
 
+  passed = wind.cap(sheet).map(cap => ", which is passed at {units.height_with_unit(cap)}")
+  text.add("The wind limit is {units.speed_with_unit(wind.limit(sheet))}{passed else ""}.\n")
   for caution in wording.cautions(sheet, units) { text.add("Caution: {caution}\n") }
   text
 }

@@ -1,6 +1,6 @@
 import ./samples {
   Weather, height_symbol, printed_estimate, printed_height, printed_temperature, sheet_of,
-  summer_air, summer_day,
+  summer_air, summer_day, summer_winds, summer_with_limit,
 }
 import ./units
 import ./worksheet { Hour }
@@ -26,6 +26,7 @@ test "the briefing for a summer day" {
     Heights are above sea level, and the ground is at 150 m.
     The highest reading is at 3000 m. Any height above that is marked unknown.
     The airspace ceiling is 1800 m.
+    The wind limit is 50 km/h.
 
     HOUR BY HOUR
     Time   Ground   Top  Cloud  Usable  Limit       Wind  Cooler  Change
@@ -102,6 +103,24 @@ test "a wind above the ceiling is left out, even if the usable height is unknown
 
   text = briefing_of(sheet_of(levels, [(12, 25)], ceiling: 1200))
   expect row_at(text, "12:00") == "12:00 25.0 unknown unknown unknown 30 unknown unknown"
+}
+
+test "the briefing gives the wind limit, and where it's passed" {
+  expect briefing_of(summer_day(), :aviation).contains("\nThe wind limit is 27 kt.\n")
+  expect briefing_of(summer_with_limit(45)).contains("\nThe wind limit is 45 km/h.\n")
+  expect briefing_of(summer_with_limit(28)).contains("is 28 km/h, which is passed at 1800 m.\n")
+  expect briefing_of(summer_with_limit(44)).contains("is 44 km/h, which is passed at 2933 m.\n")
+
+  in_knots = summer_with_limit(Units.aviation.read_speed("13"))
+  expect briefing_of(in_knots, :aviation).contains("is 13 kt, which is passed at 4618 ft.\n")
+  expect briefing_of(in_knots).contains("is 24 km/h, which is passed at 1407 m.\n")
+}
+
+test "the wind limit comes just above the cautions" {
+  expect briefing_of(summer_winds([none, none, 100, none, none])).contains("""
+    The wind limit is 50 km/h, which is passed at 575 m.
+    Caution: There's no wind speed at the ground, so it's taken as calm.
+    """)
 }
 
 // The hours whose Limit is "cooling".

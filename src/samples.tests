@@ -1,6 +1,6 @@
 // Worksheets that the tests of several modules share.
 import ./bubble { Estimate }
-import ./units { Celsius, Height, Metres, Temperature, Units }
+import ./units { Celsius, Height, KmPerHour, Metres, Speed, Temperature, Units }
 import ./worksheet { Hour, Level, Worksheet }
 
 pub fn sheet_of(
@@ -34,6 +34,22 @@ pub fn summer_air(hours: [(Hour, Temperature)], ceiling: Height = 1800) -> Works
     hours,
     ceiling,
   )
+}
+
+// The summer day, with other speeds at 150, 500, 1,000, 2,000 and 3,000 m.
+pub fn summer_winds(speeds: [Speed?]) -> Worksheet {
+  var sheet = summer_day()
+  for index, wind_speed in speeds {
+    _ = sheet.replace_level(index, Level { ..sheet.levels[index], wind_speed })
+  }
+
+  sheet
+}
+
+pub fn summer_with_limit(wind_limit: Speed) -> Worksheet {
+  var sheet = summer_day()
+  sheet.wind_limit = wind_limit
+  sheet
 }
 
 type Site = Int where -450 <= it <= 1500
@@ -72,6 +88,30 @@ pub fn Weather.sheet(self) -> Worksheet {
 
   ceiling: Height? = if @headroom is some(room) { Metres(@ground + room) } else { none }
   sheet_of(levels, hours, ceiling)
+}
+
+type Rise = Int where 1 <= it <= 3000
+type Breeze = Int where 0 <= it <= 55
+type Gale = Int where 0 <= it <= 120
+
+// Generated winds that often pass the limit, among a day's readings or above them.
+pub type Winds { at_ground: Breeze?, aloft: List<(Rise, Gale)>, limit: Gale? }
+
+pub fn Winds.added_to(self, sheet: Worksheet) -> Worksheet {
+  var windy = sheet
+  ground = windy.levels[0]
+  if @limit is some(speed) { windy.wind_limit = KmPerHour(speed) }
+  if @at_ground is some(speed) {
+    _ = windy.replace_level(0, Level { ..ground, wind_speed: KmPerHour(speed) })
+  }
+
+  for (rise, speed) in @aloft.first_items(4) {
+    height = ground.height + Metres(rise)
+    index = windy.levels.find_where(level => level.height == height) else windy.add_level(height)
+    _ = windy.replace_level(index, Level { ..windy.levels[index], wind_speed: KmPerHour(speed) })
+  }
+
+  windy
 }
 
 // The rest says how numbers should be printed, without using the program's own conversions.

@@ -188,4 +188,6 @@ pub fn Units.difference_with_unit(self, difference: Celsius) -> Text {
 
 pub fn Units.speed_text(self, speed: Speed) -> Text { "{@whole_speed(speed)}" }
 
+pub fn Units.speed_with_unit(self, speed: Speed) -> Text { "{@speed_text(speed)} {@speed_symbol}" }
+
 pub fn bearing_text(bearing: Bearing) -> Text { bearing.zero_pad(3) }

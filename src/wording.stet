@@ -60,6 +60,10 @@ pub fn cautions(sheet: Worksheet, units: Units) -> List<Text> {
     }
   }
 
+  if ground.wind_speed is none {
+    found.push("There's no wind speed at the ground, so it's taken as calm.")
+  }
+
   found
 }
 

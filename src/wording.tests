@@ -103,7 +103,7 @@ test "a day that can't be soared names what limits its best height" (weather: We
 
 test "odd or missing entries get a caution" {
   levels = [
-    Level { height: 100, temperature: 10, dew_point: 8.9 },
+    Level { height: 100, temperature: 10, dew_point: 8.9, wind_speed: 0 },
     Level { height: 500, temperature: 8, dew_point: 7 },
     Level { height: 900, temperature: 5, dew_point: 5.1 },
     Level { height: 1500, wind_speed: 30 },
@@ -119,4 +119,15 @@ test "odd or missing entries get a caution" {
   expect cautions(sheet_of(levels[..1], [], 100), :metric)
     == ["The airspace ceiling isn't above the ground."]
   expect cautions(sheet_of(levels[..1], [], 101), :metric).is_empty()
+}
+
+test "a blank wind speed at the ground gets the last caution" {
+  levels = [Level { height: 100, wind_from: 240 }, Level { height: 500, temperature: 8 }]
+  expect cautions(sheet_of(levels, []), :metric) == [
+    "There's no temperature at 100 m, so it's skipped.",
+    "No airspace ceiling was entered.",
+    "There's no wind speed at the ground, so it's taken as calm.",
+  ]
+
+  expect cautions(Worksheet.new(), :metric).is_empty()
 }
