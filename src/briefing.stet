@@ -1,7 +1,7 @@
 // The briefing, as plain text that fits in 80 columns and can be pinned up or mailed.
 import time
 import unicode
-import ./bubble { Estimate }
+import ./bubble { Estimate, Sounding }
 import ./cells { Column }
 import ./forecast { Forecast, HourForecast }
 import ./units { Height, Units, bearing_text }
@@ -58,8 +58,8 @@ fn hourly_table(sheet: Worksheet, day: Forecast, units: Units) -> Text {
       wording.estimate(row.expected.top, units),
       wording.estimate(row.expected.cloud_base, units),
       wording.estimate(row.expected.usable, units),
-      limit(row, sheet.ceiling),
-      strongest_wind(sheet, row.expected.usable, units),
+      limit(row, day.sounding, sheet.ceiling),
+      strongest_wind(sheet, row.expected.usable, day.sounding.lid(sheet.ceiling), units),
       wording.estimate(row.cooler.usable, units),
       change(row, units),
     ])
@@ -68,15 +68,15 @@ fn hourly_table(sheet: Worksheet, day: Forecast, units: Units) -> Text {
   unicode.format_table(rows, [:left, :right, :right, :right, :right, :left, :right, :right, :right])
 }
 
-fn limit(row: HourForecast, ceiling: Height?) -> Str {
-  if row.is_cooling { "cooling" } else { row.expected.limit(ceiling)?.name else "" }
+fn limit(row: HourForecast, sounding: Sounding, ceiling: Height?) -> Str {
+  if row.is_cooling { "cooling" } else { sounding.limit(row.expected, ceiling)?.name else "" }
 }
 
-fn strongest_wind(sheet: Worksheet, usable: Estimate, units: Units) -> Text {
+fn strongest_wind(sheet: Worksheet, usable: Estimate, lid: Height?, units: Units) -> Text {
   reached = sheet.levels.filter(level => match usable {
     :absent => level.height == sheet.levels[0].height
     :at(height) => level.height <= height
-    :unknown => if sheet.ceiling is some(ceiling) { level.height <= ceiling } else { true }
+    :unknown => if lid is some(height) { level.height <= height } else { true }
   })
 
   winds = reached.filter_map(level => (try level.wind_speed, level.wind_from))
@@ -114,8 +114,10 @@ fn notes(units: Units) -> Text {
   """
     NOTES
     Top is where a dry bubble from the ground is no warmer than the air around it.
-    Usable is the lowest of the top, the cloud base and the airspace ceiling. No
-    clearance from cloud or airspace has been taken off.
+    Usable is the lowest of the top, the cloud base, the airspace ceiling and the
+    wind cap. No clearance from cloud or airspace has been taken off.
+    The wind cap is a rule of thumb: lift is no use above the height where the
+    wind first passes its limit. Speeds are filled in evenly between heights.
     Wind is the strongest that was entered up to the usable height.
     Cooler is the usable height if the ground is {wording.cooler_title(units)} than expected.
     The day lasts while the usable height is at least {depth} above the ground.

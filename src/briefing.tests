@@ -123,6 +123,39 @@ test "the wind limit comes just above the cautions" {
     """)
 }
 
+test "an hour that the wind holds down says so" {
+  text = briefing_of(summer_winds([20, 35, 45, 65, 80]))
+  expect text.contains("The wind limit is 50 km/h, which is passed at 1250 m.")
+  expect row_at(text, "12:00") == "12:00 21.0 1596 1525 1250 wind 260/45 913 -337"
+
+  var sheet = summer_with_limit(28)
+  expect row_at(briefing_of(sheet), "15:00").contains(" 1800 airspace ")
+  sheet.ceiling = 1801
+  expect row_at(briefing_of(sheet), "15:00").contains(" 1800 wind ")
+}
+
+test "so does one that it leaves with no usable height, unless it's cooling" {
+  text = briefing_of(summer_winds([51, 70, 85, 100, 120]))
+  expect row_at(text, "15:00") == "15:00 24.0 2239 1900 none wind 240/51 none"
+  expect row_at(text, "16:00") == "16:00 22.0 none none none cooling 240/51 none"
+}
+
+test "a wind above the cap is left out, even if the usable height is unknown" {
+  levels = [
+    Level { height: 0, temperature: 10, dew_point: -20 },
+    Level { height: 1000, temperature: 5, wind_speed: 20 },
+    Level { height: 1200, wind_speed: 30 },
+    Level { height: 2000, wind_speed: 120 },
+  ]
+
+  text = briefing_of(sheet_of(levels, [(12, 25)], each(none, 3000)))
+  expect row_at(text, "12:00") == "12:00 25.0 unknown unknown unknown 30 unknown unknown"
+}
+
+test "the notes give the wind cap as a rule of thumb" {
+  expect briefing_of(summer_day()).contains("The wind cap is a rule of thumb")
+}
+
 // The hours whose Limit is "cooling".
 fn cooling_hours(text: Str) -> List<Int> {
   text.lines().filter(line => line.contains(" cooling ")).filter_map(line => line[..2].to_int())
@@ -303,13 +336,14 @@ test "each hour's wind is the strongest that a pilot could meet" (
       if row.expected.usable is :absent { break }
       if row.expected.usable is :at(usable) and level.height > usable { break }
       if sheet.ceiling is some(ceiling) and level.height > ceiling { break }
+      if level.wind_speed is some(speed) and speed > 50 { break }
       strongest = max(strongest, (level.wind_speed else continue).to_int(:floor))
     }
 
     // After the usable height come the wind, if there is one, and the cooler day's two cells.
     cells = row_at(text, "{row.hour.zero_pad(2)}:00")
       .words()
-      .filter(word => word is not "top" | "cloud" | "airspace" | "cooling")
+      .filter(word => word is not "top" | "cloud" | "wind" | "airspace" | "cooling")
     expect (if cells.size == 8 { rank(cells[5]) } else { 0 }) == strongest
   }
 }

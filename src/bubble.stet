@@ -19,7 +19,12 @@ pub data Reading { height: Height, temperature: Temperature }
 
 // The morning's air. The first reading is at the ground, and so is the dew point. Between two
 // readings, the temperature changes evenly.
-pub type Sounding { pub readonly readings: List<Reading>, pub readonly dew_point: Temperature }
+pub type Sounding {
+  pub readonly readings: List<Reading>,
+  pub readonly dew_point: Temperature,
+  // Where the wind first passes its limit, which may be above the highest reading.
+  pub readonly wind_cap: Height?,
+}
   claim @readings.size >= 2 and is_ascending(@readings)
 
 pub spec fn is_ascending(readings: [Reading]) -> Bool {
@@ -28,10 +33,14 @@ pub spec fn is_ascending(readings: [Reading]) -> Bool {
   }
 }
 
-pub fn Sounding.new(take readings: List<Reading>, dew_point: Temperature) -> Sounding {
+pub fn Sounding.new(
+  take readings: List<Reading>,
+  dew_point: Temperature,
+  wind_cap: Height?,
+) -> Sounding {
   proved require readings.size >= 2 and is_ascending(readings)
 
-  Sounding { readings, dew_point }
+  Sounding { readings, dew_point, wind_cap }
 }
 
 pub fn Sounding.ground(self) -> Height { @readings[0].height }
@@ -54,8 +63,8 @@ pub fn Sounding.thermal(self, start: StartTemperature, ceiling: Height?) -> Ther
   // **Unknown above the readings.**
   claim result.is_within(@highest())
 
-  // **Clear of cloud and airspace.**
-  claim result.is_safe(ceiling, @highest())
+  // **Clear of cloud, airspace and strong wind.**
+  claim result.is_safe(ceiling, @highest()) and result.is_safe(@wind_cap, @highest())
 
   // The usable height is in rising air, and below any cloud that could form.
   claim result.top == @top(start)
@@ -65,13 +74,14 @@ pub fn Sounding.thermal(self, start: StartTemperature, ceiling: Height?) -> Ther
       and (usable - @ground()).units <= (start - @dew_point).units * 12_500
   }
 
-  // **Lift is never hidden.** There's none only if the bubble can't leave the ground, or if cloud
-  // or airspace reaches the ground.
+  // **Lift is never hidden.** There's none only if the bubble can't leave the ground, or if cloud,
+  // airspace or the wind cap reaches the ground.
   claim (result.usable is :absent)
     == (result.top is :absent
       or result.top == :at(@ground())
       or start <= @dew_point
-      or (ceiling is some(limit) and limit <= @ground()))
+      or (ceiling is some(limit) and limit <= @ground())
+      or (@wind_cap is some(cap) and cap <= @ground()))
 
   // Cloud forms where the bubble has cooled to its dew point, if it gets that high.
   claim match result.cloud_base {
@@ -82,23 +92,42 @@ pub fn Sounding.thermal(self, start: StartTemperature, ceiling: Height?) -> Ther
 
   // The usable height is no lower than it has to be.
   claim if result.usable is :at(usable) {
-    result.top == :at(usable) or result.cloud_base == :at(usable) or ceiling == some(usable)
+    result.top == :at(usable)
+      or result.cloud_base == :at(usable)
+      or ceiling == some(usable)
+      or @wind_cap == some(usable)
   }
 
   top = @top(start)
   cloud_base = @cloud_base(start, top)
-  limit = lower(top, if cloud_base is :absent { :unknown } else { cloud_base })
-  usable = if ceiling is some(height) { lower(limit, @estimate(height)) } else { limit }
-  is_grounded = usable is :at(height) and height <= @ground()
-  Thermal { top, cloud_base, usable: if is_grounded { :absent } else { usable } }
+  Thermal { top, cloud_base, usable: @usable(top, cloud_base, @lid(ceiling)) }
 }
 
-pub type Limit = airspace | cloud | top
+// The lower of the ceiling and the wind cap.
+pub fn Sounding.lid(self, ceiling: Height?) -> Height? {
+  cap = @wind_cap else return ceiling
+  min(cap, ceiling else cap)
+}
 
-// What holds the usable height down, if there's one and it's known. A tie goes to the first.
-pub fn Thermal.limit(self, ceiling: Height?) -> Limit? {
-  :at(usable) = @usable else return none
-  if ceiling == usable { :airspace } else if @cloud_base == :at(usable) { :cloud } else { :top }
+fn Sounding.usable(self, top: Estimate, cloud_base: Estimate, lid: Height?) -> Estimate {
+  limit = lower(top, if cloud_base is :absent { :unknown } else { cloud_base })
+  usable = if lid is some(height) { lower(limit, @estimate(height)) } else { limit }
+  if usable is :at(height) and height <= @ground() { :absent } else { usable }
+}
+
+pub type Limit = airspace | wind | cloud | top
+
+// What holds the usable height down, if it's known. A tie goes to the first. Where there's no
+// usable height, the wind is named if there would be one without it.
+pub fn Sounding.limit(self, thermal: Thermal, ceiling: Height?) -> Limit? {
+  match thermal.usable {
+    :at(usable) if ceiling == usable => :airspace
+    :at(usable) if @wind_cap == usable => :wind
+    :at(usable) if thermal.cloud_base == :at(usable) => :cloud
+    :at(_) => :top
+    :absent if @usable(thermal.top, thermal.cloud_base, ceiling) is not :absent => :wind
+    :absent | :unknown => none
+  }
 }
 
 // Where the bubble has cooled to the ground's dew point, in tenths of a millimetre. That's 125 m up
@@ -114,16 +143,15 @@ pub spec fn Thermal.is_within(self, highest: Height) -> Bool {
     and (if @usable is :at(height) { height <= highest })
 }
 
-// The usable height is at or below the cloud base and the ceiling. An unknown one stands for more
-// than `highest`, so the top, the cloud base and the ceiling all have to be above that.
-pub spec fn Thermal.is_safe(self, ceiling: Height?, highest: Height) -> Bool {
+// The usable height is at or below the cloud base and the lid. An unknown one stands for more than
+// `highest`, so the top, the cloud base and the lid all have to be above that.
+pub spec fn Thermal.is_safe(self, lid: Height?, highest: Height) -> Bool {
   match @usable {
     :absent => true
     :at(usable) => (if @cloud_base is :at(base) { usable <= base })
-      and (if ceiling is some(limit) { usable <= limit })
-    :unknown => @top is :unknown
-      and @cloud_base is :unknown
-      and (if ceiling is some(limit) { highest < limit })
+      and (if lid is some(limit) { usable <= limit })
+    :unknown =>
+      @top is :unknown and @cloud_base is :unknown and (if lid is some(limit) { highest < limit })
   }
 }
 

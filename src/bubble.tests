@@ -1,12 +1,18 @@
-fn sounding(dew_point: Temperature, pairs: [(Height, Temperature)]) -> Sounding {
+fn sounding(
+  dew_point: Temperature,
+  pairs: [(Height, Temperature)],
+  wind_cap: Height? = none,
+) -> Sounding {
   require pairs.size >= 2 and every index in 1..pairs.size { pairs[index - 1].0 < pairs[index].0 }
 
   readings = pairs.map(((height, temperature)) => Reading { height, temperature })
-  Sounding.new(readings, dew_point)
+  Sounding.new(readings, dew_point, wind_cap)
 }
 
 // The air is 10 °C all the way up, so a bubble rises a kilometre for each 9.8 °C that it's warmer.
-fn even_air(dew_point: Temperature) -> Sounding { sounding(dew_point, [(100, 10), (2100, 10)]) }
+fn even_air(dew_point: Temperature, wind_cap: Height? = none) -> Sounding {
+  sounding(dew_point, [(100, 10), (2100, 10)], wind_cap)
+}
 
 test "the bubble cools by 9.8 °C a kilometre" {
   expect even_air(0).bubble_at(20, 100) == 20 and even_air(0).bubble_at(20, 1600) == 5.3
@@ -54,6 +60,33 @@ test "cloud or a ceiling among the readings settles the usable height under an u
     == Thermal { top: :unknown, cloud_base: :at(2100), usable: :at(2100) }
   expect even_air(0).thermal(30, 2100)
     == Thermal { top: :unknown, cloud_base: :unknown, usable: :at(2100) }
+}
+
+test "the wind cap holds the usable height down just as the ceiling does" {
+  start: Temperature = each(10, 19.8, 30)
+  lid: Height = each(100, 600, 2100, 2101)
+  expect even_air(0, wind_cap: lid).thermal(start, none).usable
+    == even_air(0).thermal(start, lid).usable
+}
+
+// The top is at 1,100 m, and so is the cloud base if the dew point is 11.8 °C.
+fn limit_under(ceiling: Height, wind_cap: Height, dew_point: Temperature) -> Limit? {
+  air = even_air(dew_point, wind_cap)
+  air.limit(air.thermal(19.8, ceiling), ceiling)
+}
+
+test "a tie goes to airspace, wind, cloud and top, in that order" {
+  expect limit_under(1100, 1100, 11.8) is some(:airspace)
+  expect limit_under(1101, 1100, 11.8) is some(:wind)
+  expect limit_under(1101, 1101, 11.8) is some(:cloud)
+  expect limit_under(1101, 1101, 11.7) is some(:top)
+}
+
+test "a cap at the ground is the limit only if there would be lift without it" {
+  air = even_air(12, wind_cap: 100)
+  expect air.limit(air.thermal(each(19.8, 40), none), none) is some(:wind)
+  expect air.limit(air.thermal(each(10, 12), none), none) is none
+  expect air.limit(air.thermal(19.8, 100), 100) is none
 }
 
 test "a site below sea level has usable lift that's below sea level too" {

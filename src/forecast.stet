@@ -2,6 +2,7 @@
 // ends, for the expected temperatures and for a slightly cooler day.
 import ./bubble { Estimate, Limit, Reading, Sounding, Thermal }
 import ./units { Celsius, Height, Metres, Temperature }
+import ./wind
 import ./worksheet { Hour, Worksheet, hours_in_day }
 
 // How much lower every ground temperature is on the cooler day.
@@ -44,7 +45,8 @@ pub data Window {
   has_break: Bool,
 }
 
-// `best` is the usable height at the warmest hour. If that's known, `limit` is what holds it down.
+// `best` is the usable height at the warmest hour, and `limit` is what holds it down. If it's
+// unknown, that's the lower of the ceiling and the wind cap.
 pub data Outlook { soaring: Soaring, best: Estimate, limit: Limit? }
 
 pub data Forecast {
@@ -98,11 +100,13 @@ pub fn make(sheet: Worksheet) -> Forecast {
       and sums_up(sheet, result.sounding, 2, result.cooler.soaring)
   }
 
-  // Nobody is told to fly under airspace that leaves less than that, or on readings that end lower.
+  // Nobody is told to fly under airspace or wind that leaves less than that, or on readings that
+  // end lower.
   claim if succeeds
       and (result.expected.soaring is :possible(_) or result.cooler.soaring is :possible(_)) {
     result.sounding.highest() >= sheet.levels[0].height + 300
       and (if sheet.ceiling is some(ceiling) { ceiling >= sheet.levels[0].height + 300 })
+      and (if wind.cap(sheet) is some(cap) { cap >= sheet.levels[0].height + 300 })
   }
 
   // **Cooling takes away no day's start, nor its best height.**
@@ -128,8 +132,8 @@ pub fn make(sheet: Worksheet) -> Forecast {
   // **The limit is that of the warmest hour,** on each day.
   claim if succeeds {
     any row in result.hours {
-      names_limit(result.expected, row.expected, sheet.ceiling)
-        and names_limit(result.cooler, row.cooler, sheet.ceiling)
+      names_limit(sheet, result.expected, row.expected)
+        and names_limit(sheet, result.cooler, row.cooler)
         and every other in result.hours { other.temperature <= row.temperature }
     }
   }
@@ -187,13 +191,13 @@ pub fn make(sheet: Worksheet) -> Forecast {
   expected = Outlook {
     soaring: soaring(sheet, sounding, 0),
     best: warmest.expected.usable,
-    limit: warmest.expected.limit(sheet.ceiling),
+    limit: day_limit(sounding, warmest.expected, sheet.ceiling),
   }
 
   cooler = Outlook {
     soaring: soaring(sheet, sounding, cooler_drop),
     best: warmest.cooler.usable,
-    limit: warmest.cooler.limit(sheet.ceiling),
+    limit: day_limit(sounding, warmest.cooler, sheet.ceiling),
   }
 
   // Cooling only follows a warmer hour, so it can't delay the expected day's start.
@@ -204,6 +208,12 @@ pub fn make(sheet: Worksheet) -> Forecast {
   Forecast { sounding, hours, expected, cooler }
 }
 
+fn day_limit(sounding: Sounding, best: Thermal, ceiling: Height?) -> Limit? {
+  if best.usable is not :unknown { return sounding.limit(best, ceiling) }
+  lid = try sounding.lid(ceiling)
+  if ceiling == lid { :airspace } else { :wind }
+}
+
 spec fn has_sounding(sheet: Worksheet) -> Bool {
   sheet.levels.size >= 2
     and sheet.levels[0].temperature is not none
@@ -211,11 +221,12 @@ spec fn has_sounding(sheet: Worksheet) -> Bool {
     and any index in 1..sheet.levels.size { sheet.levels[index].temperature is not none }
 }
 
-// No reading is left out or made up, and the dew point is the ground's.
+// No reading is left out or made up, the dew point is the ground's, and the cap is the wind's.
 spec fn is_sounding_of(sheet: Worksheet, sounding: Sounding) -> Bool {
   sheet.levels.first() is some(ground)
     and ground.height == sounding.ground()
     and ground.dew_point == some(sounding.dew_point)
+    and sounding.wind_cap == wind.cap(sheet)
     and every level in sheet.levels {
       if level.temperature is some(temperature) {
         sounding.readings.has(Reading { height: level.height, temperature })
@@ -264,6 +275,8 @@ spec fn keeps_limits(sheet: Worksheet, highest: Height, hours: [HourForecast]) -
       and row.cooler.is_within(highest)
       and row.expected.is_safe(sheet.ceiling, highest)
       and row.cooler.is_safe(sheet.ceiling, highest)
+      and row.expected.is_safe(wind.cap(sheet), highest)
+      and row.cooler.is_safe(wind.cap(sheet), highest)
       and row.cooler.usable.is_at_most(row.expected.usable)
   }
 }
@@ -292,9 +305,10 @@ spec fn bubble_lift(sheet: Worksheet, sounding: Sounding, cooler_by: Drop, minut
   match sounding.thermal(temperature - cooler_by, sheet.ceiling).usable {
     :at(height) if height >= needed => :enough
     :absent | :at(_) => :too_little
-    // An unknown height is somewhere between the highest reading and the ceiling.
+    // An unknown height is somewhere between the highest reading and the ceiling or the cap.
     :unknown if sounding.highest() >= needed => :enough
     :unknown if sheet.ceiling is some(ceiling) and ceiling < needed => :too_little
+    :unknown if sounding.wind_cap is some(cap) and cap < needed => :too_little
     :unknown => :in_doubt
   }
 }
@@ -350,25 +364,46 @@ spec fn avoids_cooling(sheet: Worksheet, day: Soaring) -> Bool {
   }
 }
 
-// The limit is the first of the ceiling, the cloud base and the top that's at the best height.
-spec fn names_limit(day: Outlook, thermal: Thermal, ceiling: Height?) -> Bool {
-  :at(best) = day.best else return day.limit is none
-  day.best == thermal.usable and match day.limit {
-    some(:airspace) => ceiling == some(best)
-    some(:cloud) => thermal.cloud_base == day.best and ceiling != some(best)
-    some(:top) =>
-      thermal.top == day.best and thermal.cloud_base != day.best and ceiling != some(best)
-    none => false
+// The limit is the first of the ceiling, the cap, the cloud base and the top that's at the best
+// height. If that's unknown, it's the lower of the first two. If there's none, it's the wind just
+// when the other three are above the ground.
+spec fn names_limit(sheet: Worksheet, day: Outlook, thermal: Thermal) -> Bool {
+  (ceiling, cap, ground) = (sheet.ceiling, wind.cap(sheet), sheet.levels[0].height)
+  day.best == thermal.usable and match day.best {
+    :at(best) => match day.limit {
+      some(:airspace) => ceiling == some(best)
+      some(:wind) => cap == some(best) and ceiling != some(best)
+      some(:cloud) => thermal.cloud_base == day.best and ceiling != some(best) and cap != some(best)
+      some(:top) => thermal.top == day.best
+        and thermal.cloud_base != day.best
+        and ceiling != some(best)
+        and cap != some(best)
+      none => false
+    }
+    :unknown => match day.limit {
+      some(:airspace) => ceiling is some(low) and (if cap is some(high) { low <= high })
+      some(:wind) => cap is some(low) and (if ceiling is some(high) { low < high })
+      some(:cloud | :top) => false
+      none => ceiling is none and cap is none
+    }
+    :absent => if thermal.top.is_at_most(:at(ground))
+        or thermal.cloud_base == :at(ground)
+        or (ceiling is some(height) and height <= ground) {
+      day.limit is none
+    } else {
+      day.limit is some(:wind) and cap == some(ground)
+    }
   }
 }
 
-// If a day can't be soared, what's blamed is less than 300 m above the ground. That's the limit, or
-// the ceiling if the best height is unknown.
+// If a day can't be soared, what's blamed is less than 300 m above the ground.
 spec fn is_fairly_blamed(sheet: Worksheet, day: Outlook) -> Bool {
-  day.soaring is not :impossible or match day.best {
-    :absent => true
-    :at(best) => best < sheet.levels[0].height + 300
-    :unknown => sheet.ceiling is some(ceiling) and ceiling < sheet.levels[0].height + 300
+  needed = sheet.levels[0].height + 300
+  day.soaring is not :impossible or match day.limit {
+    some(:airspace) => sheet.ceiling is some(ceiling) and ceiling < needed
+    some(:wind) => wind.cap(sheet) is some(cap) and cap < needed
+    some(:cloud | :top) => day.best is :at(best) and best < needed
+    none => day.best is :absent
   }
 }
 
@@ -385,10 +420,12 @@ fn sounding_of(sheet: Worksheet) -> Sounding {
   })
 
   if readings.size < 2 { fail Missing.reading_aloft }
-  Sounding.new(readings, dew_point)
+  Sounding.new(readings, dew_point, wind.cap(sheet))
 }
 
 fn hourly(sheet: Worksheet, sounding: Sounding) -> List<HourForecast> {
+  proved require sounding.wind_cap == wind.cap(sheet)
+
   claim keeps_limits(sheet, sounding.highest(), result)
   claim follows_bubbles(sheet, sounding, result)
   claim (result.size > 0) == any entered in sheet.ground_temperatures { entered is not none }
@@ -522,7 +559,7 @@ fn soaring(sheet: Worksheet, sounding: Sounding, cooler_by: Drop) -> Soaring {
       :absent => false
       :at(height) => height >= needed
       :unknown if sounding.highest() >= needed => true
-      :unknown if sheet.ceiling is some(ceiling) and ceiling < needed => false
+      :unknown if sounding.lid(sheet.ceiling) is some(lid) and lid < needed => false
       :unknown => return :unknown
     }
 

@@ -1,4 +1,4 @@
-import ./samples { Weather, sheet_of, summer_air, summer_day }
+import ./samples { Weather, Winds, sheet_of, summer_air, summer_day }
 import ./worksheet { Level }
 
 const ground = Level { height: 0, temperature: 10, dew_point: -20 }
@@ -171,6 +171,7 @@ fn climbs_300_metres(sheet: Worksheet, start: Int) -> Bool? {
   })
 
   if sheet.ceiling is some(ceiling) and ceiling < site.height + 300 { return false }
+  if wind.cap(sheet) is some(cap) and cap < site.height + 300 { return false }
   spread = start - (site.dew_point else panic("there's a forecast")).units
   if spread * 125 <= min(air[air.size - 1].0, 299) * 100 { return false }
   for index, (high, high_air) in air {
@@ -207,17 +208,23 @@ fn plain_soaring(sheet: Worksheet, cooler_by: Int) -> Soaring {
   })
 }
 
-test "the start and the end agree with a plain model" (weather: Weather) {
-  sheet = weather.sheet()
+test "the start and the end agree with a plain model" (weather: Weather, winds: Winds) {
+  sheet = each(weather.sheet(), winds.added_to(weather.sheet()))
   day = make(sheet)
   expect day.expected.soaring == plain_soaring(sheet, 0)
   expect day.cooler.soaring == plain_soaring(sheet, 200)
 }
 
-test "a cooler day never starts sooner or ends later" (weather: Weather) {
-  day = make(weather.sheet())
+test "a cooler day never starts sooner or ends later" (weather: Weather, winds: Winds) {
+  day = make(each(weather.sheet(), winds.added_to(weather.sheet())))
   if day.cooler.soaring is :possible(cooler) {
     expect day.expected.soaring is :possible(expected)
       and expected.start <= cooler.start <= cooler.end <= expected.end
   }
+}
+
+test "a wind that never passes the limit changes nothing" (weather: Weather, winds: Winds) {
+  var windy = winds.added_to(weather.sheet())
+  windy.wind_limit = windy.levels.filter_map(level => level.wind_speed).max()
+  expect make(windy) == make(weather.sheet())
 }

@@ -29,17 +29,19 @@ pub fn outlook(day: Outlook, units: Units) -> Text {
   }
 
   match day.best {
-    :absent => "no usable lift"
+    :absent => reason(day.limit)
     :at(best) => "{times}, usable to {units.height_with_unit(best)}"
     :unknown => "{times}, height unknown"
   }
 }
 
-// Why a day can't be soared. Only the ceiling can rule out a day whose best height is unknown.
+// Why a day can't be soared.
 table reason(limit: Limit?) -> Str {
-  some(:airspace) or none => "airspace too low to soar"
-  some(:cloud)            => "cloud too low to soar"
-  some(:top)              => "too weak to soar"
+  some(:airspace) => "airspace too low to soar"
+  some(:wind)     => "too windy to soar"
+  some(:cloud)    => "cloud too low to soar"
+  some(:top)      => "too weak to soar"
+  none            => "no usable lift"
 }
 
 fn window(times: Window) -> Text {

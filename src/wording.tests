@@ -1,6 +1,8 @@
 import ./bubble { Thermal }
-import ./samples { Weather, sheet_of, summer_air }
-import ./units { Height, Metres }
+import ./samples { Weather, Winds, sheet_of, summer_air, summer_winds }
+import ./units { Height, Metres, Temperature }
+import ./wind
+import ./worksheet { Hour }
 
 const midday = Window {
   start: 9 * 60 + 45,
@@ -76,27 +78,78 @@ test "a day isn't called weak if the cloud base or the ceiling is level with its
   expect outlooks(sheet)[0] == "{why} too low to soar, usable to 250 m"
 }
 
+test "the wind holds down both days" {
+  expect outlooks(summer_winds([20, 35, 45, 65, 80]))
+    == ["10:15 to 15:45, usable to 1250 m", "11:00 to 15:45, usable to 1250 m"]
+  expect outlooks(summer_winds([none, none, 100, none, none]))[0]
+    == "10:15 to 15:45, usable to 575 m"
+}
+
+test "a day is too windy if the cap is less than 300 m up" {
+  expect outlooks(summer_winds([40, 70, 85, 100, 120]))
+    == List.filled(2, "too windy to soar, usable to 266 m")
+  expect outlooks(summer_winds([10, 60, 20, 30, 45]))
+    == List.filled(2, "too windy to soar, usable to 430 m")
+  expect outlooks(summer_winds([20, 55, 20, 30, 45]))[0] == "10:15 to 15:45, usable to 450 m"
+}
+
+test "a cap at the ground is the reason only for a day that would otherwise have had lift" {
+  var sheet = summer_winds([51, 70, 85, 100, 120])
+  expect outlooks(sheet) == ["too windy to soar", "too windy to soar"]
+
+  sheet.ground_temperatures = summer_air([(12, 13)]).ground_temperatures
+  expect outlooks(sheet) == ["too windy to soar", "no usable lift"]
+
+  sheet = summer_winds([51, 70, 85, 100, 120])
+  sheet.ceiling = 150
+  expect outlooks(sheet) == ["no usable lift", "no usable lift"]
+}
+
+test "the lower of the ceiling and the cap is the reason when the height is unknown" {
+  levels = [
+    Level { height: 150, temperature: 12, dew_point: 2, wind_speed: 10 },
+    Level { height: 300, temperature: 11 },
+    Level { height: 550, wind_speed: 90 },
+  ]
+
+  hours: List<(Hour, Temperature)> = [(9, 14), (15, 20), (17, 18)]
+  expect outlooks(sheet_of(levels, hours, each(400, none)))
+    == List.filled(2, "too windy to soar, height unknown")
+  expect outlooks(sheet_of(levels, hours, each(350, 349)))
+    == List.filled(2, "airspace too low to soar, height unknown")
+}
+
 // This finds the reason from all of the day's hours, and not from its warmest.
-fn plain_reason(thermals: [Thermal], ceiling: Height?) -> Str {
-  if thermals.any(thermal => thermal.usable is :unknown) { return "airspace too low to soar" }
+fn plain_reason(thermals: [Thermal], ceiling: Height?, cap: Height?) -> Str {
+  if thermals.any(thermal => thermal.usable is :unknown) {
+    lowest = [ceiling, cap].filter_map(height => height).min()
+    return if ceiling == lowest { "airspace too low to soar" } else { "too windy to soar" }
+  }
+
   heights =
     thermals.filter_map(thermal => if thermal.usable is :at(height) { some(height) } else { none })
   best = heights.max() else return "no usable lift"
   if ceiling == best { return "airspace too low to soar" }
+  if cap == best { return "too windy to soar" }
   is_cloudy =
     thermals.any(thermal => thermal.usable == :at(best) and thermal.cloud_base == :at(best))
   if is_cloudy { "cloud too low to soar" } else { "too weak to soar" }
 }
 
-test "a day that can't be soared names what limits its best height" (weather: Weather) {
-  sheet = weather.sheet()
-  day = forecast.make(sheet)
-  for (summary, thermals) in [
-    (day.expected, day.hours.map(row => row.expected)),
-    (day.cooler, day.hours.map(row => row.cooler)),
+test "a day that can't be soared names what limits its best height" (
+  weather: Weather,
+  winds: Winds,
+) {
+  sheet = each(weather.sheet(), winds.added_to(weather.sheet()))
+  (day, calm, cap) = (forecast.make(sheet), forecast.make(weather.sheet()), wind.cap(sheet))
+  for (summary, if_calm, thermals) in [
+    (day.expected, calm.expected, day.hours.map(row => row.expected)),
+    (day.cooler, calm.cooler, day.hours.map(row => row.cooler)),
   ] {
-    if summary.soaring is :impossible {
-      expect outlook(summary, :metric).starts_with(plain_reason(thermals, sheet.ceiling))
+    if cap == sheet.levels[0].height and if_calm.best is not :absent {
+      expect outlook(summary, :metric) == "too windy to soar"
+    } else if summary.soaring is :impossible {
+      expect outlook(summary, :metric).starts_with(plain_reason(thermals, sheet.ceiling, cap))
     }
   }
 }
