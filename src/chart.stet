@@ -1,9 +1,10 @@
 // A chart of temperature against height: the air, its dew point and one hour's bubble, with the
-// cloud base and the ceiling across them, and the wind down the side.
+// cloud base, the ceiling and the wind cap across them, and the wind down the side.
 import extra/tui { Frame, Style }
 import ./dots { Dot, Dots, dots_across, dots_down }
 import ./forecast { Forecast, HourForecast }
 import ./units { Bearing, Celsius, Height, Temperature, Units }
+import ./wind
 import ./wording
 import ./worksheet { Hour, Level, Worksheet }
 
@@ -23,6 +24,7 @@ const air = Style { color: :red }
 const dew = Style { color: :blue }
 const rising = Style { color: :green, bold: true }
 const airspace = Style { color: :magenta }
+const windy = Style { color: :yellow }
 const muted = Style { dim: true }
 
 // The size of the plot in characters, and the values at its edges.
@@ -34,6 +36,9 @@ type Scale {
   coldest: Celsius,
   warmest: Celsius,
 }
+
+// The rows that have a line across the plot.
+type Rules { ceiling: Size?, wind: Size?, cloud: Size? }
 
 // The bubble is that of `hour`, or of the warmest hour if that one has no forecast.
 pub fn draw(edit frame: Frame, sheet: Worksheet, day: Forecast?, hour: Hour?, units: Units) {
@@ -51,14 +56,20 @@ pub fn draw(edit frame: Frame, sheet: Worksheet, day: Forecast?, hour: Hour?, un
     none
   }
 
-  heights = sheet.levels.map(level => level.height) + [ceiling, cloud_base].filter_map(rule => rule)
+  wind_cap = wind.cap(sheet)
+  heights = sheet.levels.map(level => level.height)
+    + [ceiling, wind_cap, cloud_base].filter_map(rule => rule)
   draw_height_axis(edit frame, scale, heights, units)
   draw_winds(edit frame, scale, sheet.levels, units)
   draw_temperature_axis(edit frame, scale, units)
 
-  ceiling_row = ceiling.map(height => scale.row(height))
-  cloud_row = cloud_base.map(height => scale.row(height))
-  draw_rules(edit frame, scale, ceiling_row, cloud_row)
+  rules = Rules {
+    ceiling: ceiling.map(height => scale.row(height)),
+    wind: wind_cap.map(height => scale.row(height)),
+    cloud: cloud_base.map(height => scale.row(height)),
+  }
+
+  draw_rules(edit frame, scale, rules)
 
   var lines = Dots.new()
   dew_points = sheet.levels.filter_map(level => scale.dot(try level.dew_point, level.height))
@@ -70,10 +81,7 @@ pub fn draw(edit frame: Frame, sheet: Worksheet, day: Forecast?, hour: Hour?, un
   }
 
   lines.paint(edit frame)
-  name_rules(edit frame, scale, ceiling_row, cloud_row)
-  if sheet.ceiling is some(height) and height > scale.top {
-    put_at_right(edit frame, scale, scale.row(scale.top), "ceiling ↑", airspace)
-  }
+  name_rules(edit frame, scale, rules, sheet.ceiling is some(height) and height > scale.top)
 }
 
 fn charted_hour(day: Forecast, hour: Hour?) -> HourForecast {
@@ -140,8 +148,8 @@ fn draw_legend(edit frame: Frame, shown: HourForecast?) {
   frame.put(height_columns + 8, 0, "bubble {wording.clock(row.hour * 60)}{mark}", rising)
 }
 
-// Where several heights share a row, the lowest is the one that's labelled. So the ceiling and the
-// cloud base never look higher than they are.
+// Where several heights share a row, the lowest is the one that's labelled. So the ceiling, the
+// wind cap and the cloud base never look higher than they are.
 fn draw_height_axis(edit frame: Frame, scale: Scale, heights: [Height], units: Units) {
   for row in 1..=scale.rows { frame.put(height_columns - 1, row, "│", muted) }
   for height in reverse heights.sorted() {
@@ -180,20 +188,32 @@ fn downwind_arrow(from: Bearing) -> Str {
   ["↓", "↙", "←", "↖", "↑", "↗", "→", "↘"][(from + 22) / 45 % 8]
 }
 
-fn draw_rules(edit frame: Frame, scale: Scale, ceiling_row: Size?, cloud_row: Size?) {
-  if ceiling_row is some(row) {
+fn draw_rules(edit frame: Frame, scale: Scale, rules: Rules) {
+  if rules.wind is some(row) {
+    frame.put(height_columns, row, "╌".repeat(scale.columns), windy)
+  }
+
+  if rules.ceiling is some(row) {
     frame.put(height_columns, row, "╌".repeat(scale.columns), airspace)
   }
 
-  if cloud_row is some(row) {
+  if rules.cloud is some(row) {
     frame.put(height_columns, row, "~".repeat(scale.columns), Style {})
   }
 }
 
-// The names are at opposite ends, since the two rules may share a row.
-fn name_rules(edit frame: Frame, scale: Scale, ceiling_row: Size?, cloud_row: Size?) {
-  if cloud_row is some(row) { frame.put(height_columns, row, "cloud", Style {}) }
-  if ceiling_row is some(row) { put_at_right(edit frame, scale, row, "ceiling", airspace) }
+// The rules may share a row. So the cloud is named at the left, and the wind makes way for the
+// ceiling at the right.
+fn name_rules(edit frame: Frame, scale: Scale, rules: Rules, is_ceiling_above: Bool) {
+  ceiling_name = if is_ceiling_above { "ceiling ↑" } else { "ceiling" }
+  ceiling_row = if is_ceiling_above { some(scale.row(scale.top)) } else { rules.ceiling }
+  if rules.cloud is some(row) { frame.put(height_columns, row, "cloud", Style {}) }
+  if rules.wind is some(row) {
+    taken = if ceiling_row == row { ceiling_name.char_count() + 1 } else { 0 }
+    put_at_right(edit frame, scale, row, "wind" + " ".repeat(taken), windy)
+  }
+
+  if ceiling_row is some(row) { put_at_right(edit frame, scale, row, ceiling_name, airspace) }
 }
 
 fn put_at_right(edit frame: Frame, scale: Scale, row: Size, text: Str, style: Style) {

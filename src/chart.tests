@@ -1,5 +1,7 @@
 import ./cells { Cell }
-import ./samples { Weather, printed_height, sheet_of, summer_air, summer_day }
+import ./samples {
+  Weather, Winds, printed_height, sheet_of, summer_air, summer_day, summer_winds, summer_with_limit,
+}
 
 // The size that the chart has on a screen of 80 by 24.
 const usual_size = (35, 11)
@@ -53,6 +55,7 @@ test "the bubble isn't drawn above the highest temperature, though the chart goe
 test "every kind of edit changes the chart" {
   (cell, typed) = each(
     (Cell.ceiling, "1200"),
+    (Cell.wind_limit, "28"),
     (Cell.level(2, :height), "1400"),
     (Cell.level(2, :temperature), "13"),
     (Cell.level(2, :dew_point), "3"),
@@ -101,6 +104,35 @@ test "a ceiling at 1,800 m isn't drawn on a line that's labelled 2,000" {
   expect line is some(text) and text.starts_with(" 1800┤")
 }
 
+fn wind_line(sheet: Worksheet) -> Text? {
+  "{try chart_of(sheet, 15).lines().first_where(line => line.contains("wind"))}"
+}
+
+test "the wind cap is marked as the ceiling is, even before there's a forecast" {
+  var sheet = summer_winds([20, 35, 45, 65, 80])
+  if each(false, true) {
+    sheet.ground_temperatures = Worksheet.new().ground_temperatures
+  }
+
+  expect wind_line(sheet) is some(line)
+    and line.starts_with(" 1250┤╌╌╌")
+    and line.trim_end().ends_with("wind")
+  expect wind_line(summer_winds([51])) is some(lowest) and lowest.starts_with("  150┤╌╌╌")
+  expect wind_line(summer_day()) is none
+}
+
+test "the cap, the ceiling and the cloud base are all named if they share a row" {
+  expect wind_line(summer_with_limit(28)) is some(line)
+    and line.starts_with(" 1800┤cloud")
+    and line.contains("wind ceiling")
+
+  var sheet = summer_with_limit(44)
+  sheet.ceiling = 4000
+  expect wind_line(sheet) is some(top)
+    and top.starts_with(" 2933┤")
+    and top.contains("wind ceiling ↑")
+}
+
 // The axis has no greater height beside the line or below it, and no smaller one above it.
 fn expect_line_at(chart: Str, name: Str, height: Height, units: Units) {
   lines = chart.lines()
@@ -128,6 +160,23 @@ test "neither the ceiling nor the cloud base can be read off as higher than it i
         and day.sounding.ground() <= ceiling <= day.sounding.highest() {
       expect_line_at(chart, "ceiling", ceiling, units)
     }
+  }
+}
+
+test "nor can the wind cap, and its name hides no other" (
+  weather: Weather,
+  winds: Winds,
+  units: Units,
+  rows: Rows,
+) {
+  sheet = winds.added_to(weather.sheet())
+  cap = wind.cap(sheet) else return
+  for row in forecast.make(sheet).hours {
+    chart = chart_of(sheet, row.hour, (35, rows), units)
+    expect_line_at(chart, "wind", cap, units)
+    expect chart.contains("cloud") == (row.expected.cloud_base is :at(_))
+    expect chart.contains("ceiling")
+      == (sheet.ceiling is some(ceiling) and ceiling >= sheet.levels[0].height)
   }
 }
 
