@@ -1,5 +1,5 @@
 // Follows one bubble of warm air up from the ground, through the morning's readings.
-import ./units { Celsius, Height, Metres, Temperature }
+import ./units { Celsius, Height, Metres, MetresPerSecond, Temperature }
 
 // The bubble cools by 9.8 °C for each kilometre that it rises. To keep that exact, its warmth is
 // counted in millionths of a Celsius unit, of which it loses 98 for each unit of Metres.
@@ -8,6 +8,11 @@ const cooling_rate = 98
 
 // Cloud forms 125 m up for each °C by which the ground is above its dew point.
 const cloud_rise = 12_500
+
+// A thermal gains 2 m/s for each kilometre of its depth, which is 2 units for each unit of Metres.
+const climb_gain = 2
+const climb_loss: MetresPerSecond = 0.5
+const max_climb: MetresPerSecond = 5
 
 // The temperature that a bubble starts with. A cooler day can take it below any that's typed.
 pub type StartTemperature = Celsius where -110 <= it <= 60
@@ -55,7 +60,12 @@ pub fn Sounding.bubble_at(self, start: StartTemperature, height: Height) -> Cels
 // and `unknown` if the answer lies above the highest reading.
 pub type Estimate = absent | at(Height) | unknown
 
-pub data Thermal { top: Estimate, cloud_base: Estimate, usable: Estimate }
+pub type ClimbRate = MetresPerSecond where 0 <= it <= max_climb
+
+// It's `absent` if there's no usable height, and otherwise `unknown` if the thermal's depth is.
+pub type Climb = absent | at(ClimbRate) | unknown
+
+pub data Thermal { top: Estimate, cloud_base: Estimate, usable: Estimate, climb: Climb }
 
 pub fn Sounding.thermal(self, start: StartTemperature, ceiling: Height?) -> Thermal {
   claim never panics
@@ -100,7 +110,23 @@ pub fn Sounding.thermal(self, start: StartTemperature, ceiling: Height?) -> Ther
 
   top = @top(start)
   cloud_base = @cloud_base(start, top)
-  Thermal { top, cloud_base, usable: @usable(top, cloud_base, @lid(ceiling)) }
+  usable = @usable(top, cloud_base, @lid(ceiling))
+
+  // Airspace doesn't weaken a thermal, so its depth leaves out the ceiling.
+  climb = if usable is :absent { :absent } else { @climb(@usable(top, cloud_base, @wind_cap)) }
+  Thermal { top, cloud_base, usable, climb }
+}
+
+// The climb in a thermal that reaches this height.
+fn Sounding.climb(self, reach: Estimate) -> Climb {
+  match reach {
+    :absent => :absent
+    :at(height) => {
+      rising = MetresPerSecond.units((height - @ground()).units * climb_gain)
+      :at((rising - climb_loss).clamp(0, max_climb))
+    }
+    :unknown => :unknown
+  }
 }
 
 // The lower of the ceiling and the wind cap.

@@ -20,17 +20,17 @@ test "the bubble cools by 9.8 °C a kilometre" {
 
 test "on a blue day, the bubble stops where it has cooled to the air's temperature" {
   expect even_air(0).thermal(19.8, none)
-    == Thermal { top: :at(1100), cloud_base: :absent, usable: :at(1100) }
+    == Thermal { top: :at(1100), cloud_base: :absent, usable: :at(1100), climb: :at(1.5) }
 }
 
 test "a bubble that's no warmer than the morning's air stays on the ground" {
   expect even_air(0).thermal(each(10, 9), 500)
-    == Thermal { top: :absent, cloud_base: :absent, usable: :absent }
+    == Thermal { top: :absent, cloud_base: :absent, usable: :absent, climb: :absent }
 }
 
 test "the cloud base is 125 m up for each degree above the dew point" {
   expect even_air(13.8).thermal(19.8, none)
-    == Thermal { top: :at(1100), cloud_base: :at(850), usable: :at(850) }
+    == Thermal { top: :at(1100), cloud_base: :at(850), usable: :at(850), climb: :at(1) }
 }
 
 test "cloud forms if the bubble just reaches its base" {
@@ -40,26 +40,26 @@ test "cloud forms if the bubble just reaches its base" {
 
 test "the ceiling limits only the usable height" {
   expect even_air(13.8).thermal(19.8, 600)
-    == Thermal { top: :at(1100), cloud_base: :at(850), usable: :at(600) }
+    == Thermal { top: :at(1100), cloud_base: :at(850), usable: :at(600), climb: :at(1) }
 }
 
 test "nothing is usable under cloud or airspace that reaches the ground" {
   expect even_air(each(19.8, 25)).thermal(19.8, none)
-    == Thermal { top: :at(1100), cloud_base: :at(100), usable: :absent }
+    == Thermal { top: :at(1100), cloud_base: :at(100), usable: :absent, climb: :absent }
   expect even_air(0).thermal(19.8, each(100, 0)).usable is :absent
 }
 
 test "a bubble that's still warmer at the highest reading has an unknown top" {
   expect even_air(0).thermal(29.6, none).top == :at(2100)
   expect even_air(0).thermal(29.61, each(none, 2101))
-    == Thermal { top: :unknown, cloud_base: :unknown, usable: :unknown }
+    == Thermal { top: :unknown, cloud_base: :unknown, usable: :unknown, climb: :unknown }
 }
 
 test "cloud or a ceiling among the readings settles the usable height under an unknown top" {
   expect even_air(14).thermal(30, none)
-    == Thermal { top: :unknown, cloud_base: :at(2100), usable: :at(2100) }
+    == Thermal { top: :unknown, cloud_base: :at(2100), usable: :at(2100), climb: :at(3.5) }
   expect even_air(0).thermal(30, 2100)
-    == Thermal { top: :unknown, cloud_base: :unknown, usable: :at(2100) }
+    == Thermal { top: :unknown, cloud_base: :unknown, usable: :at(2100), climb: :unknown }
 }
 
 test "the wind cap holds the usable height down just as the ceiling does" {
@@ -87,6 +87,12 @@ test "a cap at the ground is the limit only if there would be lift without it" {
   expect air.limit(air.thermal(each(19.8, 40), none), none) is some(:wind)
   expect air.limit(air.thermal(each(10, 12), none), none) is none
   expect air.limit(air.thermal(19.8, 100), 100) is none
+}
+
+test "the climb is 2 m/s a kilometre less 0.5 m/s, from 0 to 5 m/s" {
+  depths: List<Height> = [1, 250, 251, 1000, 2749, 2750, 4000]
+  climbs = depths.map(cap => sounding(-40, [(0, 10), (5000, 10)], cap).thermal(60, none).climb)
+  expect climbs == [:at(0), :at(0), :at(0.002), :at(1.5), :at(4.998), :at(5), :at(5)]
 }
 
 test "a site below sea level has usable lift that's below sea level too" {

@@ -1,6 +1,6 @@
 // Turns a worksheet into the day's forecast: the heights at each hour, and when the lift starts and
 // ends, for the expected temperatures and for a slightly cooler day.
-import ./bubble { Estimate, Limit, Reading, Sounding, Thermal }
+import ./bubble { Climb, Estimate, Limit, Reading, Sounding, Thermal }
 import ./units { Celsius, Height, Metres, Temperature }
 import ./wind
 import ./worksheet { Hour, Worksheet, hours_in_day }
@@ -12,7 +12,7 @@ type Drop = Celsius where 0 <= it <= cooler_drop
 // How far the ground can fall below its warmest so far, and still send up a bubble.
 pub const max_fall: Celsius = 1.5
 
-const no_bubble = Thermal { top: :absent, cloud_base: :absent, usable: :absent }
+const no_bubble = Thermal { top: :absent, cloud_base: :absent, usable: :absent, climb: :absent }
 
 // How far above the ground the usable height has to be for the day to have started.
 pub const working_depth: Metres = 300
@@ -46,8 +46,8 @@ pub data Window {
 }
 
 // `best` is the usable height at the warmest hour, and `limit` is what holds it down. If it's
-// unknown, that's the lower of the ceiling and the wind cap.
-pub data Outlook { soaring: Soaring, best: Estimate, limit: Limit? }
+// unknown, that's the lower of the ceiling and the wind cap. `climb` is that hour's too.
+pub data Outlook { soaring: Soaring, best: Estimate, limit: Limit?, climb: Climb }
 
 pub data Forecast {
   sounding: Sounding,
@@ -192,12 +192,14 @@ pub fn make(sheet: Worksheet) -> Forecast {
     soaring: soaring(sheet, sounding, 0),
     best: warmest.expected.usable,
     limit: day_limit(sounding, warmest.expected, sheet.ceiling),
+    climb: warmest.expected.climb,
   }
 
   cooler = Outlook {
     soaring: soaring(sheet, sounding, cooler_drop),
     best: warmest.cooler.usable,
     limit: day_limit(sounding, warmest.cooler, sheet.ceiling),
+    climb: warmest.cooler.climb,
   }
 
   // Cooling only follows a warmer hour, so it can't delay the expected day's start.

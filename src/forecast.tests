@@ -1,4 +1,4 @@
-import ./samples { Weather, Winds, sheet_of, summer_air, summer_day }
+import ./samples { Weather, Winds, sheet_of, summer_air, summer_day, summer_winds }
 import ./worksheet { Level }
 
 const ground = Level { height: 0, temperature: 10, dew_point: -20 }
@@ -22,21 +22,30 @@ test "a summer day, worked by hand" {
 
   // At noon the bubble is 1.67° warmer at 1,000 m, and 1.13° cooler at 2,000 m.
   expect day.hours[3].expected
-    == Thermal { top: :at(1596.4285), cloud_base: :at(1525), usable: :at(1525) }
+    == Thermal { top: :at(1596.4285), cloud_base: :at(1525), usable: :at(1525), climb: :at(2.25) }
 
   // Two degrees cooler, it's 1.57° warmer at 500 m, and 0.33° cooler at 1,000 m.
-  expect day.hours[3].cooler
-    == Thermal { top: :at(913.1578), cloud_base: :absent, usable: :at(913.1578) }
+  expect day.hours[3].cooler == Thermal {
+    top: :at(913.1578),
+    cloud_base: :absent,
+    usable: :at(913.1578),
+    climb: :at(1.0263156),
+  }
 
   // The lift reaches 450 m when the ground is at 16.65°. It's last at 22.5° at 15:45.
   expect day.expected == Outlook {
     soaring: :possible(closed(10 * 60 + 15, 15 * 60 + 45)),
     best: :at(1800),
     limit: :airspace,
+    climb: :at(3),
   }
 
-  expect day.cooler
-    == Outlook { soaring: :possible(closed(11 * 60, 15 * 60 + 45)), best: :at(1650), limit: :cloud }
+  expect day.cooler == Outlook {
+    soaring: :possible(closed(11 * 60, 15 * 60 + 45)),
+    best: :at(1650),
+    limit: :cloud,
+    climb: :at(2.5),
+  }
 }
 
 test "temperatures are filled in between the hours that were entered, and nowhere else" {
@@ -78,7 +87,7 @@ test "a cool spell in the middle of the day is a break" {
 
 test "readings that end too low can't tell whether the day starts" {
   expect even_air([(12, 20)], highest: 299).expected
-    == Outlook { soaring: :unknown, best: :unknown, limit: none }
+    == Outlook { soaring: :unknown, best: :unknown, limit: none, climb: :unknown }
   expect even_air([(12, 20)], highest: 300).expected.soaring is :possible(_)
   expect even_air([(12, 20)], highest: 200, ceiling: 299).expected.soaring is :impossible
   expect even_air([(12, 11)], highest: 200).expected.soaring is :impossible
@@ -86,17 +95,17 @@ test "readings that end too low can't tell whether the day starts" {
 
 test "a day needs 300 m below the ceiling, however high the bubble goes" {
   expect even_air([(12, 25)], ceiling: 200).expected
-    == Outlook { soaring: :impossible, best: :at(200), limit: :airspace }
+    == Outlook { soaring: :impossible, best: :at(200), limit: :airspace, climb: :at(2.5612244) }
   expect even_air([(12, 25)], ceiling: 299).cooler.soaring is :impossible
   expect even_air([(12, 25)], ceiling: 300).cooler.soaring is :possible(_)
 }
 
 test "the coldest temperature has a cooler day too" {
   expect even_air([(12, -100)]).cooler
-    == Outlook { soaring: :impossible, best: :absent, limit: none }
+    == Outlook { soaring: :impossible, best: :absent, limit: none, climb: :absent }
 }
 
-const nothing = Thermal { top: :absent, cloud_base: :absent, usable: :absent }
+const nothing = Thermal { top: :absent, cloud_base: :absent, usable: :absent, climb: :absent }
 
 // The hours at which neither day has a bubble.
 fn dead_hours(day: Forecast) -> List<Hour> {
@@ -139,8 +148,47 @@ test "a warm hour in the night counts as the warmest so far" {
 
 test "heights that would be unknown are none once the ground has cooled" {
   day = even_air([(15, 20), (17, 18)], highest: 200)
-  expect day.hours[1].expected == Thermal { top: :unknown, cloud_base: :unknown, usable: :unknown }
+  expect day.hours[1].expected
+    == Thermal { top: :unknown, cloud_base: :unknown, usable: :unknown, climb: :unknown }
   expect dead_hours(day) == [17] and day.expected.soaring is :unknown
+}
+
+test "the ceiling doesn't weaken the climb, but the wind cap does" {
+  var low = summer_day()
+  low.ceiling = 1000
+  expect make(low).hours.map(row => (row.expected.climb, row.cooler.climb))
+    == make(summer_day()).hours.map(row => (row.expected.climb, row.cooler.climb))
+
+  windy = make(summer_winds([20, 35, 45, 65, 80]))
+  expect windy.hours[3].expected.climb == :at(1.7) and windy.expected.climb == :at(1.7)
+  expect make(summer_winds([51])).expected.climb is :absent
+}
+
+test "each hour's climb follows from the usable height that it would have with no ceiling" (
+  weather: Weather,
+  winds: Winds,
+) {
+  var sheet = each(weather.sheet(), winds.added_to(weather.sheet()))
+  day = make(sheet)
+  sheet.ceiling = none
+  for index, free in make(sheet).hours {
+    row = day.hours[index]
+    for (thermal, reach) in [
+      (row.expected, free.expected.usable),
+      (row.cooler, free.cooler.usable),
+    ] {
+      match thermal.climb {
+        :absent => expect thermal.usable is :absent
+        :unknown => expect thermal.usable is not :absent and reach is :unknown
+        :at(rate) => {
+          :at(height) = reach else panic("the depth isn't known")
+          kilometres = F64((height - sheet.levels[0].height).units) / 1e7
+          plain = (2.0 * kilometres - 0.5).clamp(0.0, 5.0)
+          expect thermal.usable is :at(_) and (F64(rate.units) / 1e7 - plain).abs() < 1e-9
+        }
+      }
+    }
+  }
 }
 
 // The rest is a plain model of the start and the end. It never works out a top, and only asks

@@ -7,6 +7,9 @@ pub type Metres = Decimal(4)
 pub type Celsius = Decimal(2)
 pub type KmPerHour = Decimal(3)
 
+// A climb is worked out from a height, and has enough places to be exact.
+pub type MetresPerSecond = Decimal(7)
+
 // These ranges are wider than any weather that gliders fly in. They're here to catch typing slips.
 const min_height: Metres = -500
 const max_height: Metres = 20_000

@@ -13,23 +13,33 @@ const midday = Window {
 }
 
 test "an outlook gives the start, the end and the best height" {
-  expect outlook(Outlook { soaring: :possible(midday), best: :at(1500), limit: :cloud }, :aviation)
-    == "09:45 to 17:00, usable to 4921 ft"
+  expect outlook(
+    Outlook { soaring: :possible(midday), best: :at(1500), limit: :cloud, climb: :at(2.2) },
+    :aviation,
+  ) == "09:45 to 17:00, usable to 4921 ft"
 }
 
 test "an outlook says what isn't known" {
   vague = Window { ..midday, is_start_open: true, is_end_open: true, has_break: true }
-  expect outlook(Outlook { soaring: :possible(vague), best: :unknown, limit: none }, :metric)
-    == "09:45 or before to 17:00 or later with gaps, height unknown"
-  expect outlook(Outlook { soaring: :unknown, best: :unknown, limit: none }, :metric)
-    == "start and end unknown, height unknown"
+  expect outlook(
+    Outlook { soaring: :possible(vague), best: :unknown, limit: none, climb: :unknown },
+    :metric,
+  ) == "09:45 or before to 17:00 or later with gaps, height unknown"
+  expect outlook(
+    Outlook { soaring: :unknown, best: :unknown, limit: none, climb: :unknown },
+    :metric,
+  ) == "start and end unknown, height unknown"
 }
 
 test "a poor day is called one" {
-  expect outlook(Outlook { soaring: :impossible, best: :at(250), limit: :top }, :metric)
-    == "too weak to soar, usable to 250 m"
-  expect outlook(Outlook { soaring: :impossible, best: :absent, limit: none }, :metric)
-    == "no usable lift"
+  expect outlook(
+    Outlook { soaring: :impossible, best: :at(250), limit: :top, climb: :at(0) },
+    :metric,
+  ) == "too weak to soar, usable to 250 m"
+  expect outlook(
+    Outlook { soaring: :impossible, best: :absent, limit: none, climb: :absent },
+    :metric,
+  ) == "no usable lift"
 }
 
 // The lines for the expected and the cooler day.
