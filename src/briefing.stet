@@ -19,14 +19,21 @@ pub fn write(date: time.Date, sheet: Worksheet, units: Units) -> Text {
 
   sections = [
     "THERMAL BRIEFING FOR {date}\n",
-    unicode.format_table(outlooks, []),
+    unicode.format_table(outlooks, []) + best_climb(day, units),
     limits(sheet, day, units),
     "HOUR BY HOUR\n{hourly_table(sheet, day, units)}",
+    "CLIMB\n{climb_table(day, units)}",
     "MORNING READINGS\n{readings_table(sheet, units)}",
     notes(units),
   ]
 
   sections.join("\n")
+}
+
+fn best_climb(day: Forecast, units: Units) -> Text {
+  expected = wording.climb_with_unit(day.expected.climb, units)
+  cooler = wording.climb_with_unit(day.cooler.climb, units)
+  "Best climb: {expected} expected, {cooler} if cooler.\n"
 }
 
 fn limits(sheet: Worksheet, day: Forecast, units: Units) -> Text {
@@ -95,6 +102,23 @@ fn change(row: HourForecast, units: Units) -> Text {
   }
 }
 
+fn climb_table(day: Forecast, units: Units) -> Text {
+  var rows: List<List<Text>> = [
+    ["Time", "Expected", "Cooler"],
+    ["", units.climb_symbol(), units.climb_symbol()],
+  ]
+
+  for row in day.hours {
+    rows.push([
+      wording.clock(row.hour * 60),
+      wording.climb(row.expected.climb, units),
+      wording.climb(row.cooler.climb, units),
+    ])
+  }
+
+  unicode.format_table(rows, [:left, :right, :right])
+}
+
 fn readings_table(sheet: Worksheet, units: Units) -> Text {
   var rows: List<List<Text>> = [
     ["Height", "Temperature", "Dew point", "Wind from", "Speed"],
@@ -120,6 +144,9 @@ fn notes(units: Units) -> Text {
     wind first passes its limit. Speeds are filled in evenly between heights.
     Wind is the strongest that was entered up to the usable height.
     Cooler is the usable height if the ground is {wording.cooler_title(units)} than expected.
+    Climb is a rule of thumb: 2 m/s for each km of depth, less 0.5 m/s, and from
+    0 to 5 m/s. The depth runs from the ground to what Usable would be with no
+    ceiling. 1 m/s is about 2 kt.
     The day lasts while the usable height is at least {depth} above the ground.
     Lift stops while the ground is more than {fall} below its warmest so far.
 

@@ -1,6 +1,6 @@
 import ./samples {
-  Weather, height_symbol, printed_estimate, printed_height, printed_temperature, sheet_of,
-  summer_air, summer_day, summer_winds, summer_with_limit,
+  Weather, Winds, height_symbol, printed_climb, printed_estimate, printed_height,
+  printed_temperature, sheet_of, summer_air, summer_day, summer_winds, summer_with_limit,
 }
 import ./units
 import ./worksheet { Hour }
@@ -22,6 +22,7 @@ test "the briefing for a summer day" {
 
     Expected     10:15 to 15:45, usable to 1800 m
     2 °C cooler  11:00 to 15:45, usable to 1650 m
+    Best climb: 3.0 m/s expected, 2.5 m/s if cooler.
 
     Heights are above sea level, and the ground is at 150 m.
     The highest reading is at 3000 m. Any height above that is marked unknown.
@@ -42,6 +43,21 @@ test "the briefing for a summer day" {
     17:00    20.0  none   none    none  cooling    240/5    none
     18:00    18.0  none   none    none  cooling    240/5    none
     19:00    16.0  none   none    none  cooling    240/5    none
+
+    CLIMB
+    Time   Expected  Cooler
+                m/s     m/s
+    09:00       0.0    none
+    10:00       0.0     0.0
+    11:00       0.8     0.1
+    12:00       2.2     1.0
+    13:00       2.5     1.6
+    14:00       2.7     2.2
+    15:00       3.0     2.5
+    16:00      none    none
+    17:00      none    none
+    18:00      none    none
+    19:00      none    none
 
     MORNING READINGS
     Height  Temperature  Dew point  Wind from  Speed
@@ -152,8 +168,52 @@ test "a wind above the cap is left out, even if the usable height is unknown" {
   expect row_at(text, "12:00") == "12:00 25.0 unknown unknown unknown 30 unknown unknown"
 }
 
-test "the notes give the wind cap as a rule of thumb" {
-  expect briefing_of(summer_day()).contains("The wind cap is a rule of thumb")
+test "the notes give the wind cap and the climb as rules of thumb" {
+  text = briefing_of(summer_day())
+  expect text.contains("The wind cap is a rule of thumb")
+  expect text.contains("Climb is a rule of thumb: 2 m/s for each km of depth, less 0.5 m/s")
+}
+
+// The row for this time in the table of climbs.
+fn climbs_at(text: Str, time: Str) -> Text {
+  row_at(text.cut_text("\nCLIMB\n").1 else panic("there's no table"), time)
+}
+
+test "climbs are in knots when heights are in feet" {
+  text = briefing_of(summer_day(), each(Units.aviation, Units.us))
+  expect text.contains("\nBest climb: 5.8 kt expected, 4.8 kt if cooler.\n")
+  expect climbs_at(text, " ") == "kt kt" and climbs_at(text, "15:00") == "15:00 5.8 4.8"
+}
+
+test "the wind cap weakens the climb" {
+  expect climbs_at(briefing_of(summer_winds([20, 35, 45, 65, 80])), "12:00") == "12:00 1.7 1.0"
+  expect climbs_at(briefing_of(summer_with_limit(28)), "15:00") == "15:00 2.8 2.5"
+  expect briefing_of(summer_winds([51, 70, 85, 100, 120]))
+    .contains("\nBest climb: none expected, none if cooler.\n")
+}
+
+test "the climb is unknown if the depth is, even under a known ceiling" {
+  levels = [
+    Level { height: 150, temperature: 12, dew_point: 2, wind_speed: 10 },
+    Level { height: 300, temperature: 11 },
+  ]
+
+  text = briefing_of(sheet_of(levels, [(9, 14), (15, 20), (17, 18)], ceiling: 250))
+  expect row_at(text, "15:00") == "15:00 20.0 unknown unknown 250 airspace 10 250 0"
+  expect climbs_at(text, "15:00") == "15:00 unknown unknown"
+  expect climbs_at(text, "17:00") == "17:00 none none"
+  expect text.contains("\nBest climb: unknown expected, unknown if cooler.\n")
+}
+
+test "the climb stops at 5 m/s" {
+  levels = [
+    Level { height: 1000, temperature: 15, dew_point: -5, wind_speed: 5 },
+    Level { height: 6000, temperature: -15 },
+  ]
+
+  text = briefing_of(sheet_of(levels, [(12, 20), (13, 25), (14, 30)]))
+  expect ["12:00", "13:00", "14:00"].map(time => climbs_at(text, time))
+    == ["12:00 2.1 1.0", "13:00 4.7 3.7", "14:00 5.0 5.0"]
 }
 
 // The hours whose Limit is "cooling".
@@ -299,6 +359,28 @@ test "the briefing gives each hour's forecast, in the units that it names" (
       expect cells[6] == "{rank(cells[5]) - rank(cells[4])}"
     }
   }
+}
+
+test "the briefing gives each hour's climbs and the best, in the units that it names" (
+  weather: Weather,
+  winds: Winds,
+  shown_in: Units,
+) {
+  sheet = winds.added_to(weather.sheet())
+  (text, day) = (briefing_of(sheet, shown_in), forecast.make(sheet))
+  for row in day.hours {
+    time = "{row.hour.zero_pad(2)}:00"
+    expected = printed_climb(row.expected.climb, shown_in, "none", "unknown")
+    cooler = printed_climb(row.cooler.climb, shown_in, "none", "unknown")
+    expect climbs_at(text, time) == "{time} {expected} {cooler}"
+  }
+
+  unit = if shown_in is :metric { " m/s" } else { " kt" }
+  best = [day.expected.climb, day.cooler.climb].map(climb => {
+    printed_climb(climb, shown_in, "none", "unknown") + if climb is :at(_) { unit } else { "" }
+  })
+
+  expect text.contains("\nBest climb: {best[0]} expected, {best[1]} if cooler.\n")
 }
 
 test "no height is printed for an hour when the ground has cooled" (weather: Weather) {

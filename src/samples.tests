@@ -1,5 +1,5 @@
 // Worksheets that the tests of several modules share.
-import ./bubble { Estimate }
+import ./bubble { Climb, Estimate }
 import ./units { Celsius, Height, KmPerHour, Metres, Speed, Temperature, Units }
 import ./worksheet { Hour, Level, Worksheet }
 
@@ -130,6 +130,12 @@ pub fn printed_estimate(estimate: Estimate, units: Units, absent: Str, unknown: 
     :at(height) => printed_height(height, units)
     :unknown => unknown
   }
+}
+
+pub fn printed_climb(climb: Climb, units: Units, absent: Str, unknown: Str) -> Text {
+  :at(rate) = climb else return if climb is :absent { absent } else { unknown }
+  tenths = if units is :metric { rate.units / 1_000_000 } else { rate.units * 9 / 4_630_000 }
+  "{tenths / 10}.{tenths % 10}"
 }
 
 pub fn printed_temperature(temperature: Temperature, units: Units) -> Text {

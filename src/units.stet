@@ -28,6 +28,9 @@ pub type Bearing = Int where 0 <= it <= 360
 // Temperatures are typed and shown to one place.
 type Degrees = Decimal(1)
 
+// Climbs are shown to one place too.
+type Tenths = Decimal(1)
+
 pub table Units | height_symbol: Str | temperature_symbol: Str | speed_symbol: Str {
   metric        | "m"                | "°C"                    | "km/h"
   aviation      | "ft"               | "°C"                    | "kt"
@@ -192,5 +195,19 @@ pub fn Units.difference_with_unit(self, difference: Celsius) -> Text {
 pub fn Units.speed_text(self, speed: Speed) -> Text { "{@whole_speed(speed)}" }
 
 pub fn Units.speed_with_unit(self, speed: Speed) -> Text { "{@speed_text(speed)} {@speed_symbol}" }
+
+pub fn Units.climb_symbol(self) -> Str {
+  if self is :metric { "m/s" } else { "kt" }
+}
+
+// Rounds down, so that no climb is shown better than it is.
+fn Units.climb_tenths(self, climb: MetresPerSecond) -> Int {
+  metres_an_hour = if self is :metric { 3600 } else { 1852 }
+  (climb.units * 3600).floor_div(metres_an_hour * 1_000_000)
+}
+
+pub fn Units.climb_text(self, climb: MetresPerSecond) -> Text {
+  Tenths.units(@climb_tenths(climb)).text()
+}
 
 pub fn bearing_text(bearing: Bearing) -> Text { bearing.zero_pad(3) }

@@ -244,7 +244,7 @@ test "the readings scroll to keep the cursor in sight" {
 
 test "b shows the briefing, which scrolls and can't be typed in" {
   expect screen_after("b").contains("THERMAL BRIEFING FOR 2027-06-12")
-  expect screen_after("b{down.repeat(40)}").contains("Lift stops while the ground is more than")
+  expect screen_after("b{down.repeat(60)}").contains("Lift stops while the ground is more than")
   expect screen_after("bu").contains("usable to 5905 ft")
   expect screen_after("b{down}x175\r{each("b", escape)}") == screen_after("")
 }

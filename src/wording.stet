@@ -1,5 +1,5 @@
 // The forecast in words, as both the screen and the briefing give it.
-import ./bubble { Estimate, Limit }
+import ./bubble { Climb, Estimate, Limit }
 import ./forecast { Minute, Outlook, Window }
 import ./units { Celsius, Units }
 import ./worksheet { Level, Worksheet }
@@ -15,6 +15,18 @@ pub fn estimate(height: Estimate, units: Units) -> Text {
     :at(known) => units.height_text(known)
     :unknown => "unknown"
   }
+}
+
+pub fn climb(rate: Climb, units: Units) -> Text {
+  match rate {
+    :absent => "none"
+    :at(known) => units.climb_text(known)
+    :unknown => "unknown"
+  }
+}
+
+pub fn climb_with_unit(rate: Climb, units: Units) -> Text {
+  climb(rate, units) + if rate is :at(_) { " {units.climb_symbol()}" } else { "" }
 }
 
 pub fn cooler_title(units: Units) -> Text {
