@@ -4,7 +4,7 @@ import ./samples {
 }
 
 // The size that the chart has on a screen of 80 by 24.
-const usual_size = (35, 11)
+const usual_size = (35, 10)
 
 fn chart_of(
   sheet: Worksheet,
@@ -21,15 +21,14 @@ fn chart_of(
 test "the chart of a summer day at noon" {
   expect chart_of(summer_day(), 12).lines().map(line => "{line.trim_end()}") == [
     "      dew air bubble 12:00     km/h",
-    " 3000┤ ⠈⠢⢄     ⠘⡄              → 45",
-    "     │    ⠑⠤⡀   ⢣",
-    "     │      ⠈⠢⢄ ⠘⡄",
-    " 1800┤╌╌╌╌╌╌╌╌╌⠱⡀⠱⡀╌╌╌╌ceiling → 30",
-    " 1525┤cloud~~~~~⠱⡀⠘⢄~~~~~~~~~~",
-    "     │           ⠱⡀⠈⢳⢄",
-    " 1000┤            ⠱⡀ ⠱⡑⡄       → 20",
-    "  500┤             ⢱  ⢘⠌⠢⡀     → 15",
-    "  150┤              ⢣⢀⠎  ⠈⠢⡀   ↗  5",
+    " 3000┤ ⠈⠒⢄⡀    ⠘⡄              → 45",
+    "     │    ⠈⠒⢄⡀  ⢱",
+    " 2000┤       ⠈⠒⢄⠈⢆             → 30",
+    " 1800┤╌╌╌╌╌╌╌╌╌⠈⢆⠈⢢⡀╌╌╌ceiling",
+    " 1525┤cloud~~~~~⠈⢆~⠑⢄~~~~~~~~~",
+    " 1000┤           ⠈⢢ ⠈⢳⢄⡀       → 20",
+    "  500┤             ⢣  ⠱⡈⠢⡀     → 15",
+    "  150┤              ⢣⢀⠜  ⠈⠢⡀   ↗  5",
     "       -10    0    10    20      °C",
   ]
 }
@@ -38,7 +37,7 @@ test "the axes are in the units that are shown" {
   lines = chart_of(summer_day(), 12, units: :us).lines()
   expect lines[0].ends_with(" kt")
   expect lines[1].starts_with(" 9842┤") and lines[1].ends_with("→ 24")
-  expect lines[10].words().list() == ["14", "32", "50", "68", "°F"]
+  expect lines[9].words().list() == ["14", "32", "50", "68", "°F"]
 }
 
 test "the bubble isn't drawn above the highest temperature, though the chart goes on" {
@@ -78,8 +77,8 @@ test "an hour when the ground has cooled has no rising bubble, and no cloud" {
   // The ground is at 20 °C then. Above the bottom row, the chart is the same as at 11 °C.
   cooled = chart_of(summer_day(), 17).lines()
   too_cold = chart_of(summer_air([(17, 11), (19, 24)]), 17).lines()
-  expect cooled[0].contains("bubble 17:00") and cooled[..9] == too_cold[..9]
-  expect cooled[..9] != chart_of(summer_air([(17, 20), (19, 24)]), 17).lines()[..9]
+  expect cooled[0].contains("bubble 17:00") and cooled[..8] == too_cold[..8]
+  expect cooled[..8] != chart_of(summer_air([(17, 20), (19, 24)]), 17).lines()[..8]
   expect not chart_of(summer_day(), 16).contains("cloud")
 }
 
@@ -95,17 +94,19 @@ test "the bubble is drawn to its top, through the ceiling" {
   var open = summer_day(), closed = summer_day()
   (open.ceiling, closed.ceiling) = (none, 150)
 
-  // The ceiling's own line is in row 9.
-  expect chart_of(closed, 15).lines()[..9] == chart_of(open, 15).lines()[..9]
+  // The ceiling's own line is in row 8.
+  expect chart_of(closed, 15).lines()[..8] == chart_of(open, 15).lines()[..8]
 }
 
 test "a ceiling at 1,800 m isn't drawn on a line that's labelled 2,000" {
-  line = chart_of(summer_day()).lines().first_where(line => line.contains("ceiling"))
+  // At this size, the two heights share a row.
+  line =
+    chart_of(summer_day(), size: (35, 11)).lines().first_where(line => line.contains("ceiling"))
   expect line is some(text) and text.starts_with(" 1800┤")
 }
 
 fn wind_line(sheet: Worksheet) -> Text? {
-  "{try chart_of(sheet, 15).lines().first_where(line => line.contains("wind"))}"
+  "{try chart_of(sheet, 14).lines().first_where(line => line.contains("wind"))}"
 }
 
 test "the wind cap is marked as the ceiling is, even before there's a forecast" {
@@ -123,7 +124,7 @@ test "the wind cap is marked as the ceiling is, even before there's a forecast" 
 
 test "the cap, the ceiling and the cloud base are all named if they share a row" {
   expect wind_line(summer_with_limit(28)) is some(line)
-    and line.starts_with(" 1800┤cloud")
+    and line.starts_with(" 1775┤cloud")
     and line.contains("wind ceiling")
 
   var sheet = summer_with_limit(44)

@@ -1,7 +1,7 @@
 // The two tables on the screen: the readings by height, and the day by hour.
 import extra/term_ui as ui
 import extra/tui { Run, Style }
-import ./bubble { Estimate }
+import ./bubble { Climb, Estimate }
 import ./cells { Cell, Column }
 import ./forecast { Forecast, HourForecast }
 import ./form { Form, usual_first_hour }
@@ -13,11 +13,12 @@ const label_width = 7
 const cell_width = 7
 const hour_label_width = 10
 const hour_width = 6
-const hour_rows = 6
+const hour_rows = 7
 const border = 2
 
 const muted = Style { dim: true }
 const selected = Style { reverse: true }
+const in_doubt = Style { color: :yellow, bold: true }
 const being_typed = Style { reverse: true, bold: true, color: :yellow }
 
 pub fn readings(form: Form) {
@@ -96,6 +97,7 @@ pub fn hours(form: Form, day: Forecast?) {
       "Cloud base",
       "Usable",
       "If cooler",
+      "Climb {units.climb_symbol()}",
     ].map(name => [label(name, hour_label_width)])
 
     for hour in first..end {
@@ -123,7 +125,7 @@ fn first_hour(form: Form, room: Int) -> Int {
 fn hour_column(form: Form, hour: Hour, row: HourForecast?) -> List<Run> {
   time = Run { text: wording.clock(hour * 60).pad_start(hour_width), style: muted }
   known = row
-    else return [time, input(form, :hour(hour), hour_width)] + List.filled(4, label("", hour_width))
+    else return [time, input(form, :hour(hour), hour_width)] + List.filled(5, label("", hour_width))
   [
     time,
     input(form, :hour(hour), hour_width, form.units.temperature_text(known.temperature)),
@@ -131,16 +133,27 @@ fn hour_column(form: Form, hour: Hour, row: HourForecast?) -> List<Run> {
     height(known.expected.cloud_base, form.units, Style {}),
     height(known.expected.usable, form.units, Style { color: :green, bold: true }),
     height(known.cooler.usable, form.units, Style { color: :cyan }),
+    climb(known.expected.climb, form.units),
   ]
 }
 
 fn height(estimate: Estimate, units: Units, style: Style) -> Run {
   match estimate {
-    :absent => Run { text: "-".pad_start(hour_width), style: muted }
-    :at(known) => Run { text: units.height_text(known).pad_start(hour_width), style }
-    :unknown => Run { text: "?".pad_start(hour_width), style: Style { color: :yellow, bold: true } }
+    :absent => output("-", muted)
+    :at(known) => output(units.height_text(known), style)
+    :unknown => output("?", in_doubt)
   }
 }
+
+fn climb(rate: Climb, units: Units) -> Run {
+  match rate {
+    :absent => output("-", muted)
+    :at(known) => output(units.climb_text(known), Style { color: :green })
+    :unknown => output("?", in_doubt)
+  }
+}
+
+fn output(text: Str, style: Style) -> Run { Run { text: text.pad_start(hour_width), style } }
 
 // A cell that can be typed in. While it's blank, it shows the placeholder dimmed.
 fn input(form: Form, cell: Cell, width: Size, placeholder: Str = "·") -> Run {

@@ -163,7 +163,7 @@ type Stop = ctrl_c | end_of_input | terminate | hang_up
 
 // The rows of the ceiling and the readings, without the chart beside them.
 fn readings_on(app: HostProcess) -> List<Text> {
-  screen(app).lines()[5..13].map(line => "{line.split_text("│").get(1) else ""}")
+  screen(app).lines()[5..12].map(line => "{line.split_text("│").get(1) else ""}")
 }
 
 test "however it's stopped, the readings come back as they were shown, or it says that they won't" (

@@ -2,7 +2,8 @@
 import system { FakeDisk }
 import time
 import ./samples {
-  Weather, height_symbol, printed_estimate, printed_height, printed_temperature, summer_day,
+  Weather, Winds, height_symbol, printed_climb, printed_estimate, printed_height,
+  printed_temperature, summer_day,
 }
 import ./units { Units }
 
@@ -55,6 +56,10 @@ test "a summer day fits on the screen" {
   expect screen.contains(
     "If cooler      -   300   450   913  1239  1525  1650     -     -     -     -"
   )
+  expect screen.contains(
+    "Climb m/s    0.0   0.0   0.8   2.2   2.5   2.7   3.0     -     -     -     -"
+  )
+  expect screen.contains("│Add ") and screen.lines()[23].ends_with("q quit")
 }
 
 test "a blank form says what to enter next" {
@@ -138,6 +143,7 @@ test "u switches every number on the screen, along with its heading" {
     "Cloud base     -     -     -  5003",
     "Usable       915  1407  2702  5003",
     "If cooler      -   984  1477  2995",
+    "Climb kt     0.0   0.1   1.6   4.3",
     "9842┤",
   ] {
     expect screen.contains(text)
@@ -150,20 +156,22 @@ fn column_at(screen: Str, hour: Hour) -> List<Text> {
   first = lines.find_where(line => line.starts_with("│Time")) else panic("there's no table")
   time = "{hour.zero_pad(2)}:00"
   left_edge = lines[first].cut_text(time).0.char_count() - 1
-  lines[first..first + 6].map(line => {
+  lines[first..first + 7].map(line => {
     line.char_list()[left_edge..left_edge + 6].map(char => "{char}").join("").replace(" ", "")
   })
 }
 
 test "the screen gives each hour's forecast, in the units that it names" (
   weather: Weather,
+  winds: Winds,
   units: Units,
 ) {
-  var form = Form.new(weather.sheet(), units)
+  var form = Form.new(each(weather.sheet(), winds.added_to(weather.sheet())), units)
   screen = frame_after(edit form, "", (160, 24)).text()  // This is wide enough for every hour.
   day = forecast.make(form.sheet)
   symbol = height_symbol(units)
-  highest = printed_height(form.sheet.levels[form.sheet.levels.size - 1].height, units)
+  readings = weather.sheet().levels
+  highest = printed_height(readings[readings.size - 1].height, units)
   expect screen.contains(
     "The day, in {symbol} above sea level (? is unknown: above {highest} {symbol})"
   )
@@ -171,18 +179,19 @@ test "the screen gives each hour's forecast, in the units that it names" (
   for hour in 0..24 {
     shown = column_at(screen, hour)
     row = day.hours.first_where(each_row => each_row.hour == hour) else {
-      expect shown[1..] == ["·", "", "", "", ""]
+      expect shown[1..] == ["·", "", "", "", "", ""]
       continue
     }
 
     heights = [row.expected.top, row.expected.cloud_base, row.expected.usable, row.cooler.usable]
     expect shown[1] == printed_temperature(row.temperature, units)
-    expect shown[2..] == heights.map(height => printed_estimate(height, units, "-", "?"))
+    expect shown[2..6] == heights.map(height => printed_estimate(height, units, "-", "?"))
+    expect shown[6] == printed_climb(row.expected.climb, units, "-", "?")
   }
 
   for (line, summary) in [(screen.lines()[1], day.expected), (screen.lines()[2], day.cooler)] {
     expect line.trim_end().ends_with(match summary.best {
-      :absent => "no usable lift"
+      :absent => if summary.limit is some(:wind) { "too windy to soar" } else { "no usable lift" }
       :at(best) => "usable to {printed_height(best, units)} {symbol}"
       :unknown => "height unknown"
     })
