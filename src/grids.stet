@@ -5,7 +5,7 @@ import ./bubble { Climb, Estimate }
 import ./cells { Cell, Column }
 import ./forecast { Forecast, HourForecast }
 import ./form { Form, usual_first_hour }
-import ./units { Units }
+import ./units { Temperature, Units }
 import ./wording
 import ./worksheet { Hour, hours_in_day, usual_wind_limit }
 
@@ -88,10 +88,11 @@ pub fn hours(form: Form, day: Forecast?) {
   units = form.units
   title = "The day, in {units.height_symbol} above sea level{unknown_key(day, units)}"
   ui.panel(title, height: :fixed(hour_rows + border), () => ui.with_size((columns, _) => {
-    room = max(columns - hour_label_width, 0) / hour_width
-    (first, end) = window(first_hour(form, room), hours_in_day, room)
+    (first, end) = hours_in_sight(form, columns)
+    entered = form.sheet.ground_temperatures
     var lines: List<List<Run>> = [
-      "Time",
+      "Time".pad_end(hour_label_width - 1)
+        + if has_temperature(entered[..first]) { "←" } else { "" },
       "Ground {units.temperature_symbol}",
       "Top",
       "Cloud base",
@@ -105,6 +106,11 @@ pub fn hours(form: Form, day: Forecast?) {
       for index, run in hour_column(form, hour, row) { lines[index].push(run) }
     }
 
+    if has_temperature(entered[end..]) {
+      spare = columns - hour_label_width - (end - first) * hour_width
+      lines[0].push(Run { text: if spare > 1 { " →" } else { "→" }, style: muted })
+    }
+
     for runs in take lines { line(runs) }
   }))
 }
@@ -113,6 +119,24 @@ fn unknown_key(day: Forecast?, units: Units) -> Text {
   known = day else return ""
   " (? is unknown: above {units.height_with_unit(known.sounding.highest())})"
 }
+
+// If hours with a temperature are hidden on the right, a column is kept for the arrow.
+fn hours_in_sight(form: Form, columns: Int) -> (Int, Int) {
+  (first, end) = hours_within(form, columns)
+  if has_temperature(form.sheet.ground_temperatures[end..]) {
+    hours_within(form, columns - 1)
+  } else {
+    (first, end)
+  }
+}
+
+fn hours_within(form: Form, columns: Int) -> (Int, Int) {
+  room = max(columns - hour_label_width, 0) / hour_width
+  window(first_hour(form, room), hours_in_day, room)
+}
+
+// An hour that's filled in has an entered one on each side, so only those need to be looked for.
+fn has_temperature(hours: [Temperature?]) -> Bool { hours.any(entered => entered is not none) }
 
 // The hours stay still until the cursor leaves them.
 fn first_hour(form: Form, room: Int) -> Int {

@@ -244,6 +244,48 @@ test "the hours scroll to keep the cursor in sight" {
   expect cursor_after("\t{right.repeat(14)}8.5\r") == "8.5"
 }
 
+fn time_row(screen: Str) -> Text {
+  screen.lines().first_where(line => line.starts_with("│Time")) else panic("there's no table")
+}
+
+test "an arrow points to hours that have a temperature and are out of sight" {
+  expect time_row(screen_after(""))
+    == "│Time       09:00 10:00 11:00 12:00 13:00 14:00 15:00 16:00 17:00 18:00 19:00  │"
+
+  evening = "\t{right.repeat(11)}15\r"
+  expect time_row(screen_after(evening))
+    == "│Time     ← 11:00 12:00 13:00 14:00 15:00 16:00 17:00 18:00 19:00 20:00 21:00  │"
+  expect time_row(screen_after(evening + left.repeat(12)))
+    == "│Time       09:00 10:00 11:00 12:00 13:00 14:00 15:00 16:00 17:00 18:00 19:00 →│"
+}
+
+type Width = Int where 80 <= it <= 170
+
+test "the arrows are right at any width, even before there's a forecast" (
+  entered: List<Hour>,
+  cursor: Hour,
+  columns: Width,
+) {
+  hours = entered.first_items(3)
+  var sheet = Worksheet.new()
+  for hour in hours { sheet.ground_temperatures[hour] = 20 }
+  var form = Form.new(sheet, :metric)
+  keys = "\t{left.repeat(23)}{right.repeat(cursor)}"
+  row = time_row(frame_after(edit form, keys, (columns, 24)).text())
+  shown = List.filled_by(24, hour => hour).filter(hour => row.contains("{hour.zero_pad(2)}:00"))
+  expect shown.has(cursor)
+  expect row.contains("←") == hours.any(hour => hour < shown[0])
+  expect row.contains("→") == hours.any(hour => hour > shown[shown.size - 1])
+}
+
+test "an hour makes way for the arrow only if there's no other room for it" {
+  // At this width, twelve hours fill the row.
+  var form = Form.new(summer_day(), :metric)
+  expect time_row(frame_after(edit form, "", (84, 24)).text()).ends_with("19:00 20:00│")
+  keys = "\t{right.repeat(12)}15\t"
+  expect time_row(frame_after(edit form, keys, (84, 24)).text()).ends_with("19:00 →    │")
+}
+
 test "the readings scroll to keep the cursor in sight" {
   keys = List.filled_by(10, index => "\t{up}{4000 + index * 1000}\r").join("")
   expect cursor_after(keys + left) == "13000"
