@@ -83,6 +83,20 @@ pub fn make(sheet: Worksheet) -> Forecast {
     }
   }
 
+  // **Nobody is sent up into wind that's over the limit.**
+  claim if succeeds {
+    every row in result.hours {
+      is_sheltered(sheet, result.sounding, row.expected.usable)
+        and is_sheltered(sheet, result.sounding, row.cooler.usable)
+    }
+  }
+
+  // A wind that's never over the limit caps nothing, so the bubble's claims leave it out.
+  claim if succeeds
+      and every level in sheet.levels { wind.speed_of(level) <= wind.allowed(sheet) } {
+    result.sounding.wind_cap is none
+  }
+
   // The best height is one of the hourly ones, so it keeps their limits, and none is higher.
   claim if succeeds {
     any row in result.hours {
@@ -280,6 +294,16 @@ spec fn keeps_limits(sheet: Worksheet, highest: Height, hours: [HourForecast]) -
       and row.expected.is_safe(wind.cap(sheet), highest)
       and row.cooler.is_safe(wind.cap(sheet), highest)
       and row.cooler.usable.is_at_most(row.expected.usable)
+  }
+}
+
+// The wind isn't over the limit anywhere up to the usable height, or up to the highest reading if
+// that height is unknown.
+spec fn is_sheltered(sheet: Worksheet, sounding: Sounding, usable: Estimate) -> Bool {
+  every height: Height {
+    if Estimate.at(height).is_at_most(usable) and height <= sounding.highest() {
+      not wind.is_too_windy(sheet, height.units)
+    }
   }
 }
 
