@@ -108,6 +108,9 @@ pub fn Sounding.thermal(self, start: StartTemperature, ceiling: Height?) -> Ther
       or @wind_cap == some(usable)
   }
 
+  // **No climb without a usable height.**
+  claim (result.climb is :absent) == (result.usable is :absent)
+
   top = @top(start)
   cloud_base = @cloud_base(start, top)
   usable = @usable(top, cloud_base, @lid(ceiling))
@@ -307,7 +310,25 @@ proof fn warmer_below_the_stop(
   }
 }
 
-// **A cooler day is no better.** An unknown height is above every known one.
+// **The climb follows from the usable height with no ceiling,** so airspace doesn't weaken it.
+pub proof fn climb_follows_depth(sounding: Sounding, start: StartTemperature, ceiling: Height?) {
+  claim sounding.thermal(start, ceiling)
+    .climbs_as_if(sounding.thermal(start, none).usable, sounding.ground())
+}
+
+// The climb is 2 m/s for each kilometre up to `reach`, less 0.5 m/s, and from 0 to 5 m/s. Heights
+// and climbs both count ten million units to a kilometre or a metre a second.
+pub spec fn Thermal.climbs_as_if(self, reach: Estimate, ground: Height) -> Bool {
+  match @climb {
+    :absent => @usable is :absent
+    :at(rate) => @usable is not :absent
+      and reach is :at(height)
+      and rate.units == min(max(2 * (height.units - ground.units) - 5_000_000, 0), 50_000_000)
+    :unknown => @usable is not :absent and reach is :unknown
+  }
+}
+
+// **A cooler day is no better.** An unknown height or climb is above every known one.
 pub proof fn cooler_is_no_higher(
   sounding: Sounding,
   cooler: StartTemperature,
@@ -317,6 +338,7 @@ pub proof fn cooler_is_no_higher(
   require cooler <= warmer
   claim sounding.thermal(cooler, ceiling).usable
     .is_at_most(sounding.thermal(warmer, ceiling).usable)
+  claim sounding.thermal(cooler, ceiling).climb.is_at_most(sounding.thermal(warmer, ceiling).climb)
 
   cooler_top_is_no_higher(sounding, cooler, warmer)
 }
@@ -364,5 +386,9 @@ proof fn crossing_rises(
 }
 
 pub spec fn Estimate.is_at_most(self, other: Estimate) -> Bool {
+  self is :absent or other is :unknown or (self is :at(a) and other is :at(b) and a <= b)
+}
+
+pub spec fn Climb.is_at_most(self, other: Climb) -> Bool {
   self is :absent or other is :unknown or (self is :at(a) and other is :at(b) and a <= b)
 }

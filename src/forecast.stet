@@ -108,6 +108,25 @@ pub fn make(sheet: Worksheet) -> Forecast {
     is_best(result.hours, result.expected.best, result.cooler.best)
   }
 
+  // So is the best climb, and there's one just when there's a best height.
+  claim if succeeds {
+    any row in result.hours {
+      result.expected.climb == row.expected.climb and result.cooler.climb == row.cooler.climb
+    }
+  }
+
+  claim if succeeds {
+    every row in result.hours {
+      row.expected.climb.is_at_most(result.expected.climb)
+        and row.cooler.climb.is_at_most(result.cooler.climb)
+    }
+  }
+
+  claim if succeeds {
+    (result.expected.climb is :absent) == (result.expected.best is :absent)
+      and (result.cooler.climb is :absent) == (result.cooler.best is :absent)
+  }
+
   // **The start and the end** are the first and the last quarter hour with 300 m of usable height.
   claim if succeeds {
     sums_up(sheet, result.sounding, 0, result.expected.soaring)
@@ -179,11 +198,13 @@ pub fn make(sheet: Worksheet) -> Forecast {
     }
   }
 
-  // Every other hour is a cooler day than the warmest, so it's no higher.
+  // Every other hour is a cooler day than the warmest, so it's no better.
   prove every row in hours {
     sounding.thermal(row.temperature, sheet.ceiling).usable.is_at_most(warmest.expected.usable)
       and sounding.thermal(row.temperature - 2, sheet.ceiling).usable
         .is_at_most(warmest.cooler.usable)
+      and row.expected.climb.is_at_most(warmest.expected.climb)
+      and row.cooler.climb.is_at_most(warmest.cooler.climb)
   } by {
     bubble.cooler_is_no_higher(sounding, row.temperature, warmest.temperature, sheet.ceiling)
     bubble.cooler_is_no_higher(
@@ -215,6 +236,10 @@ pub fn make(sheet: Worksheet) -> Forecast {
     limit: day_limit(sounding, warmest.cooler, sheet.ceiling),
     climb: warmest.cooler.climb,
   }
+
+  // The warmest hour is the one that both days' limits come from.
+  prove names_limit(sheet, expected, warmest.expected)
+  prove names_limit(sheet, cooler, warmest.cooler)
 
   // Cooling only follows a warmer hour, so it can't delay the expected day's start.
   proof start_is_kept(sheet, sounding, 0, expected.soaring)
@@ -263,7 +288,10 @@ spec fn has_cooled(sheet: Worksheet, minute: Minute) -> Bool {
 }
 
 spec fn is_empty(thermal: Thermal) -> Bool {
-  thermal.top is :absent and thermal.cloud_base is :absent and thermal.usable is :absent
+  thermal.top is :absent
+    and thermal.cloud_base is :absent
+    and thermal.usable is :absent
+    and thermal.climb is :absent
 }
 
 // Each hour that has a temperature has one row, in order. Unless the ground has cooled, that has
@@ -294,6 +322,9 @@ spec fn keeps_limits(sheet: Worksheet, highest: Height, hours: [HourForecast]) -
       and row.expected.is_safe(wind.cap(sheet), highest)
       and row.cooler.is_safe(wind.cap(sheet), highest)
       and row.cooler.usable.is_at_most(row.expected.usable)
+      and row.cooler.climb.is_at_most(row.expected.climb)
+      and (row.expected.climb is :absent) == (row.expected.usable is :absent)
+      and (row.cooler.climb is :absent) == (row.cooler.usable is :absent)
   }
 }
 

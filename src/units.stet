@@ -200,8 +200,12 @@ pub fn Units.climb_symbol(self) -> Str {
   if self is :metric { "m/s" } else { "kt" }
 }
 
-// Rounds down, so that no climb is shown better than it is.
+// Rounds down, so that no climb is shown better than it is. A knot is 1,852 m an hour, or 463/900
+// m/s.
 fn Units.climb_tenths(self, climb: MetresPerSecond) -> Int {
+  claim self is not :metric or result * 1_000_000 <= climb.units < (result + 1) * 1_000_000
+  claim self is :metric or result * 4_630_000 <= climb.units * 9 < (result + 1) * 4_630_000
+
   metres_an_hour = if self is :metric { 3600 } else { 1852 }
   (climb.units * 3600).floor_div(metres_an_hour * 1_000_000)
 }
