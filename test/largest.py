@@ -15,6 +15,8 @@ levels = [
     {"height": height, "temperature": -100, "dew_point": -100, "wind_from": 270, "wind_speed": 20}
     for height in range(-500, 20_001)
 ]
+# Only the last one has a wind that's over the limit, so the cap has to be looked for in them all.
+levels[-1]["wind_speed"] = 80
 os.mkdir("days")
 with open("days/2027-06-12.json", "w") as file:
     json.dump({"levels": levels, "ground_temperatures": [60] * 24}, file)
@@ -38,6 +40,8 @@ def press(keys, expected):
 try:
     press(b"", b"usable to 15826 m")
     press(b"\x1b[A9000\r", b"9000  9000")
+    press(b"\x1b[A\x1b[C19\r", b"windy")
+    press(b"z", b"9000  9000")
     press(b"s", b"Saved the briefing")
     press(b"b", b"THERMAL BRIEFING")
     press(b"q", b"\x1b[?1049l")
@@ -50,4 +54,6 @@ with open("days/2027-06-12.json") as file:
     saved = json.load(file)
 assert saved["ceiling"] == 9000 and saved["levels"] == levels
 with open("days/2027-06-12.txt", encoding="utf-8") as file:
-    assert "usable to 9000 m" in file.read()
+    briefing = file.read()
+assert "usable to 9000 m" in briefing and "Best climb: 5.0 m/s expected" in briefing
+assert "The wind limit is 50 km/h, which is passed at 19999 m." in briefing
