@@ -2,23 +2,22 @@
 
 A gliding forecaster's form for the terminal. Enter the morning's temperature, dew point and wind at
 several heights, and the ground temperatures that you expect. It gives the start, height and end of
-the day's rising air, and the same for a day that's 2 °C cooler. The chart and the forecast follow
-each key.
+the day's rising air, how fast it climbs, and the same for a day that's 2 °C cooler. The chart and
+the forecast follow each key.
 
 ```text
 Morning Thermal Worksheet for 2027-06-12                          briefing saved
 Expected       10:15 to 15:45, usable to 1800 m
 2 °C cooler    11:00 to 15:45, usable to 1650 m
 ╭ Readings, in m above sea level ──────────╮       dew air bubble 11:00     km/h
-│        Height Air °C Dew °C   From   km/h│  3000┤ ⠈⠢⢄     ⠘⡄              → 45
-│Ceiling   1800                            │      │    ⠑⠤⡀   ⢣
-│Ground     150   12.0   10.0    240      5│      │      ⠈⠢⢄ ⠘⡄
-│           500   14.0    8.0    250     15│  1800┤╌╌╌╌╌╌╌╌╌⠱⡀⠱⡀╌╌╌╌ceiling → 30
-│          1000   11.0    6.0    260     20│      │          ⠱⡀⠘⢄
-│          2000    4.0    1.0    270     30│      │           ⠱⡀⠈⢢
-│          3000    2.0  -12.0    280     45│  1000┤            ⠱⡀ ⠱⡀        → 20
-│Add          ·                            │   500┤             ⢱  ⢘⢦       → 15
-│                                          │   150┤              ⢣⢀⠎ ⠑⢄     ↗  5
+│        Height Air °C Dew °C   From   km/h│  3000┤ ⠈⠒⢄⡀    ⠘⡄              → 45
+│Ceiling   1800           Wind limit     50│      │    ⠈⠒⢄⡀  ⢱
+│Ground     150   12.0   10.0    240      5│  2000┤       ⠈⠒⢄⠈⢆             → 30
+│           500   14.0    8.0    250     15│  1800┤╌╌╌╌╌╌╌╌╌⠈⢆⠈⠢⡀╌╌╌ceiling
+│          1000   11.0    6.0    260     20│      │          ⠈⢆ ⠑⢄
+│          2000    4.0    1.0    270     30│  1000┤           ⠈⢢ ⠈⢢         → 20
+│          3000    2.0  -12.0    280     45│   500┤             ⢣  ⠱⣄       → 15
+│Add          ·                            │   150┤              ⢣⢀⠜ ⠑⢄     ↗  5
 ╰──────────────────────────────────────────╯        -10    0    10    20      °C
 ╭ The day, in m above sea level (? is unknown: above 3000 m) ──────────────────╮
 │Time       09:00 10:00 11:00 12:00 13:00 14:00 15:00 16:00 17:00 18:00 19:00  │
@@ -27,6 +26,7 @@ Expected       10:15 to 15:45, usable to 1800 m
 │Cloud base     -     -     -  1525  1650  1775  1900     -     -     -     -  │
 │Usable       278   429   823  1525  1650  1775  1800     -     -     -     -  │
 │If cooler      -   300   450   913  1239  1525  1650     -     -     -     -  │
+│Climb m/s    0.0   0.0   0.8   2.2   2.5   2.7   3.0     -     -     -     -  │
 ╰──────────────────────────────────────────────────────────────────────────────╯
 
 Enter/Tab/arrows move  x erase  z undo  u units  b briefing  s save it  q quit
@@ -39,7 +39,8 @@ Enter/Tab/arrows move  x erase  z undo  u units  b briefing  s save it  q quit
     tmp/main club --date 2027-06-12    # another folder, and another day
 
 It's laid out for 80 columns by 24 rows, or more. The worksheet is saved as you go, in
-`2027-06-12.json`, and `s` saves the briefing beside it, in `2027-06-12.txt`.
+`2027-06-12.json`, and `s` saves the briefing beside it, in `2027-06-12.txt`. An arrow on the Time row
+points to hours that have a temperature and are scrolled out of sight.
 
 To try it, type `150 12 10 240 5 2000 4`, with Enter after each number. Press Tab, and then type `14`,
 Enter three times, `21` and Enter. The usable height at noon is 1525 m, at the cloud base.
@@ -47,7 +48,7 @@ Enter three times, `21` and Enter. The usable height at noon is 1525 m, at the c
 | Key | What it does |
 |-|-|
 | a number, then Enter | Stores it, and goes on to the next cell. Backspace corrects it, and Esc cancels it |
-| arrows, Tab | Move between cells, and between the ceiling, the readings and the hours |
+| arrows, Tab | Move between cells, and between the ceiling, the readings and the hours. Right from the ceiling is the wind limit |
 | `x` or Delete | Blanks a cell. On a height, it removes the row |
 | `z` | Undoes an edit |
 | `u` | Switches between m, °C and km/h; ft, °C and kt; and ft, °F and kt |
@@ -63,40 +64,58 @@ evenly between the heights and the hours that you enter, and never beyond them.
   until it's no warmer than the air. If it's still warmer at the highest reading, the top is unknown.
 - **Cloud base.** It's 125 m up for each °C between the ground's temperature and its dew point, if the
   bubble gets that high.
-- **Usable.** It's the lowest of the top, the cloud base and the airspace ceiling, with no margin.
+- **Wind cap.** It's the height where the wind first passes the wind limit, which is 50 km/h if it's
+  blank. Lift is taken to be no use above that, even if the wind drops again. This is a rule of thumb.
+  Speeds are filled in evenly between the heights that have one, and never above the highest. A blank
+  one at the ground counts as calm.
+- **Usable.** It's the lowest of the top, the cloud base, the airspace ceiling and the wind cap, with
+  no margin.
+- **Climb.** It's 2 m/s for each kilometre of depth, less 0.5 m/s, and from 0 to 5 m/s. This is a rule
+  of thumb too. The depth runs from the ground to what the usable height would be with no ceiling,
+  since airspace doesn't weaken a thermal. There's no climb without a usable height.
 - **Cooling.** No bubble rises, on either day, while the ground is more than 1.5 °C below its warmest
   so far, since the day has by then warmed the air that was measured. This is a rule of thumb. It
   knows only the hours that were entered, so a warm hour in the night counts too.
 - **Start and end.** They're the first and last quarter hours with 300 m of usable height above the
-  ground. A day with some lift but less than that is "airspace too low to soar", "cloud too low to
-  soar" or "too weak to soar", as the ceiling, the cloud base or the top limits its best height.
+  ground. A day with some lift but less than that is "airspace too low to soar", "too windy to soar",
+  "cloud too low to soar" or "too weak to soar", as the ceiling, the wind cap, the cloud base or the
+  top limits its best height. It's "too windy to soar" too if a cap at the ground takes all its lift.
 
 ## What's proved
 
 **The forecast,** for every worksheet, on both the expected and the cooler day:
 
 - There's one just when enough has been entered, and making it never panics. It uses every
-  temperature aloft, the ground's dew point, the ceiling, and each hour's temperature as it was
-  entered or evenly filled in.
+  temperature aloft, the ground's dew point, the ceiling, the wind cap, and each hour's temperature as
+  it was entered or evenly filled in.
 - No height is forecast above the highest reading that has a temperature.
-- An hour has no top, cloud base or usable height if the ground is more than 1.5 °C below what it was
-  at any earlier minute, and just those hours are marked as cooling. The next three points are about
-  the other hours.
+- The wind cap is where the wind, as it was entered or evenly filled in, first passes the limit. There's
+  one just when a speed is over the limit, and otherwise the wind has no part in what follows.
+- At no hour is the wind over the limit anywhere up to the usable height. If that height is unknown,
+  the same holds up to the highest reading.
+- An hour has no top, cloud base, usable height or climb if the ground is more than 1.5 °C below what
+  it was at any earlier minute, and just those hours are marked as cooling. The next four points are
+  about the other hours.
 - The bubble is warmer than the air at every height below its top, between the readings too, and it
   could go no higher. The top is unknown just when it's warmer than every reading.
 - The cloud base is 125 m up for each °C above the ground's dew point, if the bubble gets there.
-- The usable height is the lowest of the top, the cloud base and the ceiling. There's none just when
-  that isn't above the ground, and it's unknown only when all three are above the readings.
-- The day's best height is the highest of the hourly ones.
+- The usable height is the lowest of the top, the cloud base, the ceiling and the wind cap. There's
+  none just when that isn't above the ground, and it's unknown only when all four are above the
+  readings.
+- There's a climb just when there's a usable height. It follows the rule above exactly, and it's
+  unknown just when the usable height would be with no ceiling.
+- The day's best height and best climb are the greatest of the hourly ones.
 - The start and the end are the first and last quarter hours with 300 m of usable height, and a gap or
-  an open end is marked. Neither is given if the ceiling or the highest reading is lower than that.
+  an open end is marked. Neither is given if the ceiling, the wind cap or the highest reading is lower
+  than that.
 - A quarter hour that's cooling is never the start or the end, and one between them is marked as a
   gap. Cooling never delays a start or lowers a best height.
-- A day's limit is the first of the ceiling, the cloud base and the top that's at its best height, at
-  its warmest hour. If it's the top, no hour's bubble goes higher.
-- If a day has some lift but can't be soared, its limit is less than 300 m above the ground, or the
-  ceiling is if the best height is unknown.
-- At no hour is the cooler day's usable height above the expected one.
+- A day's limit is the first of the ceiling, the wind cap, the cloud base and the top that's at its
+  best height, at its warmest hour. If it's the top, no hour's bubble goes higher. If that height is
+  unknown, it's the lower of the first two. If there's no such height, it's the wind just when the
+  other three are above the ground.
+- If a day has some lift but can't be soared, it has a limit that's less than 300 m above the ground.
+- At no hour is the cooler day's usable height or climb above the expected one.
 
 These stop at the numbers and the limits. Putting them into words, on the screen and in the briefing,
 is only tested.
@@ -134,11 +153,13 @@ program runs. A worksheet's ranges and the order of its heights are checked when
   headings name, and the printed heights keep their limits. That's tried on generated weather.
 - The briefing says "cooling" at just the hours that are, and a day that can't be soared is given the
   words for its limit. That's tried on generated weather too.
+- Each hour's Limit, and the briefing's line about the wind limit.
 - The cooler day never starts sooner or ends later.
-- The chart's axis never puts the ceiling or the cloud base higher than it is.
-- Each hour's wind in the briefing is the strongest up to the usable height, or up to the ceiling if
-  that height is unknown.
-- The rest of the chart, the cautions, the keys and undo.
+- The chart's axis never puts the ceiling, the wind cap or the cloud base higher than it is.
+- Each hour's wind in the briefing is the strongest up to the usable height, or up to the lower of the
+  ceiling and the wind cap if that height is unknown.
+- The rest of the chart, the cautions, the arrows on the Time row, the keys and undo.
+- A worksheet from before there was a wind limit opens with a blank one.
 - A number shows as it was typed.
 - An edit is saved within 200 ms, and through a power cut, a signal, a full disk, a save that fails
   partway and a second copy of the program.
@@ -146,5 +167,5 @@ program runs. A worksheet's ranges and the order of its heights are checked when
   so is a saved briefing that no longer matches.
 - A file that's damaged or can't be read is reported, and left alone.
 
-The top, the start, the end and a poor day's reason are also compared with plain models, in case a
-claim is itself wrong.
+The top, the wind cap, the climb, the start, the end and a poor day's reason are also compared with
+plain models, in case a claim is itself wrong.
