@@ -1,10 +1,10 @@
 # Notes
 
 ## Open questions
-1. A height with a wind and no temperature still gets the caution "There's no temperature at 550 m, so
-   it's skipped.", though its speed now counts toward the wind cap. Should that be reworded?
-2. A blank wind limit shows as 27 kt, but it's 50 km/h, and 27 kt is 50.004 km/h. So a wind that's
-   typed as 27 kt passes it, unless the limit is typed as 27 too. Should it count as only reaching it?
+1. Should the cooler day be allowed to climb better than the expected one? Its cloud base is lower, so
+   it can be under cumulus when the expected thermal stops short of cloud, at its top or the wind cap.
+   With a wind limit of 28 on README.md's day, 15:00 would get 2.8 m/s expected and 3.0 m/s if cooler.
+   Rule 12 forbids that, so for now the cooler climb is held to that hour's expected one, 2.8 m/s.
 
 ## Rules that must always hold
 1. No height is forecast above the highest reading. What may lie above it is marked unknown.
@@ -22,6 +22,9 @@
 12. There's no climb without a usable height, and the cooler day never climbs better than the expected
     one.
 13. Where the wind never passes the limit, it changes no height and no time.
+14. Cumulus never makes a climb worse, nor more than 0.5 m/s better.
+15. A thermal that isn't under cumulus has the full 0.5 m/s taken off its climb, down to 0.
+16. The credit for cumulus changes no height and no time.
 
 ## Other rules
 - Heights run from -500 to 20,000 m, temperatures from -100 to 60 °C, and winds up to 500 km/h.
@@ -49,6 +52,9 @@
 - The wind cap is the height where the wind first passes the limit, even if it drops again higher up.
   Only reaching the limit isn't passing it, going by the stored speeds. A ground wind over the limit
   puts the cap at the ground, and so does one at the limit that's stronger just above.
+- While the limit is blank, a speed of exactly 27 kt (50.004 km/h) counts as 50 km/h in finding the cap,
+  and so for rules 11 and 13, whichever units are shown. It's still stored as typed. Under a typed
+  limit it counts as it's stored, so it passes a typed 50 km/h.
 - The cap holds down the usable height on both days just as the ceiling does, and changes neither the
   top nor the cloud base. The briefing and the chart give it even if it's above the highest reading,
   since it comes from speeds that were entered.
@@ -59,13 +65,20 @@
   best height. A tie goes to the first of these, as in the Limit column. If that height is unknown,
   the lower of the ceiling and the cap is the reason. The expected and the cooler day each have their
   own.
-- A level with no temperature doesn't count as the highest reading.
+- A level with no temperature doesn't count as the highest reading. Its caution says "only its wind is
+  used" if it has a speed, even 0, and otherwise "it's skipped", even if it has a direction.
 - Under an unknown top, the usable height is still known if the cloud base, the ceiling or the cap is
   no higher than the highest reading.
 - Where the usable height is unknown, the briefing's Limit is blank, and its wind is the strongest up
   to the lower of the ceiling and the cap.
-- The climb is 2 m/s for each kilometre of depth, less 0.5 m/s, and from 0 to 5 m/s. The depth runs
-  from the ground to what the usable height would be with no ceiling, so the cap shortens it.
+- The climb is 2 m/s for each kilometre of depth, less 0.5 m/s unless it's under cumulus, and from 0 to
+  5 m/s. The depth runs from the ground to what the usable height would be with no ceiling, so the cap
+  shortens it.
+- A thermal is under cumulus when its depth ends at the cloud base, even if the top or the cap is there
+  too, and whatever the ceiling or the Limit column says. A cloud base that's unknown or above the cap
+  earns nothing.
+- The cooler day gains from its own cumulus, but only up to the same hour's expected climb (rule 12).
+- A day's best climb is the greatest of its hourly ones, which needn't be the warmest hour's.
 - The climb is none when there's no usable height. Otherwise it's unknown when the depth is, even under
   a known ceiling, and even if the readings go high enough for 5 m/s. So is a day's best climb if any
   hour's is.
