@@ -139,6 +139,23 @@ test "the wind limit comes just above the cautions" {
     """)
 }
 
+// Damp air with a low cloud base, and any other levels.
+fn damp_day(others: [Level] = []) -> Worksheet {
+  levels: List<Level> = [
+    Level { height: 150, temperature: 12, dew_point: 11, wind_speed: 5 },
+    Level { height: 1000, temperature: 5 },
+  ]
+
+  sheet_of(levels + others, [(12, 12.4), (13, 13), (14, 15)])
+}
+
+test "a height with no temperature is only called skipped if it has no speed either" {
+  expect briefing_of(damp_day([Level { height: 550, wind_speed: each(10, 0) }]))
+    .contains("\nCaution: There's no temperature at 550 m, so only its wind is used.\n")
+  expect briefing_of(damp_day([Level { height: 550, wind_from: each(none, 240) }]))
+    .contains("\nCaution: There's no temperature at 550 m, so it's skipped.\n")
+}
+
 test "an hour that the wind holds down says so" {
   text = briefing_of(summer_winds([20, 35, 45, 65, 80]))
   expect text.contains("The wind limit is 50 km/h, which is passed at 1250 m.")

@@ -83,7 +83,11 @@ pub fn cautions(sheet: Worksheet, units: Units) -> List<Text> {
 
 fn level_caution(level: Level, units: Units) -> Text? {
   height = units.height_with_unit(level.height)
-  temperature = level.temperature else return "There's no temperature at {height}, so it's skipped."
+  temperature = level.temperature else {
+    outcome = if level.wind_speed is none { "it's skipped" } else { "only its wind is used" }
+    return "There's no temperature at {height}, so {outcome}."
+  }
+
   dew_point = try level.dew_point
   if dew_point > temperature { return "The dew point at {height} is above the temperature." }
   if temperature - dew_point > damp_spread { return none }

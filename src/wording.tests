@@ -175,7 +175,7 @@ test "odd or missing entries get a caution" {
   expect cautions(sheet_of(levels, []), :metric) == [
     "The air at 500 m is damp, so there may be fog or layer cloud.",
     "The dew point at 900 m is above the temperature.",
-    "There's no temperature at 1500 m, so it's skipped.",
+    "There's no temperature at 1500 m, so only its wind is used.",
     "No airspace ceiling was entered.",
   ]
 
