@@ -132,6 +132,29 @@ test "the briefing gives the wind limit, and where it's passed" {
   expect briefing_of(in_knots).contains("is 24 km/h, which is passed at 1407 m.\n")
 }
 
+// The summer day at round heights in feet, with these speeds in knots.
+fn summer_in_knots(speeds: [Int]) -> Worksheet {
+  var levels = summer_day().levels
+  for index, feet in [500, 1500, 3000, 6500, 10_000] {
+    levels[index].height = Units.aviation.read_height("{feet}")
+    levels[index].wind_speed = Units.aviation.read_speed("{speeds[index]}")
+  }
+
+  var sheet = sheet_of(levels, [], ceiling: Units.aviation.read_height("6000"))
+  sheet.ground_temperatures = summer_day().ground_temperatures
+  sheet
+}
+
+test "27 kt doesn't pass a blank limit, whichever units are shown" {
+  sheet = summer_in_knots([each(10, 27), 27, 27, 25, 26])
+  text = briefing_of(sheet, :aviation)
+  expect text.contains("\nThe wind limit is 27 kt.\n")
+  expect text.contains("\nExpected     10:15 to 15:45, usable to 6000 ft\n")
+  expect briefing_of(sheet).contains("\nThe wind limit is 50 km/h.\n")
+  expect briefing_of(summer_in_knots([10, 27, 27, 28, 26]), :aviation)
+    .contains("\nThe wind limit is 27 kt, which is passed at 3000 ft.\n")
+}
+
 test "the wind limit comes just above the cautions" {
   expect briefing_of(summer_winds([none, none, 100, none, none])).contains("""
     The wind limit is 50 km/h, which is passed at 575 m.

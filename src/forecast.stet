@@ -93,7 +93,7 @@ pub fn make(sheet: Worksheet) -> Forecast {
 
   // A wind that's never over the limit caps nothing, so the bubble's claims leave it out.
   claim if succeeds
-      and every level in sheet.levels { wind.speed_of(level) <= wind.allowed(sheet) } {
+      and every level in sheet.levels { wind.speed_of(sheet, level) <= wind.allowed(sheet) } {
     result.sounding.wind_cap is none
   }
 

@@ -2,6 +2,9 @@
 import ./units { Height, Metres, Speed }
 import ./worksheet { Level, Worksheet, usual_wind_limit }
 
+// 27 kt, which is how a blank limit is shown in knots.
+const usual_limit_as_shown: Speed = 50.004
+
 pub fn limit(sheet: Worksheet) -> Speed { sheet.wind_limit else usual_wind_limit }
 
 // The speed changes evenly between the levels that have one, and a blank one at the ground is calm.
@@ -10,7 +13,8 @@ pub fn cap(sheet: Worksheet) -> Height? {
   claim never panics
 
   // **There's a cap just when a speed that was entered is over the limit.**
-  claim (result is not none) == any level in sheet.levels { speed_of(level) > allowed(sheet) }
+  claim (result is not none)
+    == any level in sheet.levels { speed_of(sheet, level) > allowed(sheet) }
   claim if result is some(height) {
     sheet.levels[0].height <= height <= sheet.levels[sheet.levels.size - 1].height
   }
@@ -20,54 +24,65 @@ pub fn cap(sheet: Worksheet) -> Height? {
     if is_too_windy(sheet, height.units) {
       result is some(found)
         and (found < height
-          or (found == sheet.levels[0].height and speed_of(sheet.levels[0]) > allowed(sheet)))
+          or (found == sheet.levels[0].height
+            and speed_of(sheet, sheet.levels[0]) > allowed(sheet)))
     }
   }
 
   // **It's no lower than it has to be.** The wind is over the limit a tenth of a millimetre further
   // up, if not at the ground.
   claim if result is some(height) {
-    speed_of(sheet.levels[0]) > allowed(sheet) or is_too_windy(sheet, height.units + 1)
+    speed_of(sheet, sheet.levels[0]) > allowed(sheet) or is_too_windy(sheet, height.units + 1)
   }
 
   strongest = limit(sheet)
-  upper = try sheet.levels.find_where(level => speed_at(level) > strongest)
+  upper = try sheet.levels.find_where(level => speed_at(sheet, level) > strongest)
   if upper == 0 { return sheet.levels[0].height }
   under = sheet.levels[..upper].find_last_where(level => level.wind_speed is not none) else 0
   prove are_neighbors(sheet, under, upper)
-  crossing(sheet.levels[under], sheet.levels[upper], strongest)
+  crossing(sheet, sheet.levels[under], sheet.levels[upper])
 }
 
-// Returns where the wind between two levels has this speed, rounded down.
-fn crossing(below: Level, above: Level, speed: Speed) -> Height {
-  require below.height < above.height and speed_at(below) <= speed < speed_at(above)
+// Returns where the wind between two levels is at the limit, rounded down.
+fn crossing(sheet: Worksheet, below: Level, above: Level) -> Height {
+  require below.height < above.height
+  require speed_at(sheet, below) <= limit(sheet) < speed_at(sheet, above)
   claim below.height <= result < above.height
-  claim is_over_between(below, above, result.units + 1, speed.units)
+  claim is_over_between(sheet, below, above, result.units + 1)
   claim every height: Height {
-    if is_over_between(below, above, height.units, speed.units) { result < height }
+    if is_over_between(sheet, below, above, height.units) { result < height }
   }
 
-  (depth, gain) = (above.height - below.height, speed_at(above) - speed_at(below))
-  below.height + Metres.units(depth.units * (speed - speed_at(below)).units / gain.units)
+  from = speed_at(sheet, below)
+  (depth, gain) = (above.height - below.height, speed_at(sheet, above) - from)
+  below.height + Metres.units(depth.units * (limit(sheet) - from).units / gain.units)
 }
 
-fn speed_at(level: Level) -> Speed { level.wind_speed else 0 }
+// The speed that counts toward the cap. A wind of 27 kt only reaches a blank limit.
+fn speed_at(sheet: Worksheet, level: Level) -> Speed {
+  speed = level.wind_speed else return 0
+  if sheet.wind_limit is none and speed == usual_limit_as_shown { usual_wind_limit } else { speed }
+}
 
 // The rest is for claims. It counts in metres an hour, and in tenths of a millimetre.
 
 pub spec fn allowed(sheet: Worksheet) -> Int { sheet.wind_limit?.units else 50_000 }
 
-pub spec fn speed_of(level: Level) -> Int { level.wind_speed?.units else 0 }
+// While the limit is blank, 27 kt counts as 50 km/h.
+pub spec fn speed_of(sheet: Worksheet, level: Level) -> Int {
+  stored = level.wind_speed?.units else 0
+  if sheet.wind_limit is none and stored == 27 * 1852 { 50_000 } else { stored }
+}
 
 // Whether the wind at this height is over the limit, as it was entered or as it's filled in.
 pub spec fn is_too_windy(sheet: Worksheet, height: Int) -> Bool {
   any level in sheet.levels {
-    level.height.units == height and speed_of(level) > allowed(sheet)
+    level.height.units == height and speed_of(sheet, level) > allowed(sheet)
   }
     or any upper in 1..sheet.levels.size {
       any under in 0..upper {
         are_neighbors(sheet, under, upper)
-          and is_over_between(sheet.levels[under], sheet.levels[upper], height, allowed(sheet))
+          and is_over_between(sheet, sheet.levels[under], sheet.levels[upper], height)
       }
     }
 }
@@ -80,8 +95,9 @@ spec fn are_neighbors(sheet: Worksheet, under: Int, upper: Int) -> Bool {
 }
 
 // Both sides are multiplied by the layer's depth, to keep the mix of the two speeds exact.
-spec fn is_over_between(below: Level, above: Level, height: Int, speed: Int) -> Bool {
+spec fn is_over_between(sheet: Worksheet, below: Level, above: Level, height: Int) -> Bool {
   (low, high) = (below.height.units, above.height.units)
   low <= height <= high
-    and speed_of(below) * (high - height) + speed_of(above) * (height - low) > speed * (high - low)
+    and speed_of(sheet, below) * (high - height) + speed_of(sheet, above) * (height - low)
+      > allowed(sheet) * (high - low)
 }

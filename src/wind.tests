@@ -1,4 +1,5 @@
 import ./samples { Weather, Winds, sheet_of, summer_day, summer_winds, summer_with_limit }
+import ./units { Units }
 import ./worksheet { Level }
 
 test "the cap is where the wind passes the limit, between two speeds" {
@@ -20,6 +21,23 @@ test "only reaching the limit isn't passing it" {
   expect cap(summer_winds([10, 50, 20, 30, 45])) is none
   expect cap(summer_winds([50, 50, 50, 50, 50])) is none
   expect cap(summer_winds([10, 50, 50, 51, 45])) == 1000
+}
+
+// 27 kt is stored as 50.004 km/h, and 28 kt as 51.856.
+test "27 kt only reaches a blank limit" {
+  expect cap(summer_winds([each(10, 50.004), 50.004, 50.004, 30, 50.004])) is none
+  expect cap(summer_winds([10, 50.004, 50.004, 51.856, 45])) == 1000
+  expect cap(summer_winds([50.004, 51, 0, 0, 0])) == 150
+}
+
+test "27 kt counts as it's stored under a typed limit" {
+  var sheet = summer_winds([10, 50.004, 50.004, 30, 45])
+  sheet.wind_limit = 50
+  expect cap(sheet) == 499.965
+  sheet.wind_limit = 30
+  expect cap(sheet) == 324.9825
+  sheet.wind_limit = 50.004
+  expect cap(sheet) is none
 }
 
 test "the cap is at the ground if the wind is over the limit there, or just above" {
@@ -48,7 +66,9 @@ test "the extremes of every range don't overflow" {
 fn first_windy_metre(sheet: Worksheet) -> Int? {
   allowed = sheet.wind_limit?.units else 50_000
   var speeds = sheet.levels.filter_map(level => {
-    (level.height.to_int(:floor), (try level.wind_speed).units)
+    stored = (try level.wind_speed).units
+    is_let_off = stored == 27 * 1852 and sheet.wind_limit is none
+    (level.height.to_int(:floor), if is_let_off { 50_000 } else { stored })
   })
 
   ground = sheet.levels[0]
@@ -69,5 +89,19 @@ test "the cap agrees with a climb of a metre at a time" (weather: Weather, winds
   last_good = first_windy_metre(sheet)
     .map(height => { max(height - 1, sheet.levels[0].height.to_int(:floor)) })
 
+  expect cap(sheet).map(height => height.to_int(:floor)) == last_good
+}
+
+type Knots = Int where 25 <= it <= 29
+
+test "it agrees for winds of about 27 kt too" (knots: [Knots?; 5]) {
+  var speeds = List<Speed?>()
+  for typed in knots {
+    speeds.push(typed.map(whole => Units.aviation.read_speed("{whole}")))
+  }
+
+  var sheet = summer_winds(speeds)
+  sheet.wind_limit = each(none, 50, 50.004)
+  last_good = first_windy_metre(sheet).map(height => max(height - 1, 150))
   expect cap(sheet).map(height => height.to_int(:floor)) == last_good
 }
