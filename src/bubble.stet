@@ -65,6 +65,13 @@ pub type ClimbRate = MetresPerSecond where 0 <= it <= max_climb
 // It's `absent` if there's no usable height, and otherwise `unknown` if the thermal's depth is.
 pub type Climb = absent | at(ClimbRate) | unknown
 
+// Puts climbs in order. One that's unknown may be better than any that's known.
+pub table Climb.rank(self) -> Int {
+  :absent   => -1
+  :at(rate) => rate.units
+  :unknown  => Int.max_value()
+}
+
 pub data Thermal { top: Estimate, cloud_base: Estimate, usable: Estimate, climb: Climb }
 
 pub fn Sounding.thermal(self, start: StartTemperature, ceiling: Height?) -> Thermal {

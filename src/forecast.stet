@@ -46,7 +46,7 @@ pub data Window {
 }
 
 // `best` is the usable height at the warmest hour, and `limit` is what holds it down. If it's
-// unknown, that's the lower of the ceiling and the wind cap. `climb` is that hour's too.
+// unknown, that's the lower of the ceiling and the wind cap. `climb` is the best of any hour's.
 pub data Outlook { soaring: Soaring, best: Estimate, limit: Limit?, climb: Climb }
 
 pub data Forecast {
@@ -203,8 +203,6 @@ pub fn make(sheet: Worksheet) -> Forecast {
     sounding.thermal(row.temperature, sheet.ceiling).usable.is_at_most(warmest.expected.usable)
       and sounding.thermal(row.temperature - 2, sheet.ceiling).usable
         .is_at_most(warmest.cooler.usable)
-      and row.expected.climb.is_at_most(warmest.expected.climb)
-      and row.cooler.climb.is_at_most(warmest.cooler.climb)
   } by {
     bubble.cooler_is_no_higher(sounding, row.temperature, warmest.temperature, sheet.ceiling)
     bubble.cooler_is_no_higher(
@@ -227,14 +225,14 @@ pub fn make(sheet: Worksheet) -> Forecast {
     soaring: soaring(sheet, sounding, 0),
     best: warmest.expected.usable,
     limit: day_limit(sounding, warmest.expected, sheet.ceiling),
-    climb: warmest.expected.climb,
+    climb: best_climb(hours.map(row => row.expected.climb)),
   }
 
   cooler = Outlook {
     soaring: soaring(sheet, sounding, cooler_drop),
     best: warmest.cooler.usable,
     limit: day_limit(sounding, warmest.cooler, sheet.ceiling),
-    climb: warmest.cooler.climb,
+    climb: best_climb(hours.map(row => row.cooler.climb)),
   }
 
   // The warmest hour is the one that both days' limits come from.
@@ -248,6 +246,8 @@ pub fn make(sheet: Worksheet) -> Forecast {
   proof start_is_kept(sheet, sounding, 2, cooler.soaring)
   Forecast { sounding, hours, expected, cooler }
 }
+
+fn best_climb(climbs: [Climb]) -> Climb { climbs.max_by(climb => climb.rank()) else :absent }
 
 fn day_limit(sounding: Sounding, best: Thermal, ceiling: Height?) -> Limit? {
   if best.usable is not :unknown { return sounding.limit(best, ceiling) }
