@@ -22,7 +22,7 @@ test "the briefing for a summer day" {
 
     Expected     10:15 to 15:45, usable to 1800 m
     2 °C cooler  11:00 to 15:45, usable to 1650 m
-    Best climb: 3.0 m/s expected, 2.5 m/s if cooler.
+    Best climb: 3.5 m/s expected, 3.0 m/s if cooler.
 
     Heights are above sea level, and the ground is at 150 m.
     The highest reading is at 3000 m. Any height above that is marked unknown.
@@ -50,10 +50,10 @@ test "the briefing for a summer day" {
     09:00       0.0    none
     10:00       0.0     0.0
     11:00       0.8     0.1
-    12:00       2.2     1.0
-    13:00       2.5     1.6
-    14:00       2.7     2.2
-    15:00       3.0     2.5
+    12:00       2.7     1.0
+    13:00       3.0     1.6
+    14:00       3.2     2.7
+    15:00       3.5     3.0
     16:00      none    none
     17:00      none    none
     18:00      none    none
@@ -221,13 +221,13 @@ fn climbs_at(text: Str, time: Str) -> Text {
 
 test "climbs are in knots when heights are in feet" {
   text = briefing_of(summer_day(), each(Units.aviation, Units.us))
-  expect text.contains("\nBest climb: 5.8 kt expected, 4.8 kt if cooler.\n")
-  expect climbs_at(text, " ") == "kt kt" and climbs_at(text, "15:00") == "15:00 5.8 4.8"
+  expect text.contains("\nBest climb: 6.8 kt expected, 5.8 kt if cooler.\n")
+  expect climbs_at(text, " ") == "kt kt" and climbs_at(text, "15:00") == "15:00 6.8 5.8"
 }
 
 test "the wind cap weakens the climb" {
   expect climbs_at(briefing_of(summer_winds([20, 35, 45, 65, 80])), "12:00") == "12:00 1.7 1.0"
-  expect climbs_at(briefing_of(summer_with_limit(28)), "15:00") == "15:00 2.8 2.5"
+  expect climbs_at(briefing_of(summer_with_limit(28)), "15:00") == "15:00 2.8 2.8"
   expect briefing_of(summer_winds([51, 70, 85, 100, 120]))
     .contains("\nBest climb: none expected, none if cooler.\n")
 }

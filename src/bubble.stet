@@ -11,8 +11,10 @@ const cloud_rise = 12_500
 
 // A thermal gains 2 m/s for each kilometre of its depth, which is 2 units for each unit of Metres.
 const climb_gain = 2
-const climb_loss: MetresPerSecond = 0.5
 const max_climb: MetresPerSecond = 5
+
+// What's lost with no cumulus to mark the core and draw on it.
+const blue_loss: MetresPerSecond = 0.5
 
 // The temperature that a bubble starts with. A cooler day can take it below any that's typed.
 pub type StartTemperature = Celsius where -110 <= it <= 60
@@ -123,17 +125,19 @@ pub fn Sounding.thermal(self, start: StartTemperature, ceiling: Height?) -> Ther
   usable = @usable(top, cloud_base, @lid(ceiling))
 
   // Airspace doesn't weaken a thermal, so its depth leaves out the ceiling.
-  climb = if usable is :absent { :absent } else { @climb(@usable(top, cloud_base, @wind_cap)) }
+  reach = @usable(top, cloud_base, @wind_cap)
+  climb = if usable is :absent { :absent } else { @climb(reach, cloud_base) }
   Thermal { top, cloud_base, usable, climb }
 }
 
-// The climb in a thermal that reaches this height.
-fn Sounding.climb(self, reach: Estimate) -> Climb {
+// The climb in a thermal that reaches this height. It's under cumulus if that's the cloud base.
+fn Sounding.climb(self, reach: Estimate, cloud_base: Estimate) -> Climb {
   match reach {
     :absent => :absent
     :at(height) => {
       rising = MetresPerSecond.units((height - @ground()).units * climb_gain)
-      :at((rising - climb_loss).clamp(0, max_climb))
+      loss: MetresPerSecond = if reach == cloud_base { 0 } else { blue_loss }
+      :at((rising - loss).clamp(0, max_climb))
     }
     :unknown => :unknown
   }

@@ -30,7 +30,7 @@ test "a bubble that's no warmer than the morning's air stays on the ground" {
 
 test "the cloud base is 125 m up for each degree above the dew point" {
   expect even_air(13.8).thermal(19.8, none)
-    == Thermal { top: :at(1100), cloud_base: :at(850), usable: :at(850), climb: :at(1) }
+    == Thermal { top: :at(1100), cloud_base: :at(850), usable: :at(850), climb: :at(1.5) }
 }
 
 test "cloud forms if the bubble just reaches its base" {
@@ -40,7 +40,7 @@ test "cloud forms if the bubble just reaches its base" {
 
 test "the ceiling limits only the usable height" {
   expect even_air(13.8).thermal(19.8, 600)
-    == Thermal { top: :at(1100), cloud_base: :at(850), usable: :at(600), climb: :at(1) }
+    == Thermal { top: :at(1100), cloud_base: :at(850), usable: :at(600), climb: :at(1.5) }
 }
 
 test "nothing is usable under cloud or airspace that reaches the ground" {
@@ -57,7 +57,7 @@ test "a bubble that's still warmer at the highest reading has an unknown top" {
 
 test "cloud or a ceiling among the readings settles the usable height under an unknown top" {
   expect even_air(14).thermal(30, none)
-    == Thermal { top: :unknown, cloud_base: :at(2100), usable: :at(2100), climb: :at(3.5) }
+    == Thermal { top: :unknown, cloud_base: :at(2100), usable: :at(2100), climb: :at(4) }
   expect even_air(0).thermal(30, 2100)
     == Thermal { top: :unknown, cloud_base: :unknown, usable: :at(2100), climb: :unknown }
 }
@@ -89,10 +89,23 @@ test "a cap at the ground is the limit only if there would be lift without it" {
   expect air.limit(air.thermal(19.8, 100), 100) is none
 }
 
-test "the climb is 2 m/s a kilometre less 0.5 m/s, from 0 to 5 m/s" {
+test "in the blue, the climb is 2 m/s a kilometre less 0.5 m/s, from 0 to 5 m/s" {
   depths: List<Height> = [1, 250, 251, 1000, 2749, 2750, 4000]
   climbs = depths.map(cap => sounding(-40, [(0, 10), (5000, 10)], cap).thermal(60, none).climb)
   expect climbs == [:at(0), :at(0), :at(0.002), :at(1.5), :at(4.998), :at(5), :at(5)]
+}
+
+// The top is at 1,100 m, and so is the cloud base if the dew point is 11.8 °C.
+test "a thermal is under cumulus just when its depth ends at the cloud base, even in a tie" {
+  ceiling: Height? = each(none, 600, 1100)
+  expect even_air(11.8, each(none, 1100)).thermal(19.8, ceiling).climb == :at(2)
+  expect even_air(11.79).thermal(19.8, ceiling).climb == :at(1.5)
+  expect even_air(11.8, wind_cap: 1099).thermal(19.8, ceiling).climb == :at(1.498)
+}
+
+test "an unknown cloud base earns nothing" {
+  expect even_air(0, wind_cap: 2100).thermal(30, none)
+    == Thermal { top: :unknown, cloud_base: :unknown, usable: :at(2100), climb: :at(3.5) }
 }
 
 test "a site below sea level has usable lift that's below sea level too" {

@@ -491,7 +491,11 @@ fn hourly(sheet: Worksheet, sounding: Sounding) -> List<HourForecast> {
   for hour in 0..hours_in_day {
     temperature = ground_temperature(sheet, hour * 60) else continue
     expected = thermal_at(sheet, sounding, 0, hour * 60)
-    cooler = thermal_at(sheet, sounding, cooler_drop, hour * 60)
+    var cooler = thermal_at(sheet, sounding, cooler_drop, hour * 60)
+
+    // The cooler day's cloud base is lower, so it may be under cumulus when the expected day isn't.
+    // It still mustn't promise a better climb.
+    if cooler.climb.rank() > expected.climb.rank() { cooler.climb = expected.climb }
     proof bubble.cooler_is_no_higher(
       sounding,
       temperature - cooler_drop,

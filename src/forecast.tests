@@ -1,4 +1,6 @@
-import ./samples { Weather, Winds, sheet_of, summer_air, summer_day, summer_winds }
+import ./samples {
+  Weather, Winds, sheet_of, summer_air, summer_day, summer_winds, summer_with_limit,
+}
 import ./worksheet { Level }
 
 const ground = Level { height: 0, temperature: 10, dew_point: -20 }
@@ -22,7 +24,7 @@ test "a summer day, worked by hand" {
 
   // At noon the bubble is 1.67° warmer at 1,000 m, and 1.13° cooler at 2,000 m.
   expect day.hours[3].expected
-    == Thermal { top: :at(1596.4285), cloud_base: :at(1525), usable: :at(1525), climb: :at(2.25) }
+    == Thermal { top: :at(1596.4285), cloud_base: :at(1525), usable: :at(1525), climb: :at(2.75) }
 
   // Two degrees cooler, it's 1.57° warmer at 500 m, and 0.33° cooler at 1,000 m.
   expect day.hours[3].cooler == Thermal {
@@ -37,14 +39,14 @@ test "a summer day, worked by hand" {
     soaring: :possible(closed(10 * 60 + 15, 15 * 60 + 45)),
     best: :at(1800),
     limit: :airspace,
-    climb: :at(3),
+    climb: :at(3.5),
   }
 
   expect day.cooler == Outlook {
     soaring: :possible(closed(11 * 60, 15 * 60 + 45)),
     best: :at(1650),
     limit: :cloud,
-    climb: :at(2.5),
+    climb: :at(3),
   }
 }
 
@@ -170,6 +172,46 @@ test "the best climb is the greatest, and is unknown if any is" {
   expect best_climb([:at(5), :unknown, :absent]) is :unknown
 }
 
+// The cap is at 1,800 m. The cloud base is under it until 14:00, and at 15:00 only if it's cooler.
+test "the best climb comes before the warmest hour if the cloud base then rises out of reach" {
+  day = make(summer_with_limit(28))
+  expect day.hours[5..7].map(row => row.expected.climb) == [:at(3.25), :at(2.8)]
+  expect day.expected.climb == :at(3.25)
+}
+
+test "the cooler day's cumulus earns no more than the expected climb under a wind cap" {
+  day = make(summer_with_limit(28))
+  expect day.hours[6].cooler.cloud_base == :at(1650) and day.hours[6].cooler.usable == :at(1650)
+  expect day.hours[6].cooler.climb == :at(2.8) and day.cooler.climb == :at(2.8)
+
+  // With the cap at 1,600 m, the cooler 14:00 would have had 2.75 m/s.
+  expect make(summer_with_limit(26)).cooler.climb == :at(2.4)
+}
+
+test "nor does it when an inversion keeps the expected day blue" {
+  levels = [
+    Level { height: 0, temperature: 15, dew_point: 10 },
+    Level { height: 1000, temperature: 7 },
+    Level { height: 1100, temperature: 9.22 },
+  ]
+
+  day = make(sheet_of(levels, [(12, 20)]))
+  expect day.hours[0].expected.cloud_base is :absent and day.hours[0].cooler.cloud_base == :at(1000)
+  expect day.expected.climb == :at(1.7) and day.cooler.climb == :at(1.7)
+
+  // Half a degree warmer, the cooler day is blue too, so its best climb is still at noon.
+  longer = make(sheet_of(levels, [(12, 20), (13, 20.5)]))
+  expect longer.hours[1].cooler.climb == :at(1.60625) and longer.cooler.climb == :at(1.7)
+}
+
+// The climb in a thermal with no ceiling, in m/s. It's infinite if the depth is unknown.
+fn plain_climb(free: Thermal, site: Height) -> F64 {
+  if free.usable is :unknown { return F64.infinity() }
+  :at(height) = free.usable else panic("there's no depth")
+  rising = 2.0 * F64((height - site).units) / 1e7
+  if free.cloud_base == :at(height) { min(rising, 5.0) } else { (rising - 0.5).clamp(0.0, 5.0) }
+}
+
 test "each hour's climb follows from the usable height that it would have with no ceiling" (
   weather: Weather,
   winds: Winds,
@@ -179,18 +221,15 @@ test "each hour's climb follows from the usable height that it would have with n
   sheet.ceiling = none
   for index, free in make(sheet).hours {
     row = day.hours[index]
-    for (thermal, reach) in [
-      (row.expected, free.expected.usable),
-      (row.cooler, free.cooler.usable),
-    ] {
+    for (thermal, unhindered) in [(row.expected, free.expected), (row.cooler, free.cooler)] {
       match thermal.climb {
         :absent => expect thermal.usable is :absent
-        :unknown => expect thermal.usable is not :absent and reach is :unknown
+        :unknown => expect thermal.usable is not :absent and unhindered.usable is :unknown
         :at(rate) => {
-          :at(height) = reach else panic("the depth isn't known")
-          kilometres = F64((height - sheet.levels[0].height).units) / 1e7
-          plain = (2.0 * kilometres - 0.5).clamp(0.0, 5.0)
-          expect thermal.usable is :at(_) and (F64(rate.units) / 1e7 - plain).abs() < 1e-9
+          site = sheet.levels[0].height
+          plain = min(plain_climb(unhindered, site), plain_climb(free.expected, site))
+          expect thermal.usable is :at(_) and unhindered.usable is :at(_)
+          expect (F64(rate.units) / 1e7 - plain).abs() < 1e-9
         }
       }
     }

@@ -57,7 +57,7 @@ test "a summer day fits on the screen" {
     "If cooler      -   300   450   913  1239  1525  1650     -     -     -     -"
   )
   expect screen.contains(
-    "Climb m/s    0.0   0.0   0.8   2.2   2.5   2.7   3.0     -     -     -     -"
+    "Climb m/s    0.0   0.0   0.8   2.7   3.0   3.2   3.5     -     -     -     -"
   )
   expect screen.contains("│Add ") and screen.lines()[23].ends_with("q quit")
 }
@@ -143,7 +143,7 @@ test "u switches every number on the screen, along with its heading" {
     "Cloud base     -     -     -  5003",
     "Usable       915  1407  2702  5003",
     "If cooler      -   984  1477  2995",
-    "Climb kt     0.0   0.1   1.6   4.3",
+    "Climb kt     0.0   0.1   1.6   5.3",
     "9842┤",
   ] {
     expect screen.contains(text)
