@@ -144,9 +144,10 @@ fn notes(units: Units) -> Text {
     wind first passes its limit. Speeds are filled in evenly between heights.
     Wind is the strongest that was entered up to the usable height.
     Cooler is the usable height if the ground is {wording.cooler_title(units)} than expected.
-    Climb is a rule of thumb: 2 m/s for each km of depth, less 0.5 m/s, and from
-    0 to 5 m/s. The depth runs from the ground to what Usable would be with no
-    ceiling. 1 m/s is about 2 kt.
+    Climb is a rule of thumb: 2 m/s for each km of depth, less 0.5 m/s unless it's
+    under cumulus, and from 0 to 5 m/s. The depth runs from the ground to what
+    Usable would be with no ceiling. It's under cumulus if that's the cloud base.
+    The cooler climb is never put above the expected one. 1 m/s is about 2 kt.
     The day lasts while the usable height is at least {depth} above the ground.
     Lift stops while the ground is more than {fall} below its warmest so far.
 

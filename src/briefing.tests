@@ -212,6 +212,7 @@ test "the notes give the wind cap and the climb as rules of thumb" {
   text = briefing_of(summer_day())
   expect text.contains("The wind cap is a rule of thumb")
   expect text.contains("Climb is a rule of thumb: 2 m/s for each km of depth, less 0.5 m/s")
+  expect text.contains("less 0.5 m/s unless it's\nunder cumulus, and from 0 to 5 m/s.")
 }
 
 // The row for this time in the table of climbs.
@@ -254,6 +255,60 @@ test "the climb stops at 5 m/s" {
   text = briefing_of(sheet_of(levels, [(12, 20), (13, 25), (14, 30)]))
   expect ["12:00", "13:00", "14:00"].map(time => climbs_at(text, time))
     == ["12:00 2.1 1.0", "13:00 4.7 3.7", "14:00 5.0 5.0"]
+}
+
+// The expected and the cooler climbs, from the first hour to the last.
+fn climbs(sheet: Worksheet, first: Hour, last: Hour) -> (Text, Text) {
+  text = briefing_of(sheet)
+  var expected = List<Text>(), cooler = List<Text>()
+  for hour in first..=last {
+    row = climbs_at(text, "{hour.zero_pad(2)}:00")
+    [_, left, right] = row.words().list() else panic("{row} doesn't have two climbs")
+    expected.push(left)
+    cooler.push(right)
+  }
+
+  (expected.join(" "), cooler.join(" "))
+}
+
+test "cumulus counts above the ceiling, and at the wind cap" {
+  var low = summer_day()
+  low.ceiling = 1000
+  expect briefing_of(summer_with_limit(29)).contains("which is passed at 1900 m.")
+  sheet = each(low, summer_with_limit(29))
+  expect briefing_of(sheet).contains("\nBest climb: 3.5 m/s expected, 3.0 m/s if cooler.\n")
+  expect climbs(sheet, 9, 16)
+    == ("0.0 0.0 0.8 2.7 3.0 3.2 3.5 none", "none 0.0 0.1 1.0 1.6 2.7 3.0 none")
+}
+
+test "a day that's too dry for cloud gains nothing" {
+  var sheet = summer_day()
+  _ = sheet.replace_level(0, Level { ..sheet.levels[0], dew_point: 0 })
+  expect briefing_of(sheet).contains("\nBest climb: 3.6 m/s expected, 3.1 m/s if cooler.\n")
+  expect climbs(sheet, 9, 16)
+    == ("0.0 0.0 0.8 2.3 3.1 3.4 3.6 none", "none 0.0 0.1 1.0 1.6 2.3 3.1 none")
+}
+
+test "nor does one whose cloud is all above the wind cap" {
+  sheet = summer_winds([20, 35, 45, 65, 80])
+  expect briefing_of(sheet).contains("\nBest climb: 1.7 m/s expected, 1.7 m/s if cooler.\n")
+  expect climbs(sheet, 9, 16)
+    == ("0.0 0.0 0.8 1.7 1.7 1.7 1.7 none", "none 0.0 0.1 1.0 1.6 1.7 1.7 none")
+}
+
+test "the climb stops at 5 m/s under cumulus too" {
+  levels = [
+    Level { height: 1000, temperature: 15, dew_point: 5, wind_speed: 5 },
+    Level { height: 6000, temperature: -25 },
+  ]
+
+  expect climbs(sheet_of(levels, [(12, 20), (13, 24), (14, 28)]), 12, 14)
+    == ("3.7 4.7 5.0", "3.2 4.2 5.0")
+}
+
+test "low cumulus gives a climb, even under an unknown top" {
+  expect climbs(damp_day(), 12, 14) == ("0.3 0.5 1.0", "none none 0.5")
+  expect row_at(briefing_of(damp_day()), "14:00").starts_with("14:00 15.0 unknown 650 650 ")
 }
 
 // The hours whose Limit is "cooling".
