@@ -327,19 +327,29 @@ pub proof fn climb_follows_depth(sounding: Sounding, start: StartTemperature, ce
     .climbs_as_if(sounding.thermal(start, none).usable, sounding.ground())
 }
 
-// The climb is 2 m/s for each kilometre up to `reach`, less 0.5 m/s, and from 0 to 5 m/s. Heights
-// and climbs both count ten million units to a kilometre or a metre a second.
+// The climb is 2 m/s for each kilometre up to `reach`, less 0.5 m/s unless that's the cloud base,
+// and from 0 to 5 m/s. Heights and climbs both count ten million units to a kilometre or a metre a
+// second.
 pub spec fn Thermal.climbs_as_if(self, reach: Estimate, ground: Height) -> Bool {
   match @climb {
     :absent => @usable is :absent
     :at(rate) => @usable is not :absent
       and reach is :at(height)
-      and rate.units == min(max(2 * (height.units - ground.units) - 5_000_000, 0), 50_000_000)
+      and rate.units
+        == if @cloud_base == :at(height) {
+          min(2 * (height.units - ground.units), 50_000_000)
+        } else {
+          blue_climb(height, ground)
+        }
     :unknown => @usable is not :absent and reach is :unknown
   }
 }
 
-// **A cooler day is no better.** An unknown height or climb is above every known one.
+spec fn blue_climb(reach: Height, ground: Height) -> Int {
+  min(max(2 * (reach.units - ground.units) - 5_000_000, 0), 50_000_000)
+}
+
+// **A cooler day is no higher.** An unknown height is above every known one.
 pub proof fn cooler_is_no_higher(
   sounding: Sounding,
   cooler: StartTemperature,
@@ -349,7 +359,6 @@ pub proof fn cooler_is_no_higher(
   require cooler <= warmer
   claim sounding.thermal(cooler, ceiling).usable
     .is_at_most(sounding.thermal(warmer, ceiling).usable)
-  claim sounding.thermal(cooler, ceiling).climb.is_at_most(sounding.thermal(warmer, ceiling).climb)
 
   cooler_top_is_no_higher(sounding, cooler, warmer)
 }

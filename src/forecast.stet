@@ -108,11 +108,10 @@ pub fn make(sheet: Worksheet) -> Forecast {
     is_best(result.hours, result.expected.best, result.cooler.best)
   }
 
-  // So is the best climb, and there's one just when there's a best height.
+  // So is each day's best climb, and there's one just when there's a best height.
   claim if succeeds {
-    any row in result.hours {
-      result.expected.climb == row.expected.climb and result.cooler.climb == row.cooler.climb
-    }
+    any row in result.hours { result.expected.climb == row.expected.climb }
+      and any row in result.hours { result.cooler.climb == row.cooler.climb }
   }
 
   claim if succeeds {
@@ -247,7 +246,12 @@ pub fn make(sheet: Worksheet) -> Forecast {
   Forecast { sounding, hours, expected, cooler }
 }
 
-fn best_climb(climbs: [Climb]) -> Climb { climbs.max_by(climb => climb.rank()) else :absent }
+fn best_climb(climbs: [Climb]) -> Climb {
+  claim climbs.is_empty() or climbs.has(result)
+  claim every climb in climbs { climb.is_at_most(result) }
+
+  climbs.max_by(climb => climb.rank()) else :absent
+}
 
 fn day_limit(sounding: Sounding, best: Thermal, ceiling: Height?) -> Limit? {
   if best.usable is not :unknown { return sounding.limit(best, ceiling) }
@@ -294,23 +298,32 @@ spec fn is_empty(thermal: Thermal) -> Bool {
     and thermal.climb is :absent
 }
 
-// Each hour that has a temperature has one row, in order. Unless the ground has cooled, that has
-// the bubble which starts at this temperature, and the one which starts 2 °C cooler.
+// Each hour that has a temperature has one row, in order.
 spec fn follows_bubbles(sheet: Worksheet, sounding: Sounding, hours: [HourForecast]) -> Bool {
   every hour in 0..hours_in_day {
     ground_temperature(sheet, hour * 60) is none or any row in hours { row.hour == hour }
   }
     and every later in 1..hours.size { hours[later - 1].hour < hours[later].hour }
-    and every row in hours {
-      ground_temperature(sheet, row.hour * 60) == some(row.temperature)
-        and row.is_cooling == has_cooled(sheet, row.hour * 60)
-        and if row.is_cooling {
-          is_empty(row.expected) and is_empty(row.cooler)
-        } else {
-          row.expected == sounding.thermal(row.temperature, sheet.ceiling)
-            and row.cooler == sounding.thermal(row.temperature - 2, sheet.ceiling)
-        }
+    and every row in hours { is_forecast_of(sheet, sounding, row) }
+}
+
+// Unless the ground has cooled, the row has the bubble which starts at its hour's temperature, and
+// the one which starts 2 °C cooler.
+spec fn is_forecast_of(sheet: Worksheet, sounding: Sounding, row: HourForecast) -> Bool {
+  ground_temperature(sheet, row.hour * 60) == some(row.temperature)
+    and row.is_cooling == has_cooled(sheet, row.hour * 60)
+    and if row.is_cooling {
+      is_empty(row.expected) and is_empty(row.cooler)
+    } else {
+      row.expected == sounding.thermal(row.temperature, sheet.ceiling)
+        and row.cooler
+          == held_to(sounding.thermal(row.temperature - 2, sheet.ceiling), row.expected.climb)
     }
+}
+
+// The same thermal, except that a climb which is better than `most` is lowered to it.
+spec fn held_to(thermal: Thermal, most: Climb) -> Thermal {
+  if thermal.climb.is_at_most(most) { thermal } else { Thermal { ..thermal, climb: most } }
 }
 
 spec fn keeps_limits(sheet: Worksheet, highest: Height, hours: [HourForecast]) -> Bool {
@@ -489,6 +502,8 @@ fn hourly(sheet: Worksheet, sounding: Sounding) -> List<HourForecast> {
 
   var hours = List<HourForecast>()
   for hour in 0..hours_in_day {
+    invariant every row in hours { is_forecast_of(sheet, sounding, row) }
+
     temperature = ground_temperature(sheet, hour * 60) else continue
     expected = thermal_at(sheet, sounding, 0, hour * 60)
     var cooler = thermal_at(sheet, sounding, cooler_drop, hour * 60)
