@@ -345,6 +345,18 @@ pub spec fn Thermal.climbs_as_if(self, reach: Estimate, ground: Height) -> Bool 
   }
 }
 
+// The climb is no worse than in the blue, nor more than 0.5 m/s better, and is only better if
+// `reach` is the cloud base.
+pub spec fn Thermal.gains_fairly(self, reach: Estimate, ground: Height) -> Bool {
+  match @climb {
+    :absent => @usable is :absent
+    :at(rate) => reach is :at(height)
+      and 0 <= rate.units - blue_climb(height, ground) <= 5_000_000
+      and (@cloud_base == reach or rate.units == blue_climb(height, ground))
+    :unknown => reach is :unknown
+  }
+}
+
 spec fn blue_climb(reach: Height, ground: Height) -> Int {
   min(max(2 * (reach.units - ground.units) - 5_000_000, 0), 50_000_000)
 }

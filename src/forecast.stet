@@ -126,6 +126,12 @@ pub fn make(sheet: Worksheet) -> Forecast {
       and (result.cooler.climb is :absent) == (result.cooler.best is :absent)
   }
 
+  // **Cumulus never costs a climb, nor adds more than 0.5 m/s,** even where the cooler day is held
+  // to the expected one.
+  claim if succeeds {
+    every row in result.hours { credits_fairly(result.sounding, row) }
+  }
+
   // **The start and the end** are the first and the last quarter hour with 300 m of usable height.
   claim if succeeds {
     sums_up(sheet, result.sounding, 0, result.expected.soaring)
@@ -197,7 +203,7 @@ pub fn make(sheet: Worksheet) -> Forecast {
     }
   }
 
-  // Every other hour is a cooler day than the warmest, so it's no better.
+  // Every other hour is a cooler day than the warmest, so it's no higher.
   prove every row in hours {
     sounding.thermal(row.temperature, sheet.ceiling).usable.is_at_most(warmest.expected.usable)
       and sounding.thermal(row.temperature - 2, sheet.ceiling).usable
@@ -218,6 +224,10 @@ pub fn make(sheet: Worksheet) -> Forecast {
   } by {
     bubble.cooler_top_is_no_higher(sounding, row.temperature, warmest.temperature)
     bubble.cooler_top_is_no_higher(sounding, row.temperature - 2, warmest.temperature - 2)
+  }
+
+  prove every row in hours { credits_fairly(sounding, row) } by {
+    credit_is_fair(sheet, sounding, row)
   }
 
   expected = Outlook {
@@ -324,6 +334,13 @@ spec fn is_forecast_of(sheet: Worksheet, sounding: Sounding, row: HourForecast) 
 // The same thermal, except that a climb which is better than `most` is lowered to it.
 spec fn held_to(thermal: Thermal, most: Climb) -> Thermal {
   if thermal.climb.is_at_most(most) { thermal } else { Thermal { ..thermal, climb: most } }
+}
+
+spec fn credits_fairly(sounding: Sounding, row: HourForecast) -> Bool {
+  expected_reach = sounding.thermal(row.temperature, none).usable
+  cooler_reach = sounding.thermal(row.temperature - 2, none).usable
+  row.expected.gains_fairly(expected_reach, sounding.ground())
+    and row.cooler.gains_fairly(cooler_reach, sounding.ground())
 }
 
 spec fn keeps_limits(sheet: Worksheet, highest: Height, hours: [HourForecast]) -> Bool {
@@ -651,6 +668,15 @@ fn soaring(sheet: Worksheet, sounding: Sounding, cooler_by: Drop) -> Soaring {
     is_end_open: last == steps.size - 1,
     has_break: steps[first..last].any(step => not step.1),
   })
+}
+
+// The expected thermal is at least as deep, so holding the cooler climb to it takes away no more
+// than cumulus gave.
+proof fn credit_is_fair(sheet: Worksheet, sounding: Sounding, row: HourForecast) {
+  require is_forecast_of(sheet, sounding, row)
+  claim credits_fairly(sounding, row)
+
+  bubble.cooler_is_no_higher(sounding, row.temperature - 2, row.temperature, none)
 }
 
 // To have cooled from any minute is to have cooled from an hour that was entered.
