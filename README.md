@@ -26,7 +26,7 @@ Expected       10:15 to 15:45, usable to 1800 m
 │Cloud base     -     -     -  1525  1650  1775  1900     -     -     -     -  │
 │Usable       278   429   823  1525  1650  1775  1800     -     -     -     -  │
 │If cooler      -   300   450   913  1239  1525  1650     -     -     -     -  │
-│Climb m/s    0.0   0.0   0.8   2.2   2.5   2.7   3.0     -     -     -     -  │
+│Climb m/s    0.0   0.0   0.8   2.7   3.0   3.2   3.5     -     -     -     -  │
 ╰──────────────────────────────────────────────────────────────────────────────╯
 
 Enter/Tab/arrows move  x erase  z undo  u units  b briefing  s save it  q quit
@@ -67,12 +67,15 @@ evenly between the heights and the hours that you enter, and never beyond them.
 - **Wind cap.** It's the height where the wind first passes the wind limit, which is 50 km/h if it's
   blank. Lift is taken to be no use above that, even if the wind drops again. This is a rule of thumb.
   Speeds are filled in evenly between the heights that have one, and never above the highest. A blank
-  one at the ground counts as calm.
+  one at the ground counts as calm. A blank limit shows as 27 kt, so while it's blank, a wind of 27 kt
+  counts as 50 km/h, and only reaches it.
 - **Usable.** It's the lowest of the top, the cloud base, the airspace ceiling and the wind cap, with
   no margin.
-- **Climb.** It's 2 m/s for each kilometre of depth, less 0.5 m/s, and from 0 to 5 m/s. This is a rule
-  of thumb too. The depth runs from the ground to what the usable height would be with no ceiling,
-  since airspace doesn't weaken a thermal. There's no climb without a usable height.
+- **Climb.** It's 2 m/s for each kilometre of depth, less 0.5 m/s unless it's under cumulus, and from 0
+  to 5 m/s. This is a rule of thumb too. The depth runs from the ground to what the usable height would
+  be with no ceiling, since airspace doesn't weaken a thermal. It's under cumulus if that depth ends at
+  the cloud base. The cooler day gains from its own cumulus, but never gets a better climb than that
+  hour's expected one. There's no climb without a usable height.
 - **Cooling.** No bubble rises, on either day, while the ground is more than 1.5 °C below its warmest
   so far, since the day has by then warmed the air that was measured. This is a rule of thumb. It
   knows only the hours that were entered, so a warm hour in the night counts too.
@@ -90,7 +93,8 @@ evenly between the heights and the hours that you enter, and never beyond them.
   it was entered or evenly filled in.
 - No height is forecast above the highest reading that has a temperature.
 - The wind cap is where the wind, as it was entered or evenly filled in, first passes the limit. There's
-  one just when a speed is over the limit, and otherwise the wind has no part in what follows.
+  one just when a speed is over the limit, and otherwise the wind has no part in what follows. Here and
+  below, 27 kt counts as 50 km/h while the limit is blank.
 - At no hour is the wind over the limit anywhere up to the usable height. If that height is unknown,
   the same holds up to the highest reading.
 - An hour has no top, cloud base, usable height or climb if the ground is more than 1.5 °C below what
@@ -104,6 +108,8 @@ evenly between the heights and the hours that you enter, and never beyond them.
   readings.
 - There's a climb just when there's a usable height. It follows the rule above exactly, and it's
   unknown just when the usable height would be with no ceiling.
+- Cumulus never makes a climb worse, nor more than 0.5 m/s better, and changes no climb that isn't
+  under it.
 - The day's best height and best climb are the greatest of the hourly ones.
 - The start and the end are the first and last quarter hours with 300 m of usable height, and a gap or
   an open end is marked. Neither is given if the ceiling, the wind cap or the highest reading is lower
