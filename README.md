@@ -86,67 +86,80 @@ evenly between the heights and the hours that you enter, and never beyond them.
 
 ## What's proved
 
-**The forecast,** for every worksheet, on both the expected and the cooler day:
+**The forecast.** These hold for every worksheet, on both the expected and the cooler day. They're about
+the forecast's numbers and reasons. Putting those into words, on the screen and in the briefing, is only
+tested.
 
-- There's one just when enough has been entered, and making it never panics. It uses every
+- There's a forecast just when enough has been entered, and making it never panics. It uses every
   temperature aloft, the ground's dew point, the ceiling, the wind cap, and each hour's temperature as
   it was entered or evenly filled in.
-- No height is forecast above the highest reading that has a temperature.
-- The wind cap is where the wind, as it was entered or evenly filled in, first passes the limit. There's
-  one just when a speed is over the limit, and otherwise the wind has no part in what follows. Here and
-  below, 27 kt counts as 50 km/h while the limit is blank.
-- At no hour is the wind over the limit anywhere up to the usable height. If that height is unknown,
-  the same holds up to the highest reading.
-- An hour has no top, cloud base, usable height or climb if the ground is more than 1.5 °C below what
-  it was at any earlier minute, and just those hours are marked as cooling. The next four points are
-  about the other hours.
+- No top, cloud base or usable height is given above the highest reading that has a temperature.
+- At no hour is the cooler day's usable height or climb above the expected one.
+- An hour is marked as cooling just when the ground is more than 1.5 °C below its warmest so far. It
+  then has no top, cloud base, usable height or climb.
+
+The wind:
+
+- There's a wind cap just when a speed is over the limit, and it's where the wind first passes it.
+- At no hour is the wind over the limit anywhere up to the usable height, or up to the highest reading
+  if that height is unknown.
+
+Both go by the speeds that were entered or evenly filled in, with 27 kt as 50 km/h while the limit is
+blank. **They say nothing of the wind above the last height that has a speed,** though the usable
+height can be higher than that.
+
+At each hour that isn't cooling:
+
 - The bubble is warmer than the air at every height below its top, between the readings too, and it
-  could go no higher. The top is unknown just when it's warmer than every reading.
+  could go no higher. The top is unknown just when the bubble is still warmer at every reading.
 - The cloud base is 125 m up for each °C above the ground's dew point, if the bubble gets there.
 - The usable height is the lowest of the top, the cloud base, the ceiling and the wind cap. There's
   none just when that isn't above the ground, and it's unknown only when all four are above the
   readings.
-- There's a climb just when there's a usable height. It follows the rule above exactly, and it's
-  unknown just when the usable height would be with no ceiling.
-- Cumulus never makes a climb worse, nor more than 0.5 m/s better, and changes no climb that isn't
-  under it.
-- The day's best height and best climb are the greatest of the hourly ones.
-- The start and the end are the first and last quarter hours with 300 m of usable height, and a gap or
-  an open end is marked. Neither is given if the ceiling, the wind cap or the highest reading is lower
-  than that.
+- There's a climb just when there's a usable height. It follows the rule in "How it forecasts" exactly,
+  and it's unknown just when the thermal's depth is.
+- Cumulus never makes a climb worse, nor more than 0.5 m/s better, than a thermal of the same depth
+  gives without it. It changes no climb that isn't under it.
+
+The day as a whole:
+
+- The best height and the best climb are the greatest of the hourly ones.
+- The start and the end are the first and last quarter hours with 300 m of usable height above the
+  ground, and a gap or an open end is marked. Neither is given if the ceiling, the wind cap or the
+  highest reading is lower than that.
 - A quarter hour that's cooling is never the start or the end, and one between them is marked as a
   gap. Cooling never delays a start or lowers a best height.
-- A day's limit is the first of the ceiling, the wind cap, the cloud base and the top that's at its
-  best height, at its warmest hour. If it's the top, no hour's bubble goes higher. If that height is
-  unknown, it's the lower of the first two. If there's no such height, it's the wind just when the
-  other three are above the ground.
-- If a day has some lift but can't be soared, it has a limit that's less than 300 m above the ground.
-- At no hour is the cooler day's usable height or climb above the expected one.
-
-These stop at the numbers and the limits. Putting them into words, on the screen and in the briefing,
-is only tested.
+- If a day has some lift but can't be soared, what's blamed is less than 300 m above the ground.
+- What's blamed is whichever of the ceiling, the wind cap, the cloud base and the top sets the best
+  height, and the first of them in a tie. If it's the top, no hour's bubble goes higher.
+- If the best height is unknown, the lower of the ceiling and the wind cap is blamed. If there's no
+  usable height all day, the wind is blamed just when there would have been one without it.
 
 **The form:**
 
 - Every character that's typed goes into the number, except a space or a command before it's begun.
 - Switching units doesn't change the stored readings, and nor does moving about with nothing typed.
-- A number is stored as it was typed, in its own cell and no other. Fahrenheit is kept to the nearest
-  0.01 °C, and the rest exactly. Any that's in range is accepted, unless it's a reading's height.
+- A number is stored as it was typed, in the cursor's cell and no other, in place of what was there.
+  Fahrenheit is kept to the nearest 0.01 °C, and the rest exactly.
+- A whole number that's in range is accepted, and so is a temperature with one decimal. For a reading's
+  height, which also has to fit among the others, that's only tested.
 - Leaving a cell stores the number, or keeps it there with a reason and changes no reading.
 - Erasing changes nothing outside the cursor's cell, or its row if it's a height.
 
-The first starts from a key, and the rest from an action, such as moving down. Which key gives which
-action is only tested, and so are Backspace, pasting, and that a reading's good height is accepted.
+Which keys move and erase is only tested. So are where the cursor goes next, Backspace, pasting and undo.
 
 **The files:**
 
 - The text that's written for a worksheet reads back as the same worksheet.
-- No file is saved until the folder has been locked and the day's files have been opened, nor if one
-  of them then failed to load.
-- However the screen ends, there's then a last save of any changes to the worksheet. If that fails,
-  the worksheet is printed.
+- No file is saved until the folder has been locked and the day's files have been read, nor if one of
+  them couldn't be.
+- When the screen closes, even by Ctrl-C, a signal or an error, any unsaved changes to the worksheet
+  are saved. If that fails, the worksheet is printed.
 
-These don't cover the files' names, what's on the disk after a crash, or the saves along the way.
+These don't cover the files' names, that the form opens with what was read, the saves along the way, or
+what's on the disk after a crash or `kill -9`. **"Unsaved" goes by what the program last read or
+wrote.** It doesn't notice if something else changes or removes a file while it's open, so readings can
+be lost that way (see REVIEWS.md).
 
 ## What's checked at run time
 
@@ -162,8 +175,9 @@ program runs. A worksheet's ranges and the order of its heights are checked when
 - Each hour's Limit, and the briefing's line about the wind limit.
 - The cooler day never starts sooner or ends later.
 - The chart's axis never puts the ceiling, the wind cap or the cloud base higher than it is.
-- Each hour's wind in the briefing is the strongest up to the usable height, or up to the lower of the
-  ceiling and the wind cap if that height is unknown.
+- Each hour's wind in the briefing is the strongest that was entered up to the usable height, or up to
+  the lower of the ceiling and the wind cap if that height is unknown. A speed that's filled in between
+  two heights isn't counted, and can be much stronger.
 - The rest of the chart, the cautions, the arrows on the Time row, the keys and undo.
 - A worksheet from before there was a wind limit opens with a blank one.
 - A number shows as it was typed.
