@@ -75,3 +75,65 @@ These look deliberate, but could mislead a pilot. Each was seen.
 6. **Should a limit act as it's shown in feet and knots?** A limit typed as 50 km/h shows as 27 kt, and
    27 kt at the ground is then "too windy to soar". A ceiling 984 ft above the ground is "airspace too
    low to soar", though the same briefing says that the day needs "at least 984 ft".
+
+## 2027-01-07, at d5ae70c
+
+This one looked where the review above didn't, and uses its terms. It found one small bug, and no wrong
+number in a forecast. The code hasn't changed since that review, so its two bugs are still open, and
+both are worse than this one.
+
+### What was tried, and was right
+
+- 600 random worksheets typed in feet and knots, half of them in °F, against a separate model in exact
+  fractions. The screen's hourly numbers, the briefing's three tables (with Limit, Wind and Change) and
+  the summaries of the days that can be soared all agreed.
+- Today's date under ten settings of `TZ`. Odd dates and folder names, a linked `worksheets`, and three
+  copies at once in folders inside one another.
+- A file with a misspelt, extra or repeated key, unsorted heights, or 23 or 25 hours is reported and
+  left alone. So are another program's JSON, and a pipe or a folder in a file's place.
+- A save that the disk refuses is shown and tried again. The worksheet that's printed at the end opens
+  again. So did the folder after each of 60 `kill -9`s around a save.
+- Keys after `q` change nothing, and a held key doesn't put off the save. A paste of several lines, or
+  of a million digits, is refused at once. 1,600 resizes among random keys, down to 0 by 0: no panic.
+
+### Bug
+
+**An edit made just before Ctrl-Z isn't saved for as long as the program is suspended.**
+
+- Input: open README's day from a shell. Type `140` and Enter on the ground's height, and press Ctrl-Z
+  a tenth of a second later.
+- Right answer: the file has 140. NOTES.md says that an edit is saved within 200 ms, and README.md that
+  the worksheet is saved as you go.
+- What it did: the file still had 150 six seconds later, with no message. After `kill -9` the edit was
+  gone for good.
+- It takes a quick hand, and the edit is saved after `fg`, a plain `kill` or closing the terminal. So
+  the harm is a copy of the file that's made meanwhile, or a `kill -9` or power cut.
+
+### For the owner to decide
+
+An owner could have wanted each of these, but they could mislead or lose an entry. Each was seen.
+
+1. **Should a day be written off when only its morning was entered?** With README's readings and just
+   the hours 09:00 14 and 10:00 16, it's "too weak to soar, usable to 407 m". With 08:00 10 and
+   09:00 12 it's "no usable lift". The ground is still warming, and there's no caution. A day that can be
+   soared says "or later" in that case.
+2. **Should it notice midnight?** Left open into 8 January, it stayed on the 7th. New readings replaced
+   the 7th's, and `s` replaced its briefing with one that was headed 2027-01-07. The date in the title is
+   the only sign, which matters on a club computer that's never turned off.
+3. **Should a word that starts with a command letter run the command?** The rest of the word is refused,
+   so it looks as if nothing happened.
+   - `unl` (unlimited) as the ceiling switches to feet. Esc and `3000` then gives 914 m.
+   - `zero` as a speed, after a direction of `180`, undoes the 180 and moves back. Esc and `0` then
+     makes the direction 000, and leaves the speed as it was.
+   - `sw` as a direction replaces the saved briefing, and the `w` clears the message that says so.
+   - `xx` on a height removes two readings.
+4. **Should these keys lead to a filled cell, where the next number replaces it with no message?** They
+   are like bug 1 of the review above, and `z` undoes them. On README's day:
+   - Shift-Tab goes forward, as Tab does. From the dew point, Shift-Tab and `11` changed 09:00.
+   - Enter from the ceiling skips the wind limit beside it. `1800` and then `40` put the ground at 40 m.
+   - Left doesn't move within a number. `13`, Left, `4` as the ground's air put the ground at 4 m.
+5. **Should a height be refused if it's shown the same as another?** In feet, README's 1000 m is 3280.
+   Adding `3280 20` is accepted, where 1000 is refused in metres. The briefing then lists 3280 ft twice,
+   at 20.0 and 11.0 °C, and the day is usable to 2628 ft instead of 5905.
+6. **Should a day's file be allowed to be a link within its folder?** It opens, but every save fails
+   with "access is denied", though the file can be written. The worksheet is printed at the end.
