@@ -32,6 +32,13 @@ test "the cursor follows a new level to its place" {
   expect form.cursor == :level(1, :dew_point)
 }
 
+test "readings can be typed from the top down" {
+  var form = Form.new(Worksheet.new(), :metric)
+  form.type_in("150,12,10,240,5,3000,2,-12,280,45,2000,4,1,270,30,")
+  form.type_in("1000,11,6,260,20,500,14,8,250,15,")
+  expect form.sheet.levels == summer_day().levels
+}
+
 test "the arrows stop at the edges, and Tab goes round the sections" {
   expect cursor_after([:up, :up, :left]) is :ceiling
   expect cursor_after([:left, :right, :down, :down, :up]) == :level(1, :temperature)

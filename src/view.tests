@@ -3,7 +3,7 @@ import system { FakeDisk }
 import time
 import ./samples {
   Weather, Winds, height_symbol, printed_climb, printed_estimate, printed_height,
-  printed_temperature, summer_day,
+  printed_temperature, summer_day, summer_winds,
 }
 import ./units { Units }
 
@@ -66,6 +66,31 @@ test "a blank form says what to enter next" {
   var form = Form.new(Worksheet.new(), :metric)
   expect frame_after(edit form, "").text().contains("Enter the height of the ground")
   expect frame_after(edit form, "150\r12\r").text().contains("Enter the dew point")
+}
+
+test "readings that are typed one after another leave the old ones alone" {
+  var sheet = summer_winds([5, 15, 70, 30, 45])
+  sheet.remove_level(1)
+  var form = Form.new(sheet, :metric)
+  keys = "{down.repeat(4)}500\r14\r8\r250\r15\r1500\r8\r3\r265\r25\r"
+  screen = frame_after(edit form, keys).text()
+  for row in [
+    "Ground     150   12.0   10.0    240      5",
+    "           500   14.0    8.0    250     15",
+    "          1000   11.0    6.0    260     70",
+    "          1500    8.0    3.0    265     25",
+    "          2000    4.0    1.0    270     30",
+    "          3000    2.0  -12.0    280     45",
+  ] {
+    expect screen.contains(row)
+  }
+
+  expect screen.contains("Expected       10:15 to 15:45, usable to 818 m")
+  expect form.sheet.levels.size == 6 and form.cursor is :new_level
+
+  // The reading at 500 m is an old one by now.
+  frame = frame_after(edit form, "{up.repeat(5)}{right.repeat(4)}\r")
+  expect ui.highlighted_text(frame).trim() == "1000"
 }
 
 test "the forecast follows a number before it's stored" {
