@@ -1,4 +1,5 @@
 import ./samples { sheet_of, summer_day }
+import ./units { Celsius, KmPerHour, Metres }
 import ./worksheet { Level }
 
 // Types the text, in which a comma stands for Enter.
@@ -151,5 +152,68 @@ test "undo goes back through each earlier worksheet in turn" (steps: List<Step>)
   for sheet in reverse earlier {
     form.apply(:undo)
     expect form.sheet == sheet
+  }
+}
+
+type Aloft = Int where 151 <= it <= 4000
+type Small = Int where 0 <= it <= 60
+
+// What the forecaster does on the way through a new reading.
+type Detour = no_detour | correct_height | look_at_hours | undo_last_cell
+
+// The cells are those after the height, and may be left blank.
+type NewReading { height: Aloft, cells: [Small?; 4], detour: Detour }
+
+fn NewReading.level(self) -> Level {
+  Level {
+    height: Metres(@height),
+    temperature: @cells[0].map(whole => Celsius(whole)),
+    dew_point: @cells[1].map(whole => Celsius(whole)),
+    wind_from: @cells[2],
+    wind_speed: @cells[3].map(whole => KmPerHour(whole)),
+  }
+}
+
+// Begins wherever the cursor is, as someone does who's looking at a printed sounding.
+fn Form.type_reading(edit self, reading: NewReading) {
+  typed = reading.cells.map(cell => if cell is some(whole) { "{whole}," } else { "," })
+  if reading.detour is :correct_height {
+    @type_in("9000,")
+    @apply(:move(:left))
+  }
+
+  @type_in("{reading.height},")
+  if reading.detour is :look_at_hours and @cursor is :level(row, _) {
+    @apply(:move(:section))
+    for _ in row..=@sheet.levels.size { @apply(:move(:up)) }
+    @apply(:move(:right))
+  }
+
+  @type_in(typed.join(""))
+  if reading.detour is :undo_last_cell and reading.cells[3] is not none {
+    @apply(:undo)
+    @type_in(typed[3])
+  }
+}
+
+test "adding readings, in any order, never changes one that's already there" (
+  readings: List<NewReading>,
+) {
+  var form = Form.new(summer_day(), :metric), levels = summer_day().levels
+  for _ in levels { form.apply(:move(:down)) }
+  for reading in readings {
+    if levels.any(level => level.height == Metres(reading.height)) { continue }
+    form.type_reading(reading)
+    levels.push(reading.level())
+    expect form.sheet.levels == levels.sorted_by(level => level.height)
+  }
+
+  // They're all old ones now, so Enter goes through each of their cells.
+  for _ in 0..3 { form.apply(:move(:section)) }
+  for row in 0..levels.size {
+    for column in Column.all {
+      expect form.cursor == :level(row, column)
+      form.apply(:move(:next))
+    }
   }
 }
