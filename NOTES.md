@@ -25,6 +25,7 @@
 14. Cumulus never makes a climb worse, nor more than 0.5 m/s better.
 15. A thermal that isn't under cumulus has the full 0.5 m/s taken off its climb, down to 0.
 16. The credit for cumulus changes no height and no time.
+17. Adding readings, in any order, never changes one that's already there.
 
 ## Other rules
 - Heights run from -500 to 20,000 m, temperatures from -100 to 60 °C, and winds up to 500 km/h.
@@ -94,6 +95,8 @@
 - The chart needn't show an edit that's too small for it or outside it.
 - Readings stay in order of height. Two can't share a height, none can be below the ground, and the
   ground can't be removed before the others.
+- The reading that was added last counts as new until Enter leaves its last cell, even if its height is
+  corrected or the cursor goes elsewhere meanwhile. Undoing one of its numbers makes it new again.
 - Any character but a space or a command begins a number. Then every character goes into it, so
   letters aren't commands until it's stored or canceled.
 - A line feed counts as Enter, and Ctrl-H as Backspace.

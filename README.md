@@ -45,6 +45,9 @@ points to hours that have a temperature and are scrolled out of sight.
 To try it, type `150 12 10 240 5 2000 4`, with Enter after each number. Press Tab, and then type `14`,
 Enter three times, `21` and Enter. The usable height at noon is 1525 m, at the cloud base.
 
+Readings can be added in any order. Each is sorted into its place, and Enter from its last cell goes back
+to Add. From an old reading's last cell, Enter goes to the next row.
+
 | Key | What it does |
 |-|-|
 | a number, then Enter | Stores it, and goes on to the next cell. Backspace corrects it, and Esc cancels it |
@@ -145,8 +148,10 @@ The day as a whole:
   height, which also has to fit among the others, that's only tested.
 - Leaving a cell stores the number, or keeps it there with a reason and changes no reading.
 - Erasing changes nothing outside the cursor's cell, or its row if it's a height.
+- Enter never takes the cursor from a reading that's being added to an old one.
 
-Which keys move and erase is only tested. So are where the cursor goes next, Backspace, pasting and undo.
+Which keys move and erase is only tested. So are the cursor's other moves, Backspace, pasting and undo, and
+that a reading is still known to be new after one of those.
 
 **The files:**
 

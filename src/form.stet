@@ -1,6 +1,6 @@
 // The form as it's being filled in: the worksheet, the cursor and the number that's half typed.
 import ./cells { Cell, Column, row_start }
-import ./units { Units }
+import ./units { Height, Units }
 import ./worksheet { Hour, Worksheet, hours_in_day }
 
 pub const usual_first_hour = 9
@@ -11,7 +11,7 @@ pub type Move = up | down | left | right | next | section
 pub type Action = type_char(Char) | backspace | cancel | erase | undo | move(Move) | switch_units
 
 // The form as it was just before an edit.
-type Snapshot { sheet: Worksheet, cursor: Cell }
+type Snapshot { sheet: Worksheet, cursor: Cell, unfinished: Height? }
 
 pub type Form {
   pub readonly sheet: Worksheet,
@@ -24,6 +24,8 @@ pub type Form {
   pub readonly refusal: Text? = none,
   // Where the cursor goes when it comes back to the hours.
   last_hour: Hour,
+  // The height of the reading that was added last, until Enter leaves its last cell.
+  unfinished: Height? = none,
   history: List<Frozen<Snapshot>> = [],
 }
 
@@ -56,6 +58,16 @@ pub fn Form.apply(edit self, action: Action) {
     @sheet == old @sheet and @entry == old @entry and @refusal == some(refusal.message)
   }
 
+  // **Enter never leads from a new reading into an old one.** It only leaves for the hours, from an
+  // empty Add row.
+  claim if action is :move(:next) and (old self).is_adding() {
+    if old @cursor is :new_level and (old @entry).is_empty() {
+      @cursor is :hour(_)
+    } else {
+      @is_adding()
+    }
+  }
+
   // **Only the cell at the cursor is erased,** or else the number that's being typed there.
   claim if action is :erase {
     @sheet == if (old @entry).is_empty() { (old self).with_cursor_erased() } else { old @sheet }
@@ -68,7 +80,7 @@ pub fn Form.apply(edit self, action: Action) {
     :cancel => @entry.clear()
     :erase => if @entry.is_empty() { @erase() } else { @entry.clear() }
     :undo => if @entry.is_empty() { @undo() } else { @entry.clear() }
-    :move(move) => if @store_entry() { @go_to(@destination(move)) }
+    :move(move) => if @store_entry() { @go(move) }
     :switch_units => if @entry.is_empty() { @units = @units.next() }
   }
 }
@@ -94,25 +106,38 @@ spec fn Form.with_cursor_erased(self) -> Worksheet {
 // Returns false if the entry is refused, and then it stays to be corrected.
 fn Form.store_entry(edit self) -> Bool {
   if @entry.is_empty() { return true }
-  before = Snapshot { sheet: @sheet, cursor: @cursor }
+  before = @snapshot()
+  was_adding = @is_adding()
   @cursor = @cursor.store(edit @sheet, @entry, @units) catch refusal {
     @refusal = refusal.message
     return false
   }
 
+  if was_adding and @cursor is :level(row, _) { @unfinished = @sheet.levels[row].height }
   @remember(before)
   @entry.clear()
   true
 }
 
 fn Form.erase(edit self) {
-  before = Snapshot { sheet: @sheet, cursor: @cursor }
+  before = @snapshot()
   @cursor = @cursor.erase(edit @sheet) catch refusal {
     @refusal = refusal.message
     return
   }
 
+  if not @sheet.levels.any(level => @unfinished == level.height) { @unfinished = none }
   @remember(before)
+}
+
+// Whether the cursor is on the Add row, or on the reading that was begun there.
+fn Form.is_adding(self) -> Bool {
+  :level(row, _) = @cursor else return @cursor is :new_level
+  @sheet.levels.get(row) is some(level) and @unfinished == level.height
+}
+
+fn Form.snapshot(self) -> Snapshot {
+  Snapshot { sheet: @sheet, cursor: @cursor, unfinished: @unfinished }
 }
 
 fn Form.remember(edit self, take before: Snapshot) {
@@ -126,7 +151,18 @@ fn Form.undo(edit self) {
   }
 
   @sheet = before.sheet
+  @unfinished = before.unfinished
   @go_to(before.cursor)
+}
+
+// A new reading may have been sorted in among the old ones, which mustn't be typed over next.
+fn Form.go(edit self, move: Move) {
+  if move is :next and @cursor is :level(_, :wind_speed) and @is_adding() {
+    @unfinished = none
+    @go_to(:new_level)
+  } else {
+    @go_to(@destination(move))
+  }
 }
 
 fn Form.go_to(edit self, cell: Cell) {

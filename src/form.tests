@@ -40,6 +40,14 @@ test "readings can be typed from the top down" {
   expect form.sheet.levels == summer_day().levels
 }
 
+test "an old reading isn't taken for a new one that was removed from its height" {
+  var form = Form.new(summer_day(), :metric)
+  form.type_in(",".repeat(25) + "700,")
+  for action in [Action.move(:left), :erase] { form.apply(action) }
+  form.type_in("700,,,,,")
+  expect form.cursor == :level(3, :height)
+}
+
 test "the arrows stop at the edges, and Tab goes round the sections" {
   expect cursor_after([:up, :up, :left]) is :ceiling
   expect cursor_after([:left, :right, :down, :down, :up]) == :level(1, :temperature)

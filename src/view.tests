@@ -73,7 +73,7 @@ test "readings that are typed one after another leave the old ones alone" {
   sheet.remove_level(1)
   var form = Form.new(sheet, :metric)
   keys = "{down.repeat(4)}500\r14\r8\r250\r15\r1500\r8\r3\r265\r25\r"
-  screen = frame_after(edit form, keys).text()
+  screen = frame_after(edit form, keys, (80, 25)).text()  // On 24 rows, the ground scrolls off.
   for row in [
     "Ground     150   12.0   10.0    240      5",
     "           500   14.0    8.0    250     15",
