@@ -2,12 +2,12 @@
 import json
 import extra/tui
 import server/scenarios {
-  HostProcess, becomes_true, main_host, power_loss, read_file, run_command, set_disk_fault,
-  start_command, wait, write_file,
+  HostProcess, becomes_true, main_host, power_loss, read_file, remove_file, run_command,
+  set_disk_fault, start_command, wait, write_file,
 }
 import ./briefing
-import ./samples { summer_day }
-import ./worksheet { Worksheet }
+import ./samples { sheet_of, summer_day }
+import ./worksheet { Level, Worksheet }
 import ./units
 
 const arguments = "days --date 2027-06-12"
@@ -445,6 +445,82 @@ test "a briefing that can't be saved isn't called saved" with scenarios {
     set_disk_fault(:full)
     press(app, "s", "Briefing not saved: ")
     expect screen(app).contains("briefing not saved") and read_file(briefing_path) is none
+  })
+}
+
+const changed = "2027-06-12.json was changed by something else"
+
+fn has_printed(app: HostProcess, sheet: Worksheet) -> Bool {
+  app.terminal_output().replace("\r\n", "\n").contains(archive.sheet_file(sheet))
+}
+
+fn summer_with(ceiling: units.Height, ground_air: units.Temperature = 12) -> Worksheet {
+  var sheet = summer_day()
+  sheet.ceiling = ceiling
+  _ = sheet.replace_level(0, Level { ..sheet.levels[0], temperature: ground_air })
+  sheet
+}
+
+test "a file that's replaced while it's open is left alone, and the worksheet is printed"
+    with scenarios {
+  older = archive.sheet_file(sheet_of(summer_day().levels[..2], []))
+  replacement = each(older, `{"ceiling": 9`)
+  (keys, ground_air) = each(("", 12), ("s", 12), ("\x1b[C13\r", 13))
+  with_summer_day(() => {
+    app = launch()
+    press(app, "s", "briefing saved")
+    write_file(sheet_path, replacement)
+    if not keys.is_empty() { press(app, keys, changed) }
+    app.type_text("q")
+    expect app.wait_for_exit(1s) == 1 and read_file(sheet_path) == replacement
+    expect has_printed(app, summer_with(1800, units.Celsius(ground_air)))
+  })
+}
+
+test "s still saves the briefing of what's on the screen" with scenarios {
+  with_summer_day(() => {
+    app = launch()
+    write_file(sheet_path, archive.sheet_file(summer_with(900)))
+    press(app, "s", changed)
+    expect read_file(briefing_path) is some(text) and text.contains("usable to 1800 m")
+  })
+}
+
+test "saves resume once the other file is moved away" with scenarios {
+  other = archive.sheet_file(summer_with(900))
+  with_summer_day(() => {
+    app = launch()
+    write_file(sheet_path, other)
+    press(app, "\x1b[C13\r", changed)
+    expect read_file(sheet_path) == other
+
+    remove_file(sheet_path)
+    quit(app)
+    expect read_file(sheet_path) == archive.sheet_file(summer_with(1800, 13))
+  })
+}
+
+test "a copy of the same worksheet is no obstacle, however it's laid out" with scenarios {
+  same = each(archive.sheet_file(summer_day()), json.encode(summer_day()))
+  with_summer_day(() => {
+    app = launch()
+    write_file(sheet_path, same)
+    app.type_text("\x1b[C13\r")
+    wait(500ms)
+    expect read_file(sheet_path) == archive.sheet_file(summer_with(1800, 13))
+    expect not has_said(app, "Not saved")
+  })
+}
+
+test "a worksheet that has gone is written again, and a briefing that has is reported"
+    with scenarios {
+  with_summer_day(() => {
+    app = launch()
+    press(app, "s", "briefing saved")
+    for path in [sheet_path, briefing_path] { remove_file(path) }
+    quit(app)
+    expect read_file(sheet_path) == archive.sheet_file(summer_day())
+    expect has_said(app, "2027-06-12.txt doesn't match")
   })
 }
 
