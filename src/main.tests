@@ -524,6 +524,101 @@ test "a worksheet that has gone is written again, and a briefing that has is rep
   })
 }
 
+// What something else does to a file.
+type Meddling = remove | copy_in_place | write_other | write_junk
+
+type Turn =
+  | edit_ceiling
+  | undo_edit
+  | press_s
+  | meddle_with_sheet(Meddling)
+  | meddle_with_briefing(Meddling)
+  | break_disk(Syncs)
+  | repair_disk
+
+type Turns = List<Turn> where it.size <= 10
+
+// Returns what the file now holds that the program mustn't take for its own.
+fn meddle(path: Str, meddling: Meddling, take foreign: Text?) -> Text? {
+  if meddling is :remove {
+    if read_file(path) is not none { remove_file(path) }
+    return none
+  }
+
+  if meddling is :copy_in_place {
+    write_file(path, try read_file(path))
+    return foreign
+  }
+
+  text: Text = if meddling is :write_junk { "\{" } else { archive.sheet_file(summer_with(5000)) }
+  write_file(path, text)
+  text
+}
+
+test "whatever else touches the files, nothing of its is overwritten, and nothing of mine is lost" (
+  turns: Turns,
+) with scenarios {
+  with_summer_day(() => {
+    app = launch()
+    var ceiling = 1800, foreign: Text? = none, is_disk_broken = false, has_had_briefing = false
+    for turn in turns {
+      shown = ceiling
+      match turn {
+        :edit_ceiling => {
+          ceiling -= 100
+          app.type_text("\x1b[A{ceiling}\r")
+        }
+        :undo_edit => {
+          ceiling = min(ceiling + 100, 1800)
+          app.type_text("z")
+        }
+        :press_s => app.type_text("s")
+        :meddle_with_sheet(how) => if not is_disk_broken {
+          foreign = meddle(sheet_path, how, foreign)
+        }
+        :meddle_with_briefing(how) => if not is_disk_broken { _ = meddle(briefing_path, how, none) }
+        :break_disk(after) => set_disk_fault(:error_after(after), optional: true)
+        :repair_disk => set_disk_fault(:ok)
+      }
+
+      if turn is :break_disk(_) | :repair_disk { is_disk_broken = turn is :break_disk(_) }
+      wait(250ms)
+      if turn is :press_s and read_file(briefing_path) is not none { has_had_briefing = true }
+      if foreign is not none { expect read_file(sheet_path) == foreign }
+      if ceiling != shown or turn is :press_s {
+        expect screen(app).contains(changed) == (foreign is not none)
+        if foreign is none and not is_disk_broken {
+          expect read_file(sheet_path) == archive.sheet_file(summer_with(units.Metres(ceiling)))
+        }
+      }
+    }
+
+    set_disk_fault(:ok)
+    app.type_text("q")
+    sheet = summer_with(units.Metres(ceiling))
+    expect app.wait_for_exit(1s) == if foreign is none { 0 } else { 1 }
+    expect read_file(sheet_path) == (foreign else archive.sheet_file(sheet))
+    expect has_printed(app, sheet) == (foreign is not none)
+
+    date = time.Date.of(2027, 6, 12) else panic("that's a date")
+    if has_had_briefing and read_file(briefing_path) != briefing.write(date, sheet, :metric) {
+      expect has_said(app, "2027-06-12.txt doesn't match")
+    }
+  })
+}
+
+test "nor is a file that appears on a new day, or the settings" with scenarios {
+  (path, keys) = each(("days/2027-06-13.json", "150\r"), ("days/settings.json", "u"))
+  meddling = each(Meddling.write_other, Meddling.write_junk)
+  with_summer_day(() => {
+    app = launch("days --date 2027-06-13")
+    foreign = meddle(path, meddling, none)
+    press(app, keys, "{path.trim_prefix("days/")} was changed by something else")
+    app.type_text("q")
+    expect app.wait_for_exit(1s) == 1 and read_file(path) == foreign
+  })
+}
+
 test "a second copy is refused while the first has the folder" with scenarios {
   with_summer_day(() => {
     first = launch()
