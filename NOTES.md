@@ -26,6 +26,8 @@
 15. A thermal that isn't under cumulus has the full 0.5 m/s taken off its climb, down to 0.
 16. The credit for cumulus changes no height and no time.
 17. Adding readings, in any order, never changes one that's already there.
+18. I'm told if my worksheet isn't in its file at the end, and a file that something else wrote isn't
+    overwritten. The exception is the briefing, when I save it with `s`.
 
 ## Other rules
 - Heights run from -500 to 20,000 m, temperatures from -100 to 60 °C, and winds up to 500 km/h.
@@ -104,9 +106,15 @@
 - An edit is saved within 200 ms. A failed save is shown and tried again, even if the edit is undone,
   since it may have replaced the file. If it still fails at the end, the worksheet is printed and the
   exit code is 1.
+- The day's file is looked at before each save, at `s` and at the end. It "holds the same worksheet" if
+  it reads as the one on the form or the one last saved, however it's laid out. If it can't be read just
+  then, that's a failing save. A day that has never had a file or an entry gets no file.
+- settings.json is left alone in the same way, but is only looked at when the units are to be saved. A
+  worksheet that can't be saved doesn't hold them up.
 - The briefing is saved only by `s`, in the units on the screen, and replaces that day's earlier one.
-  If it no longer matches the worksheet, or a failed save may have changed it, the title says that
-  it's out of date, and so does a message at the end.
+  If it no longer matches the worksheet, has gone or changed, or a failed save may have changed it, the
+  title says that it's out of date, and so does a message at the end. One that has gone or changed
+  stays out of date until the next `s`.
 - The display units carry over to the next day, in the folder's settings.json. Nothing else does.
 - Undo goes back as far as the start of this run.
 - Only one copy of the program can use a folder at a time.

@@ -58,6 +58,21 @@ to Add. From an old reading's last cell, Enter goes to the next row.
 | `b`, `s` | Shows the briefing, and saves it |
 | `q` | Quits |
 
+### If something else touches the files
+
+The program notices by the next edit, `s` or the end.
+
+- A worksheet's file that has gone is written again.
+- One that something else changed or created is left alone, unless it holds the same worksheet. The
+  screen says that it "was changed by something else", and saves resume once it's moved away. If it's
+  still there at the end, the worksheet is printed, and the exit code is 1.
+- `s` still saves the briefing of what's on the screen, in place of whatever is in the briefing's file.
+  A saved briefing that has since gone or changed is out of date.
+
+There are two limits. A change in the very instant of a save, between the last look at the file and its
+replacement, is overwritten with no message. And if the whole folder is moved or removed, it isn't made
+again, so saves fail and the worksheet is printed at the end.
+
 ## How it forecasts
 
 All heights are above sea level, and the first reading is the ground. Temperatures are filled in
@@ -158,13 +173,14 @@ that a reading is still known to be new after one of those.
 - The text that's written for a worksheet reads back as the same worksheet.
 - No file is saved until the folder has been locked and the day's files have been read, nor if one of
   them couldn't be.
-- When the screen closes, even by Ctrl-C, a signal or an error, any unsaved changes to the worksheet
-  are saved. If that fails, the worksheet is printed.
+- When the screen closes, even by Ctrl-C, a signal or an error, the worksheet is written to its file, or
+  is read back from there, or else it's printed. The exception is a blank one that has never had a file.
+- The worksheet's file and the settings are read before they're replaced. They're left alone unless they
+  hold what the program last saw there or tried to write, or the same worksheet or units.
 
-These don't cover the files' names, that the form opens with what was read, the saves along the way, or
-what's on the disk after a crash or `kill -9`. **"Unsaved" goes by what the program last read or
-wrote.** It doesn't notice if something else changes or removes a file while it's open, so readings can
-be lost that way (see REVIEWS.md).
+These don't cover the files' names, that the form opens with what was read, when the saves along the way
+happen, or what's on the disk after a crash or `kill -9`. Nor do they cover a change that comes after the
+file is read. A second look just before it's replaced is only tested.
 
 ## What's checked at run time
 
@@ -189,7 +205,9 @@ program runs. A worksheet's ranges and the order of its heights are checked when
 - An edit is saved within 200 ms, and through a power cut, a signal, a full disk, a save that fails
   partway and a second copy of the program.
 - A failing save stays on the screen. A half-typed number that's dropped is reported at the end, and
-  so is a saved briefing that no longer matches.
+  so is a saved briefing that no longer matches, or has gone or changed.
+- A file that something else changes or removes is noticed by the next edit or `s`, and saves resume
+  once it's out of the way. That's tried on generated runs, with a failing disk too.
 - A file that's damaged or can't be read is reported, and left alone.
 
 The top, the wind cap, the climb, the start, the end and a poor day's reason are also compared with

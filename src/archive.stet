@@ -3,6 +3,7 @@ import io
 import json { Json }
 import time
 import ./briefing
+import ./kept_file { Changed, KeptFile }
 import ./units { Units }
 import ./worksheet { Worksheet }
 
@@ -14,93 +15,86 @@ Settings is Json { is_saved = true }
 pub type Archive {
   folder: Path,
   pub readonly date: time.Date,
-  // What the files hold.
-  pub readonly sheet: Worksheet,
-  pub readonly units: Units,
+  pub readonly sheet: KeptFile<Worksheet>,
+  settings: KeptFile<Settings>,
+  // The briefing as it was last read or saved.
   briefing_text: Text?,
-  // A save that fails may still have replaced its file. Until one succeeds, it may hold either.
-  is_sheet_in_doubt: Bool = false,
-  are_units_in_doubt: Bool = false,
+  // Its file has since gone or changed, or a save that failed may have replaced it.
   is_briefing_in_doubt: Bool = false,
   // Why the latest autosave failed, if it did.
   pub readonly autosave_failure: Text? = none,
 }
 
-pub data Damaged { name: Text, error: json.Error }
-
-// A missing file is a blank one. Any other that can't be read is a failure, so that it isn't
-// overwritten.
 pub fn Archive.open(folder: Path, date: time.Date) -> Archive {
   claim never uses files except [files.read]
-  claim if succeeds { load never failed _ and read never failed _ }
+  claim if succeeds {
+    kept_file.open never failed _ and read_briefing never failed _
+  }
 
-  sheet = load<Worksheet>(folder, sheet_name(date)) else Worksheet.new()
-  settings = load<Settings>(folder, settings_name) else Settings { units: :metric }
-  briefing_text = read(folder, briefing_name(date)).map(bytes => bytes.utf8_lossy())
-  Archive { folder, date, sheet, units: settings.units, briefing_text }
+  sheet = kept_file.open(folder, "{date}.json", Worksheet.new())
+  settings = kept_file.open(folder, "settings.json", Settings { units: :metric })
+  Archive { folder, date, sheet, settings, briefing_text: read_briefing(folder, date) }
 }
-
-const settings_name = "settings.json"
-
-fn sheet_name(date: time.Date) -> Text { "{date}.json" }
 
 pub fn briefing_name(date: time.Date) -> Text { "{date}.txt" }
 
-fn read(folder: Path, name: Str) -> List<u8>? {
+fn read_briefing(folder: Path, date: time.Date) -> Text? {
   claim if succeeds and result is none { io.read failed io.Error { reason: :missing, .. } }
 
-  io.read("{folder}/{name}") catch io.Error { reason: :missing, .. } { none }
+  bytes = io.read("{folder}/{briefing_name(date)}") catch io.Error { reason: :missing, .. } {
+    return none
+  }
+
+  bytes.utf8_lossy()
 }
 
-fn load<T: Json + Owned>(folder: Path, name: Str) -> T? {
-  claim if succeeds and result is none { read returned none }
-
-  bytes = try read(folder, name)
-  json.decode_saved<T>(bytes) catch error { fail Damaged { name, error } }
-}
+pub fn Archive.units(self) -> Units { @settings.value.units }
 
 pub fn Archive.holds(self, sheet: Worksheet, units: Units) -> Bool {
-  @holds_sheet(sheet) and @holds_units(units)
+  @sheet.holds(sheet) and @settings.holds(Settings { units })
 }
 
-pub fn Archive.holds_sheet(self, sheet: Worksheet) -> Bool {
-  // The claims about saving rest on this.
-  claim if result { sheet == @sheet }
-
-  sheet == @sheet and not @is_sheet_in_doubt
-}
-
-fn Archive.holds_units(self, units: Units) -> Bool { units == @units and not @are_units_in_doubt }
-
-// Writes whichever of the two has changed.
+// Makes sure that the worksheet is in its file, and writes the units if they've changed.
 pub fn Archive.save(edit self, sheet: Worksheet, units: Units) {
-  // **A worksheet only counts as saved once it has been written.**
   claim if succeeds { @holds(sheet, units) }
-  claim if @sheet != old @sheet or (@holds_sheet(sheet) and not (old self).holds_sheet(sheet)) {
-    any io.save(_, contents, is_durable) returned _ {
-      contents == sheet_file(sheet).bytes and is_durable
-    }
+
+  @sheet.save(@folder, sheet, sheet_file(sheet)) catch failure {
+    // The worksheet's failure is the one to report, but it needn't hold up the units.
+    @save_units(units) catch _also {}
+    fail failure
   }
 
-  if not @holds_sheet(sheet) {
-    @is_sheet_in_doubt = true
-    io.save("{@folder}/{sheet_name(@date)}", sheet_file(sheet))
-    @sheet = sheet
-    @is_sheet_in_doubt = false
-  }
+  @save_units(units)
+}
 
-  if not @holds_units(units) {
-    @are_units_in_doubt = true
-    io.save("{@folder}/{settings_name}", json.encode(Settings { units }) + "\n")
-    @units = units
-    @are_units_in_doubt = false
+fn Archive.save_units(edit self, units: Units) {
+  settings = Settings { units }
+  if not @settings.holds(settings) {
+    @settings.save(@folder, settings, json.encode(settings) + "\n")
   }
 }
 
 // The forecaster can carry on after a failure, so this keeps it to be shown.
 pub fn Archive.autosave(edit self, sheet: Worksheet, units: Units) {
   @autosave_failure = none
-  @save(sheet, units) catch e { @autosave_failure = "{e.reason}" }
+  @save(sheet, units) catch e {
+    @autosave_failure = match e {
+      Changed(changed) => "{changed}"
+      io.Error(error) => "{error.reason}"
+    }
+  }
+
+  @check_briefing()
+}
+
+// Notices if the briefing's file has gone, changed or appeared.
+pub fn Archive.check_briefing(edit self) {
+  found = read_briefing(@folder, @date) catch _unreadable { none }
+  if @briefing_text is none {
+    @briefing_text = found
+  } else if @briefing_text != found {
+    @is_briefing_in_doubt = true
+  }
 }
 
 // Fails with what's missing if there's no forecast yet.
@@ -139,8 +133,9 @@ pub fn Archive.briefing_state(self, sheet: Worksheet) -> BriefingState {
 pub fn sheet_file(sheet: Worksheet) -> Text {
   claim json.try_decode<Worksheet>(result) == sheet
 
-  // That goes for the stricter reader too, which is the one that `load` uses.
+  // That goes for the stricter reader too, which is the one that a `KeptFile` uses.
   claim json.decode_saved<Worksheet>(result) returns read_back and read_back == sheet
+  claim json.means_as_saved(result.bytes, sheet)
 
   json.pretty(json.encode(sheet)) + "\n"
 }

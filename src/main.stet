@@ -2,6 +2,7 @@
 //
 // Shows a day's worksheet on the terminal, and keeps it in FOLDER as it changes.
 import cli
+import file_changes { Snapshot }
 import io
 import screen_io { ScreenIo }
 import system
@@ -9,12 +10,29 @@ import terminal
 import time
 import zone
 import extra/term_ui as ui
-import ./archive { Archive, Damaged }
+import ./archive { Archive }
+import ./kept_file { Damaged, KeptFile }
 import ./view { App }
+import ./worksheet { Worksheet }
 
 // **No file is saved until the folder is locked, and the day's files have been read.**
 claim before io.save(_, _, _) { io.lock returned _ and Archive.open returned _ }
-claim never uses files except [files.read, io.make_folders, io.lock, io.save]
+
+claim before Snapshot.replace_if_unchanged(_, _, _, _) {
+  io.lock returned _ and Archive.open returned _
+}
+
+claim never uses files except [
+  files.read,
+  io.make_folders,
+  io.lock,
+  io.save,
+  Snapshot.replace_if_unchanged,
+]
+
+// Only the briefing is saved without a look at what it replaces.
+claim never uses io.save except [Archive.save_briefing]
+claim never uses Snapshot.replace_if_unchanged except [KeptFile.save]
 
 // Forecasts the day's thermals from the morning's readings.
 data Options {
@@ -84,13 +102,16 @@ fn run_on_screen(edit app: App) -> ui.Ending {
 }
 
 fn save_at_exit(edit app: App) {
-  // **The worksheet is saved, or else it's printed.**
+  // **The worksheet is written or found in its file, or else it's printed.**
   claim app.form.sheet == old app.form.sheet
-  claim app.archive.holds_sheet(app.form.sheet)
+  claim app.archive.sheet.holds(app.form.sheet)
     or (fails and any Console.print(text) returned _ { text == archive.sheet_file(app.form.sheet) })
 
+  claim any KeptFile<Worksheet>.save(_, _, sheet, _) returned _ { sheet == app.form.sheet }
+    or (fails and Console.print returned _)
+
   app.archive.save(app.form.sheet, app.form.units) catch e {
-    if app.archive.holds_sheet(app.form.sheet) {
+    if app.archive.sheet.holds(app.form.sheet) {
       fail Failure { message: "can't save the units: {e}" }
     }
 
@@ -102,18 +123,19 @@ fn save_at_exit(edit app: App) {
 // The save comes first, since the terminal may be gone or stuck.
 fn finish(edit app: App) {
   save_at_exit(edit app) catch failure {
-    print_warnings(app)
+    print_warnings(edit app)
     fail failure
   }
 
-  print_warnings(app)
+  print_warnings(edit app)
 }
 
-fn print_warnings(app: App) {
+fn print_warnings(edit app: App) {
   if not app.form.entry.is_empty() {
     io.print_error("thermal: the number that was being typed wasn't stored")
   }
 
+  app.archive.check_briefing()
   if app.archive.briefing_state(app.form.sheet) is :out_of_date {
     name = archive.briefing_name(app.archive.date)
     io.print_error("thermal: {name} doesn't match the worksheet any more")

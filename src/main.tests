@@ -1,5 +1,6 @@
 // These tests run the real main on a simulated machine.
 import json
+import sim
 import extra/tui
 import server/scenarios {
   HostProcess, becomes_true, main_host, power_loss, read_file, remove_file, run_command,
@@ -616,6 +617,85 @@ test "nor is a file that appears on a new day, or the settings" with scenarios {
     press(app, keys, "{path.trim_prefix("days/")} was changed by something else")
     app.type_text("q")
     expect app.wait_for_exit(1s) == 1 and read_file(path) == foreign
+  })
+}
+
+type Race = noticed | overwritten | replaced_after_the_save
+
+// README.md gives this limit. A save checks the file once the new one is written and synced, and
+// takes five more quick operations to rename that into its place.
+test "a file that's replaced during a save is left alone, but for one instant" with scenarios {
+  with_summer_day(() => {
+    var outcomes = List<Race>()
+    for operation in 1..100 {
+      write_file(sheet_path, archive.sheet_file(summer_day()))
+      app = launch()
+      (exit_code, replaced) = sim.pause_at_file_operation(
+        operation,
+        1m,
+        () => {
+          app.type_text("175\rq")
+          app.wait_for_exit(1m)
+        },
+        _ => write_file(sheet_path, "junk"),
+      )
+
+      if replaced is none { break }
+      outcomes.push(match (exit_code, read_file(sheet_path) == "junk") {
+        (some(1), true) => :noticed
+        (some(0), false) => :overwritten
+        (some(0), true) => :replaced_after_the_save
+        else => panic("it neither saved nor refused")
+      })
+    }
+
+    expect outcomes.count(outcome => outcome is :overwritten) <= 5
+    outcomes.dedup()
+    expect outcomes == [:noticed, :overwritten, :replaced_after_the_save]
+  })
+}
+
+test "a folder in the file's place is left alone too" with scenarios {
+  with_summer_day(() => {
+    app = launch()
+    remove_file(sheet_path)
+    write_file("{sheet_path}/inner", "kept")
+    press(app, "175\r", changed)
+    expect read_file("{sheet_path}/inner") == "kept"
+  })
+}
+
+test "a worksheet that can't be saved doesn't keep the units from carrying over" with scenarios {
+  with_summer_day(() => {
+    app = launch()
+    write_file(sheet_path, "junk")
+    app.type_text("uq")
+    expect app.wait_for_exit(1s) == 1
+    expect screen(launch("days --date 2027-06-13")).contains("Readings, in ft ")
+  })
+}
+
+test "a day with nothing entered leaves no file" with scenarios {
+  with_summer_day(() => {
+    app = launch("days --date 2027-06-13")
+    press(app, "s", "Briefing not saved")
+    quit(app)
+    expect read_file("days/2027-06-13.json") is none and read_file("days/settings.json") is none
+  })
+}
+
+test "a briefing that's changed is out of date by the next edit, until s replaces it"
+    with scenarios {
+  with_summer_day(() => {
+    app = launch()
+    press(app, "s", "briefing saved")
+    write_file(briefing_path, "junk")
+    press(app, "\x1b[A1200\r", "usable to 1200 m")
+    wait(250ms)
+    press(app, "z", "usable to 1800 m")
+    expect screen(app).contains("saved briefing is out of date")
+    press(app, "s", "briefing saved")
+    expect read_file(briefing_path) is some(text) and text.contains("usable to 1800 m")
   })
 }
 

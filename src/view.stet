@@ -16,8 +16,9 @@ const good = Style { color: :green }
 const caution = Style { color: :yellow }
 const alarm = Style { color: :red, bold: true }
 
-// How soon an edit is saved, and how often a save that failed is tried again.
-const save_interval = 200ms
+// How soon an edit's save begins, so that it's over within 200 ms, and how often a save that failed
+// is tried again.
+const save_interval = 175ms
 
 pub type App {
   pub readonly form: Form,
@@ -28,13 +29,13 @@ pub type App {
 }
 
 pub fn App.new(take archive: Archive) -> App {
-  App { form: Form.new(archive.sheet, archive.units), archive }
+  App { form: Form.new(archive.sheet.value, archive.units()), archive }
 }
 
 pub fn show(edit app: App) {
   ui.intercept_keys(event => app.handle(event))
   if not app.archive.holds(app.form.sheet, app.form.units) and ui.every("save", save_interval) {
-    app.archive.autosave(app.form.sheet, app.form.units)
+    app.autosave()
   }
 
   sheet = app.form.preview()
@@ -72,13 +73,18 @@ fn App.handle(edit self, event: Event) -> Bool {
     }
     :key(:char('b'), :plain) => @is_reading_briefing = not @is_reading_briefing
     :key(:escape, _) => @is_reading_briefing = false
-    :key(:char('s'), :plain) => @notice = @save_briefing()
+    :key(:char('s'), :plain) => {
+      @notice = @save_briefing()
+      @autosave()
+    }
     :key(:char('q'), :plain) => ui.quit()
     else => return false
   }
 
   true
 }
+
+fn App.autosave(edit self) { @archive.autosave(@form.sheet, @form.units) }
 
 fn App.save_briefing(edit self) -> Run {
   @archive.save_briefing(@form.sheet, @form.units) catch e {
