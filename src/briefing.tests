@@ -109,6 +109,54 @@ test "the wind is the strongest up to the usable height, and airspace is named i
   expect row_at(text, "12:00").contains("1000 1000 airspace 090/40")
 }
 
+// The Wind column of the hourly row for this time.
+fn wind_at(text: Str, time: Str) -> Text {
+  heading =
+    text.lines().first_where(line => line.contains(" Limit ")) else panic("there's no table")
+  line = text.lines().first_where(line => line.starts_with(time)) else panic("there's no {time}")
+  end = heading.cut_text("Wind").0.size + "Wind".size
+  line[..end].cut_last(' ').1 else ""
+}
+
+test "the wind counts the speeds that are filled in" {
+  text = briefing_of(summer_day())
+  expect List.filled_by(8, index => wind_at(text, "{(9 + index).zero_pad(2)}:00"))
+    == ["240/9", "250/13", "260/18", "270/25", "270/27", "270/28", "270/28", "240/5"]
+  expect wind_at(briefing_of(summer_day(), :aviation), "15:00") == "270/15"
+  expect text.contains(
+    "\nWind is the strongest up to the usable height, and filled-in speeds count.\n"
+  )
+}
+
+// The briefing for 14:00, with just the ground and a reading at 2,000 m.
+fn two_winds(
+  at_ground: units.Speed?,
+  aloft: units.Speed?,
+  from: units.Bearing? = none,
+  ceiling: Height? = none,
+) -> Text {
+  levels = [
+    Level { height: 150, temperature: 12, dew_point: 10, wind_from: 240, wind_speed: at_ground },
+    Level { height: 2000, temperature: 4, wind_from: from, wind_speed: aloft },
+  ]
+
+  briefing_of(sheet_of(levels, [(14, 23)], ceiling))
+}
+
+test "a filled-in wind has the nearer reading's direction, or the lower one's in a tie" {
+  expect row_at(two_winds(5, 60), "14:00").contains(" 1663 wind 50 ")
+  expect wind_at(two_winds(5, 60, from: 270), "14:00") == "270/50"
+  expect wind_at(two_winds(5, 60, from: 270, ceiling: 1075), "14:00") == "240/33"
+  expect wind_at(two_winds(5, 60, from: 270, ceiling: 1076), "14:00") == "270/33"
+  expect wind_at(two_winds(none, 60, from: 270, ceiling: 1075), "14:00") == "240/30"
+}
+
+test "it's only shown if it's stronger than those below, and none is made up above the last" {
+  expect wind_at(two_winds(40, each(10, 40), from: 270), "14:00") == "240/40"
+  expect wind_at(two_winds(5, none, from: 270), "14:00") == "240/5"
+  expect wind_at(two_winds(none, none, from: 270), "14:00") == ""
+}
+
 test "a wind above the ceiling is left out, even if the usable height is unknown" {
   levels = [
     Level { height: 0, temperature: 10, dew_point: -20 },
