@@ -542,33 +542,53 @@ test "no height is printed for an hour when the ground has cooled" (weather: Wea
 type Rise = Int where 1 <= it <= 4000
 type Gust = Int where 1 <= it <= 200
 
+// The wind at a height, as it would be printed. It's none above the last speed.
+fn printed_wind(sheet: Worksheet, height: Height, shown_in: Units) -> Int? {
+  unit = if shown_in is :metric { 1000 } else { 1852 }
+  above =
+    try sheet.levels.first_where(level => level.height >= height and level.wind_speed is not none)
+  below = sheet.levels.last_where(level => level.height < height and level.wind_speed is not none)
+    else sheet.levels[0]
+  (from, to) = (below.wind_speed?.units else 0, above.wind_speed?.units else 0)
+  depth = (above.height - below.height).units
+  if depth == 0 { return (2 * to + unit) / (2 * unit) }
+  mix = from * (above.height - height).units + to * (height - below.height).units
+  (2 * mix + unit * depth) / (2 * unit * depth)
+}
+
 test "each hour's wind is the strongest that a pilot could meet" (
   weather: Weather,
+  at_ground: Gust?,
   winds: List<(Rise, Gust)>,
+  shown_in: Units,
 ) {
   var sheet = weather.sheet()
   ground = sheet.levels[0].height
+  if at_ground is some(speed) {
+    _ = sheet.replace_level(0, Level { ..sheet.levels[0], wind_speed: units.KmPerHour(speed) })
+  }
+
   for (rise, speed) in winds.first_items(6) {
     level = Level { height: ground + units.Metres(rise), wind_speed: units.KmPerHour(speed) }
     position = sheet.add_level(level.height) catch :height_taken { continue }
     _ = sheet.replace_level(position, level)
   }
 
-  text = briefing_of(sheet)
+  by_metre =
+    List.filled_by(4001, rise => printed_wind(sheet, ground + units.Metres(rise), shown_in) else 0)
+  text = briefing_of(sheet, shown_in)
   for row in forecast.make(sheet).hours {
-    var strongest = 0
-    for level in sheet.levels {
-      if row.expected.usable is :absent { break }
-      if row.expected.usable is :at(usable) and level.height > usable { break }
-      if sheet.ceiling is some(ceiling) and level.height > ceiling { break }
-      if level.wind_speed is some(speed) and speed > 50 { break }
-      strongest = max(strongest, (level.wind_speed else continue).to_int(:floor))
+    top: Height = match row.expected.usable {
+      :absent => ground
+      :at(usable) => usable
+      :unknown => [sheet.ceiling, wind.cap(sheet)].filter_map(height => height).min() else 20_000
     }
 
-    // After the usable height come the wind, if there is one, and the cooler day's two cells.
-    cells = row_at(text, "{row.hour.zero_pad(2)}:00")
-      .words()
-      .filter(word => word is not "top" | "cloud" | "wind" | "airspace" | "cooling")
-    expect (if cells.size == 8 { rank(cells[5]) } else { 0 }) == strongest
+    on_the_way = by_metre.first_items((top - ground).to_int(:floor) + 1).max() else 0
+    strongest = max(on_the_way, printed_wind(sheet, top, shown_in) else 0)
+    shown = wind_at(text, "{row.hour.zero_pad(2)}:00")
+    is_blank =
+      at_ground is none and (top == ground or printed_wind(sheet, ground, shown_in) is none)
+    expect shown == if is_blank { "" } else { "{strongest}" }
   }
 }
