@@ -28,6 +28,8 @@
 17. Adding readings, in any order, never changes one that's already there.
 18. I'm told if my worksheet isn't in its file at the end, and a file that something else wrote isn't
     overwritten. The exception is the briefing, when I save it with `s`.
+19. An hour's Wind is never less than the forecast's own wind anywhere up to the usable height, apart
+    from rounding.
 
 ## Other rules
 - Heights run from -500 to 20,000 m, temperatures from -100 to 60 °C, and winds up to 500 km/h.
@@ -73,7 +75,9 @@
 - Under an unknown top, the usable height is still known if the cloud base, the ceiling or the cap is
   no higher than the highest reading.
 - Where the usable height is unknown, the briefing's Limit is blank, and its wind is the strongest up
-  to the lower of the ceiling and the cap.
+  to the lower of the ceiling and the cap. Where there's none, its wind is the ground's as entered.
+- A filled-in Wind comes from the stored speeds, and is compared with the entered ones before it's
+  rounded. A half rounds up. A blank speed at the ground is calm here too, with the ground's direction.
 - The climb is 2 m/s for each kilometre of depth, less 0.5 m/s unless it's under cumulus, and from 0 to
   5 m/s. The depth runs from the ground to what the usable height would be with no ceiling, so the cap
   shortens it.

@@ -87,6 +87,9 @@ evenly between the heights and the hours that you enter, and never beyond them.
   Speeds are filled in evenly between the heights that have one, and never above the highest. A blank
   one at the ground counts as calm. A blank limit shows as 27 kt, so while it's blank, a wind of 27 kt
   counts as 50 km/h, and only reaches it.
+- **Wind.** In the briefing, it's the strongest up to that hour's usable height, and never above the last
+  speed. A filled-in speed is shown only if it's stronger than all those entered below it. It has the
+  direction of the nearer of its two readings, or the lower in a tie, and none if that one's is blank.
 - **Usable.** It's the lowest of the top, the cloud base, the airspace ceiling and the wind cap, with
   no margin.
 - **Climb.** It's 2 m/s for each kilometre of depth, less 0.5 m/s unless it's under cumulus, and from 0
@@ -125,6 +128,10 @@ The wind:
 Both go by the speeds that were entered or evenly filled in, with 27 kt as 50 km/h while the limit is
 blank. **They say nothing of the wind above the last height that has a speed,** though the usable
 height can be higher than that.
+
+The strongest wind that's found up to a height is never less than a speed that's entered or filled in up
+to there, apart from rounding. Which height each hour uses is only tested, and so is that its Wind is no
+stronger than it should be.
 
 At each hour that isn't cooling:
 
@@ -196,9 +203,9 @@ program runs. A worksheet's ranges and the order of its heights are checked when
 - Each hour's Limit, and the briefing's line about the wind limit.
 - The cooler day never starts sooner or ends later.
 - The chart's axis never puts the ceiling, the wind cap or the cloud base higher than it is.
-- Each hour's wind in the briefing is the strongest that was entered up to the usable height, or up to
-  the lower of the ceiling and the wind cap if that height is unknown. A speed that's filled in between
-  two heights isn't counted, and can be much stronger.
+- Each hour's Wind in the briefing is the strongest up to the usable height, or up to the lower of the
+  ceiling and the wind cap if that height is unknown. That's tried on generated winds, and its direction
+  on examples.
 - The rest of the chart, the cautions, the arrows on the Time row, the keys and undo.
 - A worksheet from before there was a wind limit opens with a blank one.
 - A number shows as it was typed.

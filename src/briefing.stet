@@ -80,16 +80,15 @@ fn limit(row: HourForecast, sounding: Sounding, ceiling: Height?) -> Str {
 }
 
 fn strongest_wind(sheet: Worksheet, usable: Estimate, lid: Height?, units: Units) -> Text {
-  reached = sheet.levels.filter(level => match usable {
-    :absent => level.height == sheet.levels[0].height
-    :at(height) => level.height <= height
-    :unknown => if lid is some(height) { level.height <= height } else { true }
-  })
+  top = match usable {
+    :absent => sheet.levels[0].height
+    :at(height) => height
+    :unknown => lid else sheet.levels[sheet.levels.size - 1].height
+  }
 
-  winds = reached.filter_map(level => (try level.wind_speed, level.wind_from))
-  (speed, direction) = winds.max_by(wind => wind.0) else return ""
-  prefix = if direction is some(bearing) { "{bearing_text(bearing)}/" } else { "" }
-  prefix + units.speed_text(speed)
+  strongest = wind.strongest(sheet, top) else return ""
+  prefix = if strongest.from is some(bearing) { "{bearing_text(bearing)}/" } else { "" }
+  prefix + units.speed_text(strongest.speed)
 }
 
 // This subtracts the heights as they're shown, so that the row adds up.
@@ -142,7 +141,7 @@ fn notes(units: Units) -> Text {
     wind cap. No clearance from cloud or airspace has been taken off.
     The wind cap is a rule of thumb: lift is no use above the height where the
     wind first passes its limit. Speeds are filled in evenly between heights.
-    Wind is the strongest that was entered up to the usable height.
+    Wind is the strongest up to the usable height, and filled-in speeds count.
     Cooler is the usable height if the ground is {wording.cooler_title(units)} than expected.
     Climb is a rule of thumb: 2 m/s for each km of depth, less 0.5 m/s unless it's
     under cumulus, and from 0 to 5 m/s. The depth runs from the ground to what

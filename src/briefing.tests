@@ -32,13 +32,13 @@ test "the briefing for a summer day" {
     HOUR BY HOUR
     Time   Ground   Top  Cloud  Usable  Limit       Wind  Cooler  Change
                °C     m      m       m              km/h       m       m
-    09:00    14.0   278   none     278  top        240/5    none    lost
-    10:00    16.3   429   none     429  top        240/5     300    -129
-    11:00    18.7   823   none     823  top       250/15     450    -373
-    12:00    21.0  1596   1525    1525  cloud     260/20     913    -612
-    13:00    22.0  1953   1650    1650  cloud     260/20    1239    -411
-    14:00    23.0  2111   1775    1775  cloud     260/20    1525    -250
-    15:00    24.0  2239   1900    1800  airspace  260/20    1650    -150
+    09:00    14.0   278   none     278  top        240/9    none    lost
+    10:00    16.3   429   none     429  top       250/13     300    -129
+    11:00    18.7   823   none     823  top       260/18     450    -373
+    12:00    21.0  1596   1525    1525  cloud     270/25     913    -612
+    13:00    22.0  1953   1650    1650  cloud     270/27    1239    -411
+    14:00    23.0  2111   1775    1775  cloud     270/28    1525    -250
+    15:00    24.0  2239   1900    1800  airspace  270/28    1650    -150
     16:00    22.0  none   none    none  cooling    240/5    none
     17:00    20.0  none   none    none  cooling    240/5    none
     18:00    18.0  none   none    none  cooling    240/5    none
@@ -74,7 +74,7 @@ test "the briefing for a summer day" {
 test "the briefing is in the units that are shown" {
   text = briefing_of(summer_day(), :us)
   expect text.contains("3.6 °F cooler  11:00 to 15:45, usable to 5413 ft")
-  expect row_at(text, "15:00") == "15:00 75.2 7348 6233 5905 airspace 260/11 5413 -492"
+  expect row_at(text, "15:00") == "15:00 75.2 7348 6233 5905 airspace 270/15 5413 -492"
   expect text.contains("Expected       10:15 to 15:45, usable to 5905 ft")
   expect text.contains("the ground is at 492 ft.")
   expect row_at(text, "        ") == "°F ft ft ft kt ft ft"
@@ -230,7 +230,7 @@ test "a height with no temperature is only called skipped if it has no speed eit
 test "an hour that the wind holds down says so" {
   text = briefing_of(summer_winds([20, 35, 45, 65, 80]))
   expect text.contains("The wind limit is 50 km/h, which is passed at 1250 m.")
-  expect row_at(text, "12:00") == "12:00 21.0 1596 1525 1250 wind 260/45 913 -337"
+  expect row_at(text, "12:00") == "12:00 21.0 1596 1525 1250 wind 260/50 913 -337"
 
   var sheet = summer_with_limit(28)
   expect row_at(briefing_of(sheet), "15:00").contains(" 1800 airspace ")
@@ -253,7 +253,7 @@ test "a wind above the cap is left out, even if the usable height is unknown" {
   ]
 
   text = briefing_of(sheet_of(levels, [(12, 25)], each(none, 3000)))
-  expect row_at(text, "12:00") == "12:00 25.0 unknown unknown unknown 30 unknown unknown"
+  expect row_at(text, "12:00") == "12:00 25.0 unknown unknown unknown 50 unknown unknown"
 }
 
 test "the notes give the wind cap and the climb as rules of thumb" {

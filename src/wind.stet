@@ -1,5 +1,5 @@
-// Finds the height at which the wind first passes the day's limit.
-import ./units { Height, Metres, Speed }
+// Finds the height at which the wind first passes the day's limit, and the strongest on the way up.
+import ./units { Bearing, Height, KmPerHour, Metres, Speed }
 import ./worksheet { Level, Worksheet, usual_wind_limit }
 
 // 27 kt, which is how a blank limit is shown in knots.
@@ -64,6 +64,78 @@ fn speed_at(sheet: Worksheet, level: Level) -> Speed {
   if sheet.wind_limit is none and speed == usual_limit_as_shown { usual_wind_limit } else { speed }
 }
 
+pub data Wind { speed: Speed, from: Bearing? }
+
+// The strongest wind from the ground up to `top`. Speeds are filled in as they are for the cap, but
+// from the stored ones, so 27 kt is 27 kt.
+pub fn strongest(sheet: Worksheet, top: Height) -> Wind? {
+  claim never panics
+
+  // **No wind on the way up is stronger,** as it was entered or as it's filled in, but for less
+  // than the metre an hour that's rounded off.
+  claim every level in sheet.levels {
+    if level.height <= top and level.wind_speed is some(speed) {
+      result is some(found) and speed <= found.speed
+    }
+  }
+
+  claim every upper in 1..sheet.levels.size {
+    every under in 0..upper {
+      if are_neighbors(sheet, under, upper) {
+        is_under(sheet.levels[under], sheet.levels[upper], top, (result?.speed.units else 0) + 1)
+      }
+    }
+  }
+
+  // A filled-in speed can only be the strongest at the top itself.
+  var best = strongest_entered(sheet, top)
+  if sheet.levels.find_where(level => level.height > top and level.wind_speed is not none)
+      is some(next) {
+    last = sheet.levels[..next].find_last_where(level => level.wind_speed is not none) else 0
+    if sheet.levels[last].height < top {
+      best = stronger_of(best, sheet.levels[last], sheet.levels[next], top)
+    }
+  }
+
+  prove every upper in 1..sheet.levels.size {
+    every under in 0..upper {
+      if are_neighbors(sheet, under, upper) {
+        is_under(sheet.levels[under], sheet.levels[upper], top, (best?.speed.units else 0) + 1)
+      }
+    }
+  } by {
+    ends_are_enough(sheet.levels[under], sheet.levels[upper], top, (best?.speed.units else 0) + 1)
+  }
+
+  best
+}
+
+fn strongest_entered(sheet: Worksheet, top: Height) -> Wind? {
+  claim every level in sheet.levels {
+    if level.height <= top and level.wind_speed is some(speed) {
+      result is some(found) and speed <= found.speed
+    }
+  }
+
+  reached = sheet.levels.filter(level => level.height <= top)
+  winds = reached.filter_map(level => Wind { speed: try level.wind_speed, from: level.wind_from })
+  winds.max_by(wind => wind.speed)
+}
+
+// Chooses between `entered` and the wind that's filled in at `height`. A tie goes to `entered`.
+fn stronger_of(entered: Wind?, below: Level, above: Level, height: Height) -> Wind {
+  require below.height < height < above.height
+  claim if entered is some(wind) { wind.speed <= result.speed }
+  claim is_under_at(below, above, height, result.speed.units + 1)
+
+  // The mix is the speed times the layer's depth, which keeps it exact.
+  (risen, left) = ((height - below.height).units, (above.height - height).units)
+  mix = (below.wind_speed?.units else 0) * left + (above.wind_speed?.units else 0) * risen
+  if entered is some(wind) and mix <= wind.speed.units * (risen + left) { return wind }
+  nearer = if risen <= left { below } else { above }
+  Wind { speed: KmPerHour.units(mix / (risen + left)), from: nearer.wind_from }
+}
+
 // The rest is for claims. It counts in metres an hour, and in tenths of a millimetre.
 
 pub spec fn allowed(sheet: Worksheet) -> Int { sheet.wind_limit?.units else 50_000 }
@@ -100,4 +172,29 @@ spec fn is_over_between(sheet: Worksheet, below: Level, above: Level, height: In
   low <= height <= high
     and speed_of(sheet, below) * (high - height) + speed_of(sheet, above) * (height - low)
       > allowed(sheet) * (high - low)
+}
+
+// Between these two levels and up to `top`, the stored speeds fill in to less than `bound`.
+spec fn is_under(below: Level, above: Level, top: Height, bound: Int) -> Bool {
+  every height: Height {
+    if below.height <= height <= min(above.height, top) { is_under_at(below, above, height, bound) }
+  }
+}
+
+spec fn is_under_at(below: Level, above: Level, height: Height, bound: Int) -> Bool {
+  (low, high) = (below.height.units, above.height.units)
+  stored_speed(below) * (high - height.units) + stored_speed(above) * (height.units - low)
+    < bound * (high - low)
+}
+
+spec fn stored_speed(level: Level) -> Int { level.wind_speed?.units else 0 }
+
+// The speed changes evenly, so it's under a bound all the way if it is at both ends.
+proof fn ends_are_enough(below: Level, above: Level, top: Height, bound: Int) {
+  claim if below.height < above.height
+      and (below.height > top or stored_speed(below) < bound)
+      and (above.height > top or stored_speed(above) < bound)
+      and (if below.height < top < above.height { is_under_at(below, above, top, bound) }) {
+    is_under(below, above, top, bound)
+  }
 }
