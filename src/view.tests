@@ -3,7 +3,7 @@ import system { FakeDisk }
 import time
 import ./samples {
   Weather, Winds, height_symbol, printed_climb, printed_estimate, printed_height,
-  printed_temperature, summer_day, summer_winds,
+  printed_temperature, summer_air, summer_day, summer_winds,
 }
 import ./units { Units }
 
@@ -103,6 +103,13 @@ test "the screen says why a day can't be soared" {
   screen = screen_after("{up}449")
   expect screen.contains("Expected       airspace too low to soar, usable to 449 m")
   expect screen.contains("2 °C cooler    airspace too low to soar, usable to 449 m")
+}
+
+test "the screen and the briefing don't write off a day from its morning" {
+  var form = Form.new(summer_air([(9, 14), (10, 16)]), :metric)
+  screen = frame_after(edit form, each("", "b")).text()
+  expect screen.contains("  too weak to soar by 10:00, usable to 407 m")
+  expect screen.contains("  too weak to soar by 10:00, usable to 278 m")
 }
 
 test "a blank wind limit shows as 50 km/h, above the wind speeds" {

@@ -63,6 +63,30 @@ test "the expected and the cooler day each have their own reason" {
     == ["airspace too low to soar, usable to 400 m", "too weak to soar, usable to 311 m"]
 }
 
+test "a poor day whose ground is still warming is only poor by its last hour" {
+  expect outlooks(summer_air([(9, 14), (10, 16)]))
+    == ["too weak to soar by 10:00, usable to 407 m", "too weak to soar by 10:00, usable to 278 m"]
+  expect outlooks(summer_air([(9, 14), (11, 18)]))
+    == ["10:30 to 11:00 or later, usable to 650 m", "too weak to soar by 11:00, usable to 407 m"]
+  expect outlooks(summer_air([(8, 10), (9, 12)])) == List.filled(2, "no usable lift by 09:00")
+  expect outlooks(summer_air([(0, 12)])) == List.filled(2, "no usable lift by 00:00")
+
+  levels = [
+    Level { height: 150, temperature: 12, dew_point: 11.5, wind_from: 240, wind_speed: 5 },
+    Level { height: 2000, temperature: -6 },
+  ]
+
+  expect outlooks(sheet_of(levels, [(9, 12.5), (10, 13)], ceiling: 1800))
+    == ["cloud too low to soar by 10:00, usable to 337 m", "no usable lift by 10:00"]
+}
+
+test "that isn't said once the warming has stopped, or if more of it wouldn't help" {
+  expect outlooks(summer_air([(9, 14), (10, 16), (11, 16)]))[0]
+    == "too weak to soar, usable to 407 m"
+  expect outlooks(summer_air([(9, 14), (10, 16)], ceiling: 400))[0]
+    == "airspace too low to soar, usable to 400 m"
+}
+
 test "low cloud is named, unless the ceiling is as low" {
   levels = [
     Level { height: 150, temperature: 12, dew_point: 11.5 },
