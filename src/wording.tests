@@ -1,6 +1,6 @@
 import ./bubble { Thermal }
 import ./samples { Weather, Winds, sheet_of, summer_air, summer_winds }
-import ./units { Height, Metres, Temperature }
+import ./units { Celsius, Height, Metres, Temperature }
 import ./wind
 import ./worksheet { Hour }
 
@@ -185,6 +185,33 @@ test "a day that can't be soared names what limits its best height" (
     } else if summary.soaring is :impossible {
       expect outlook(summary, :metric).starts_with(plain_reason(thermals, sheet.ceiling, cap))
     }
+  }
+}
+
+type Warmth = Int where 10 <= it <= 17
+
+// The few whole degrees make ties likely.
+test "no day is written off for want of warmth while its ground is still warming" (
+  weather: Weather,
+  winds: Winds,
+  first: (Hour, Warmth),
+  others: List<(Hour, Warmth)>,
+) {
+  var sheet = each(weather.sheet(), winds.added_to(weather.sheet()))
+  sheet.ground_temperatures = [none; 24]
+  for (hour, warmth) in [first] + others.first_items(3) {
+    sheet.ground_temperatures[hour] = Celsius(warmth)
+  }
+
+  // The first hour to have the day's warmest temperature, counting the filled-in ones.
+  hours = forecast.make(sheet).hours
+  peak = hours.sorted_by(row => -row.temperature.units)[0].hour
+  is_warming = peak == hours[hours.size - 1].hour
+  for line in outlooks(sheet) {
+    (verdict, _) = line.cut(',')
+    (words, by) = verdict.cut_text(" by ")
+    wants_warmth = words is "too weak to soar" | "cloud too low to soar" | "no usable lift"
+    expect (by else "") == if is_warming and wants_warmth { "{peak.zero_pad(2)}:00" } else { "" }
   }
 }
 
