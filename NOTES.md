@@ -70,6 +70,8 @@
   best height. A tie goes to the first of these, as in the Limit column. If that height is unknown,
   the lower of the ceiling and the cap is the reason. The expected and the cooler day each have their
   own.
+- Whether a poor day says "by" its last hour goes by the stored ground temperatures alone. So "no usable
+  lift" says it even when the cause is a ceiling at the ground.
 - A level with no temperature doesn't count as the highest reading. Its caution says "only its wind is
   used" if it has a speed, even 0, and otherwise "it's skipped", even if it has a direction.
 - Under an unknown top, the usable height is still known if the cloud base, the ceiling or the cap is

@@ -104,6 +104,9 @@ evenly between the heights and the hours that you enter, and never beyond them.
   ground. A day with some lift but less than that is "airspace too low to soar", "too windy to soar",
   "cloud too low to soar" or "too weak to soar", as the ceiling, the wind cap, the cloud base or the
   top limits its best height. It's "too windy to soar" too if a cap at the ground takes all its lift.
+- **A day that's still warming.** If the last hour entered is warmer than every earlier one, or is the
+  only one, "too weak to soar", "cloud too low to soar" and "no usable lift" add that hour, as in "too
+  weak to soar by 10:00".
 
 ## What's proved
 
@@ -159,6 +162,7 @@ The day as a whole:
   height, and the first of them in a tie. If it's the top, no hour's bubble goes higher.
 - If the best height is unknown, the lower of the ceiling and the wind cap is blamed. If there's no
   usable height all day, the wind is blamed just when there would have been one without it.
+- It's marked as still warming, at its last hour, just when that's warmer than every earlier one.
 
 **The form:**
 
@@ -199,7 +203,7 @@ program runs. A worksheet's ranges and the order of its heights are checked when
 - Each hour's numbers on the screen and in the briefing are the forecast's, in the units that their
   headings name, and the printed heights keep their limits. That's tried on generated weather.
 - The briefing says "cooling" at just the hours that are, and a day that can't be soared is given the
-  words for its limit. That's tried on generated weather too.
+  words for its limit, with "by" if it's still warming. That's tried on generated weather too.
 - Each hour's Limit, and the briefing's line about the wind limit.
 - The cooler day never starts sooner or ends later.
 - The chart's axis never puts the ceiling, the wind cap or the cloud base higher than it is.

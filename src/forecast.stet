@@ -55,6 +55,8 @@ pub data Forecast {
   hours: List<HourForecast>,
   expected: Outlook,
   cooler: Outlook,
+  // The last hour, if it's warmer than every earlier one, so that the best may be yet to come.
+  still_warming_at: Hour?,
 }
 
 // What has to be entered before there's a forecast.
@@ -176,6 +178,13 @@ pub fn make(sheet: Worksheet) -> Forecast {
     }
   }
 
+  // **Nobody is sent home on the morning alone.**
+  claim if succeeds {
+    every hour in 0..hours_in_day {
+      (result.still_warming_at == some(hour)) == ends_warmest_at(sheet, hour)
+    }
+  }
+
   // **Nobody is sent home for the wrong reason.**
   claim if succeeds {
     is_fairly_blamed(sheet, result.expected) and is_fairly_blamed(sheet, result.cooler)
@@ -253,7 +262,20 @@ pub fn make(sheet: Worksheet) -> Forecast {
 
   // The same goes for the cooler day.
   proof start_is_kept(sheet, sounding, 2, cooler.soaring)
-  Forecast { sounding, hours, expected, cooler }
+  Forecast { sounding, hours, expected, cooler, still_warming_at: still_warming_at(sheet) }
+}
+
+fn still_warming_at(sheet: Worksheet) -> Hour? {
+  claim every hour in 0..hours_in_day { (result == some(hour)) == ends_warmest_at(sheet, hour) }
+
+  temperatures = sheet.ground_temperatures
+  last = try temperatures.find_last_where(entered => entered is not none)
+  latest = try temperatures[last]
+  if temperatures[..last].any(entered => entered is some(before) and before >= latest) {
+    none
+  } else {
+    last
+  }
 }
 
 fn best_climb(climbs: [Climb]) -> Climb {
@@ -267,6 +289,15 @@ fn day_limit(sounding: Sounding, best: Thermal, ceiling: Height?) -> Limit? {
   if best.usable is not :unknown { return sounding.limit(best, ceiling) }
   lid = try sounding.lid(ceiling)
   if ceiling == lid { :airspace } else { :wind }
+}
+
+// Every other hour that was entered is both earlier and cooler than this one.
+spec fn ends_warmest_at(sheet: Worksheet, hour: Hour) -> Bool {
+  sheet.ground_temperatures[hour] is some(latest) and every other in 0..hours_in_day {
+    if other != hour and sheet.ground_temperatures[other] is some(entered) {
+      other < hour and entered < latest
+    }
+  }
 }
 
 spec fn has_sounding(sheet: Worksheet) -> Bool {

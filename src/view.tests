@@ -221,9 +221,10 @@ test "the screen gives each hour's forecast, in the units that it names" (
     expect shown[6] == printed_climb(row.expected.climb, units, "-", "?")
   }
 
+  no_lift = "no usable lift{day.still_warming_at.map(hour => " by {hour.zero_pad(2)}:00") else ""}"
   for (line, summary) in [(screen.lines()[1], day.expected), (screen.lines()[2], day.cooler)] {
     expect line.trim_end().ends_with(match summary.best {
-      :absent => if summary.limit is some(:wind) { "too windy to soar" } else { "no usable lift" }
+      :absent => if summary.limit is some(:wind) { "too windy to soar" } else { no_lift }
       :at(best) => "usable to {printed_height(best, units)} {symbol}"
       :unknown => "height unknown"
     })

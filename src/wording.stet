@@ -2,7 +2,7 @@
 import ./bubble { Climb, Estimate, Limit }
 import ./forecast { Minute, Outlook, Window }
 import ./units { Celsius, Units }
-import ./worksheet { Level, Worksheet }
+import ./worksheet { Hour, Level, Worksheet }
 
 // Air this close to its dew point may hold a layer of cloud, whatever the bubble does.
 const damp_spread: Celsius = 1
@@ -33,18 +33,27 @@ pub fn cooler_title(units: Units) -> Text {
   "{units.difference_with_unit(forecast.cooler_drop)} cooler"
 }
 
-pub fn outlook(day: Outlook, units: Units) -> Text {
+pub fn outlook(day: Outlook, still_warming_at: Hour?, units: Units) -> Text {
   times = match day.soaring {
     :possible(times) => window(times)
-    :impossible => reason(day.limit)
+    :impossible => verdict(day.limit, still_warming_at)
     :unknown => "start and end unknown"
   }
 
   match day.best {
-    :absent => reason(day.limit)
+    :absent => verdict(day.limit, still_warming_at)
     :at(best) => "{times}, usable to {units.height_with_unit(best)}"
     :unknown => "{times}, height unknown"
   }
+}
+
+// More warmth would raise the top and the cloud base, so those are only judged up to the last hour.
+fn verdict(limit: Limit?, still_warming_at: Hour?) -> Text {
+  if still_warming_at is some(hour) and limit is not some(:airspace | :wind) {
+    return "{reason(limit)} by {clock(hour * 60)}"
+  }
+
+  reason(limit)
 }
 
 // Why a day can't be soared.

@@ -15,6 +15,7 @@ const midday = Window {
 test "an outlook gives the start, the end and the best height" {
   expect outlook(
     Outlook { soaring: :possible(midday), best: :at(1500), limit: :cloud, climb: :at(2.2) },
+    none,
     :aviation,
   ) == "09:45 to 17:00, usable to 4921 ft"
 }
@@ -23,10 +24,12 @@ test "an outlook says what isn't known" {
   vague = Window { ..midday, is_start_open: true, is_end_open: true, has_break: true }
   expect outlook(
     Outlook { soaring: :possible(vague), best: :unknown, limit: none, climb: :unknown },
+    none,
     :metric,
   ) == "09:45 or before to 17:00 or later with gaps, height unknown"
   expect outlook(
     Outlook { soaring: :unknown, best: :unknown, limit: none, climb: :unknown },
+    none,
     :metric,
   ) == "start and end unknown, height unknown"
 }
@@ -34,10 +37,12 @@ test "an outlook says what isn't known" {
 test "a poor day is called one" {
   expect outlook(
     Outlook { soaring: :impossible, best: :at(250), limit: :top, climb: :at(0) },
+    none,
     :metric,
   ) == "too weak to soar, usable to 250 m"
   expect outlook(
     Outlook { soaring: :impossible, best: :absent, limit: none, climb: :absent },
+    none,
     :metric,
   ) == "no usable lift"
 }
@@ -45,7 +50,10 @@ test "a poor day is called one" {
 // The lines for the expected and the cooler day.
 fn outlooks(sheet: Worksheet) -> List<Text> {
   day = forecast.make(sheet)
-  [outlook(day.expected, :metric), outlook(day.cooler, :metric)]
+  [
+    outlook(day.expected, day.still_warming_at, :metric),
+    outlook(day.cooler, day.still_warming_at, :metric),
+  ]
 }
 
 fn summer_under(ceiling: Height) -> List<Text> {
@@ -60,7 +68,7 @@ test "a strong day under a low ceiling isn't called weak" {
 
 test "the expected and the cooler day each have their own reason" {
   expect outlooks(summer_air([(9, 14), (15, 16.5)], ceiling: 400))
-    == ["airspace too low to soar, usable to 400 m", "too weak to soar, usable to 311 m"]
+    == ["airspace too low to soar, usable to 400 m", "too weak to soar by 15:00, usable to 311 m"]
 }
 
 test "a poor day whose ground is still warming is only poor by its last hour" {
@@ -106,10 +114,10 @@ test "a day isn't called weak if the cloud base or the ceiling is level with its
     Level { height: 250, temperature: 9.55 },
   ]
 
-  (ceiling, why) = each((251, "cloud"), (250, "airspace"))
+  (ceiling, why) = each((251, "cloud too low to soar by 12:00"), (250, "airspace too low to soar"))
   sheet = sheet_of(levels, [(12, 12)], Metres(ceiling))
   expect forecast.make(sheet).hours[0].expected.top == :at(250)
-  expect outlooks(sheet)[0] == "{why} too low to soar, usable to 250 m"
+  expect outlooks(sheet)[0] == "{why}, usable to 250 m"
 }
 
 test "the wind holds down both days" {
@@ -132,7 +140,7 @@ test "a cap at the ground is the reason only for a day that would otherwise have
   expect outlooks(sheet) == ["too windy to soar", "too windy to soar"]
 
   sheet.ground_temperatures = summer_air([(12, 13)]).ground_temperatures
-  expect outlooks(sheet) == ["too windy to soar", "no usable lift"]
+  expect outlooks(sheet) == ["too windy to soar", "no usable lift by 12:00"]
 
   sheet = summer_winds([51, 70, 85, 100, 120])
   sheet.ceiling = 150
@@ -181,9 +189,10 @@ test "a day that can't be soared names what limits its best height" (
     (day.cooler, calm.cooler, day.hours.map(row => row.cooler)),
   ] {
     if cap == sheet.levels[0].height and if_calm.best is not :absent {
-      expect outlook(summary, :metric) == "too windy to soar"
+      expect outlook(summary, day.still_warming_at, :metric) == "too windy to soar"
     } else if summary.soaring is :impossible {
-      expect outlook(summary, :metric).starts_with(plain_reason(thermals, sheet.ceiling, cap))
+      expect outlook(summary, day.still_warming_at, :metric)
+        .starts_with(plain_reason(thermals, sheet.ceiling, cap))
     }
   }
 }
