@@ -188,6 +188,24 @@ test "however it's stopped, the readings come back as they were shown, or it say
   })
 }
 
+// The kill comes before an autosave is due, and stands for a program that's never resumed.
+test "any key that takes the screen away leaves every stored edit in the file" (keys: Keystrokes)
+    with scenarios {
+  leaving = each("\x1a", "\x03")
+  with_summer_day(() => {
+    app = launch()
+    app.type_text("175\r")
+    for key in keys { app.type_text(key.sent) }
+    app.type_text("\x7f".repeat(keys.size))  // This clears any number that's half typed.
+    wait(20ms)
+    shown = readings_on(app)
+    app.type_text(leaving)
+    wait(100ms)
+    app.signal(:kill)
+    expect readings_on(launch()) == shown
+  })
+}
+
 test "whatever fails during a save, the worksheet is the old one or the new one" with scenarios {
   with_summer_day(() => {
     simulate(() => {
