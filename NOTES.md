@@ -109,9 +109,10 @@
   letters aren't commands until it's stored or canceled.
 - A line feed counts as Enter, and Ctrl-H as Backspace.
 - Ctrl-C or a signal drops a half-typed number, says so, and saves the rest.
-- An edit is saved within 200 ms. A failed save is shown and tried again, even if the edit is undone,
-  since it may have replaced the file. If it still fails at the end, the worksheet is printed and the
-  exit code is 1.
+- An edit is saved within 200 ms, and before Ctrl-Z stops the program. A failed save is shown and tried
+  again, even if the edit is undone, since it may have replaced the file. If it still fails at the end,
+  the worksheet is printed and the exit code is 1.
+- Ctrl-Z stops the program even if its save fails. That's shown, and tried again, after `fg`.
 - The day's file is looked at before each save, at `s` and at the end. It "holds the same worksheet" if
   it reads as the one on the form or the one last saved, however it's laid out. If it can't be read just
   then, that's a failing save. A day that has never had a file or an entry gets no file.

@@ -57,6 +57,7 @@ to Add. From an old reading's last cell, Enter goes to the next row.
 | `u` | Switches between m, °C and km/h; ft, °C and kt; and ft, °F and kt |
 | `b`, `s` | Shows the briefing, and saves it |
 | `q` | Quits |
+| Ctrl-Z | Saves the worksheet, and suspends the program. If that save fails, the screen says so after `fg` |
 
 ### If something else touches the files
 
@@ -213,8 +214,8 @@ program runs. A worksheet's ranges and the order of its heights are checked when
 - The rest of the chart, the cautions, the arrows on the Time row, the keys and undo.
 - A worksheet from before there was a wind limit opens with a blank one.
 - A number shows as it was typed.
-- An edit is saved within 200 ms, and through a power cut, a signal, a full disk, a save that fails
-  partway and a second copy of the program.
+- An edit is saved within 200 ms and before Ctrl-Z suspends the program, and through a power cut, a
+  signal, a full disk, a save that fails partway and a second copy of the program.
 - A failing save stays on the screen. A half-typed number that's dropped is reported at the end, and
   so is a saved briefing that no longer matches, or has gone or changed.
 - A file that something else changes or removes is noticed by the next edit or `s`, and saves resume

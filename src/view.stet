@@ -78,6 +78,11 @@ fn App.handle(edit self, event: Event) -> Bool {
       @autosave()
     }
     :key(:char('q'), :plain) => ui.quit()
+    // The widgets suspend the program, and no timer runs until it's resumed.
+    :key(:char('z'), :ctrl) => {
+      @autosave()
+      return false
+    }
     else => return false
   }
 
