@@ -1,10 +1,7 @@
 # Notes
 
 ## Open questions
-1. Should the cooler day be allowed to climb better than the expected one? Its cloud base is lower, so
-   it can be under cumulus when the expected thermal stops short of cloud, at its top or the wind cap.
-   With a wind limit of 28 on README.md's day, 15:00 would get 2.8 m/s expected and 3.0 m/s if cooler.
-   Rule 12 forbids that, so for now the cooler climb is held to that hour's expected one, 2.8 m/s.
+None.
 
 ## Rules that must always hold
 1. No height is forecast above the highest reading. What may lie above it is marked unknown.

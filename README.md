@@ -42,6 +42,9 @@ It's laid out for 80 columns by 24 rows, or more. The worksheet is saved as you 
 `2027-06-12.json`, and `s` saves the briefing beside it, in `2027-06-12.txt`. An arrow on the Time row
 points to hours that have a temperature and are scrolled out of sight.
 
+The date doesn't change at midnight. If the program is left open, it goes on editing the day that's in
+its title, so quit and start it again for the next.
+
 To try it, type `150 12 10 240 5 2000 4`, with Enter after each number. Press Tab, and then type `14`,
 Enter three times, `21` and Enter. The usable height at noon is 1525 m, at the cloud base.
 
