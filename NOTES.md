@@ -74,7 +74,7 @@ None.
 - Under an unknown top, the usable height is still known if the cloud base, the ceiling or the cap is
   no higher than the highest reading.
 - Where the usable height is unknown, the briefing's Limit is blank, and its wind is the strongest up
-  to the lower of the ceiling and the cap. Where there's none, its wind is the ground's as entered.
+  to the lower of the ceiling and the cap. With no usable height, its wind is the ground's as entered.
 - A filled-in Wind comes from the stored speeds, and is compared with the entered ones before it's
   rounded. A half rounds up. A blank speed at the ground is calm here too, with the ground's direction.
 - The climb is 2 m/s for each kilometre of depth, less 0.5 m/s unless it's under cumulus, and from 0 to
@@ -101,7 +101,8 @@ None.
 - Readings stay in order of height. Two can't share a height, none can be below the ground, and the
   ground can't be removed before the others.
 - The reading that was added last counts as new until Enter leaves its last cell, even if its height is
-  corrected or the cursor goes elsewhere meanwhile. Undoing one of its numbers makes it new again.
+  corrected or the cursor goes elsewhere meanwhile. Undoing a number that was typed while it was new
+  makes it new again.
 - Any character but a space or a command begins a number. Then every character goes into it, so
   letters aren't commands until it's stored or canceled.
 - A line feed counts as Enter, and Ctrl-H as Backspace.

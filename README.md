@@ -73,9 +73,13 @@ The program notices by the next edit, `s` or the end.
 - `s` still saves the briefing of what's on the screen, in place of whatever is in the briefing's file.
   A saved briefing that has since gone or changed is out of date.
 
-There are two limits. A change in the very instant of a save, between the last look at the file and its
-replacement, is overwritten with no message. And if the whole folder is moved or removed, it isn't made
-again, so saves fail and the worksheet is printed at the end.
+There are three limits:
+
+- A change in the very instant of a save, between the last look at the file and its replacement, is
+  overwritten with no message.
+- An edit that's undone at once, before its save begins, doesn't count as the next edit.
+- If the whole folder is moved or removed, it isn't made again. Saves fail, and the worksheet is printed
+  at the end.
 
 ## How it forecasts
 
