@@ -5,28 +5,21 @@ None.
 
 ## Rules that must always hold
 1. No height is forecast above the highest reading. What may lie above it is marked unknown.
-2. The usable height never exceeds the cloud base or the entered airspace ceiling.
-3. Switching display units never changes the stored readings.
-4. The bubble is never forecast to rise through air that's as warm as it is.
-5. The cooler day never promises more usable height than the expected one.
-6. A number that I type is stored as I typed it or refused with a reason, and changes no other.
-7. What I've entered is never lost without my being told, and a file that can't be read is never
-   overwritten.
-8. No lift is forecast while the ground is more than 1.5 °C below its warmest so far that day.
-9. At every other time the heights are the bubble's, so rule 8 changes no day's start or best height.
-10. A day is called too weak only when the bubble's own top limits its best height.
-11. The usable height never reaches into wind that's over the limit.
-12. There's no climb without a usable height, and the cooler day never climbs better than the expected
-    one.
-13. Where the wind never passes the limit, it changes no height and no time.
-14. Cumulus never makes a climb worse, nor more than 0.5 m/s better.
-15. A thermal that isn't under cumulus has the full 0.5 m/s taken off its climb, down to 0.
-16. The credit for cumulus changes no height and no time.
-17. Adding readings, in any order, never changes one that's already there.
-18. I'm told if my worksheet isn't in its file at the end, and a file that something else wrote isn't
-    overwritten. The exception is the briefing, when I save it with `s`.
-19. An hour's Wind is never less than the forecast's own wind anywhere up to the usable height, apart
-    from rounding.
+2. The usable height never exceeds the cloud base or the entered airspace ceiling, and never reaches
+   into wind that's over the limit.
+3. The bubble is never forecast to rise through air that's as warm as it is.
+4. No lift is forecast while the ground is more than 1.5 °C below its warmest so far that day.
+5. The cooler day never promises more usable height or a better climb than the expected one.
+6. There's no climb without a usable height. Cumulus never makes one worse, nor more than 0.5 m/s
+   better.
+7. A day is called too weak only when the bubble's own top limits its best height.
+8. An hour's Wind is never less than the forecast's own wind anywhere up to the usable height, apart
+   from rounding.
+9. Switching display units never changes the stored readings.
+10. A number that I type is stored as I typed it or refused with a reason, and changes no other.
+11. Nothing is lost without my being told. Adding readings, in any order, never changes one that's
+    already there, and I'm told if my worksheet isn't in its file at the end. A file that can't be read,
+    or that something else wrote, isn't overwritten, except for the briefing when I save it with `s`.
 
 ## Other rules
 - Heights run from -500 to 20,000 m, temperatures from -100 to 60 °C, and winds up to 500 km/h.
@@ -39,10 +32,10 @@ None.
 - The cooler day has 2 °C (3.6 °F) off every ground temperature, with the same air aloft and the same
   dew point.
 - No margin is taken off below cloud or airspace.
-- Rule 8 goes by the stored temperatures, at every hour and quarter hour, entered or filled in, and
+- Rule 4 goes by the stored temperatures, at every hour and quarter hour, entered or filled in, and
   stops both days at the same times. At exactly 1.5 °C (2.7 °F) below, the bubble still rises, so lift
   returns if the ground warms to that again.
-- An hour that rule 8 stops has no top, cloud base or usable height, even where they'd have been
+- An hour that rule 4 stops has no top, cloud base or usable height, even where they'd have been
   unknown, and looks like one that's too cold for a bubble. In the briefing its Limit says "cooling",
   whether or not a bubble would otherwise have risen, and the notes give the rule.
 - The wind limit belongs to the day's worksheet, and is typed like any wind speed. Blank means 50 km/h,
@@ -55,7 +48,7 @@ None.
   Only reaching the limit isn't passing it, going by the stored speeds. A ground wind over the limit
   puts the cap at the ground, and so does one at the limit that's stronger just above.
 - While the limit is blank, a speed of exactly 27 kt (50.004 km/h) counts as 50 km/h in finding the cap,
-  and so for rules 11 and 13, whichever units are shown. It's still stored as typed. Under a typed
+  and so for rule 2, whichever units are shown. It's still stored as typed. Under a typed
   limit it counts as it's stored, so it passes a typed 50 km/h.
 - The cap holds down the usable height on both days just as the ceiling does, and changes neither the
   top nor the cloud base. The briefing and the chart give it even if it's above the highest reading,
@@ -83,7 +76,7 @@ None.
 - A thermal is under cumulus when its depth ends at the cloud base, even if the top or the cap is there
   too, and whatever the ceiling or the Limit column says. A cloud base that's unknown or above the cap
   earns nothing.
-- The cooler day gains from its own cumulus, but only up to the same hour's expected climb (rule 12).
+- The cooler day gains from its own cumulus, but only up to the same hour's expected climb (rule 5).
 - A day's best climb is the greatest of its hourly ones, which needn't be the warmest hour's.
 - The climb is none when there's no usable height. Otherwise it's unknown when the depth is, even under
   a known ceiling, and even if the readings go high enough for 5 m/s. So is a day's best climb if any
