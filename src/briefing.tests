@@ -1,12 +1,12 @@
 import ./samples {
-  Weather, Winds, height_symbol, printed_climb, printed_estimate, printed_height,
-  printed_temperature, sheet_of, summer_air, summer_day, summer_winds, summer_with_limit,
+  Weather, Winds, height_symbol, printed_climb, printed_estimate, printed_height, printed_hour,
+  printed_temperature, sheet_of, summer_date, summer_day,
 }
 import ./units
 import ./worksheet { Hour }
 
 fn briefing_of(sheet: Worksheet, units: Units = :metric) -> Text {
-  write(time.Date.of(2027, 6, 12) else panic("that's a date"), sheet, units)
+  write(summer_date(), sheet, units)
 }
 
 // The cells of the hourly row for this time.
@@ -120,7 +120,7 @@ fn wind_at(text: Str, time: Str) -> Text {
 
 test "the wind counts the speeds that are filled in" {
   text = briefing_of(summer_day())
-  expect List.filled_by(8, index => wind_at(text, "{(9 + index).zero_pad(2)}:00"))
+  expect List.filled_by(8, index => wind_at(text, printed_hour(9 + index)))
     == ["240/9", "250/13", "260/18", "270/25", "270/27", "270/28", "270/28", "240/5"]
   expect wind_at(briefing_of(summer_day(), :aviation), "15:00") == "270/15"
   expect text.contains(
@@ -171,11 +171,13 @@ test "a wind above the ceiling is left out, even if the usable height is unknown
 
 test "the briefing gives the wind limit, and where it's passed" {
   expect briefing_of(summer_day(), :aviation).contains("\nThe wind limit is 27 kt.\n")
-  expect briefing_of(summer_with_limit(45)).contains("\nThe wind limit is 45 km/h.\n")
-  expect briefing_of(summer_with_limit(28)).contains("is 28 km/h, which is passed at 1800 m.\n")
-  expect briefing_of(summer_with_limit(44)).contains("is 44 km/h, which is passed at 2933 m.\n")
+  expect briefing_of(summer_day(wind_limit: 45)).contains("\nThe wind limit is 45 km/h.\n")
+  expect briefing_of(summer_day(wind_limit: 28))
+    .contains("is 28 km/h, which is passed at 1800 m.\n")
+  expect briefing_of(summer_day(wind_limit: 44))
+    .contains("is 44 km/h, which is passed at 2933 m.\n")
 
-  in_knots = summer_with_limit(Units.aviation.read_speed("13"))
+  in_knots = summer_day(wind_limit: Units.aviation.read_speed("13"))
   expect briefing_of(in_knots, :aviation).contains("is 13 kt, which is passed at 4618 ft.\n")
   expect briefing_of(in_knots).contains("is 24 km/h, which is passed at 1407 m.\n")
 }
@@ -204,7 +206,7 @@ test "27 kt doesn't pass a blank limit, whichever units are shown" {
 }
 
 test "the wind limit comes just above the cautions" {
-  expect briefing_of(summer_winds([none, none, 100, none, none])).contains("""
+  expect briefing_of(summer_day(speeds: [none, none, 100, none, none])).contains("""
     The wind limit is 50 km/h, which is passed at 575 m.
     Caution: There's no wind speed at the ground, so it's taken as calm.
     """)
@@ -228,18 +230,17 @@ test "a height with no temperature is only called skipped if it has no speed eit
 }
 
 test "an hour that the wind holds down says so" {
-  text = briefing_of(summer_winds([20, 35, 45, 65, 80]))
+  text = briefing_of(summer_day(speeds: [20, 35, 45, 65, 80]))
   expect text.contains("The wind limit is 50 km/h, which is passed at 1250 m.")
   expect row_at(text, "12:00") == "12:00 21.0 1596 1525 1250 wind 260/50 913 -337"
 
-  var sheet = summer_with_limit(28)
-  expect row_at(briefing_of(sheet), "15:00").contains(" 1800 airspace ")
-  sheet.ceiling = 1801
-  expect row_at(briefing_of(sheet), "15:00").contains(" 1800 wind ")
+  expect row_at(briefing_of(summer_day(wind_limit: 28)), "15:00").contains(" 1800 airspace ")
+  expect row_at(briefing_of(summer_day(ceiling: 1801, wind_limit: 28)), "15:00")
+    .contains(" 1800 wind ")
 }
 
 test "so does one that it leaves with no usable height, unless it's cooling" {
-  text = briefing_of(summer_winds([51, 70, 85, 100, 120]))
+  text = briefing_of(summer_day(speeds: [51, 70, 85, 100, 120]))
   expect row_at(text, "15:00") == "15:00 24.0 2239 1900 none wind 240/51 none"
   expect row_at(text, "16:00") == "16:00 22.0 none none none cooling 240/51 none"
 }
@@ -275,9 +276,10 @@ test "climbs are in knots when heights are in feet" {
 }
 
 test "the wind cap weakens the climb" {
-  expect climbs_at(briefing_of(summer_winds([20, 35, 45, 65, 80])), "12:00") == "12:00 1.7 1.0"
-  expect climbs_at(briefing_of(summer_with_limit(28)), "15:00") == "15:00 2.8 2.8"
-  expect briefing_of(summer_winds([51, 70, 85, 100, 120]))
+  expect climbs_at(briefing_of(summer_day(speeds: [20, 35, 45, 65, 80])), "12:00")
+    == "12:00 1.7 1.0"
+  expect climbs_at(briefing_of(summer_day(wind_limit: 28)), "15:00") == "15:00 2.8 2.8"
+  expect briefing_of(summer_day(speeds: [51, 70, 85, 100, 120]))
     .contains("\nBest climb: none expected, none if cooler.\n")
 }
 
@@ -310,7 +312,7 @@ fn climbs(sheet: Worksheet, first: Hour, last: Hour) -> (Text, Text) {
   text = briefing_of(sheet)
   var expected = List<Text>(), cooler = List<Text>()
   for hour in first..=last {
-    row = climbs_at(text, "{hour.zero_pad(2)}:00")
+    row = climbs_at(text, printed_hour(hour))
     [_, left, right] = row.words().list() else panic("{row} doesn't have two climbs")
     expected.push(left)
     cooler.push(right)
@@ -320,10 +322,8 @@ fn climbs(sheet: Worksheet, first: Hour, last: Hour) -> (Text, Text) {
 }
 
 test "cumulus counts above the ceiling, and at the wind cap" {
-  var low = summer_day()
-  low.ceiling = 1000
-  expect briefing_of(summer_with_limit(29)).contains("which is passed at 1900 m.")
-  sheet = each(low, summer_with_limit(29))
+  expect briefing_of(summer_day(wind_limit: 29)).contains("which is passed at 1900 m.")
+  sheet = each(summer_day(ceiling: 1000), summer_day(wind_limit: 29))
   expect briefing_of(sheet).contains("\nBest climb: 3.5 m/s expected, 3.0 m/s if cooler.\n")
   expect climbs(sheet, 9, 16)
     == ("0.0 0.0 0.8 2.7 3.0 3.2 3.5 none", "none 0.0 0.1 1.0 1.6 2.7 3.0 none")
@@ -338,7 +338,7 @@ test "a day that's too dry for cloud gains nothing" {
 }
 
 test "nor does one whose cloud is all above the wind cap" {
-  sheet = summer_winds([20, 35, 45, 65, 80])
+  sheet = summer_day(speeds: [20, 35, 45, 65, 80])
   expect briefing_of(sheet).contains("\nBest climb: 1.7 m/s expected, 1.7 m/s if cooler.\n")
   expect climbs(sheet, 9, 16)
     == ("0.0 0.0 0.8 1.7 1.7 1.7 1.7 none", "none 0.0 0.1 1.0 1.6 1.7 1.7 none")
@@ -374,14 +374,15 @@ test "an hour says cooling just when the ground is more than 1.5 °C below its w
     (18, 22.5),
     (19, 20),
   ]
-  expect cooling_hours(briefing_of(summer_air(shower))) == [13, 19]
-  expect cooling_hours(briefing_of(summer_air([(9, 14), (12, 21), (15, 24), (16, 22.5)])))
+  expect cooling_hours(briefing_of(summer_day(hours: shower))) == [13, 19]
+  expect cooling_hours(briefing_of(summer_day(hours: [(9, 14), (12, 21), (15, 24), (16, 22.5)])))
     .is_empty()
-  expect cooling_hours(briefing_of(summer_air([(9, 14), (12, 21), (15, 24), (16, 22.4)]))) == [16]
+  expect cooling_hours(briefing_of(summer_day(hours: [(9, 14), (12, 21), (15, 24), (16, 22.4)])))
+    == [16]
 }
 
 test "an hour says cooling even if it's too cold for a bubble anyway" {
-  text = briefing_of(summer_air([(4, 11), (6, 9), (12, 21)]))
+  text = briefing_of(summer_day(hours: [(4, 11), (6, 9), (12, 21)]))
   expect row_at(text, "05:00") == "05:00 10.0 none none none 240/5 none"
   expect row_at(text, "06:00") == "06:00 9.0 none none none cooling 240/5 none"
 }
@@ -470,7 +471,7 @@ test "the printed heights keep their limits, in every unit" (
   expect printed_ceiling == ceiling.map(height => shown_in.whole_height(height))
 
   for hour in 10..=14 {
-    row = row_at(text, "{hour}:00")
+    row = row_at(text, printed_hour(hour))
     cells = row.words().filter(word => word is not "top" | "cloud" | "airspace" | "cooling")
     [_, _, top, cloud, usable, cooler, ..] = cells else panic("{row} is too short")
     expect [top, cloud, usable, cooler].all(cell => cell == "unknown" or rank(cell) <= highest)
@@ -492,7 +493,7 @@ test "the briefing gives each hour's forecast, in the units that it names" (
   expect symbols.words().filter(word => word == height_symbol(shown_in)).size == 5
 
   for row in day.hours {
-    line = row_at(text, "{row.hour.zero_pad(2)}:00")
+    line = row_at(text, printed_hour(row.hour))
     cells = line.words().filter(word => word is not "top" | "cloud" | "airspace" | "cooling")
     heights = [row.expected.top, row.expected.cloud_base, row.expected.usable, row.cooler.usable]
     expect cells[1] == printed_temperature(row.temperature, shown_in)
@@ -512,7 +513,7 @@ test "the briefing gives each hour's climbs and the best, in the units that it n
   sheet = winds.added_to(weather.sheet())
   (text, day) = (briefing_of(sheet, shown_in), forecast.make(sheet))
   for row in day.hours {
-    time = "{row.hour.zero_pad(2)}:00"
+    time = printed_hour(row.hour)
     expected = printed_climb(row.expected.climb, shown_in, "none", "unknown")
     cooler = printed_climb(row.cooler.climb, shown_in, "none", "unknown")
     expect climbs_at(text, time) == "{time} {expected} {cooler}"
@@ -533,7 +534,7 @@ test "no height is printed for an hour when the ground has cooled" (weather: Wea
     warmest = max(warmest, row.temperature.units)
     if warmest - row.temperature.units <= 150 { continue }
     cooled.push(row.hour)
-    expect row_at(text, "{row.hour.zero_pad(2)}:00").ends_with(" none none none cooling none")
+    expect row_at(text, printed_hour(row.hour)).ends_with(" none none none cooling none")
   }
 
   expect cooling_hours(text) == cooled
@@ -586,7 +587,7 @@ test "each hour's wind is the strongest that a pilot could meet" (
 
     on_the_way = by_metre.first_items((top - ground).to_int(:floor) + 1).max() else 0
     strongest = max(on_the_way, printed_wind(sheet, top, shown_in) else 0)
-    shown = wind_at(text, "{row.hour.zero_pad(2)}:00")
+    shown = wind_at(text, printed_hour(row.hour))
     is_blank =
       at_ground is none and (top == ground or printed_wind(sheet, ground, shown_in) is none)
     expect shown == if is_blank { "" } else { "{strongest}" }

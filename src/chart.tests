@@ -1,7 +1,5 @@
 import ./cells { Cell }
-import ./samples {
-  Weather, Winds, printed_height, sheet_of, summer_air, summer_day, summer_winds, summer_with_limit,
-}
+import ./samples { Weather, Winds, printed_height, sheet_of, summer_day }
 
 // The size that the chart has on a screen of 80 by 24.
 const usual_size = (35, 10)
@@ -76,9 +74,9 @@ test "it shows the warmest hour, unless one that has a forecast is selected" {
 test "an hour when the ground has cooled has no rising bubble, and no cloud" {
   // The ground is at 20 °C then. Above the bottom row, the chart is the same as at 11 °C.
   cooled = chart_of(summer_day(), 17).lines()
-  too_cold = chart_of(summer_air([(17, 11), (19, 24)]), 17).lines()
+  too_cold = chart_of(summer_day(hours: [(17, 11), (19, 24)]), 17).lines()
   expect cooled[0].contains("bubble 17:00") and cooled[..8] == too_cold[..8]
-  expect cooled[..8] != chart_of(summer_air([(17, 20), (19, 24)]), 17).lines()[..8]
+  expect cooled[..8] != chart_of(summer_day(hours: [(17, 20), (19, 24)]), 17).lines()[..8]
   expect not chart_of(summer_day(), 16).contains("cloud")
 }
 
@@ -91,8 +89,7 @@ test "a bubble that leaves the readings is marked" {
 }
 
 test "the bubble is drawn to its top, through the ceiling" {
-  var open = summer_day(), closed = summer_day()
-  (open.ceiling, closed.ceiling) = (none, 150)
+  (open, closed) = (summer_day(ceiling: none), summer_day(ceiling: 150))
 
   // The ceiling's own line is in row 8.
   expect chart_of(closed, 15).lines()[..8] == chart_of(open, 15).lines()[..8]
@@ -110,7 +107,7 @@ fn wind_line(sheet: Worksheet) -> Text? {
 }
 
 test "the wind cap is marked as the ceiling is, even before there's a forecast" {
-  var sheet = summer_winds([20, 35, 45, 65, 80])
+  var sheet = summer_day(speeds: [20, 35, 45, 65, 80])
   if each(false, true) {
     sheet.ground_temperatures = Worksheet.new().ground_temperatures
   }
@@ -118,18 +115,16 @@ test "the wind cap is marked as the ceiling is, even before there's a forecast" 
   expect wind_line(sheet) is some(line)
     and line.starts_with(" 1250┤╌╌╌")
     and line.trim_end().ends_with("wind")
-  expect wind_line(summer_winds([51])) is some(lowest) and lowest.starts_with("  150┤╌╌╌")
+  expect wind_line(summer_day(speeds: [51])) is some(lowest) and lowest.starts_with("  150┤╌╌╌")
   expect wind_line(summer_day()) is none
 }
 
 test "the cap, the ceiling and the cloud base are all named if they share a row" {
-  expect wind_line(summer_with_limit(28)) is some(line)
+  expect wind_line(summer_day(wind_limit: 28)) is some(line)
     and line.starts_with(" 1775┤cloud")
     and line.contains("wind ceiling")
 
-  var sheet = summer_with_limit(44)
-  sheet.ceiling = 4000
-  expect wind_line(sheet) is some(top)
+  expect wind_line(summer_day(ceiling: 4000, wind_limit: 44)) is some(top)
     and top.starts_with(" 2933┤")
     and top.contains("wind ceiling ↑")
 }
@@ -182,9 +177,7 @@ test "nor can the wind cap, and its name hides no other" (
 }
 
 test "a ceiling above the readings is pointed to" {
-  var sheet = summer_day()
-  sheet.ceiling = 3001
-  expect chart_of(sheet).lines()[1].contains("ceiling ↑")
+  expect chart_of(summer_day(ceiling: 3001)).lines()[1].contains("ceiling ↑")
 }
 
 test "there's a chart before there's a forecast" {

@@ -1,6 +1,4 @@
-import ./samples {
-  Weather, Winds, sheet_of, summer_air, summer_day, summer_winds, summer_with_limit,
-}
+import ./samples { Weather, Winds, sheet_of, summer_day }
 import ./worksheet { Level }
 
 const ground = Level { height: 0, temperature: 10, dew_point: -20 }
@@ -115,26 +113,42 @@ fn dead_hours(day: Forecast) -> List<Hour> {
 }
 
 test "the bubble rises at 1.5 °C below the warmest, and not at any less" {
-  day = make(summer_air([(9, 14), (12, 21), (15, 24), (16, 22.5)]))
+  day = make(summer_day(hours: [(9, 14), (12, 21), (15, 24), (16, 22.5)]))
   expect day.expected.soaring
     == :possible(Window { ..closed(10 * 60 + 15, 16 * 60), is_end_open: true })
   expect day.hours[7].expected.usable == :at(1712.5)
 
   // The screen shows 22.49 as 22.5.
-  colder = make(summer_air([(9, 14), (12, 21), (15, 24), (16, each(22.4, 22.49))]))
+  colder = make(summer_day(hours: [(9, 14), (12, 21), (15, 24), (16, each(22.4, 22.49))]))
   expect colder.expected.soaring == :possible(closed(10 * 60 + 15, 15 * 60 + 45))
   expect dead_hours(colder) == [16]
 }
 
 test "a slow fall counts from the warmest, and not from the hour before" {
-  day = make(summer_air([(9, 14), (12, 21), (15, 24), (16, 23), (17, 22), (18, 21), (19, 20)]))
+  day = make(summer_day(hours: [
+    (9, 14),
+    (12, 21),
+    (15, 24),
+    (16, 23),
+    (17, 22),
+    (18, 21),
+    (19, 20),
+  ]))
   expect day.expected.soaring == :possible(closed(10 * 60 + 15, 16 * 60 + 30))
   expect day.cooler.soaring == :possible(closed(11 * 60, 16 * 60 + 30))
   expect day.expected.best == :at(1800) and day.cooler.best == :at(1650)
 }
 
 test "lift returns after a shower at lunchtime" {
-  day = make(summer_air([(9, 14), (12, 22), (13, 19), (14, 21), (15, 24), (18, 22.5), (19, 20)]))
+  day = make(summer_day(hours: [
+    (9, 14),
+    (12, 22),
+    (13, 19),
+    (14, 21),
+    (15, 24),
+    (18, 22.5),
+    (19, 20),
+  ]))
   expect day.expected.soaring == :possible(Window { ..closed(10 * 60, 18 * 60), has_break: true })
   expect day.cooler.soaring
     == :possible(Window { ..closed(10 * 60 + 45, 18 * 60), has_break: true })
@@ -156,14 +170,12 @@ test "heights that would be unknown are none once the ground has cooled" {
 }
 
 test "the ceiling doesn't weaken the climb, but the wind cap does" {
-  var low = summer_day()
-  low.ceiling = 1000
-  expect make(low).hours.map(row => (row.expected.climb, row.cooler.climb))
+  expect make(summer_day(ceiling: 1000)).hours.map(row => (row.expected.climb, row.cooler.climb))
     == make(summer_day()).hours.map(row => (row.expected.climb, row.cooler.climb))
 
-  windy = make(summer_winds([20, 35, 45, 65, 80]))
+  windy = make(summer_day(speeds: [20, 35, 45, 65, 80]))
   expect windy.hours[3].expected.climb == :at(1.7) and windy.expected.climb == :at(1.7)
-  expect make(summer_winds([51])).expected.climb is :absent
+  expect make(summer_day(speeds: [51])).expected.climb is :absent
 }
 
 test "the best climb is the greatest, and is unknown if any is" {
@@ -174,18 +186,18 @@ test "the best climb is the greatest, and is unknown if any is" {
 
 // The cap is at 1,800 m. The cloud base is under it until 14:00, and at 15:00 only if it's cooler.
 test "the best climb comes before the warmest hour if the cloud base then rises out of reach" {
-  day = make(summer_with_limit(28))
+  day = make(summer_day(wind_limit: 28))
   expect day.hours[5..7].map(row => row.expected.climb) == [:at(3.25), :at(2.8)]
   expect day.expected.climb == :at(3.25)
 }
 
 test "the cooler day's cumulus earns no more than the expected climb under a wind cap" {
-  day = make(summer_with_limit(28))
+  day = make(summer_day(wind_limit: 28))
   expect day.hours[6].cooler.cloud_base == :at(1650) and day.hours[6].cooler.usable == :at(1650)
   expect day.hours[6].cooler.climb == :at(2.8) and day.cooler.climb == :at(2.8)
 
   // With the cap at 1,600 m, the cooler 14:00 would have had 2.75 m/s.
-  expect make(summer_with_limit(26)).cooler.climb == :at(2.4)
+  expect make(summer_day(wind_limit: 26)).cooler.climb == :at(2.4)
 }
 
 test "nor does it when an inversion keeps the expected day blue" {

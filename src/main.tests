@@ -7,7 +7,7 @@ import server/scenarios {
   set_disk_fault, start_command, wait, write_file,
 }
 import ./briefing
-import ./samples { sheet_of, summer_day }
+import ./samples { sheet_of, summer_date, summer_day }
 import ./worksheet { Level, Worksheet }
 import ./units
 
@@ -424,7 +424,7 @@ test "whatever happens, a briefing that's left is right or is reported" (
 ) with scenarios {
   with_summer_day(() => {
     app = launch()
-    var sheet = summer_day(), ceiling = 1800
+    var ceiling = 1800
     for incident in incidents {
       match incident {
         :save_briefing => app.type_text("s")
@@ -446,9 +446,9 @@ test "whatever happens, a briefing that's left is right or is reported" (
 
     app.type_text(if is_interrupted { "\x03" } else { "q" })
     expect app.wait_for_exit(1s) is not none
-    sheet.ceiling = units.Metres(ceiling)
-    date = time.Date.of(2027, 6, 12) else panic("that's a date")
-    if read_file(briefing_path) is some(text) and text != briefing.write(date, sheet, :metric) {
+    sheet = summer_day(ceiling: units.Metres(ceiling))
+    if read_file(briefing_path) is some(text)
+        and text != briefing.write(summer_date(), sheet, :metric) {
       expect has_said(app, "2027-06-12.txt doesn't match")
     }
   })
@@ -473,13 +473,6 @@ fn has_printed(app: HostProcess, sheet: Worksheet) -> Bool {
   app.terminal_output().replace("\r\n", "\n").contains(archive.sheet_file(sheet))
 }
 
-fn summer_with(ceiling: units.Height, ground_air: units.Temperature = 12) -> Worksheet {
-  var sheet = summer_day()
-  sheet.ceiling = ceiling
-  _ = sheet.replace_level(0, Level { ..sheet.levels[0], temperature: ground_air })
-  sheet
-}
-
 test "a file that's replaced while it's open is left alone, and the worksheet is printed"
     with scenarios {
   older = archive.sheet_file(sheet_of(summer_day().levels[..2], []))
@@ -492,21 +485,21 @@ test "a file that's replaced while it's open is left alone, and the worksheet is
     if not keys.is_empty() { press(app, keys, changed) }
     app.type_text("q")
     expect app.wait_for_exit(1s) == 1 and read_file(sheet_path) == replacement
-    expect has_printed(app, summer_with(1800, units.Celsius(ground_air)))
+    expect has_printed(app, summer_day(ground_air: units.Celsius(ground_air)))
   })
 }
 
 test "s still saves the briefing of what's on the screen" with scenarios {
   with_summer_day(() => {
     app = launch()
-    write_file(sheet_path, archive.sheet_file(summer_with(900)))
+    write_file(sheet_path, archive.sheet_file(summer_day(ceiling: 900)))
     press(app, "s", changed)
     expect read_file(briefing_path) is some(text) and text.contains("usable to 1800 m")
   })
 }
 
 test "saves resume once the other file is moved away" with scenarios {
-  other = archive.sheet_file(summer_with(900))
+  other = archive.sheet_file(summer_day(ceiling: 900))
   with_summer_day(() => {
     app = launch()
     write_file(sheet_path, other)
@@ -515,7 +508,7 @@ test "saves resume once the other file is moved away" with scenarios {
 
     remove_file(sheet_path)
     quit(app)
-    expect read_file(sheet_path) == archive.sheet_file(summer_with(1800, 13))
+    expect read_file(sheet_path) == archive.sheet_file(summer_day(ground_air: 13))
   })
 }
 
@@ -526,7 +519,7 @@ test "a copy of the same worksheet is no obstacle, however it's laid out" with s
     write_file(sheet_path, same)
     app.type_text("\x1b[C13\r")
     wait(500ms)
-    expect read_file(sheet_path) == archive.sheet_file(summer_with(1800, 13))
+    expect read_file(sheet_path) == archive.sheet_file(summer_day(ground_air: 13))
     expect not has_said(app, "Not saved")
   })
 }
@@ -569,7 +562,12 @@ fn meddle(path: Str, meddling: Meddling, take foreign: Text?) -> Text? {
     return foreign
   }
 
-  text: Text = if meddling is :write_junk { "\{" } else { archive.sheet_file(summer_with(5000)) }
+  text: Text = if meddling is :write_junk {
+    "\{"
+  } else {
+    archive.sheet_file(summer_day(ceiling: 5000))
+  }
+
   write_file(path, text)
   text
 }
@@ -607,20 +605,21 @@ test "whatever else touches the files, nothing of its is overwritten, and nothin
       if ceiling != shown or turn is :press_s {
         expect screen(app).contains(changed) == (foreign is not none)
         if foreign is none and not is_disk_broken {
-          expect read_file(sheet_path) == archive.sheet_file(summer_with(units.Metres(ceiling)))
+          expect read_file(sheet_path)
+            == archive.sheet_file(summer_day(ceiling: units.Metres(ceiling)))
         }
       }
     }
 
     set_disk_fault(:ok)
     app.type_text("q")
-    sheet = summer_with(units.Metres(ceiling))
+    sheet = summer_day(ceiling: units.Metres(ceiling))
     expect app.wait_for_exit(1s) == if foreign is none { 0 } else { 1 }
     expect read_file(sheet_path) == (foreign else archive.sheet_file(sheet))
     expect has_printed(app, sheet) == (foreign is not none)
 
-    date = time.Date.of(2027, 6, 12) else panic("that's a date")
-    if has_had_briefing and read_file(briefing_path) != briefing.write(date, sheet, :metric) {
+    if has_had_briefing
+        and read_file(briefing_path) != briefing.write(summer_date(), sheet, :metric) {
       expect has_said(app, "2027-06-12.txt doesn't match")
     }
   })

@@ -1,4 +1,5 @@
 // Worksheets that the tests of several modules share.
+import time
 import ./bubble { Climb, Estimate }
 import ./units { Celsius, Height, KmPerHour, Metres, Speed, Temperature, Units }
 import ./worksheet { Hour, Level, Worksheet }
@@ -18,39 +19,30 @@ pub fn sheet_of(
   sheet
 }
 
-// A night inversion, a deep layer that's easy to warm, and a lid at 2,000 m.
-pub fn summer_day() -> Worksheet { summer_air([(9, 14), (12, 21), (15, 24), (19, 16)]) }
+// A night inversion, a deep layer that's easy to warm, and a lid at 2,000 m. It's the day in
+// README.md. Any `speeds` replace those at 150, 500, 1,000, 2,000 and 3,000 m, from the ground up.
+pub fn summer_day(
+  hours: [(Hour, Temperature)] = [(9, 14), (12, 21), (15, 24), (19, 16)],
+  ceiling: Height? = 1800,
+  speeds: [Speed?] = [],
+  wind_limit: Speed? = none,
+  ground_air: Temperature = 12,
+) -> Worksheet {
+  var levels = [
+    Level { height: 150, temperature: ground_air, dew_point: 10, wind_from: 240, wind_speed: 5 },
+    Level { height: 500, temperature: 14, dew_point: 8, wind_from: 250, wind_speed: 15 },
+    Level { height: 1000, temperature: 11, dew_point: 6, wind_from: 260, wind_speed: 20 },
+    Level { height: 2000, temperature: 4, dew_point: 1, wind_from: 270, wind_speed: 30 },
+    Level { height: 3000, temperature: 2, dew_point: -12, wind_from: 280, wind_speed: 45 },
+  ]
 
-// The summer day's readings, with other hours or another ceiling.
-pub fn summer_air(hours: [(Hour, Temperature)], ceiling: Height = 1800) -> Worksheet {
-  sheet_of(
-    [
-      Level { height: 150, temperature: 12, dew_point: 10, wind_from: 240, wind_speed: 5 },
-      Level { height: 500, temperature: 14, dew_point: 8, wind_from: 250, wind_speed: 15 },
-      Level { height: 1000, temperature: 11, dew_point: 6, wind_from: 260, wind_speed: 20 },
-      Level { height: 2000, temperature: 4, dew_point: 1, wind_from: 270, wind_speed: 30 },
-      Level { height: 3000, temperature: 2, dew_point: -12, wind_from: 280, wind_speed: 45 },
-    ],
-    hours,
-    ceiling,
-  )
-}
-
-// The summer day, with other speeds at 150, 500, 1,000, 2,000 and 3,000 m.
-pub fn summer_winds(speeds: [Speed?]) -> Worksheet {
-  var sheet = summer_day()
-  for index, wind_speed in speeds {
-    _ = sheet.replace_level(index, Level { ..sheet.levels[index], wind_speed })
-  }
-
-  sheet
-}
-
-pub fn summer_with_limit(wind_limit: Speed) -> Worksheet {
-  var sheet = summer_day()
+  for index, speed in speeds { levels[index].wind_speed = speed }
+  var sheet = sheet_of(levels, hours, ceiling)
   sheet.wind_limit = wind_limit
   sheet
 }
+
+pub fn summer_date() -> time.Date { time.Date.of(2027, 6, 12) else panic("that's a date") }
 
 type Site = Int where -450 <= it <= 1500
 type Gap = Int where 1 <= it <= 900
@@ -115,6 +107,8 @@ pub fn Winds.added_to(self, sheet: Worksheet) -> Worksheet {
 }
 
 // The rest says how numbers should be printed, without using the program's own conversions.
+
+pub fn printed_hour(hour: Int) -> Text { "{hour.zero_pad(2)}:00" }
 
 pub fn height_symbol(units: Units) -> Str {
   if units is :metric { "m" } else { "ft" }

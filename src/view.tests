@@ -1,9 +1,8 @@
 // A Session runs the view with no terminal.
 import system { FakeDisk }
-import time
 import ./samples {
-  Weather, Winds, height_symbol, printed_climb, printed_estimate, printed_height,
-  printed_temperature, summer_air, summer_day, summer_winds,
+  Weather, Winds, height_symbol, printed_climb, printed_estimate, printed_height, printed_hour,
+  printed_temperature, summer_date, summer_day,
 }
 import ./units { Units }
 
@@ -16,7 +15,7 @@ const left = "\x1b[D"
 const escape = "\x1b"
 
 fn frame_after(edit form: Form, keys: Str, size: (Int, Int) = (80, 24)) -> tui.Frame {
-  archive = Archive.open("days", time.Date.of(2027, 6, 12) else panic("that's a date"))
+  archive = Archive.open("days", summer_date())
   var app = App { form, archive }, session = ui.Session.new(size)
   session.send_keys(keys, uses_alt: false)
   frame = session.render((edit provider) => with ui.View = edit provider { show(edit app) })
@@ -69,7 +68,7 @@ test "a blank form says what to enter next" {
 }
 
 test "readings that are typed one after another leave the old ones alone" {
-  var sheet = summer_winds([5, 15, 70, 30, 45])
+  var sheet = summer_day(speeds: [5, 15, 70, 30, 45])
   sheet.remove_level(1)
   var form = Form.new(sheet, :metric)
   keys = "{down.repeat(4)}500\r14\r8\r250\r15\r1500\r8\r3\r265\r25\r"
@@ -106,7 +105,7 @@ test "the screen says why a day can't be soared" {
 }
 
 test "the screen and the briefing don't write off a day from its morning" {
-  var form = Form.new(summer_air([(9, 14), (10, 16)]), :metric)
+  var form = Form.new(summer_day(hours: [(9, 14), (10, 16)]), :metric)
   screen = frame_after(edit form, each("", "b")).text()
   expect screen.contains("  too weak to soar by 10:00, usable to 407 m")
   expect screen.contains("  too weak to soar by 10:00, usable to 278 m")
@@ -186,7 +185,7 @@ test "u switches every number on the screen, along with its heading" {
 fn column_at(screen: Str, hour: Hour) -> List<Text> {
   lines = screen.lines()
   first = lines.find_where(line => line.starts_with("│Time")) else panic("there's no table")
-  time = "{hour.zero_pad(2)}:00"
+  time = printed_hour(hour)
   left_edge = lines[first].cut_text(time).0.char_count() - 1
   lines[first..first + 7].map(line => {
     line.char_list()[left_edge..left_edge + 6].map(char => "{char}").join("").replace(" ", "")
@@ -221,7 +220,7 @@ test "the screen gives each hour's forecast, in the units that it names" (
     expect shown[6] == printed_climb(row.expected.climb, units, "-", "?")
   }
 
-  no_lift = "no usable lift{day.still_warming_at.map(hour => " by {hour.zero_pad(2)}:00") else ""}"
+  no_lift = "no usable lift{day.still_warming_at.map(hour => " by {printed_hour(hour)}") else ""}"
   for (line, summary) in [(screen.lines()[1], day.expected), (screen.lines()[2], day.cooler)] {
     expect line.trim_end().ends_with(match summary.best {
       :absent => if summary.limit is some(:wind) { "too windy to soar" } else { no_lift }
@@ -305,7 +304,7 @@ test "the arrows are right at any width, even before there's a forecast" (
   var form = Form.new(sheet, :metric)
   keys = "\t{left.repeat(23)}{right.repeat(cursor)}"
   row = time_row(frame_after(edit form, keys, (columns, 24)).text())
-  shown = List.filled_by(24, hour => hour).filter(hour => row.contains("{hour.zero_pad(2)}:00"))
+  shown = List.filled_by(24, hour => hour).filter(hour => row.contains(printed_hour(hour)))
   expect shown.has(cursor)
   expect row.contains("←") == hours.any(hour => hour < shown[0])
   expect row.contains("→") == hours.any(hour => hour > shown[shown.size - 1])

@@ -1,6 +1,6 @@
 import ./bubble { Thermal }
-import ./samples { Weather, Winds, sheet_of, summer_air, summer_winds }
-import ./units { Celsius, Height, Metres, Temperature }
+import ./samples { Weather, Winds, printed_hour, sheet_of, summer_day }
+import ./units { Celsius, Height, Metres, Speed, Temperature }
 import ./wind
 import ./worksheet { Hour }
 
@@ -56,28 +56,26 @@ fn outlooks(sheet: Worksheet) -> List<Text> {
   ]
 }
 
-fn summer_under(ceiling: Height) -> List<Text> {
-  outlooks(summer_air([(9, 14), (12, 21), (15, 24), (19, 16)], ceiling))
-}
-
 test "a strong day under a low ceiling isn't called weak" {
-  expect summer_under(449) == List.filled(2, "airspace too low to soar, usable to 449 m")
-  expect summer_under(450)[0] == "10:15 to 15:45, usable to 450 m"
-  expect summer_under(150) == ["no usable lift", "no usable lift"]
+  expect outlooks(summer_day(ceiling: 449))
+    == List.filled(2, "airspace too low to soar, usable to 449 m")
+  expect outlooks(summer_day(ceiling: 450))[0] == "10:15 to 15:45, usable to 450 m"
+  expect outlooks(summer_day(ceiling: 150)) == ["no usable lift", "no usable lift"]
 }
 
 test "the expected and the cooler day each have their own reason" {
-  expect outlooks(summer_air([(9, 14), (15, 16.5)], ceiling: 400))
+  expect outlooks(summer_day(hours: [(9, 14), (15, 16.5)], ceiling: 400))
     == ["airspace too low to soar, usable to 400 m", "too weak to soar by 15:00, usable to 311 m"]
 }
 
 test "a poor day whose ground is still warming is only poor by its last hour" {
-  expect outlooks(summer_air([(9, 14), (10, 16)]))
+  expect outlooks(summer_day(hours: [(9, 14), (10, 16)]))
     == ["too weak to soar by 10:00, usable to 407 m", "too weak to soar by 10:00, usable to 278 m"]
-  expect outlooks(summer_air([(9, 14), (11, 18)]))
+  expect outlooks(summer_day(hours: [(9, 14), (11, 18)]))
     == ["10:30 to 11:00 or later, usable to 650 m", "too weak to soar by 11:00, usable to 407 m"]
-  expect outlooks(summer_air([(8, 10), (9, 12)])) == List.filled(2, "no usable lift by 09:00")
-  expect outlooks(summer_air([(0, 12)])) == List.filled(2, "no usable lift by 00:00")
+  expect outlooks(summer_day(hours: [(8, 10), (9, 12)]))
+    == List.filled(2, "no usable lift by 09:00")
+  expect outlooks(summer_day(hours: [(0, 12)])) == List.filled(2, "no usable lift by 00:00")
 
   levels = [
     Level { height: 150, temperature: 12, dew_point: 11.5, wind_from: 240, wind_speed: 5 },
@@ -89,9 +87,9 @@ test "a poor day whose ground is still warming is only poor by its last hour" {
 }
 
 test "that isn't said once the warming has stopped, or if more of it wouldn't help" {
-  expect outlooks(summer_air([(9, 14), (10, 16), (11, 16)]))[0]
+  expect outlooks(summer_day(hours: [(9, 14), (10, 16), (11, 16)]))[0]
     == "too weak to soar, usable to 407 m"
-  expect outlooks(summer_air([(9, 14), (10, 16)], ceiling: 400))[0]
+  expect outlooks(summer_day(hours: [(9, 14), (10, 16)], ceiling: 400))[0]
     == "airspace too low to soar, usable to 400 m"
 }
 
@@ -121,30 +119,26 @@ test "a day isn't called weak if the cloud base or the ceiling is level with its
 }
 
 test "the wind holds down both days" {
-  expect outlooks(summer_winds([20, 35, 45, 65, 80]))
+  expect outlooks(summer_day(speeds: [20, 35, 45, 65, 80]))
     == ["10:15 to 15:45, usable to 1250 m", "11:00 to 15:45, usable to 1250 m"]
-  expect outlooks(summer_winds([none, none, 100, none, none]))[0]
+  expect outlooks(summer_day(speeds: [none, none, 100, none, none]))[0]
     == "10:15 to 15:45, usable to 575 m"
 }
 
 test "a day is too windy if the cap is less than 300 m up" {
-  expect outlooks(summer_winds([40, 70, 85, 100, 120]))
+  expect outlooks(summer_day(speeds: [40, 70, 85, 100, 120]))
     == List.filled(2, "too windy to soar, usable to 266 m")
-  expect outlooks(summer_winds([10, 60, 20, 30, 45]))
+  expect outlooks(summer_day(speeds: [10, 60, 20, 30, 45]))
     == List.filled(2, "too windy to soar, usable to 430 m")
-  expect outlooks(summer_winds([20, 55, 20, 30, 45]))[0] == "10:15 to 15:45, usable to 450 m"
+  expect outlooks(summer_day(speeds: [20, 55, 20, 30, 45]))[0] == "10:15 to 15:45, usable to 450 m"
 }
 
 test "a cap at the ground is the reason only for a day that would otherwise have had lift" {
-  var sheet = summer_winds([51, 70, 85, 100, 120])
-  expect outlooks(sheet) == ["too windy to soar", "too windy to soar"]
-
-  sheet.ground_temperatures = summer_air([(12, 13)]).ground_temperatures
-  expect outlooks(sheet) == ["too windy to soar", "no usable lift by 12:00"]
-
-  sheet = summer_winds([51, 70, 85, 100, 120])
-  sheet.ceiling = 150
-  expect outlooks(sheet) == ["no usable lift", "no usable lift"]
+  gale: List<Speed?> = [51, 70, 85, 100, 120]
+  expect outlooks(summer_day(speeds: gale)) == ["too windy to soar", "too windy to soar"]
+  expect outlooks(summer_day(hours: [(12, 13)], speeds: gale))
+    == ["too windy to soar", "no usable lift by 12:00"]
+  expect outlooks(summer_day(ceiling: 150, speeds: gale)) == ["no usable lift", "no usable lift"]
 }
 
 test "the lower of the ceiling and the cap is the reason when the height is unknown" {
@@ -220,7 +214,7 @@ test "no day is written off for want of warmth while its ground is still warming
     (verdict, _) = line.cut(',')
     (words, by) = verdict.cut_text(" by ")
     wants_warmth = words is "too weak to soar" | "cloud too low to soar" | "no usable lift"
-    expect (by else "") == if is_warming and wants_warmth { "{peak.zero_pad(2)}:00" } else { "" }
+    expect (by else "") == if is_warming and wants_warmth { printed_hour(peak) } else { "" }
   }
 }
 
