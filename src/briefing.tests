@@ -422,24 +422,6 @@ test "the widest briefing fits in 80 columns" {
   expect briefing_of(sheet, each(Units.all)).lines().all(line => line.char_count() <= 80)
 }
 
-// These make weather that's close to real, so that the top, the cloud and the ceiling all compete.
-type Gap = Int where 1 <= it <= 1500
-type Change = units.Celsius where -10 <= it <= 3
-type Warm = units.Celsius where 5 <= it <= 35
-type Low = units.Metres where 0 <= it <= 4000
-
-fn weather(dew_point: Warm, layers: [(Gap, Change)]) -> List<Level> {
-  var height: Height = 100, temperature: units.Temperature = 12
-  var levels: List<Level> = [Level { height, temperature, dew_point: dew_point - 20 }]
-  for (gap, change) in layers {
-    height += units.Metres(gap)
-    temperature += change
-    levels.push(Level { height, temperature })
-  }
-
-  levels
-}
-
 // The number that's just after `prefix` in the text.
 fn number_after(text: Str, prefix: Str) -> Int? {
   (try (try text.cut_text(prefix).1).words().first()).to_int()
@@ -454,23 +436,23 @@ fn rank(cell: Str) -> Int {
   }
 }
 
+// A ceiling that's typed in feet falls between whole metres, which a Weather's never does.
+type FineCeiling = units.Metres where 0 <= it <= 4000
+
 test "the printed heights keep their limits, in every unit" (
-  dew_point: Warm,
-  first: (Gap, Change),
-  rest: List<(Gap, Change)>,
-  temperatures: (Warm, Warm),
-  ceiling: Low?,
+  weather: Weather,
+  fine_ceiling: FineCeiling,
   shown_in: Units,
 ) {
-  levels = weather(dew_point, [first] + rest.first_items(6))
-  sheet = sheet_of(levels, [(10, temperatures.0), (14, temperatures.1)], ceiling)
+  var sheet = weather.sheet()
+  if each(false, true) { sheet.ceiling = fine_ceiling }
   text = briefing_of(sheet, shown_in)
   highest = number_after(text, "The highest reading is at ") else panic("it's always given")
   printed_ceiling = number_after(text, "The airspace ceiling is ")
-  expect highest == shown_in.whole_height(levels[levels.size - 1].height)
-  expect printed_ceiling == ceiling.map(height => shown_in.whole_height(height))
+  expect highest == shown_in.whole_height(sheet.levels[sheet.levels.size - 1].height)
+  expect printed_ceiling == sheet.ceiling.map(height => shown_in.whole_height(height))
 
-  for hour in 10..=14 {
+  for hour in forecast.make(sheet).hours.map(row => row.hour) {
     row = row_at(text, printed_hour(hour))
     cells = row.words().filter(word => word is not "top" | "cloud" | "airspace" | "cooling")
     [_, _, top, cloud, usable, cooler, ..] = cells else panic("{row} is too short")
@@ -540,9 +522,6 @@ test "no height is printed for an hour when the ground has cooled" (weather: Wea
   expect cooling_hours(text) == cooled
 }
 
-type Rise = Int where 1 <= it <= 4000
-type Gust = Int where 1 <= it <= 200
-
 // The wind at a height, as it would be printed. It's none above the last speed.
 fn printed_wind(sheet: Worksheet, height: Height, shown_in: Units) -> Int? {
   unit = if shown_in is :metric { 1000 } else { 1852 }
@@ -559,22 +538,11 @@ fn printed_wind(sheet: Worksheet, height: Height, shown_in: Units) -> Int? {
 
 test "each hour's wind is the strongest that a pilot could meet" (
   weather: Weather,
-  at_ground: Gust?,
-  winds: List<(Rise, Gust)>,
+  winds: Winds,
   shown_in: Units,
 ) {
-  var sheet = weather.sheet()
-  ground = sheet.levels[0].height
-  if at_ground is some(speed) {
-    _ = sheet.replace_level(0, Level { ..sheet.levels[0], wind_speed: units.KmPerHour(speed) })
-  }
-
-  for (rise, speed) in winds.first_items(6) {
-    level = Level { height: ground + units.Metres(rise), wind_speed: units.KmPerHour(speed) }
-    position = sheet.add_level(level.height) catch :height_taken { continue }
-    _ = sheet.replace_level(position, level)
-  }
-
+  sheet = winds.added_to(weather.sheet())
+  (ground, at_ground) = (sheet.levels[0].height, sheet.levels[0].wind_speed)
   by_metre =
     List.filled_by(4001, rise => printed_wind(sheet, ground + units.Metres(rise), shown_in) else 0)
   text = briefing_of(sheet, shown_in)

@@ -45,11 +45,11 @@ pub fn summer_day(
 pub fn summer_date() -> time.Date { time.Date.of(2027, 6, 12) else panic("that's a date") }
 
 type Site = Int where -450 <= it <= 1500
-type Gap = Int where 1 <= it <= 900
-type Change = Celsius where -9 <= it <= 2
-type Spread = Celsius where -1 <= it <= 12
-type Warming = Celsius where -1 <= it <= 14
-type Headroom = Int where -50 <= it <= 2500
+type Gap = Int where 1 <= it <= 1500
+type Change = Celsius where -10 <= it <= 3
+type Spread = Celsius where -3 <= it <= 27
+type Warming = Celsius where -7 <= it <= 23
+type Headroom = Int where -100 <= it <= 3900
 
 // A generated day that's close to a real one, so that the top, the cloud and the ceiling all
 // compete.
@@ -67,7 +67,7 @@ pub fn Weather.sheet(self) -> Worksheet {
   morning: Temperature = 12
   var height: Height = Metres(@ground), temperature = morning
   var levels: List<Level> = [Level { height, temperature, dew_point: morning - @spread }]
-  for (gap, change) in [@first_layer] + @other_layers.first_items(5) {
+  for (gap, change) in [@first_layer] + @other_layers.first_items(6) {
     height += Metres(gap)
     temperature += change
     levels.push(Level { height, temperature })
@@ -78,26 +78,36 @@ pub fn Weather.sheet(self) -> Worksheet {
     hours.push((hour, morning + warming))
   }
 
-  ceiling: Height? = if @headroom is some(room) { Metres(@ground + room) } else { none }
+  // The form accepts no height below -500 m.
+  ceiling: Height? = if @headroom is some(room) { Metres(max(@ground + room, -500)) } else { none }
   sheet_of(levels, hours, ceiling)
 }
 
-type Rise = Int where 1 <= it <= 3000
+type Rise = Int where 1 <= it <= 4000
 type Breeze = Int where 0 <= it <= 55
-type Gale = Int where 0 <= it <= 120
+type Gale = Int where 0 <= it <= 200
+
+// A gale at the ground leaves no lift at all, so breezes are drawn separately to keep them common.
+type GroundWind = blank | breeze(Breeze) | gale(Gale)
+
+table GroundWind.speed(self) -> Int? {
+  :blank         => none
+  :breeze(speed) => speed
+  :gale(speed)   => speed
+}
 
 // Generated winds that often pass the limit, among a day's readings or above them.
-pub type Winds { at_ground: Breeze?, aloft: List<(Rise, Gale)>, limit: Gale? }
+pub type Winds { at_ground: GroundWind, aloft: List<(Rise, Gale)>, limit: Gale? }
 
 pub fn Winds.added_to(self, sheet: Worksheet) -> Worksheet {
   var windy = sheet
   ground = windy.levels[0]
   if @limit is some(speed) { windy.wind_limit = KmPerHour(speed) }
-  if @at_ground is some(speed) {
+  if @at_ground.speed() is some(speed) {
     _ = windy.replace_level(0, Level { ..ground, wind_speed: KmPerHour(speed) })
   }
 
-  for (rise, speed) in @aloft.first_items(4) {
+  for (rise, speed) in @aloft.first_items(6) {
     height = ground.height + Metres(rise)
     index = windy.levels.find_where(level => level.height == height) else windy.add_level(height)
     _ = windy.replace_level(index, Level { ..windy.levels[index], wind_speed: KmPerHour(speed) })
