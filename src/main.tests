@@ -7,6 +7,7 @@ import server/scenarios {
   set_disk_fault, start_command, wait, write_file,
 }
 import ./briefing
+import ./keystrokes { backspace, ctrl_c, ctrl_z, left, right, up }
 import ./samples { sheet_of, summer_date, summer_day }
 import ./worksheet { Level, Worksheet }
 import ./units
@@ -94,7 +95,7 @@ test "a worksheet from before there was a wind limit opens with a blank one" wit
 test "a wind limit that's typed in knots is saved exactly, for that day alone" with scenarios {
   with_summer_day(() => {
     app = launch()
-    press(app, "u\x1b[A\x1b[C13\r", "Wind limit     13")
+    press(app, "u{up}{right}13\r", "Wind limit     13")
     press(app, "uu", "Wind limit     24")
     quit(app)
     expect json.decode<Worksheet>(read_file(sheet_path) else "").wind_limit == 24.076
@@ -121,7 +122,7 @@ test "an edit is saved within 200 ms, though the typing goes on" with scenarios 
     app.type_text("175\r")
     for _ in 0..7 {
       wait(30ms)
-      app.type_text("1\x7f")
+      app.type_text("1{backspace}")
     }
 
     expect saved_ground() == 175
@@ -131,21 +132,21 @@ test "an edit is saved within 200 ms, though the typing goes on" with scenarios 
 test "a half-typed number is never saved" with scenarios {
   with_summer_day(() => {
     app = launch()
-    press(app, "175\r\x1b[D18", "Ground      18")
+    press(app, "175\r{left}18", "Ground      18")
     wait(500ms)
     expect saved_ground() == 175
 
-    app.type_text("\x03")
+    app.type_text(ctrl_c)
     expect app.wait_for_exit(1s) == 130 and saved_ground() == 175
   })
 }
 
 test "a number that Ctrl-C drops is reported" with scenarios {
-  (keys, is_dropped) = each(("\x1b[A1200", true), ("\x1b[A1200\r", false))
+  (keys, is_dropped) = each(("{up}1200", true), ("{up}1200\r", false))
   with_summer_day(() => {
     app = launch()
     press(app, keys, "usable to 1200 m")
-    app.type_text("\x03")
+    app.type_text(ctrl_c)
     expect app.wait_for_exit(1s) == 130 and has_said(app, "wasn't stored") == is_dropped
   })
 }
@@ -154,9 +155,9 @@ table Keystroke | sent: Str {
   one           | "1"
   nine          | "9"
   enter         | "\r"
-  up            | "\x1b[A"
-  right         | "\x1b[C"
-  backspace     | "\x7f"
+  up            | up
+  right         | right
+  backspace     | backspace
 }
 
 type Keystrokes = List<Keystroke> where it.size <= 8
@@ -177,7 +178,7 @@ test "however it's stopped, the readings come back as they were shown, or it say
     wait(50ms)
     shown = readings_on(app)
     match stop {
-      :ctrl_c => app.type_text("\x03")
+      :ctrl_c => app.type_text(ctrl_c)
       :end_of_input => app.close_input()
       :terminate => app.signal(:term)
       :hang_up => app.signal(:hup)
@@ -191,12 +192,12 @@ test "however it's stopped, the readings come back as they were shown, or it say
 // The kill comes before an autosave is due, and stands for a program that's never resumed.
 test "any key that takes the screen away leaves every stored edit in the file" (keys: Keystrokes)
     with scenarios {
-  leaving = each("\x1a", "\x03")
+  leaving = each(ctrl_z, ctrl_c)
   with_summer_day(() => {
     app = launch()
     app.type_text("175\r")
     for key in keys { app.type_text(key.sent) }
-    app.type_text("\x7f".repeat(keys.size))  // This clears any number that's half typed.
+    app.type_text(backspace.repeat(keys.size))  // This clears any number that's half typed.
     wait(20ms)
     shown = readings_on(app)
     app.type_text(leaving)
@@ -247,7 +248,7 @@ test "the last edit is saved when the input ends" with scenarios {
 test "the last edit is saved at Ctrl-C, which isn't a success" with scenarios {
   with_summer_day(() => {
     app = launch()
-    app.type_text("175\r\x03")
+    app.type_text("175\r{ctrl_c}")
     expect app.wait_for_exit(1s) == 130 and saved_ground() == 175
   })
 }
@@ -285,7 +286,7 @@ test "a save that fails isn't hidden by the news that the briefing was saved" wi
 }
 
 test "nor by any two keys" with scenarios {
-  keys = ["s", "b", "z", "x", "u", "\r", "\t", "\x1b[D", "-", "999"]
+  keys = ["s", "b", "z", "x", "u", "\r", "\t", left, "-", "999"]
   typed = each(keys) + each(keys)
   with_summer_day(() => {
     app = launch()
@@ -328,7 +329,7 @@ test "a briefing isn't called saved when a failed save may have replaced it" wit
     app = launch()
     press(app, "s", "briefing saved")
     set_disk_fault(:error_after(1))
-    press(app, "\x1b[A2500\rs", "Briefing not saved: ")
+    press(app, "{up}2500\rs", "Briefing not saved: ")
     set_disk_fault(:ok)
     press(app, "z", "usable to 1800 m")
     expect read_file(briefing_path) is some(text) and text.contains("usable to 1900 m")
@@ -382,7 +383,7 @@ test "s saves the briefing, and it stays current in other units and after a rest
 test "an edit makes the saved briefing out of date, which is said at the end too" with scenarios {
   with_summer_day(() => {
     app = launch()
-    press(app, "s\x1b[A1200\r", "saved briefing is out of date")
+    press(app, "s{up}1200\r", "saved briefing is out of date")
     quit(app)
     expect has_said(app, "2027-06-12.txt doesn't match")
 
@@ -397,7 +398,7 @@ test "that's said too if the briefing was left by a save that failed" with scena
     set_disk_fault(:error_after(1))
     press(app, "s", "Briefing not saved: ")
     set_disk_fault(:ok)
-    press(app, "\x1b[A1200\r", "usable to 1200 m")
+    press(app, "{up}1200\r", "usable to 1200 m")
     quit(app)
     expect read_file(briefing_path) is some(text) and text.contains("usable to 1800 m")
     expect has_said(app, "2027-06-12.txt doesn't match")
@@ -409,7 +410,7 @@ test "and if the worksheet can't be saved at the end" with scenarios {
     app = launch()
     press(app, "s", "briefing saved")
     set_disk_fault(:full)
-    app.type_text("\x1b[A1200\rq")
+    app.type_text("{up}1200\rq")
     expect app.wait_for_exit(1s) == 1 and has_said(app, "2027-06-12.txt doesn't match")
   })
 }
@@ -430,7 +431,7 @@ test "whatever happens, a briefing that's left is right or is reported" (
         :save_briefing => app.type_text("s")
         :lower_ceiling => {
           ceiling -= 100
-          app.type_text("\x1b[A{ceiling}\r")
+          app.type_text("{up}{ceiling}\r")
         }
         :undo => {
           ceiling = min(ceiling + 100, 1800)
@@ -444,7 +445,7 @@ test "whatever happens, a briefing that's left is right or is reported" (
       wait(250ms)
     }
 
-    app.type_text(if is_interrupted { "\x03" } else { "q" })
+    app.type_text(if is_interrupted { ctrl_c } else { "q" })
     expect app.wait_for_exit(1s) is not none
     sheet = summer_day(ceiling: units.Metres(ceiling))
     if read_file(briefing_path) is some(text)
@@ -455,7 +456,7 @@ test "whatever happens, a briefing that's left is right or is reported" (
 }
 
 test "a saved briefing is out of date once there's no forecast" with scenarios {
-  with_summer_day(() => press(launch(), "s\x1b[Cx", "saved briefing is out of date"))
+  with_summer_day(() => press(launch(), "s{right}x", "saved briefing is out of date"))
 }
 
 test "a briefing that can't be saved isn't called saved" with scenarios {
@@ -477,7 +478,7 @@ test "a file that's replaced while it's open is left alone, and the worksheet is
     with scenarios {
   older = archive.sheet_file(sheet_of(summer_day().levels[..2], []))
   replacement = each(older, `{"ceiling": 9`)
-  (keys, ground_air) = each(("", 12), ("s", 12), ("\x1b[C13\r", 13))
+  (keys, ground_air) = each(("", 12), ("s", 12), ("{right}13\r", 13))
   with_summer_day(() => {
     app = launch()
     press(app, "s", "briefing saved")
@@ -503,7 +504,7 @@ test "saves resume once the other file is moved away" with scenarios {
   with_summer_day(() => {
     app = launch()
     write_file(sheet_path, other)
-    press(app, "\x1b[C13\r", changed)
+    press(app, "{right}13\r", changed)
     expect read_file(sheet_path) == other
 
     remove_file(sheet_path)
@@ -517,7 +518,7 @@ test "a copy of the same worksheet is no obstacle, however it's laid out" with s
   with_summer_day(() => {
     app = launch()
     write_file(sheet_path, same)
-    app.type_text("\x1b[C13\r")
+    app.type_text("{right}13\r")
     wait(500ms)
     expect read_file(sheet_path) == archive.sheet_file(summer_day(ground_air: 13))
     expect not has_said(app, "Not saved")
@@ -583,7 +584,7 @@ test "whatever else touches the files, nothing of its is overwritten, and nothin
       match turn {
         :edit_ceiling => {
           ceiling -= 100
-          app.type_text("\x1b[A{ceiling}\r")
+          app.type_text("{up}{ceiling}\r")
         }
         :undo_edit => {
           ceiling = min(ceiling + 100, 1800)
@@ -707,7 +708,7 @@ test "a briefing that's changed is out of date by the next edit, until s replace
     app = launch()
     press(app, "s", "briefing saved")
     write_file(briefing_path, "junk")
-    press(app, "\x1b[A1200\r", "usable to 1200 m")
+    press(app, "{up}1200\r", "usable to 1200 m")
     wait(250ms)
     press(app, "z", "usable to 1800 m")
     expect screen(app).contains("saved briefing is out of date")

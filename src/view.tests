@@ -1,5 +1,6 @@
 // A Session runs the view with no terminal.
 import system { FakeDisk }
+import ./keystrokes { backspace, ctrl_h, delete, down, escape, left, pasted, right, up }
 import ./samples {
   Weather, Winds, height_symbol, printed_climb, printed_estimate, printed_height, printed_hour,
   printed_temperature, summer_date, summer_day,
@@ -7,12 +8,6 @@ import ./samples {
 import ./units { Units }
 
 with Fs, Disk, FileInfo, FileControl = FakeDisk.new()
-
-const up = "\x1b[A"
-const down = "\x1b[B"
-const right = "\x1b[C"
-const left = "\x1b[D"
-const escape = "\x1b"
 
 fn frame_after(edit form: Form, keys: Str, size: (Int, Int) = (80, 24)) -> tui.Frame {
   archive = Archive.open("days", summer_date())
@@ -95,7 +90,7 @@ test "readings that are typed one after another leave the old ones alone" {
 test "the forecast follows a number before it's stored" {
   expect screen_after("{up}1200").contains("usable to 1200 m")
   expect screen_after("{up}1200{escape}").contains("usable to 1800 m")
-  expect screen_after("{up}1200\x7f").contains("no usable lift")
+  expect screen_after("{up}1200{backspace}").contains("no usable lift")
 }
 
 test "the screen says why a day can't be soared" {
@@ -254,21 +249,21 @@ test "a line feed ends a number" {
 }
 
 // Some terminals send it for that key.
-test "Ctrl-H is Backspace" { expect cursor_after("176\x085") == "175" }
+test "Ctrl-H is Backspace" { expect cursor_after("176{ctrl_h}5") == "175" }
 
 test "a sign or a point at the start of a number is kept" {
   (typed, shown) = each(("-5", "-5.0"), ("+5", "5.0"), (".5", "0.5"), ("-.5", "-0.5"))
   expect cursor_after("{right}{typed}\r{left}") == shown
 }
 
-test "x and Delete blank a cell" { expect cursor_after(right + each("x", "\x1b[3~")) == "·" }
+test "x and Delete blank a cell" { expect cursor_after(right + each("x", delete)) == "·" }
 
 test "z undoes an edit" { expect screen_after("{down}xz{up}") == screen_after("") }
 
-test "a pasted number is typed in" { expect cursor_after("\x1b[200~ 175\n\x1b[201~") == "175" }
+test "a pasted number is typed in" { expect cursor_after(pasted(" 175\n")) == "175" }
 
 test "nothing is pasted into the form from behind the briefing" {
-  expect screen_after("b\x1b[200~175\x1b[201~b") == screen_after("")
+  expect screen_after("b{pasted("175")}b") == screen_after("")
 }
 
 test "the hours scroll to keep the cursor in sight" {
