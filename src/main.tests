@@ -415,46 +415,6 @@ test "and if the worksheet can't be saved at the end" with scenarios {
   })
 }
 
-type Syncs = Int where 0 <= it <= 4
-type Incident = save_briefing | lower_ceiling | undo | fill_disk | fail_syncs(Syncs) | mend_disk
-type Incidents = List<Incident> where it.size <= 8
-
-test "whatever happens, a briefing that's left is right or is reported" (
-  incidents: Incidents,
-  is_interrupted: Bool,
-) with scenarios {
-  with_summer_day(() => {
-    app = launch()
-    var ceiling = 1800
-    for incident in incidents {
-      match incident {
-        :save_briefing => app.type_text("s")
-        :lower_ceiling => {
-          ceiling -= 100
-          app.type_text("{up}{ceiling}\r")
-        }
-        :undo => {
-          ceiling = min(ceiling + 100, 1800)
-          app.type_text("z")
-        }
-        :fill_disk => set_disk_fault(:full, optional: true)
-        :fail_syncs(after) => set_disk_fault(:error_after(after), optional: true)
-        :mend_disk => set_disk_fault(:ok)
-      }
-
-      wait(250ms)
-    }
-
-    app.type_text(if is_interrupted { ctrl_c } else { "q" })
-    expect app.wait_for_exit(1s) is not none
-    sheet = summer_day(ceiling: units.Metres(ceiling))
-    if read_file(briefing_path) is some(text)
-        and text != briefing.write(summer_date(), sheet, :metric) {
-      expect has_said(app, "2027-06-12.txt doesn't match")
-    }
-  })
-}
-
 test "a saved briefing is out of date once there's no forecast" with scenarios {
   with_summer_day(() => press(launch(), "s{right}x", "saved briefing is out of date"))
 }
@@ -540,17 +500,6 @@ test "a worksheet that has gone is written again, and a briefing that has is rep
 // What something else does to a file.
 type Meddling = remove | copy_in_place | write_other | write_junk
 
-type Turn =
-  | edit_ceiling
-  | undo_edit
-  | press_s
-  | meddle_with_sheet(Meddling)
-  | meddle_with_briefing(Meddling)
-  | break_disk(Syncs)
-  | repair_disk
-
-type Turns = List<Turn> where it.size <= 10
-
 // Returns what the file now holds that the program mustn't take for its own.
 fn meddle(path: Str, meddling: Meddling, take foreign: Text?) -> Text? {
   if meddling is :remove {
@@ -573,54 +522,103 @@ fn meddle(path: Str, meddling: Meddling, take foreign: Text?) -> Text? {
   text
 }
 
+type Syncs = Int where 0 <= it <= 4
+
+// One thing that happens while the program is open.
+type Turn =
+  | lower_ceiling
+  | undo
+  | press_s
+  | meddle_with_sheet(Meddling)
+  | meddle_with_briefing(Meddling)
+  | fill_disk
+  | fail_syncs(Syncs)
+  | repair_disk
+
+type Turns = List<Turn> where it.size <= 12
+
+// What the turns so far have done to a summer day, worked out without asking the program.
+type Story {
+  ceiling: Int = 1800,
+  // What something else has left in the worksheet's file.
+  foreign: Text? = none,
+  is_disk_broken: Bool = false,
+  has_had_briefing: Bool = false,
+}
+
+fn Story.sheet(self) -> Worksheet { summer_day(ceiling: units.Metres(@ceiling)) }
+fn Story.briefing(self) -> Text { briefing.write(summer_date(), @sheet(), :metric) }
+
+// Plays the turn, and waits for any save that it leads to.
+fn Story.play(edit self, app: HostProcess, turn: Turn) {
+  match turn {
+    :lower_ceiling => {
+      @ceiling -= 100
+      app.type_text("{up}{@ceiling}\r")
+    }
+    :undo => {
+      @ceiling = min(@ceiling + 100, 1800)
+      app.type_text("z")
+    }
+    :press_s => app.type_text("s")
+    :meddle_with_sheet(how) => if not @is_disk_broken {
+      @foreign = meddle(sheet_path, how, @foreign)
+    }
+    :meddle_with_briefing(how) => if not @is_disk_broken { _ = meddle(briefing_path, how, none) }
+    :fill_disk => set_disk_fault(:full, optional: true)
+    :fail_syncs(after) => set_disk_fault(:error_after(after), optional: true)
+    :repair_disk => set_disk_fault(:ok)
+  }
+
+  if turn is :fill_disk | :fail_syncs(_) { @is_disk_broken = true }
+  if turn is :repair_disk { @is_disk_broken = false }
+  wait(250ms)
+  if turn is :press_s and read_file(briefing_path) is not none { @has_had_briefing = true }
+}
+
+test "whatever the disk does, a briefing that's left is right or is reported" (
+  turns: Turns,
+  is_interrupted: Bool,
+) with scenarios {
+  with_summer_day(() => {
+    app = launch()
+    var story = Story {}
+    for turn in turns {
+      if turn is not :meddle_with_sheet(_) | :meddle_with_briefing(_) { story.play(app, turn) }
+    }
+
+    app.type_text(if is_interrupted { ctrl_c } else { "q" })
+    expect app.wait_for_exit(1s) is not none
+    if read_file(briefing_path) is some(text) and text != story.briefing() {
+      expect has_said(app, "2027-06-12.txt doesn't match")
+    }
+  })
+}
+
 test "whatever else touches the files, nothing of its is overwritten, and nothing of mine is lost" (
   turns: Turns,
 ) with scenarios {
   with_summer_day(() => {
     app = launch()
-    var ceiling = 1800, foreign: Text? = none, is_disk_broken = false, has_had_briefing = false
+    var story = Story {}
     for turn in turns {
-      shown = ceiling
-      match turn {
-        :edit_ceiling => {
-          ceiling -= 100
-          app.type_text("{up}{ceiling}\r")
-        }
-        :undo_edit => {
-          ceiling = min(ceiling + 100, 1800)
-          app.type_text("z")
-        }
-        :press_s => app.type_text("s")
-        :meddle_with_sheet(how) => if not is_disk_broken {
-          foreign = meddle(sheet_path, how, foreign)
-        }
-        :meddle_with_briefing(how) => if not is_disk_broken { _ = meddle(briefing_path, how, none) }
-        :break_disk(after) => set_disk_fault(:error_after(after), optional: true)
-        :repair_disk => set_disk_fault(:ok)
-      }
-
-      if turn is :break_disk(_) | :repair_disk { is_disk_broken = turn is :break_disk(_) }
-      wait(250ms)
-      if turn is :press_s and read_file(briefing_path) is not none { has_had_briefing = true }
-      if foreign is not none { expect read_file(sheet_path) == foreign }
-      if ceiling != shown or turn is :press_s {
-        expect screen(app).contains(changed) == (foreign is not none)
-        if foreign is none and not is_disk_broken {
-          expect read_file(sheet_path)
-            == archive.sheet_file(summer_day(ceiling: units.Metres(ceiling)))
+      shown = story.ceiling
+      story.play(app, turn)
+      if story.foreign is not none { expect read_file(sheet_path) == story.foreign }
+      if story.ceiling != shown or turn is :press_s {
+        expect screen(app).contains(changed) == (story.foreign is not none)
+        if story.foreign is none and not story.is_disk_broken {
+          expect read_file(sheet_path) == archive.sheet_file(story.sheet())
         }
       }
     }
 
     set_disk_fault(:ok)
     app.type_text("q")
-    sheet = summer_day(ceiling: units.Metres(ceiling))
-    expect app.wait_for_exit(1s) == if foreign is none { 0 } else { 1 }
-    expect read_file(sheet_path) == (foreign else archive.sheet_file(sheet))
-    expect has_printed(app, sheet) == (foreign is not none)
-
-    if has_had_briefing
-        and read_file(briefing_path) != briefing.write(summer_date(), sheet, :metric) {
+    expect app.wait_for_exit(1s) == if story.foreign is none { 0 } else { 1 }
+    expect read_file(sheet_path) == (story.foreign else archive.sheet_file(story.sheet()))
+    expect has_printed(app, story.sheet()) == (story.foreign is not none)
+    if story.has_had_briefing and read_file(briefing_path) != story.briefing() {
       expect has_said(app, "2027-06-12.txt doesn't match")
     }
   })
