@@ -151,7 +151,7 @@ test "a filled-in wind has the nearer reading's direction, or the lower one's in
   expect wind_at(two_winds(none, 60, from: 270, ceiling: 1075), "14:00") == "240/30"
 }
 
-test "it's only shown if it's stronger than those below, and none is made up above the last" {
+test "a filled-in wind is shown only if it beats those below, and never above the last speed" {
   expect wind_at(two_winds(40, each(10, 40), from: 270), "14:00") == "240/40"
   expect wind_at(two_winds(5, none, from: 270), "14:00") == "240/5"
   expect wind_at(two_winds(none, none, from: 270), "14:00") == ""
@@ -239,7 +239,7 @@ test "an hour that the wind holds down says so" {
     .contains(" 1800 wind ")
 }
 
-test "so does one that it leaves with no usable height, unless it's cooling" {
+test "an hour that the wind leaves with no usable height says wind, unless it's cooling" {
   text = briefing_of(summer_day(speeds: [51, 70, 85, 100, 120]))
   expect row_at(text, "15:00") == "15:00 24.0 2239 1900 none wind 240/51 none"
   expect row_at(text, "16:00") == "16:00 22.0 none none none cooling 240/51 none"
@@ -296,7 +296,7 @@ test "the climb is unknown if the depth is, even under a known ceiling" {
   expect text.contains("\nBest climb: unknown expected, unknown if cooler.\n")
 }
 
-test "the climb stops at 5 m/s" {
+test "the climb stops at 5 m/s in the blue" {
   levels = [
     Level { height: 1000, temperature: 15, dew_point: -5, wind_speed: 5 },
     Level { height: 6000, temperature: -15 },
@@ -329,7 +329,7 @@ test "cumulus counts above the ceiling, and at the wind cap" {
     == ("0.0 0.0 0.8 2.7 3.0 3.2 3.5 none", "none 0.0 0.1 1.0 1.6 2.7 3.0 none")
 }
 
-test "a day that's too dry for cloud gains nothing" {
+test "a day that's too dry for cloud gains nothing from cumulus" {
   var sheet = summer_day()
   _ = sheet.replace_level(0, Level { ..sheet.levels[0], dew_point: 0 })
   expect briefing_of(sheet).contains("\nBest climb: 3.6 m/s expected, 3.1 m/s if cooler.\n")
@@ -337,14 +337,14 @@ test "a day that's too dry for cloud gains nothing" {
     == ("0.0 0.0 0.8 2.3 3.1 3.4 3.6 none", "none 0.0 0.1 1.0 1.6 2.3 3.1 none")
 }
 
-test "nor does one whose cloud is all above the wind cap" {
+test "a day whose cloud is all above the wind cap gains nothing from cumulus" {
   sheet = summer_day(speeds: [20, 35, 45, 65, 80])
   expect briefing_of(sheet).contains("\nBest climb: 1.7 m/s expected, 1.7 m/s if cooler.\n")
   expect climbs(sheet, 9, 16)
     == ("0.0 0.0 0.8 1.7 1.7 1.7 1.7 none", "none 0.0 0.1 1.0 1.6 1.7 1.7 none")
 }
 
-test "the climb stops at 5 m/s under cumulus too" {
+test "the climb stops at 5 m/s under cumulus" {
   levels = [
     Level { height: 1000, temperature: 15, dew_point: 5, wind_speed: 5 },
     Level { height: 6000, temperature: -25 },

@@ -67,7 +67,7 @@ test "every kind of edit changes the chart" {
   expect chart_of(sheet, 15) != chart_of(summer_day(), 15)
 }
 
-test "it shows the warmest hour, unless one that has a forecast is selected" {
+test "the chart shows the warmest hour, unless one that has a forecast is selected" {
   expect chart_of(summer_day(), each(none, 3)).contains("bubble 15:00")
 }
 
@@ -159,7 +159,7 @@ test "neither the ceiling nor the cloud base can be read off as higher than it i
   }
 }
 
-test "nor can the wind cap, and its name hides no other" (
+test "the wind cap can't be read off as higher than it is, and its name hides no other" (
   weather: Weather,
   winds: Winds,
   units: Units,

@@ -56,7 +56,7 @@ test "temperatures are filled in between the hours that were entered, and nowher
   expect ground_temperature(sheet, each(0, 9 * 60 - 1, 14 * 60 + 1, 24 * 60 - 1)) is none
 }
 
-test "it says what's missing, in the order that the form is filled in" {
+test "a forecast says what's missing, in the order that the form is filled in" {
   expect make(Worksheet.new()) fails :ground
   expect make(sheet_of([Level { height: 0 }], [])) fails :morning_temperature
   expect make(sheet_of([Level { ..ground, dew_point: none }], [])) fails :dew_point
@@ -200,7 +200,7 @@ test "the cooler day's cumulus earns no more than the expected climb under a win
   expect make(summer_day(wind_limit: 26)).cooler.climb == :at(2.4)
 }
 
-test "nor does it when an inversion keeps the expected day blue" {
+test "the cooler day's cumulus earns no more than an expected day that an inversion keeps blue" {
   levels = [
     Level { height: 0, temperature: 15, dew_point: 10 },
     Level { height: 1000, temperature: 7 },

@@ -285,7 +285,7 @@ test "a save that fails isn't hidden by the news that the briefing was saved" wi
   })
 }
 
-test "nor by any two keys" with scenarios {
+test "a save that fails isn't hidden by any two keys" with scenarios {
   keys = ["s", "b", "z", "x", "u", "\r", "\t", left, "-", "999"]
   typed = each(keys) + each(keys)
   with_summer_day(() => {
@@ -312,7 +312,7 @@ test "an edit that's undone after a failed save doesn't come back" with scenario
   })
 }
 
-test "nor do units that were switched back" with scenarios {
+test "units that are switched back after a failed save stay switched back" with scenarios {
   with_summer_day(() => {
     app = launch()
     set_disk_fault(:error_after(1))
@@ -392,7 +392,7 @@ test "an edit makes the saved briefing out of date, which is said at the end too
   })
 }
 
-test "that's said too if the briefing was left by a save that failed" with scenarios {
+test "a briefing that a failed save left behind is reported once it's out of date" with scenarios {
   with_summer_day(() => {
     app = launch()
     set_disk_fault(:error_after(1))
@@ -405,7 +405,8 @@ test "that's said too if the briefing was left by a save that failed" with scena
   })
 }
 
-test "and if the worksheet can't be saved at the end" with scenarios {
+test "a briefing that's out of date is reported even if the worksheet can't be saved"
+    with scenarios {
   with_summer_day(() => {
     app = launch()
     press(app, "s", "briefing saved")
@@ -450,7 +451,8 @@ test "a file that's replaced while it's open is left alone, and the worksheet is
   })
 }
 
-test "s still saves the briefing of what's on the screen" with scenarios {
+test "s saves the briefing of what's on the screen, even if the worksheet's file was replaced"
+    with scenarios {
   with_summer_day(() => {
     app = launch()
     write_file(sheet_path, archive.sheet_file(summer_day(ceiling: 900)))
@@ -624,7 +626,7 @@ test "whatever else touches the files, nothing of its is overwritten, and nothin
   })
 }
 
-test "nor is a file that appears on a new day, or the settings" with scenarios {
+test "a worksheet or settings file that appears after the start is left alone" with scenarios {
   (path, keys) = each(("days/2027-06-13.json", "150\r"), ("days/settings.json", "u"))
   meddling = each(Meddling.write_other, Meddling.write_junk)
   with_summer_day(() => {
@@ -671,7 +673,7 @@ test "a file that's replaced during a save is left alone, but for one instant" w
   })
 }
 
-test "a folder in the file's place is left alone too" with scenarios {
+test "a folder in the worksheet's place is left alone" with scenarios {
   with_summer_day(() => {
     app = launch()
     remove_file(sheet_path)
@@ -766,7 +768,7 @@ test "damaged settings are reported, and left alone" with scenarios {
   })
 }
 
-test "it says so if there's no terminal, or no such date" with scenarios {
+test "a missing terminal or an impossible date is reported" with scenarios {
   with_summer_day(() => {
     result = run_command(arguments)
     expect result.exit_code == 1 and result.stderr.contains("can't use the terminal")

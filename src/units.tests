@@ -21,7 +21,7 @@ test "a height is rounded down, below sea level too" {
   expect Units.metric.height_text(-0.3048) == "-1"
 }
 
-test "so is a climb, from its exact value" {
+test "a climb is rounded down, from its exact value" {
   expect Units.metric.climb_text(2.7999999) == "2.7" and Units.metric.climb_text(0) == "0.0"
   expect Units.aviation.climb_text(2.5) == "4.8" and Units.us.climb_text(5) == "9.7"
 

@@ -236,7 +236,7 @@ test "a slip in a number is refused, and isn't taken for another number or a com
 }
 
 // A weather report writes -5 °C as M05.
-test "a slip at the start of a number is refused too" {
+test "a slip at the start of a number is refused" {
   var form = Form.new(summer_day(), :metric)
   screen = frame_after(edit form, right + each("M05", "_5", "—5", "l2") + "\r").text()
   expect form.sheet == summer_day()

@@ -94,7 +94,9 @@ test "the cap agrees with a climb of a metre at a time" (weather: Weather, winds
 
 type Knots = Int where 25 <= it <= 29
 
-test "it agrees for winds of about 27 kt too" (knots: [Knots?; 5]) {
+test "the cap agrees with a climb of a metre at a time, for winds of about 27 kt" (
+  knots: [Knots?; 5],
+) {
   var speeds = List<Speed?>()
   for typed in knots {
     speeds.push(typed.map(whole => Units.aviation.read_speed("{whole}")))

@@ -86,7 +86,7 @@ test "a poor day whose ground is still warming is only poor by its last hour" {
     == ["cloud too low to soar by 10:00, usable to 337 m", "no usable lift by 10:00"]
 }
 
-test "that isn't said once the warming has stopped, or if more of it wouldn't help" {
+test "a poor day has no last hour once the warming has stopped, or if more wouldn't help" {
   expect outlooks(summer_day(hours: [(9, 14), (10, 16), (11, 16)]))[0]
     == "too weak to soar, usable to 407 m"
   expect outlooks(summer_day(hours: [(9, 14), (10, 16)], ceiling: 400))[0]
