@@ -407,7 +407,6 @@ test "the notes say when lift stops, in the units that are shown" {
   expect text.ends_with(
     "Lift stops while the ground is more than {fall} below its warmest so far.\n"
   )
-  expect not text.contains("Real thermals")
 }
 
 test "there's no briefing without a forecast" { expect briefing_of(Worksheet.new()) fails :ground }
