@@ -1,11 +1,12 @@
 // A Session runs the view with no terminal.
 import system { FakeDisk }
-import ./keystrokes { backspace, ctrl_h, delete, down, escape, left, pasted, right, up }
+import ./keystrokes { backspace, ctrl_h, delete, down, escape, left, pasted, right, shift_tab, up }
 import ./samples {
   Weather, Winds, height_symbol, printed_climb, printed_estimate, printed_height, printed_hour,
-  printed_temperature, summer_date, summer_day,
+  printed_temperature, sheet_of, summer_date, summer_day,
 }
 import ./units { Units }
+import ./worksheet { Level }
 
 with Fs, Disk, FileInfo, FileControl = FakeDisk.new()
 
@@ -87,6 +88,42 @@ test "readings that are typed one after another leave the old ones alone" {
   expect ui.highlighted_text(frame).trim() == "1000"
 }
 
+test "only the reading that was added last is new, and only until Enter leaves it" {
+  var form = Form.new(summer_day(), :metric)
+  _ = frame_after(edit form, "{down.repeat(5)}700\r12\r{down.repeat(4)}1500\r8\r\t\t\r")
+  expect form.cursor == :level(0, :height)
+
+  through_a_row = "\r".repeat(5)
+  for height in ["500", "700", "1000", "1500"] {
+    expect ui.highlighted_text(frame_after(edit form, through_a_row)).trim() == height
+  }
+
+  _ = frame_after(edit form, through_a_row)
+  expect form.cursor is :new_level
+  expect ui.highlighted_text(frame_after(edit form, up.repeat(3))).trim() == "1500"
+  expect ui.highlighted_text(frame_after(edit form, through_a_row)).trim() == "2000"
+  expect form.sheet.levels.map(level => level.height) == [150, 500, 700, 1000, 1500, 2000, 3000]
+}
+
+test "Shift-Tab goes forward, as Tab does" {
+  var form = Form.new(summer_day(), :metric)
+  _ = frame_after(edit form, "{right}{right}{shift_tab}11\r")
+  expect form.sheet == summer_day(hours: [(9, 11), (12, 21), (15, 24), (19, 16)])
+}
+
+test "Left stores the number and leaves its cell" {
+  var form = Form.new(summer_day(), :metric)
+  screen = frame_after(edit form, "{right}13{left}4\r").text()
+  expect form.sheet.levels[0].height == 4 and form.sheet.levels[0].temperature == 13
+  expect screen.contains("Expected       10:15 to 15:45, usable to 1754 m")
+}
+
+test "a word that starts with a command's letter runs the command" {
+  var form = Form.new(summer_day(), :metric)
+  expect frame_after(edit form, "{up}unl").text().contains("│Ceiling     nl ")
+  expect form.units is :aviation and form.entry == "nl" and form.sheet == summer_day()
+}
+
 test "the forecast follows a number before it's stored" {
   expect screen_after("{up}1200").contains("usable to 1200 m")
   expect screen_after("{up}1200{escape}").contains("usable to 1800 m")
@@ -136,6 +173,42 @@ test "the chart follows a number before it's stored, and the hour that the curso
 
 test "a caution is in the units that are shown" {
   expect screen_after("u{down}{right}x").contains("There's no temperature at 1640 ft")
+}
+
+test "the screen gives the first caution and counts the rest, and the briefing gives them all" {
+  levels = [
+    Level { height: 150, temperature: 12, dew_point: 11.5 },
+    Level { height: 600, wind_from: 250, wind_speed: 20 },
+    Level { height: 2000, temperature: 4 },
+  ]
+
+  var form = Form.new(sheet_of(levels, [(14, 23)]), :metric)
+  expect frame_after(edit form, "").text().lines()[22].trim_end()
+    == "The air at 150 m is damp, so there may be fog or layer cloud. (+3 more)"
+
+  lines = frame_after(edit form, "b", (80, 80)).text().lines().map(line => "{line.trim_end()}")
+  expect lines.filter(line => line.starts_with("Caution")) == [
+    "Caution: The air at 150 m is damp, so there may be fog or layer cloud.",
+    "Caution: There's no temperature at 600 m, so only its wind is used.",
+    "Caution: No airspace ceiling was entered.",
+    "Caution: There's no wind speed at the ground, so it's taken as calm.",
+  ]
+
+  row = lines.first_where(line => line.starts_with("14:00")) else panic("there's no such hour")
+  expect row.words().list()[2..7] == ["unknown", "1587", "1587", "cloud", "250/20"]
+}
+
+test "a strong wind caps the day even if the chart's row shows a lower reading's" {
+  var form = Form.new(summer_day(), :metric)
+  lines = frame_after(edit form, "{down.repeat(5)}300\r13\r9\r250\r70\r").text().lines()
+  expect lines[1].trim_end() == "Expected       too windy to soar, usable to 253 m"
+  expect lines[2].trim_end() == "2 °C cooler    too windy to soar, usable to 253 m"
+
+  // The readings take up the first 44 columns.
+  chart_rows = lines[4..12].map(line => line.char_list()[44..].map(char => "{char}").join(""))
+  bottom = chart_rows[7].trim()
+  expect bottom.starts_with("150┤") and bottom.contains("wind") and bottom.ends_with("↗  5")
+  expect not chart_rows.any(row => row.contains("70"))
 }
 
 test "heights above the highest reading are marked unknown" {
