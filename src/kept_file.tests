@@ -1,7 +1,9 @@
 // Something else touches the files while the program is open.
 import json
 import sim
-import server/scenarios { HostProcess, read_file, remove_file, set_disk_fault, wait, write_file }
+import server/scenarios {
+  HostProcess, becomes_true, main_host, read_file, remove_file, set_disk_fault, wait, write_file,
+}
 import ./archive
 import ./briefing
 import ./keystrokes { ctrl_c, right, up }
@@ -10,7 +12,7 @@ import ./scenes {
   briefing_path, has_printed, has_said, launch, press, quit, screen, sheet_path, with_summer_day,
 }
 import ./units
-import ./worksheet { Worksheet }
+import ./worksheet { Level, Worksheet }
 
 const changed = "2027-06-12.json was changed by something else"
 
@@ -39,6 +41,10 @@ test "saves resume once the other file is moved away" with scenarios {
     expect read_file(sheet_path) == other
 
     remove_file(sheet_path)
+    if each(true, false) {
+      expect becomes_true(1s, () => not screen(app).contains("Not saved"))
+    }
+
     quit(app)
     expect read_file(sheet_path) == archive.sheet_file(summer_day(ground_air: 13))
   })
@@ -65,6 +71,27 @@ test "a worksheet that has gone is written again, and a briefing that has is rep
     quit(app)
     expect read_file(sheet_path) == archive.sheet_file(summer_day())
     expect has_said(app, "2027-06-12.txt doesn't match")
+  })
+}
+
+test "a folder that's removed isn't made again, and the worksheet is printed" with scenarios {
+  with_summer_day(() => {
+    app = launch()
+    main_host().edit_disk(disk => {
+      disk.files.retain((path, _) => not path.contains("days"))
+      disk.folders.retain((path, _) => not path.contains("days"))
+    })
+
+    press(app, "140\r", "Not saved: no such file or folder")
+    app.type_text("q")
+    var sheet = summer_day()
+    _ = sheet.replace_level(0, Level { ..sheet.levels[0], height: 140 })
+    expect app.wait_for_exit(1s) == 1 and has_printed(app, sheet)
+    main_host().edit_disk(disk => {
+      expect not disk.folders.any((path, _) => path.contains("days"))
+    })
+
+    expect read_file(sheet_path) is none
   })
 }
 

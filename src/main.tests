@@ -1,6 +1,8 @@
 // The real main is started and stopped on a simulated machine.
 import json
-import server/scenarios { HostProcess, main_host, read_file, run_command, wait, write_file }
+import server/scenarios {
+  HostProcess, main_host, move_clock, read_file, run_command, wait, write_file,
+}
 import ./keystrokes { backspace, ctrl_c, ctrl_z, left, right, up }
 import ./scenes {
   arguments, briefing_path, has_left_screen, has_said, launch, press, quit, saved_ground, screen,
@@ -22,6 +24,25 @@ test "today is the local date" with scenarios {
   // The simulated clock starts at 09:00 UTC on 1 March.
   scenarios.run(main, autostart: false, settings: ["TZ=HST10"], () => {
     expect screen(launch("")).contains("for 2027-02-28")
+  })
+}
+
+test "the date doesn't change at midnight" with scenarios {
+  scenarios.run(main, autostart: false, settings: ["TZ=UTC"], () => {
+    move_clock(15h - 3s)  // That's from 09:00 on 1 March.
+    app = launch("")
+    wait(5s)
+    press(app, "150\r", "Ground     150")
+    expect screen(app).contains("for 2027-03-01")
+    quit(app)
+    main_host().edit_disk(disk => {
+      expect disk.files.keys().filter(path => path.contains("worksheets/"))
+        == ["worksheets/2027-03-01.json"]
+    })
+
+    next_day = screen(launch(""))
+    expect next_day.contains("for 2027-03-02")
+      and next_day.contains("Enter the height of the ground")
   })
 }
 
