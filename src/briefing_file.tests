@@ -1,8 +1,9 @@
 // Saving the briefing, and knowing whether the saved one still matches the worksheet.
-import server/scenarios { read_file, set_disk_fault, wait, write_file }
+import server/scenarios { main_host, read_file, set_disk_fault, wait, write_file }
 import ./archive
+import ./briefing
 import ./keystrokes { right, up }
-import ./samples { summer_day }
+import ./samples { summer_date, summer_day }
 import ./scenes {
   briefing_path, has_said, launch, press, quit, screen, sheet_path, with_summer_day,
 }
@@ -114,5 +115,51 @@ test "a briefing that's out of date is reported even if the worksheet can't be s
     set_disk_fault(:full)
     app.type_text("{up}1200\rq")
     expect app.wait_for_exit(1s) == 1 and has_said(app, "2027-06-12.txt doesn't match")
+  })
+}
+
+test "a saved briefing that can no longer be read is out of date" with scenarios {
+  with_summer_day(() => {
+    app = launch()
+    press(app, "s", "briefing saved")
+    main_host().edit_disk(disk => disk.denied = [briefing_path])
+    press(app, "u", "saved briefing is out of date")
+    quit(app)
+    expect has_said(app, "2027-06-12.txt doesn't match")
+  })
+}
+
+test "a file that appears and can't be read isn't taken for a saved briefing" with scenarios {
+  with_summer_day(() => {
+    app = launch()
+    write_file(briefing_path, "junk")
+    main_host().edit_disk(disk => disk.denied = [briefing_path])
+    quit(app)
+    expect not has_said(app, "doesn't match")
+  })
+}
+
+test "a briefing that appears is current, unless the day's first save had failed" with scenarios {
+  has_failed = each(false, true)
+  with_summer_day(() => {
+    app = launch()
+    if has_failed {
+      set_disk_fault(:full)
+      press(app, "s", "Briefing not saved: ")
+      set_disk_fault(:ok)
+    }
+
+    write_file(briefing_path, briefing.write(summer_date(), summer_day(), :metric))
+    press(app, "u", if has_failed { "saved briefing is out of date" } else { "briefing saved" })
+  })
+}
+
+test "a briefing stays current if saving the same text again fails" with scenarios {
+  with_summer_day(() => {
+    app = launch()
+    press(app, "s", "briefing saved")
+    set_disk_fault(:full)
+    press(app, "s", "Briefing not saved: ")
+    expect screen(app).contains("briefing saved")
   })
 }
