@@ -4,6 +4,7 @@ import unicode
 import ./bubble { Estimate, Sounding }
 import ./cells { Column }
 import ./forecast { Forecast, HourForecast }
+import ./heating
 import ./units { Height, Units, bearing_text }
 import ./wind
 import ./wording
@@ -133,7 +134,7 @@ fn readings_table(sheet: Worksheet, units: Units) -> Text {
 
 fn notes(units: Units) -> Text {
   depth = units.height_with_unit(forecast.working_depth)
-  fall = units.difference_with_unit(forecast.max_fall)
+  fall = units.difference_with_unit(heating.max_fall)
   """
     NOTES
     Top is where a dry bubble from the ground is no warmer than the air around it.

@@ -1,6 +1,7 @@
 // Turns a worksheet into the day's forecast: the heights at each hour, and when the lift starts and
 // ends, for the expected temperatures and for a slightly cooler day.
 import ./bubble { Climb, Estimate, Limit, Reading, Sounding, Thermal }
+import ./heating { Minute, ground_temperature, has_cooled }
 import ./units { Celsius, Height, Metres, Temperature }
 import ./wind
 import ./worksheet { Hour, Worksheet, hours_in_day }
@@ -9,9 +10,6 @@ import ./worksheet { Hour, Worksheet, hours_in_day }
 pub const cooler_drop: Celsius = 2
 type Drop = Celsius where 0 <= it <= cooler_drop
 
-// How far the ground can fall below its warmest so far, and still send up a bubble.
-pub const max_fall: Celsius = 1.5
-
 const no_bubble = Thermal { top: :absent, cloud_base: :absent, usable: :absent, climb: :absent }
 
 // How far above the ground the usable height has to be for the day to have started.
@@ -19,9 +17,6 @@ pub const working_depth: Metres = 300
 
 // The start and the end are found to the nearest step.
 const step_minutes = 15
-
-// Minutes since midnight.
-pub type Minute = Int where 0 <= it < hours_in_day * 60
 
 pub data HourForecast {
   hour: Hour,
@@ -181,7 +176,7 @@ pub fn make(sheet: Worksheet) -> Forecast {
   // **Nobody is sent home on the morning alone.**
   claim if succeeds {
     every hour in 0..hours_in_day {
-      (result.still_warming_at == some(hour)) == ends_warmest_at(sheet, hour)
+      (result.still_warming_at == some(hour)) == heating.ends_warmest_at(sheet, hour)
     }
   }
 
@@ -204,7 +199,7 @@ pub fn make(sheet: Worksheet) -> Forecast {
 
   // No hour was warmer than the warmest, so it keeps its bubble.
   prove not warmest.is_cooling by {
-    cooled_since_entered(sheet, warmest.hour * 60)
+    heating.cooled_since_entered(sheet, warmest.hour * 60)
     prove every hour in 0..hours_in_day {
       if sheet.ground_temperatures[hour] is some(entered) {
         ground_temperature(sheet, hour * 60) == some(entered) and entered <= warmest.temperature
@@ -262,20 +257,7 @@ pub fn make(sheet: Worksheet) -> Forecast {
 
   // The same goes for the cooler day.
   proof start_is_kept(sheet, sounding, 2, cooler.soaring)
-  Forecast { sounding, hours, expected, cooler, still_warming_at: still_warming_at(sheet) }
-}
-
-fn still_warming_at(sheet: Worksheet) -> Hour? {
-  claim every hour in 0..hours_in_day { (result == some(hour)) == ends_warmest_at(sheet, hour) }
-
-  temperatures = sheet.ground_temperatures
-  last = try temperatures.find_last_where(entered => entered is not none)
-  latest = try temperatures[last]
-  if temperatures[..last].any(entered => entered is some(before) and before >= latest) {
-    none
-  } else {
-    last
-  }
+  Forecast { sounding, hours, expected, cooler, still_warming_at: heating.still_warming_at(sheet) }
 }
 
 fn best_climb(climbs: [Climb]) -> Climb {
@@ -289,15 +271,6 @@ fn day_limit(sounding: Sounding, best: Thermal, ceiling: Height?) -> Limit? {
   if best.usable is not :unknown { return sounding.limit(best, ceiling) }
   lid = try sounding.lid(ceiling)
   if ceiling == lid { :airspace } else { :wind }
-}
-
-// Every other hour that was entered is both earlier and cooler than this one.
-spec fn ends_warmest_at(sheet: Worksheet, hour: Hour) -> Bool {
-  sheet.ground_temperatures[hour] is some(latest) and every other in 0..hours_in_day {
-    if other != hour and sheet.ground_temperatures[other] is some(entered) {
-      other < hour and entered < latest
-    }
-  }
 }
 
 spec fn has_sounding(sheet: Worksheet) -> Bool {
@@ -323,13 +296,6 @@ spec fn is_sounding_of(sheet: Worksheet, sounding: Sounding) -> Bool {
         level.height == reading.height and level.temperature == some(reading.temperature)
       }
     }
-}
-
-// Whether the ground is more than 1.5 °C below what it was at any minute of the day so far.
-spec fn has_cooled(sheet: Worksheet, minute: Minute) -> Bool {
-  ground_temperature(sheet, minute) is some(now) and any past in 0..minute {
-    ground_temperature(sheet, past) is some(before) and before.units - now.units > 150
-  }
 }
 
 spec fn is_empty(thermal: Thermal) -> Bool {
@@ -568,7 +534,7 @@ fn hourly(sheet: Worksheet, sounding: Sounding) -> List<HourForecast> {
     hours.push(HourForecast {
       hour,
       temperature,
-      is_cooling: is_cooling(sheet, hour * 60),
+      is_cooling: heating.is_cooling(sheet, hour * 60),
       expected,
       cooler,
     })
@@ -580,80 +546,8 @@ fn hourly(sheet: Worksheet, sounding: Sounding) -> List<HourForecast> {
 // Once the ground has cooled, the air is warmer than the morning's readings say, and nothing rises.
 fn thermal_at(sheet: Worksheet, sounding: Sounding, cooler_by: Drop, minute: Minute) -> Thermal {
   temperature = ground_temperature(sheet, minute) else return no_bubble
-  if is_cooling(sheet, minute) { return no_bubble }
+  if heating.is_cooling(sheet, minute) { return no_bubble }
   sounding.thermal(temperature - cooler_by, sheet.ceiling)
-}
-
-// A temperature that's filled in is never a peak, so only the entered ones need to be compared.
-fn is_cooling(sheet: Worksheet, minute: Minute) -> Bool {
-  claim result == has_cooled(sheet, minute)
-
-  now = ground_temperature(sheet, minute) else return false
-  proof cooled_since_entered(sheet, minute)
-  so_far = sheet.ground_temperatures[..minute / 60 + 1]
-  so_far.any(entered => entered is some(before) and before - now > max_fall)
-}
-
-// The temperature changes evenly between two hours that were entered. Before the first and after
-// the last, there's none.
-pub fn ground_temperature(sheet: Worksheet, minute: Minute) -> Temperature? {
-  claim never panics
-  claim if minute % 60 == 0 and sheet.ground_temperatures[minute / 60] is some(entered) {
-    result == some(entered)
-  }
-
-  // There's one just from the first hour that was entered to the last.
-  claim (result is not none)
-    == (any hour, entered in sheet.ground_temperatures {
-      entered is not none and hour * 60 <= minute
-    }
-      and any hour, entered in sheet.ground_temperatures {
-        entered is not none and hour * 60 >= minute
-      })
-
-  // It's on the straight line between the nearest two.
-  claim every later in 0..hours_in_day {
-    every sooner in 0..later {
-      if sheet.ground_temperatures[sooner] is some(from)
-          and sheet.ground_temperatures[later] is some(to)
-          and sooner * 60 < minute < later * 60
-          and every hour in sooner + 1..later { sheet.ground_temperatures[hour] is none } {
-        result == some(between(from, to, minute - sooner * 60, (later - sooner) * 60))
-      }
-    }
-  }
-
-  var earlier: (Minute, Temperature)? = none
-  for hour, entered in sheet.ground_temperatures {
-    invariant match earlier {
-      none => every past in 0..hour { sheet.ground_temperatures[past] is none }
-      some((since, before)) => since % 60 == 0
-        and since < min(minute, hour * 60)
-        and sheet.ground_temperatures[since / 60] == some(before)
-        and every past in since / 60 + 1..hour { sheet.ground_temperatures[past] is none }
-    }
-
-    temperature = entered else continue
-    if hour * 60 == minute { return temperature }
-    if hour * 60 > minute {
-      (since, before) = try earlier
-      return between(before, temperature, minute - since, hour * 60 - since)
-    }
-
-    earlier = (hour * 60, temperature)
-  }
-
-  none
-}
-
-// The temperature when `elapsed` minutes of an even change have passed, rounded down.
-fn between(from: Temperature, to: Temperature, elapsed: Minute, duration: Minute) -> Temperature {
-  require elapsed < duration
-  claim result.units * duration
-    <= from.units * (duration - elapsed) + to.units * elapsed
-    < (result.units + 1) * duration
-
-  from + ((to - from) * elapsed).div(duration, :floor)
 }
 
 fn soaring(sheet: Worksheet, sounding: Sounding, cooler_by: Drop) -> Soaring {
@@ -710,63 +604,6 @@ proof fn credit_is_fair(sheet: Worksheet, sounding: Sounding, row: HourForecast)
   bubble.cooler_is_no_higher(sounding, row.temperature - 2, row.temperature, none)
 }
 
-// To have cooled from any minute is to have cooled from an hour that was entered.
-proof fn cooled_since_entered(sheet: Worksheet, minute: Minute) {
-  claim has_cooled(sheet, minute)
-    == (ground_temperature(sheet, minute) is some(now) and any hour in 0..minute / 60 + 1 {
-      sheet.ground_temperatures[hour] is some(entered) and entered.units - now.units > 150
-    })
-
-  prove every past in 0..minute { peaks_when_entered(sheet, past, minute) } by {
-    peak_is_entered(sheet, past, minute)
-  }
-
-  prove every hour in 0..minute / 60 + 1 {
-    sheet.ground_temperatures[hour] is none
-      or ground_temperature(sheet, hour * 60) == sheet.ground_temperatures[hour]
-  }
-}
-
-// If the ground was warmer at `past`, then an hour that was entered by now was at least as warm.
-spec fn peaks_when_entered(sheet: Worksheet, past: Minute, minute: Minute) -> Bool {
-  if ground_temperature(sheet, past) is some(before)
-      and ground_temperature(sheet, minute) is some(now)
-      and before > now {
-    any hour in 0..minute / 60 + 1 {
-      sheet.ground_temperatures[hour] is some(entered) and entered >= before
-    }
-  }
-}
-
-// `past` is an entered hour, or lies between two. If the ground is warming between them, it can
-// only be cooler again after the second. Otherwise the first was at least as warm.
-proof fn peak_is_entered(sheet: Worksheet, past: Minute, minute: Minute) {
-  require past < minute
-  claim peaks_when_entered(sheet, past, minute)
-
-  if ground_temperature(sheet, past) is some(before)
-      and (past % 60 != 0 or sheet.ground_temperatures[past / 60] is none) {
-    spec hours = range_list(0, hours_in_day)
-    spec sooner = hours.find_last_where(
-      hour => hour * 60 <= past and sheet.ground_temperatures[hour] is not none
-    ) else 0
-    spec later = hours.find_where(
-      hour => hour * 60 >= past and sheet.ground_temperatures[hour] is not none
-    ) else 0
-    prove sooner * 60 < past < later * 60
-    prove every hour in sooner + 1..later { sheet.ground_temperatures[hour] is none }
-    if sheet.ground_temperatures[sooner] is some(from)
-        and sheet.ground_temperatures[later] is some(to) {
-      spec duration = (later - sooner) * 60
-      prove before == between(from, to, past - sooner * 60, duration)
-      prove before <= max(from, to)
-      if minute < later * 60 and from < to {
-        prove before <= between(from, to, minute - sooner * 60, duration)
-      }
-    }
-  }
-}
-
 proof fn start_is_kept(sheet: Worksheet, sounding: Sounding, cooler_by: Drop, day: Soaring) {
   require sums_up(sheet, sounding, cooler_by, day)
   claim starts_on_time(sheet, sounding, cooler_by, day)
@@ -791,7 +628,7 @@ proof fn lift_came_first(sheet: Worksheet, sounding: Sounding, cooler_by: Drop, 
 
   decreases minute
 
-  cooled_since_entered(sheet, minute)
+  heating.cooled_since_entered(sheet, minute)
   if has_cooled(sheet, minute) and ground_temperature(sheet, minute) is some(now) {
     spec hour = sheet.ground_temperatures.find_where(
       entered => entered is some(before) and before > now

@@ -1,6 +1,7 @@
 // The forecast in words, as both the screen and the briefing give it.
 import ./bubble { Climb, Estimate, Limit }
-import ./forecast { Minute, Outlook, Window }
+import ./forecast { Outlook, Window }
+import ./heating { Minute }
 import ./units { Celsius, Units }
 import ./worksheet { Hour, Level, Worksheet }
 
