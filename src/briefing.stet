@@ -3,8 +3,9 @@ import time
 import unicode
 import ./bubble { Estimate, Sounding }
 import ./cells { Column }
-import ./forecast { Forecast, HourForecast }
+import ./forecast { Forecast }
 import ./heating
+import ./hourly { HourForecast }
 import ./units { Height, Units, bearing_text }
 import ./wind
 import ./wording

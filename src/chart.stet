@@ -2,7 +2,8 @@
 // cloud base, the ceiling and the wind cap across them, and the wind down the side.
 import extra/tui { Frame, Style }
 import ./dots { Dot, Dots, dots_across, dots_down }
-import ./forecast { Forecast, HourForecast }
+import ./forecast { Forecast }
+import ./hourly { HourForecast }
 import ./units { Bearing, Celsius, Height, Temperature, Units }
 import ./wind
 import ./wording

@@ -2,30 +2,16 @@
 // ends, for the expected temperatures and for a slightly cooler day.
 import ./bubble { Climb, Estimate, Limit, Reading, Sounding, Thermal }
 import ./heating { Minute, ground_temperature, has_cooled }
-import ./units { Celsius, Height, Metres, Temperature }
+import ./hourly { Drop, HourForecast, cooler_drop, follows_bubbles, keeps_limits, thermal_at }
+import ./units { Height, Metres }
 import ./wind
 import ./worksheet { Hour, Worksheet, hours_in_day }
-
-// How much lower every ground temperature is on the cooler day.
-pub const cooler_drop: Celsius = 2
-type Drop = Celsius where 0 <= it <= cooler_drop
-
-const no_bubble = Thermal { top: :absent, cloud_base: :absent, usable: :absent, climb: :absent }
 
 // How far above the ground the usable height has to be for the day to have started.
 pub const working_depth: Metres = 300
 
 // The start and the end are found to the nearest step.
 const step_minutes = 15
-
-pub data HourForecast {
-  hour: Hour,
-  temperature: Temperature,
-  // The ground is too far below its warmest so far, so neither day has a bubble.
-  is_cooling: Bool,
-  expected: Thermal,
-  cooler: Thermal,
-}
 
 // Whether the lift is deep enough to use. That's `unknown` if the readings end too low to tell.
 pub type Soaring = possible(Window) | impossible | unknown
@@ -123,12 +109,6 @@ pub fn make(sheet: Worksheet) -> Forecast {
       and (result.cooler.climb is :absent) == (result.cooler.best is :absent)
   }
 
-  // **Cumulus never costs a climb, nor adds more than 0.5 m/s,** even where the cooler day is held
-  // to the expected one.
-  claim if succeeds {
-    every row in result.hours { credits_fairly(result.sounding, row) }
-  }
-
   // **The start and the end** are the first and the last quarter hour with 300 m of usable height.
   claim if succeeds {
     sums_up(sheet, result.sounding, 0, result.expected.soaring)
@@ -194,7 +174,7 @@ pub fn make(sheet: Worksheet) -> Forecast {
   }
 
   sounding = sounding_of(sheet)
-  hours = hourly(sheet, sounding)
+  hours = hourly.rows(sheet, sounding)
   warmest = hours.max_by(row => row.temperature) else fail Missing.expected_warmth
 
   // No hour was warmer than the warmest, so it keeps its bubble.
@@ -228,10 +208,6 @@ pub fn make(sheet: Worksheet) -> Forecast {
   } by {
     bubble.cooler_top_is_no_higher(sounding, row.temperature, warmest.temperature)
     bubble.cooler_top_is_no_higher(sounding, row.temperature - 2, warmest.temperature - 2)
-  }
-
-  prove every row in hours { credits_fairly(sounding, row) } by {
-    credit_is_fair(sheet, sounding, row)
   }
 
   expected = Outlook {
@@ -296,63 +272,6 @@ spec fn is_sounding_of(sheet: Worksheet, sounding: Sounding) -> Bool {
         level.height == reading.height and level.temperature == some(reading.temperature)
       }
     }
-}
-
-spec fn is_empty(thermal: Thermal) -> Bool {
-  thermal.top is :absent
-    and thermal.cloud_base is :absent
-    and thermal.usable is :absent
-    and thermal.climb is :absent
-}
-
-// Each hour that has a temperature has one row, in order.
-spec fn follows_bubbles(sheet: Worksheet, sounding: Sounding, hours: [HourForecast]) -> Bool {
-  every hour in 0..hours_in_day {
-    ground_temperature(sheet, hour * 60) is none or any row in hours { row.hour == hour }
-  }
-    and every later in 1..hours.size { hours[later - 1].hour < hours[later].hour }
-    and every row in hours { is_forecast_of(sheet, sounding, row) }
-}
-
-// Unless the ground has cooled, the row has the bubble which starts at its hour's temperature, and
-// the one which starts 2 °C cooler.
-spec fn is_forecast_of(sheet: Worksheet, sounding: Sounding, row: HourForecast) -> Bool {
-  ground_temperature(sheet, row.hour * 60) == some(row.temperature)
-    and row.is_cooling == has_cooled(sheet, row.hour * 60)
-    and if row.is_cooling {
-      is_empty(row.expected) and is_empty(row.cooler)
-    } else {
-      row.expected == sounding.thermal(row.temperature, sheet.ceiling)
-        and row.cooler
-          == held_to(sounding.thermal(row.temperature - 2, sheet.ceiling), row.expected.climb)
-    }
-}
-
-// The same thermal, except that a climb which is better than `most` is lowered to it.
-spec fn held_to(thermal: Thermal, most: Climb) -> Thermal {
-  if thermal.climb.is_at_most(most) { thermal } else { Thermal { ..thermal, climb: most } }
-}
-
-spec fn credits_fairly(sounding: Sounding, row: HourForecast) -> Bool {
-  expected_reach = sounding.thermal(row.temperature, none).usable
-  cooler_reach = sounding.thermal(row.temperature - 2, none).usable
-  row.expected.gains_fairly(expected_reach, sounding.ground())
-    and row.cooler.gains_fairly(cooler_reach, sounding.ground())
-}
-
-spec fn keeps_limits(sheet: Worksheet, highest: Height, hours: [HourForecast]) -> Bool {
-  every row in hours {
-    row.expected.is_within(highest)
-      and row.cooler.is_within(highest)
-      and row.expected.is_safe(sheet.ceiling, highest)
-      and row.cooler.is_safe(sheet.ceiling, highest)
-      and row.expected.is_safe(wind.cap(sheet), highest)
-      and row.cooler.is_safe(wind.cap(sheet), highest)
-      and row.cooler.usable.is_at_most(row.expected.usable)
-      and row.cooler.climb.is_at_most(row.expected.climb)
-      and (row.expected.climb is :absent) == (row.expected.usable is :absent)
-      and (row.cooler.climb is :absent) == (row.cooler.usable is :absent)
-  }
 }
 
 // The wind isn't over the limit anywhere up to the usable height, or up to the highest reading if
@@ -507,49 +426,6 @@ fn sounding_of(sheet: Worksheet) -> Sounding {
   Sounding.new(readings, dew_point, wind.cap(sheet))
 }
 
-fn hourly(sheet: Worksheet, sounding: Sounding) -> List<HourForecast> {
-  proved require sounding.wind_cap == wind.cap(sheet)
-
-  claim keeps_limits(sheet, sounding.highest(), result)
-  claim follows_bubbles(sheet, sounding, result)
-  claim (result.size > 0) == any entered in sheet.ground_temperatures { entered is not none }
-
-  var hours = List<HourForecast>()
-  for hour in 0..hours_in_day {
-    invariant every row in hours { is_forecast_of(sheet, sounding, row) }
-
-    temperature = ground_temperature(sheet, hour * 60) else continue
-    expected = thermal_at(sheet, sounding, 0, hour * 60)
-    var cooler = thermal_at(sheet, sounding, cooler_drop, hour * 60)
-
-    // The cooler day's cloud base is lower, so it may be under cumulus when the expected day isn't.
-    // It still mustn't promise a better climb.
-    if cooler.climb.rank() > expected.climb.rank() { cooler.climb = expected.climb }
-    proof bubble.cooler_is_no_higher(
-      sounding,
-      temperature - cooler_drop,
-      temperature,
-      sheet.ceiling,
-    )
-    hours.push(HourForecast {
-      hour,
-      temperature,
-      is_cooling: heating.is_cooling(sheet, hour * 60),
-      expected,
-      cooler,
-    })
-  }
-
-  hours
-}
-
-// Once the ground has cooled, the air is warmer than the morning's readings say, and nothing rises.
-fn thermal_at(sheet: Worksheet, sounding: Sounding, cooler_by: Drop, minute: Minute) -> Thermal {
-  temperature = ground_temperature(sheet, minute) else return no_bubble
-  if heating.is_cooling(sheet, minute) { return no_bubble }
-  sounding.thermal(temperature - cooler_by, sheet.ceiling)
-}
-
 fn soaring(sheet: Worksheet, sounding: Sounding, cooler_by: Drop) -> Soaring {
   claim sums_up(sheet, sounding, cooler_by, result)
 
@@ -593,15 +469,6 @@ fn soaring(sheet: Worksheet, sounding: Sounding, cooler_by: Drop) -> Soaring {
     is_end_open: last == steps.size - 1,
     has_break: steps[first..last].any(step => not step.1),
   })
-}
-
-// The expected thermal is at least as deep, so holding the cooler climb to it takes away no more
-// than cumulus gave.
-proof fn credit_is_fair(sheet: Worksheet, sounding: Sounding, row: HourForecast) {
-  require is_forecast_of(sheet, sounding, row)
-  claim credits_fairly(sounding, row)
-
-  bubble.cooler_is_no_higher(sounding, row.temperature - 2, row.temperature, none)
 }
 
 proof fn start_is_kept(sheet: Worksheet, sounding: Sounding, cooler_by: Drop, day: Soaring) {

@@ -1,4 +1,5 @@
 import ./samples { Weather, Winds, sheet_of, summer_day }
+import ./units { Temperature }
 import ./worksheet { Level }
 
 const ground = Level { height: 0, temperature: 10, dew_point: -20 }

@@ -3,8 +3,9 @@ import extra/term_ui as ui
 import extra/tui { Run, Style }
 import ./bubble { Climb, Estimate }
 import ./cells { Cell, Column }
-import ./forecast { Forecast, HourForecast }
+import ./forecast { Forecast }
 import ./form { Form, usual_first_hour }
+import ./hourly { HourForecast }
 import ./units { Temperature, Units }
 import ./wording
 import ./worksheet { Hour, hours_in_day, usual_wind_limit }

@@ -2,6 +2,7 @@
 import ./bubble { Climb, Estimate, Limit }
 import ./forecast { Outlook, Window }
 import ./heating { Minute }
+import ./hourly
 import ./units { Celsius, Units }
 import ./worksheet { Hour, Level, Worksheet }
 
@@ -31,7 +32,7 @@ pub fn climb_with_unit(rate: Climb, units: Units) -> Text {
 }
 
 pub fn cooler_title(units: Units) -> Text {
-  "{units.difference_with_unit(forecast.cooler_drop)} cooler"
+  "{units.difference_with_unit(hourly.cooler_drop)} cooler"
 }
 
 pub fn outlook(day: Outlook, still_warming_at: Hour?, units: Units) -> Text {
