@@ -6,6 +6,7 @@ import ./cells { Column }
 import ./forecast { Forecast }
 import ./heating
 import ./hourly { HourForecast }
+import ./soaring
 import ./units { Height, Units, bearing_text }
 import ./wind
 import ./wording
@@ -134,7 +135,7 @@ fn readings_table(sheet: Worksheet, units: Units) -> Text {
 }
 
 fn notes(units: Units) -> Text {
-  depth = units.height_with_unit(forecast.working_depth)
+  depth = units.height_with_unit(soaring.working_depth)
   fall = units.difference_with_unit(heating.max_fall)
   """
     NOTES

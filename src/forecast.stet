@@ -1,30 +1,12 @@
 // Turns a worksheet into the day's forecast: the heights at each hour, and when the lift starts and
 // ends, for the expected temperatures and for a slightly cooler day.
 import ./bubble { Climb, Estimate, Limit, Reading, Sounding, Thermal }
-import ./heating { Minute, ground_temperature, has_cooled }
-import ./hourly { Drop, HourForecast, cooler_drop, follows_bubbles, keeps_limits, thermal_at }
-import ./units { Height, Metres }
+import ./heating { ground_temperature }
+import ./hourly { HourForecast, cooler_drop, follows_bubbles, keeps_limits }
+import ./soaring { Soaring }
+import ./units { Height }
 import ./wind
 import ./worksheet { Hour, Worksheet, hours_in_day }
-
-// How far above the ground the usable height has to be for the day to have started.
-pub const working_depth: Metres = 300
-
-// The start and the end are found to the nearest step.
-const step_minutes = 15
-
-// Whether the lift is deep enough to use. That's `unknown` if the readings end too low to tell.
-pub type Soaring = possible(Window) | impossible | unknown
-
-// The first and the last time that the lift is deep enough. An end is open if it's also the end of
-// the temperatures that were entered, so that the lift may go on beyond it.
-pub data Window {
-  start: Minute,
-  end: Minute,
-  is_start_open: Bool,
-  is_end_open: Bool,
-  has_break: Bool,
-}
 
 // `best` is the usable height at the warmest hour, and `limit` is what holds it down. If it's
 // unknown, that's the lower of the ceiling and the wind cap. `climb` is the best of any hour's.
@@ -109,27 +91,12 @@ pub fn make(sheet: Worksheet) -> Forecast {
       and (result.cooler.climb is :absent) == (result.cooler.best is :absent)
   }
 
-  // **The start and the end** are the first and the last quarter hour with 300 m of usable height.
   claim if succeeds {
-    sums_up(sheet, result.sounding, 0, result.expected.soaring)
-      and sums_up(sheet, result.sounding, 2, result.cooler.soaring)
+    result.expected.soaring == soaring.find(sheet, result.sounding, 0)
+      and result.cooler.soaring == soaring.find(sheet, result.sounding, 2)
   }
 
-  // Nobody is told to fly under airspace or wind that leaves less than that, or on readings that
-  // end lower.
-  claim if succeeds
-      and (result.expected.soaring is :possible(_) or result.cooler.soaring is :possible(_)) {
-    result.sounding.highest() >= sheet.levels[0].height + 300
-      and (if sheet.ceiling is some(ceiling) { ceiling >= sheet.levels[0].height + 300 })
-      and (if wind.cap(sheet) is some(cap) { cap >= sheet.levels[0].height + 300 })
-  }
-
-  // **Cooling takes away no day's start, nor its best height.**
-  claim if succeeds {
-    starts_on_time(sheet, result.sounding, 0, result.expected.soaring)
-      and starts_on_time(sheet, result.sounding, 2, result.cooler.soaring)
-  }
-
+  // **Cooling takes away no day's best height.**
   claim if succeeds {
     every row in result.hours {
       result.sounding.thermal(row.temperature, sheet.ceiling).usable
@@ -137,11 +104,6 @@ pub fn make(sheet: Worksheet) -> Forecast {
         and result.sounding.thermal(row.temperature - 2, sheet.ceiling).usable
           .is_at_most(result.cooler.best)
     }
-  }
-
-  // **No flight is planned on dead air.** Any cooling within the day's times is marked as a gap.
-  claim if succeeds {
-    avoids_cooling(sheet, result.expected.soaring) and avoids_cooling(sheet, result.cooler.soaring)
   }
 
   // **The limit is that of the warmest hour,** on each day.
@@ -211,14 +173,14 @@ pub fn make(sheet: Worksheet) -> Forecast {
   }
 
   expected = Outlook {
-    soaring: soaring(sheet, sounding, 0),
+    soaring: soaring.find(sheet, sounding, 0),
     best: warmest.expected.usable,
     limit: day_limit(sounding, warmest.expected, sheet.ceiling),
     climb: best_climb(hours.map(row => row.expected.climb)),
   }
 
   cooler = Outlook {
-    soaring: soaring(sheet, sounding, cooler_drop),
+    soaring: soaring.find(sheet, sounding, cooler_drop),
     best: warmest.cooler.usable,
     limit: day_limit(sounding, warmest.cooler, sheet.ceiling),
     climb: best_climb(hours.map(row => row.cooler.climb)),
@@ -228,11 +190,6 @@ pub fn make(sheet: Worksheet) -> Forecast {
   prove names_limit(sheet, expected, warmest.expected)
   prove names_limit(sheet, cooler, warmest.cooler)
 
-  // Cooling only follows a warmer hour, so it can't delay the expected day's start.
-  proof start_is_kept(sheet, sounding, 0, expected.soaring)
-
-  // The same goes for the cooler day.
-  proof start_is_kept(sheet, sounding, 2, cooler.soaring)
   Forecast { sounding, hours, expected, cooler, still_warming_at: heating.still_warming_at(sheet) }
 }
 
@@ -287,83 +244,6 @@ spec fn is_sheltered(sheet: Worksheet, sounding: Sounding, usable: Estimate) -> 
 spec fn is_best(hours: [HourForecast], expected: Estimate, cooler: Estimate) -> Bool {
   every row in hours {
     row.expected.usable.is_at_most(expected) and row.cooler.usable.is_at_most(cooler)
-  }
-}
-
-// Whether there's 300 m of usable height above the ground.
-spec type Lift = enough | too_little | in_doubt
-
-spec fn lift_at(sheet: Worksheet, sounding: Sounding, cooler_by: Drop, minute: Minute) -> Lift {
-  if has_cooled(sheet, minute) {
-    :too_little
-  } else {
-    bubble_lift(sheet, sounding, cooler_by, minute)
-  }
-}
-
-// The same, if a bubble rose whether or not the ground had cooled.
-spec fn bubble_lift(sheet: Worksheet, sounding: Sounding, cooler_by: Drop, minute: Minute) -> Lift {
-  temperature = ground_temperature(sheet, minute) else return :too_little
-  needed = sounding.ground() + 300
-  match sounding.thermal(temperature - cooler_by, sheet.ceiling).usable {
-    :at(height) if height >= needed => :enough
-    :absent | :at(_) => :too_little
-    // An unknown height is somewhere between the highest reading and the ceiling or the cap.
-    :unknown if sounding.highest() >= needed => :enough
-    :unknown if sheet.ceiling is some(ceiling) and ceiling < needed => :too_little
-    :unknown if sounding.wind_cap is some(cap) and cap < needed => :too_little
-    :unknown => :in_doubt
-  }
-}
-
-spec fn sums_up(sheet: Worksheet, sounding: Sounding, cooler_by: Drop, day: Soaring) -> Bool {
-  match day {
-    :unknown => any minute in 0..24 * 60 by 15 {
-      lift_at(sheet, sounding, cooler_by, minute) is :in_doubt
-    }
-    :impossible => every minute in 0..24 * 60 by 15 {
-      lift_at(sheet, sounding, cooler_by, minute) is :too_little
-    }
-    :possible(window) => window.start % 15 == 0
-      and window.end % 15 == 0
-      and lift_at(sheet, sounding, cooler_by, window.start) is :enough
-      and lift_at(sheet, sounding, cooler_by, window.end) is :enough
-      and every minute in 0..24 * 60 by 15 {
-        window.start <= minute <= window.end
-          or lift_at(sheet, sounding, cooler_by, minute) is :too_little
-      }
-      and window.has_break == any minute in 0..24 * 60 by 15 {
-        window.start < minute < window.end
-          and lift_at(sheet, sounding, cooler_by, minute) is not :enough
-      }
-      and window.is_start_open
-        == every minute in 0..window.start by 15 { ground_temperature(sheet, minute) is none }
-      and window.is_end_open == every minute in 0..24 * 60 by 15 {
-        minute <= window.end or ground_temperature(sheet, minute) is none
-      }
-  }
-}
-
-// No bubble would have been deep enough before the start, even if cooling were left out.
-spec fn starts_on_time(
-  sheet: Worksheet,
-  sounding: Sounding,
-  cooler_by: Drop,
-  day: Soaring,
-) -> Bool {
-  day is :unknown or every minute in 0..24 * 60 by 15 {
-    (day is :possible(window) and window.start <= minute)
-      or bubble_lift(sheet, sounding, cooler_by, minute) is :too_little
-  }
-}
-
-spec fn avoids_cooling(sheet: Worksheet, day: Soaring) -> Bool {
-  if day is :possible(window) {
-    not has_cooled(sheet, window.start)
-      and not has_cooled(sheet, window.end)
-      and (window.has_break or every minute in 0..24 * 60 by 15 {
-        not (window.start <= minute <= window.end and has_cooled(sheet, minute))
-      })
   }
 }
 
@@ -424,85 +304,4 @@ fn sounding_of(sheet: Worksheet) -> Sounding {
 
   if readings.size < 2 { fail Missing.reading_aloft }
   Sounding.new(readings, dew_point, wind.cap(sheet))
-}
-
-fn soaring(sheet: Worksheet, sounding: Sounding, cooler_by: Drop) -> Soaring {
-  claim sums_up(sheet, sounding, cooler_by, result)
-
-  needed = sounding.ground() + working_depth
-  var steps = List<(Minute, Bool)>()
-  for minute in 0..hours_in_day * 60 by step_minutes {
-    invariant every step in steps {
-      step.0 < minute
-        and step.0 % 15 == 0
-        and ground_temperature(sheet, step.0) is not none
-        and lift_at(sheet, sounding, cooler_by, step.0)
-          == if step.1 { :enough } else { :too_little }
-    }
-
-    invariant every j in 0..steps.size {
-      every i in 0..j { steps[i].0 < steps[j].0 }
-    }
-
-    invariant every past in 0..minute by 15 {
-      ground_temperature(sheet, past) is none or any step in steps { step.0 == past }
-    }
-
-    if ground_temperature(sheet, minute) is none { continue }
-    is_soarable = match thermal_at(sheet, sounding, cooler_by, minute).usable {
-      :absent => false
-      :at(height) => height >= needed
-      :unknown if sounding.highest() >= needed => true
-      :unknown if sounding.lid(sheet.ceiling) is some(lid) and lid < needed => false
-      :unknown => return :unknown
-    }
-
-    steps.push((minute, is_soarable))
-  }
-
-  first = steps.find_where(step => step.1) else return :impossible
-  last = steps.find_last_where(step => step.1) else panic("there's a first, so there's a last")
-  :possible(Window {
-    start: steps[first].0,
-    end: steps[last].0,
-    is_start_open: first == 0,
-    is_end_open: last == steps.size - 1,
-    has_break: steps[first..last].any(step => not step.1),
-  })
-}
-
-proof fn start_is_kept(sheet: Worksheet, sounding: Sounding, cooler_by: Drop, day: Soaring) {
-  require sums_up(sheet, sounding, cooler_by, day)
-  claim starts_on_time(sheet, sounding, cooler_by, day)
-
-  prove every minute in 0..24 * 60 by 15 {
-    bubble_lift(sheet, sounding, cooler_by, minute) is :too_little
-      or any past in 0..minute + 1 by 15 {
-        lift_at(sheet, sounding, cooler_by, past) is not :too_little
-      }
-  } by {
-    lift_came_first(sheet, sounding, cooler_by, minute)
-  }
-}
-
-// If cooling stops a good bubble, then an earlier hour was warmer, and had one at least as good.
-proof fn lift_came_first(sheet: Worksheet, sounding: Sounding, cooler_by: Drop, minute: Minute) {
-  require minute % 15 == 0
-  claim bubble_lift(sheet, sounding, cooler_by, minute) is :too_little
-    or any past in 0..minute + 1 by 15 {
-      lift_at(sheet, sounding, cooler_by, past) is not :too_little
-    }
-
-  decreases minute
-
-  heating.cooled_since_entered(sheet, minute)
-  if has_cooled(sheet, minute) and ground_temperature(sheet, minute) is some(now) {
-    spec hour = sheet.ground_temperatures.find_where(
-      entered => entered is some(before) and before > now
-    ) else 0
-    if ground_temperature(sheet, hour * 60) is some(before) {
-      bubble.cooler_is_no_higher(sounding, now - cooler_by, before - cooler_by, sheet.ceiling)
-      lift_came_first(sheet, sounding, cooler_by, hour * 60)
-    }
-  }
 }

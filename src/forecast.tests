@@ -1,4 +1,6 @@
+import ./heating { Minute }
 import ./samples { Weather, Winds, sheet_of, summer_day }
+import ./soaring { Window }
 import ./units { Temperature }
 import ./worksheet { Level }
 

@@ -1,8 +1,9 @@
 // The forecast in words, as both the screen and the briefing give it.
 import ./bubble { Climb, Estimate, Limit }
-import ./forecast { Outlook, Window }
+import ./forecast { Outlook }
 import ./heating { Minute }
 import ./hourly
+import ./soaring { Window }
 import ./units { Celsius, Units }
 import ./worksheet { Hour, Level, Worksheet }
 
