@@ -2,7 +2,7 @@
 // ends, for the expected temperatures and for a slightly cooler day.
 import ./bubble { Climb, Estimate, Limit, Reading, Sounding, Thermal }
 import ./heating { ground_temperature }
-import ./hourly { HourForecast, cooler_drop, follows_bubbles, keeps_limits }
+import ./hourly { HourForecast, follows_bubbles, keeps_limits }
 import ./soaring { Soaring }
 import ./units { Height }
 import ./wind
@@ -92,8 +92,8 @@ pub fn make(sheet: Worksheet) -> Forecast {
   }
 
   claim if succeeds {
-    result.expected.soaring == soaring.find(sheet, result.sounding, 0)
-      and result.cooler.soaring == soaring.find(sheet, result.sounding, 2)
+    result.expected.soaring == soaring.find(sheet, result.sounding, :expected)
+      and result.cooler.soaring == soaring.find(sheet, result.sounding, :cooler)
   }
 
   // **Cooling takes away no day's best height.**
@@ -173,14 +173,14 @@ pub fn make(sheet: Worksheet) -> Forecast {
   }
 
   expected = Outlook {
-    soaring: soaring.find(sheet, sounding, 0),
+    soaring: soaring.find(sheet, sounding, :expected),
     best: warmest.expected.usable,
     limit: day_limit(sounding, warmest.expected, sheet.ceiling),
     climb: best_climb(hours.map(row => row.expected.climb)),
   }
 
   cooler = Outlook {
-    soaring: soaring.find(sheet, sounding, cooler_drop),
+    soaring: soaring.find(sheet, sounding, :cooler),
     best: warmest.cooler.usable,
     limit: day_limit(sounding, warmest.cooler, sheet.ceiling),
     climb: best_climb(hours.map(row => row.cooler.climb)),

@@ -1,5 +1,5 @@
 // The forecast for each hour: its thermal as expected, and on a slightly cooler day.
-import ./bubble { Climb, Sounding, Thermal }
+import ./bubble { Climb, Sounding, StartTemperature, Thermal }
 import ./heating { Minute, ground_temperature, has_cooled }
 import ./units { Celsius, Height, Temperature }
 import ./wind
@@ -7,7 +7,9 @@ import ./worksheet { Hour, Worksheet, hours_in_day }
 
 // How much lower every ground temperature is on the cooler day.
 pub const cooler_drop: Celsius = 2
-pub type Drop = Celsius where 0 <= it <= cooler_drop
+
+// The two days that are forecast from one worksheet.
+pub type DayKind = expected | cooler
 
 const no_bubble = Thermal { top: :absent, cloud_base: :absent, usable: :absent, climb: :absent }
 
@@ -39,8 +41,8 @@ pub fn rows(sheet: Worksheet, sounding: Sounding) -> List<HourForecast> {
     invariant every row in hours { is_forecast_of(sheet, sounding, row) }
 
     temperature = ground_temperature(sheet, hour * 60) else continue
-    expected = thermal_at(sheet, sounding, 0, hour * 60)
-    var cooler = thermal_at(sheet, sounding, cooler_drop, hour * 60)
+    expected = thermal_at(sheet, sounding, :expected, hour * 60)
+    var cooler = thermal_at(sheet, sounding, :cooler, hour * 60)
 
     // The cooler day's cloud base is lower, so it may be under cumulus when the expected day isn't.
     // It still mustn't promise a better climb.
@@ -64,18 +66,21 @@ pub fn rows(sheet: Worksheet, sounding: Sounding) -> List<HourForecast> {
 }
 
 // Once the ground has cooled, the air is warmer than the morning's readings say, and nothing rises.
-pub fn thermal_at(
-  sheet: Worksheet,
-  sounding: Sounding,
-  cooler_by: Drop,
-  minute: Minute,
-) -> Thermal {
+pub fn thermal_at(sheet: Worksheet, sounding: Sounding, day: DayKind, minute: Minute) -> Thermal {
   temperature = ground_temperature(sheet, minute) else return no_bubble
   if heating.is_cooling(sheet, minute) { return no_bubble }
-  sounding.thermal(temperature - cooler_by, sheet.ceiling)
+  sounding.thermal(
+    if day is :cooler { temperature - cooler_drop } else { temperature },
+    sheet.ceiling,
+  )
 }
 
 // The rest is for claims.
+
+// The temperature that the day's bubble starts with.
+pub spec fn DayKind.start(self, ground: Temperature) -> StartTemperature {
+  if self is :cooler { ground - 2 } else { ground }
+}
 
 // Each hour that has a temperature has one row, in order.
 pub spec fn follows_bubbles(sheet: Worksheet, sounding: Sounding, hours: [HourForecast]) -> Bool {

@@ -1,7 +1,7 @@
 // Finds when the lift is deep enough to soar: the day's start and its end.
 import ./bubble { Sounding }
 import ./heating { Minute, ground_temperature, has_cooled }
-import ./hourly { Drop, thermal_at }
+import ./hourly { DayKind, thermal_at }
 import ./units { Metres }
 import ./worksheet { Worksheet, hours_in_day }
 
@@ -24,13 +24,13 @@ pub data Window {
   has_break: Bool,
 }
 
-pub fn find(sheet: Worksheet, sounding: Sounding, cooler_by: Drop) -> Soaring {
+pub fn find(sheet: Worksheet, sounding: Sounding, day: DayKind) -> Soaring {
   // **The start and the end** are the first and the last quarter hour with 300 m of usable height.
-  claim sums_up(sheet, sounding, cooler_by, result)
+  claim sums_up(sheet, sounding, day, result)
 
   // **Cooling takes away no day's start.**
-  claim starts_on_time(sheet, sounding, cooler_by, result) by {
-    start_is_kept(sheet, sounding, cooler_by, result)
+  claim starts_on_time(sheet, sounding, day, result) by {
+    start_is_kept(sheet, sounding, day, result)
   }
 
   // **No flight is planned on dead air.** Any cooling within the day's times is marked as a gap.
@@ -51,8 +51,7 @@ pub fn find(sheet: Worksheet, sounding: Sounding, cooler_by: Drop) -> Soaring {
       step.0 < minute
         and step.0 % 15 == 0
         and ground_temperature(sheet, step.0) is not none
-        and lift_at(sheet, sounding, cooler_by, step.0)
-          == if step.1 { :enough } else { :too_little }
+        and lift_at(sheet, sounding, day, step.0) == if step.1 { :enough } else { :too_little }
     }
 
     invariant every j in 0..steps.size {
@@ -64,7 +63,7 @@ pub fn find(sheet: Worksheet, sounding: Sounding, cooler_by: Drop) -> Soaring {
     }
 
     if ground_temperature(sheet, minute) is none { continue }
-    is_soarable = match thermal_at(sheet, sounding, cooler_by, minute).usable {
+    is_soarable = match thermal_at(sheet, sounding, day, minute).usable {
       :absent => false
       :at(height) => height >= needed
       :unknown if sounding.highest() >= needed => true
@@ -91,19 +90,15 @@ pub fn find(sheet: Worksheet, sounding: Sounding, cooler_by: Drop) -> Soaring {
 // Whether there's 300 m of usable height above the ground.
 spec type Lift = enough | too_little | in_doubt
 
-spec fn lift_at(sheet: Worksheet, sounding: Sounding, cooler_by: Drop, minute: Minute) -> Lift {
-  if has_cooled(sheet, minute) {
-    :too_little
-  } else {
-    bubble_lift(sheet, sounding, cooler_by, minute)
-  }
+spec fn lift_at(sheet: Worksheet, sounding: Sounding, day: DayKind, minute: Minute) -> Lift {
+  if has_cooled(sheet, minute) { :too_little } else { bubble_lift(sheet, sounding, day, minute) }
 }
 
 // The same, if a bubble rose whether or not the ground had cooled.
-spec fn bubble_lift(sheet: Worksheet, sounding: Sounding, cooler_by: Drop, minute: Minute) -> Lift {
+spec fn bubble_lift(sheet: Worksheet, sounding: Sounding, day: DayKind, minute: Minute) -> Lift {
   temperature = ground_temperature(sheet, minute) else return :too_little
   needed = sounding.ground() + 300
-  match sounding.thermal(temperature - cooler_by, sheet.ceiling).usable {
+  match sounding.thermal(day.start(temperature), sheet.ceiling).usable {
     :at(height) if height >= needed => :enough
     :absent | :at(_) => :too_little
     // An unknown height is somewhere between the highest reading and the ceiling or the cap.
@@ -114,25 +109,23 @@ spec fn bubble_lift(sheet: Worksheet, sounding: Sounding, cooler_by: Drop, minut
   }
 }
 
-spec fn sums_up(sheet: Worksheet, sounding: Sounding, cooler_by: Drop, day: Soaring) -> Bool {
-  match day {
+spec fn sums_up(sheet: Worksheet, sounding: Sounding, day: DayKind, times: Soaring) -> Bool {
+  match times {
     :unknown => any minute in 0..24 * 60 by 15 {
-      lift_at(sheet, sounding, cooler_by, minute) is :in_doubt
+      lift_at(sheet, sounding, day, minute) is :in_doubt
     }
     :impossible => every minute in 0..24 * 60 by 15 {
-      lift_at(sheet, sounding, cooler_by, minute) is :too_little
+      lift_at(sheet, sounding, day, minute) is :too_little
     }
     :possible(window) => window.start % 15 == 0
       and window.end % 15 == 0
-      and lift_at(sheet, sounding, cooler_by, window.start) is :enough
-      and lift_at(sheet, sounding, cooler_by, window.end) is :enough
+      and lift_at(sheet, sounding, day, window.start) is :enough
+      and lift_at(sheet, sounding, day, window.end) is :enough
       and every minute in 0..24 * 60 by 15 {
-        window.start <= minute <= window.end
-          or lift_at(sheet, sounding, cooler_by, minute) is :too_little
+        window.start <= minute <= window.end or lift_at(sheet, sounding, day, minute) is :too_little
       }
       and window.has_break == any minute in 0..24 * 60 by 15 {
-        window.start < minute < window.end
-          and lift_at(sheet, sounding, cooler_by, minute) is not :enough
+        window.start < minute < window.end and lift_at(sheet, sounding, day, minute) is not :enough
       }
       and window.is_start_open
         == every minute in 0..window.start by 15 { ground_temperature(sheet, minute) is none }
@@ -143,20 +136,15 @@ spec fn sums_up(sheet: Worksheet, sounding: Sounding, cooler_by: Drop, day: Soar
 }
 
 // No bubble would have been deep enough before the start, even if cooling were left out.
-spec fn starts_on_time(
-  sheet: Worksheet,
-  sounding: Sounding,
-  cooler_by: Drop,
-  day: Soaring,
-) -> Bool {
-  day is :unknown or every minute in 0..24 * 60 by 15 {
-    (day is :possible(window) and window.start <= minute)
-      or bubble_lift(sheet, sounding, cooler_by, minute) is :too_little
+spec fn starts_on_time(sheet: Worksheet, sounding: Sounding, day: DayKind, times: Soaring) -> Bool {
+  times is :unknown or every minute in 0..24 * 60 by 15 {
+    (times is :possible(window) and window.start <= minute)
+      or bubble_lift(sheet, sounding, day, minute) is :too_little
   }
 }
 
-spec fn avoids_cooling(sheet: Worksheet, day: Soaring) -> Bool {
-  if day is :possible(window) {
+spec fn avoids_cooling(sheet: Worksheet, times: Soaring) -> Bool {
+  if times is :possible(window) {
     not has_cooled(sheet, window.start)
       and not has_cooled(sheet, window.end)
       and (window.has_break or every minute in 0..24 * 60 by 15 {
@@ -166,27 +154,23 @@ spec fn avoids_cooling(sheet: Worksheet, day: Soaring) -> Bool {
 }
 
 // Cooling only follows a warmer hour, so it can't delay the start.
-proof fn start_is_kept(sheet: Worksheet, sounding: Sounding, cooler_by: Drop, day: Soaring) {
-  require sums_up(sheet, sounding, cooler_by, day)
-  claim starts_on_time(sheet, sounding, cooler_by, day)
+proof fn start_is_kept(sheet: Worksheet, sounding: Sounding, day: DayKind, times: Soaring) {
+  require sums_up(sheet, sounding, day, times)
+  claim starts_on_time(sheet, sounding, day, times)
 
   prove every minute in 0..24 * 60 by 15 {
-    bubble_lift(sheet, sounding, cooler_by, minute) is :too_little
-      or any past in 0..minute + 1 by 15 {
-        lift_at(sheet, sounding, cooler_by, past) is not :too_little
-      }
+    bubble_lift(sheet, sounding, day, minute) is :too_little
+      or any past in 0..minute + 1 by 15 { lift_at(sheet, sounding, day, past) is not :too_little }
   } by {
-    lift_came_first(sheet, sounding, cooler_by, minute)
+    lift_came_first(sheet, sounding, day, minute)
   }
 }
 
 // If cooling stops a good bubble, then an earlier hour was warmer, and had one at least as good.
-proof fn lift_came_first(sheet: Worksheet, sounding: Sounding, cooler_by: Drop, minute: Minute) {
+proof fn lift_came_first(sheet: Worksheet, sounding: Sounding, day: DayKind, minute: Minute) {
   require minute % 15 == 0
-  claim bubble_lift(sheet, sounding, cooler_by, minute) is :too_little
-    or any past in 0..minute + 1 by 15 {
-      lift_at(sheet, sounding, cooler_by, past) is not :too_little
-    }
+  claim bubble_lift(sheet, sounding, day, minute) is :too_little
+    or any past in 0..minute + 1 by 15 { lift_at(sheet, sounding, day, past) is not :too_little }
 
   decreases minute
 
@@ -196,8 +180,8 @@ proof fn lift_came_first(sheet: Worksheet, sounding: Sounding, cooler_by: Drop, 
       entered => entered is some(before) and before > now
     ) else 0
     if ground_temperature(sheet, hour * 60) is some(before) {
-      bubble.cooler_is_no_higher(sounding, now - cooler_by, before - cooler_by, sheet.ceiling)
-      lift_came_first(sheet, sounding, cooler_by, hour * 60)
+      bubble.cooler_is_no_higher(sounding, day.start(now), day.start(before), sheet.ceiling)
+      lift_came_first(sheet, sounding, day, hour * 60)
     }
   }
 }
