@@ -16,8 +16,8 @@ import ./worksheet { Level, Worksheet }
 pub fn write(date: time.Date, sheet: Worksheet, units: Units) -> Text {
   day = forecast.make(sheet)
   outlooks: List<List<Text>> = [
-    ["Expected", wording.outlook(day.expected, day.still_warming_at, units)],
-    [wording.cooler_title(units), wording.outlook(day.cooler, day.still_warming_at, units)],
+    ["Expected", wording.summary(day.expected, day.still_warming_at, units)],
+    [wording.cooler_title(units), wording.summary(day.cooler, day.still_warming_at, units)],
   ]
 
   sections = [

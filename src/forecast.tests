@@ -1,8 +1,9 @@
+import ./bubble { Thermal }
 import ./heating { Minute }
 import ./samples { Weather, Winds, sheet_of, summer_day }
-import ./soaring { Window }
+import ./soaring { Soaring, Window }
 import ./units { Temperature }
-import ./worksheet { Level }
+import ./worksheet { Hour, Level }
 
 const ground = Level { height: 0, temperature: 10, dew_point: -20 }
 
@@ -171,12 +172,6 @@ test "the ceiling doesn't weaken the climb, but the wind cap does" {
   windy = make(summer_day(speeds: [20, 35, 45, 65, 80]))
   expect windy.hours[3].expected.climb == :at(1.7) and windy.expected.climb == :at(1.7)
   expect make(summer_day(speeds: [51])).expected.climb is :absent
-}
-
-test "the best climb is the greatest, and is unknown if any is" {
-  expect best_climb([:absent, :absent]) is :absent and best_climb([:absent, :at(0)]) == :at(0)
-  expect best_climb([:at(1), :at(3), :at(2), :absent]) == :at(3)
-  expect best_climb([:at(5), :unknown, :absent]) is :unknown
 }
 
 // The cap is at 1,800 m. The cloud base is under it until 14:00, and at 15:00 only if it's cooler.

@@ -22,6 +22,14 @@ pub data HourForecast {
   cooler: Thermal,
 }
 
+pub fn HourForecast.thermal(self, day: DayKind) -> Thermal {
+  // The claims about a day's outlook rest on this.
+  claim if day is :expected { result == @expected }
+  claim if day is :cooler { result == @cooler }
+
+  if day is :cooler { @cooler } else { @expected }
+}
+
 // Every hour from the first that was entered to the last.
 pub fn rows(sheet: Worksheet, sounding: Sounding) -> List<HourForecast> {
   proved require sounding.wind_cap == wind.cap(sheet)

@@ -153,6 +153,19 @@ spec fn avoids_cooling(sheet: Worksheet, times: Soaring) -> Bool {
   }
 }
 
+// On a day that can't be soared, no bubble has 300 m of usable height.
+pub proof fn impossible_is_shallow(
+  sheet: Worksheet,
+  sounding: Sounding,
+  day: DayKind,
+  minute: Minute,
+) {
+  require minute % 15 == 0
+  claim if find(sheet, sounding, day) is :impossible {
+    bubble_lift(sheet, sounding, day, minute) is :too_little
+  }
+}
+
 // Cooling only follows a warmer hour, so it can't delay the start.
 proof fn start_is_kept(sheet: Worksheet, sounding: Sounding, day: DayKind, times: Soaring) {
   require sums_up(sheet, sounding, day, times)

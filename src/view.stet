@@ -169,9 +169,9 @@ fn outlook(sheet: Worksheet, form: Form) -> Forecast? {
   }
 
   expected = "Expected".pad_end(outlook_label_width)
-    + wording.outlook(day.expected, day.still_warming_at, form.units)
+    + wording.summary(day.expected, day.still_warming_at, form.units)
   cooler = wording.cooler_title(form.units).pad_end(outlook_label_width)
-    + wording.outlook(day.cooler, day.still_warming_at, form.units)
+    + wording.summary(day.cooler, day.still_warming_at, form.units)
   ui.label(expected, style: Style { color: :green, bold: true })
   ui.label(cooler, style: Style { color: :cyan })
   day

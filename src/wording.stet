@@ -1,8 +1,8 @@
 // The forecast in words, as both the screen and the briefing give it.
 import ./bubble { Climb, Estimate, Limit }
-import ./forecast { Outlook }
 import ./heating { Minute }
 import ./hourly
+import ./outlook { Outlook }
 import ./soaring { Window }
 import ./units { Celsius, Units }
 import ./worksheet { Hour, Level, Worksheet }
@@ -36,7 +36,7 @@ pub fn cooler_title(units: Units) -> Text {
   "{units.difference_with_unit(hourly.cooler_drop)} cooler"
 }
 
-pub fn outlook(day: Outlook, still_warming_at: Hour?, units: Units) -> Text {
+pub fn summary(day: Outlook, still_warming_at: Hour?, units: Units) -> Text {
   times = match day.soaring {
     :possible(times) => window(times)
     :impossible => verdict(day.limit, still_warming_at)

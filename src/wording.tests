@@ -1,4 +1,5 @@
 import ./bubble { Thermal }
+import ./forecast
 import ./samples { Weather, Winds, printed_hour, sheet_of, summer_day }
 import ./units { Celsius, Height, Metres, Speed, Temperature }
 import ./wind
@@ -13,7 +14,7 @@ const midday = Window {
 }
 
 test "an outlook gives the start, the end and the best height" {
-  expect outlook(
+  expect summary(
     Outlook { soaring: :possible(midday), best: :at(1500), limit: :cloud, climb: :at(2.2) },
     none,
     :aviation,
@@ -22,12 +23,12 @@ test "an outlook gives the start, the end and the best height" {
 
 test "an outlook says what isn't known" {
   vague = Window { ..midday, is_start_open: true, is_end_open: true, has_break: true }
-  expect outlook(
+  expect summary(
     Outlook { soaring: :possible(vague), best: :unknown, limit: none, climb: :unknown },
     none,
     :metric,
   ) == "09:45 or before to 17:00 or later with gaps, height unknown"
-  expect outlook(
+  expect summary(
     Outlook { soaring: :unknown, best: :unknown, limit: none, climb: :unknown },
     none,
     :metric,
@@ -35,12 +36,12 @@ test "an outlook says what isn't known" {
 }
 
 test "a poor day is called one" {
-  expect outlook(
+  expect summary(
     Outlook { soaring: :impossible, best: :at(250), limit: :top, climb: :at(0) },
     none,
     :metric,
   ) == "too weak to soar, usable to 250 m"
-  expect outlook(
+  expect summary(
     Outlook { soaring: :impossible, best: :absent, limit: none, climb: :absent },
     none,
     :metric,
@@ -51,8 +52,8 @@ test "a poor day is called one" {
 fn outlooks(sheet: Worksheet) -> List<Text> {
   day = forecast.make(sheet)
   [
-    outlook(day.expected, day.still_warming_at, :metric),
-    outlook(day.cooler, day.still_warming_at, :metric),
+    summary(day.expected, day.still_warming_at, :metric),
+    summary(day.cooler, day.still_warming_at, :metric),
   ]
 }
 
@@ -178,14 +179,14 @@ test "a day that can't be soared names what limits its best height" (
 ) {
   sheet = each(weather.sheet(), winds.added_to(weather.sheet()))
   (day, calm, cap) = (forecast.make(sheet), forecast.make(weather.sheet()), wind.cap(sheet))
-  for (summary, if_calm, thermals) in [
+  for (one_day, if_calm, thermals) in [
     (day.expected, calm.expected, day.hours.map(row => row.expected)),
     (day.cooler, calm.cooler, day.hours.map(row => row.cooler)),
   ] {
     if cap == sheet.levels[0].height and if_calm.best is not :absent {
-      expect outlook(summary, day.still_warming_at, :metric) == "too windy to soar"
-    } else if summary.soaring is :impossible {
-      expect outlook(summary, day.still_warming_at, :metric)
+      expect summary(one_day, day.still_warming_at, :metric) == "too windy to soar"
+    } else if one_day.soaring is :impossible {
+      expect summary(one_day, day.still_warming_at, :metric)
         .starts_with(plain_reason(thermals, sheet.ceiling, cap))
     }
   }
