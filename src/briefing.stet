@@ -15,14 +15,10 @@ import ./worksheet { Level, Worksheet }
 // Fails with what's missing if the worksheet doesn't have enough for a forecast.
 pub fn write(date: time.Date, sheet: Worksheet, units: Units) -> Text {
   day = forecast.make(sheet)
-  outlooks: List<List<Text>> = [
-    ["Expected", wording.summary(day.expected, day.still_warming_at, units)],
-    [wording.cooler_title(units), wording.summary(day.cooler, day.still_warming_at, units)],
-  ]
-
+  headlines: List<List<Text>> = wording.headlines(day, units).map(line => [line.label, line.text])
   sections = [
     "THERMAL BRIEFING FOR {date}\n",
-    unicode.format_table(outlooks, []) + best_climb(day, units),
+    unicode.format_table(headlines, []) + best_climb(day, units),
     limits(sheet, day, units),
     "HOUR BY HOUR\n{hourly_table(sheet, day, units)}",
     "CLIMB\n{climb_table(day, units)}",

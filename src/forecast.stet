@@ -1,12 +1,11 @@
 // Turns a worksheet into the day's forecast: each hour's thermals, and an outlook for the expected
 // temperatures and for a slightly cooler day.
 import ./bubble { Estimate, Reading, Sounding }
-import ./heating
 import ./hourly { HourForecast }
 import ./outlook { Outlook }
 import ./units { Height }
 import ./wind
-import ./worksheet { Hour, Worksheet, hours_in_day }
+import ./worksheet { Worksheet }
 
 pub data Forecast {
   sounding: Sounding,
@@ -14,8 +13,6 @@ pub data Forecast {
   hours: List<HourForecast>,
   expected: Outlook,
   cooler: Outlook,
-  // The last hour, if it's warmer than every earlier one, so that the best may be yet to come.
-  still_warming_at: Hour?,
 }
 
 // What has to be entered before there's a forecast.
@@ -57,19 +54,12 @@ pub fn make(sheet: Worksheet) -> Forecast {
     }
   }
 
-  // **Nobody is sent home on the morning alone.**
-  claim if succeeds {
-    every hour in 0..hours_in_day {
-      (result.still_warming_at == some(hour)) == heating.ends_warmest_at(sheet, hour)
-    }
-  }
-
   sounding = sounding_of(sheet)
   hours = hourly.rows(sheet, sounding)
   if hours.is_empty() { fail Missing.expected_warmth }
   expected = outlook.of(sheet, sounding, hours, :expected)
   cooler = outlook.of(sheet, sounding, hours, :cooler)
-  Forecast { sounding, hours, expected, cooler, still_warming_at: heating.still_warming_at(sheet) }
+  Forecast { sounding, hours, expected, cooler }
 }
 
 // A level with no temperature, such as one that only gives a wind, isn't a reading for the bubble.

@@ -82,23 +82,40 @@ test "a cool spell in the middle of the day is a break" {
 }
 
 test "readings that end too low can't tell whether the day starts" {
-  expect even_air([(12, 20)], highest: 299).expected
-    == Outlook { soaring: :unknown, best: :unknown, limit: none, climb: :unknown }
+  expect even_air([(12, 20)], highest: 299).expected == Outlook {
+    soaring: :unknown,
+    best: :unknown,
+    limit: none,
+    climb: :unknown,
+    still_warming_at: 12,
+  }
+
   expect even_air([(12, 20)], highest: 300).expected.soaring is :possible(_)
   expect even_air([(12, 20)], highest: 200, ceiling: 299).expected.soaring is :impossible
   expect even_air([(12, 11)], highest: 200).expected.soaring is :impossible
 }
 
 test "a day needs 300 m below the ceiling, however high the bubble goes" {
-  expect even_air([(12, 25)], ceiling: 200).expected
-    == Outlook { soaring: :impossible, best: :at(200), limit: :airspace, climb: :at(2.5612244) }
+  expect even_air([(12, 25)], ceiling: 200).expected == Outlook {
+    soaring: :impossible,
+    best: :at(200),
+    limit: :airspace,
+    climb: :at(2.5612244),
+    still_warming_at: 12,
+  }
+
   expect even_air([(12, 25)], ceiling: 299).cooler.soaring is :impossible
   expect even_air([(12, 25)], ceiling: 300).cooler.soaring is :possible(_)
 }
 
 test "the coldest temperature has a cooler day too" {
-  expect even_air([(12, -100)]).cooler
-    == Outlook { soaring: :impossible, best: :absent, limit: none, climb: :absent }
+  expect even_air([(12, -100)]).cooler == Outlook {
+    soaring: :impossible,
+    best: :absent,
+    limit: none,
+    climb: :absent,
+    still_warming_at: 12,
+  }
 }
 
 const nothing = Thermal { top: :absent, cloud_base: :absent, usable: :absent, climb: :absent }

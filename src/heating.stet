@@ -25,6 +25,11 @@ pub fn ground_temperature(sheet: Worksheet, minute: Minute) -> Temperature? {
         entered is not none and hour * 60 >= minute
       })
 
+  // Some hour that was entered is at least as warm.
+  claim if result is some(now) {
+    any entered in sheet.ground_temperatures { entered is some(peak) and peak >= now }
+  }
+
   // It's on the straight line between the nearest two.
   claim every later in 0..hours_in_day {
     every sooner in 0..later {
@@ -101,6 +106,12 @@ pub fn still_warming_at(sheet: Worksheet) -> Hour? {
 pub spec fn has_cooled(sheet: Worksheet, minute: Minute) -> Bool {
   ground_temperature(sheet, minute) is some(now) and any past in 0..minute {
     ground_temperature(sheet, past) is some(before) and before.units - now.units > 150
+  }
+}
+
+pub spec fn is_never_above(sheet: Worksheet, most: Temperature) -> Bool {
+  every entered in sheet.ground_temperatures {
+    if entered is some(temperature) { temperature <= most }
   }
 }
 

@@ -5,11 +5,19 @@ import ./hourly { DayKind, HourForecast, follows_bubbles, keeps_limits }
 import ./soaring { Soaring }
 import ./units { Height }
 import ./wind
-import ./worksheet { Worksheet, hours_in_day }
+import ./worksheet { Hour, Worksheet, hours_in_day }
 
-// `best` is the usable height at the warmest hour, and `limit` is what holds it down. If it's
-// unknown, that's the lower of the ceiling and the wind cap. `climb` is the best of any hour's.
-pub data Outlook { soaring: Soaring, best: Estimate, limit: Limit?, climb: Climb }
+pub data Outlook {
+  soaring: Soaring,
+  // The usable height at the warmest hour.
+  best: Estimate,
+  // What holds that height down. If it's unknown, that's the lower of the ceiling and the wind cap.
+  limit: Limit?,
+  // The best of any hour's.
+  climb: Climb,
+  // The last hour, if it's warmer than every earlier one, so that the best may be yet to come.
+  still_warming_at: Hour? = none,
+}
 
 pub fn of(sheet: Worksheet, sounding: Sounding, hours: [HourForecast], day: DayKind) -> Outlook {
   proved require sheet.levels.first()?.height == sounding.ground()
@@ -31,6 +39,9 @@ pub fn of(sheet: Worksheet, sounding: Sounding, hours: [HourForecast], day: DayK
     sounding.thermal(day.start(row.temperature), sheet.ceiling).usable.is_at_most(result.best)
   }
 
+  // A day with no usable height can't be soared.
+  claim if result.best is :absent { result.soaring is :impossible }
+
   // **The best climb is the greatest of the hourly ones,** and there's one just when there's a best
   // height.
   claim any row in hours { result.climb == row.thermal(day).climb }
@@ -44,6 +55,11 @@ pub fn of(sheet: Worksheet, sounding: Sounding, hours: [HourForecast], day: DayK
     every row in hours { row.thermal(day).top.is_at_most(result.best) }
   }
 
+  // **Nobody is sent home on the morning alone.**
+  claim every hour in 0..hours_in_day {
+    (result.still_warming_at == some(hour)) == heating.ends_warmest_at(sheet, hour)
+  }
+
   warmest = hours.max_by(row => row.temperature) else panic("there's an hour")
   proof warmest_is_highest(sheet, sounding, hours, day, warmest)
   best = warmest.thermal(day)
@@ -52,9 +68,11 @@ pub fn of(sheet: Worksheet, sounding: Sounding, hours: [HourForecast], day: DayK
     best: best.usable,
     limit: day_limit(sounding, best, sheet.ceiling),
     climb: best_climb(hours.map(row => row.thermal(day).climb)),
+    still_warming_at: heating.still_warming_at(sheet),
   }
 
   prove names_limit(sheet, outlook, best)
+  proof soaring.needs_a_usable_height(sheet, sounding, day, warmest.temperature)
   proof soaring.impossible_is_shallow(sheet, sounding, day, warmest.hour * 60)
   outlook
 }
@@ -127,7 +145,7 @@ proof fn warmest_is_highest(
 ) {
   require follows_bubbles(sheet, sounding, hours) and hours.has(warmest)
   require every row in hours { row.temperature <= warmest.temperature }
-  claim not warmest.is_cooling
+  claim not warmest.is_cooling and heating.is_never_above(sheet, warmest.temperature)
   claim every row in hours {
     sounding.thermal(day.start(row.temperature), sheet.ceiling).usable
         .is_at_most(warmest.thermal(day).usable)

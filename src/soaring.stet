@@ -2,7 +2,7 @@
 import ./bubble { Sounding }
 import ./heating { Minute, ground_temperature, has_cooled }
 import ./hourly { DayKind, thermal_at }
-import ./units { Metres }
+import ./units { Metres, Temperature }
 import ./worksheet { Worksheet, hours_in_day }
 
 // How far above the ground the usable height has to be for the day to have started.
@@ -163,6 +163,27 @@ pub proof fn impossible_is_shallow(
   require minute % 15 == 0
   claim if find(sheet, sounding, day) is :impossible {
     bubble_lift(sheet, sounding, day, minute) is :too_little
+  }
+}
+
+// If the warmest bubble has no usable height, then no other has one.
+pub proof fn needs_a_usable_height(
+  sheet: Worksheet,
+  sounding: Sounding,
+  day: DayKind,
+  warmest: Temperature,
+) {
+  require heating.is_never_above(sheet, warmest)
+
+  spec best = sounding.thermal(day.start(warmest), sheet.ceiling).usable
+  claim if best is :absent { find(sheet, sounding, day) is :impossible }
+
+  prove every minute in 0..24 * 60 by 15 {
+    if best is :absent { bubble_lift(sheet, sounding, day, minute) is :too_little }
+  } by {
+    if ground_temperature(sheet, minute) is some(now) {
+      bubble.cooler_is_no_higher(sounding, day.start(now), day.start(warmest), sheet.ceiling)
+    }
   }
 }
 

@@ -8,10 +8,11 @@ import ./chart
 import ./forecast { Forecast, Missing }
 import ./form { Action, Form }
 import ./grids
-import ./wording
+import ./units { Units }
+import ./wording { Headline }
 import ./worksheet { Hour, Worksheet }
 
-const outlook_label_width = 15
+const headline_label_width = 15
 const good = Style { color: :green }
 const caution = Style { color: :yellow }
 const alarm = Style { color: :red, bold: true }
@@ -150,7 +151,7 @@ fn briefing_page(app: App) {
 
 // `sheet` includes the number that's being typed.
 fn form_page(form: Form, sheet: Worksheet) {
-  day = outlook(sheet, form)
+  day = headlines(sheet, form.units)
   selected_hour: Hour? = if form.cursor is :hour(hour) { hour } else { none }
   ui.row(height: :fill, gap: 1, () => {
     grids.readings(form)
@@ -161,20 +162,21 @@ fn form_page(form: Form, sheet: Worksheet) {
 }
 
 // Draws the two lines that sum up the day, and returns the forecast if there is one.
-fn outlook(sheet: Worksheet, form: Form) -> Forecast? {
+fn headlines(sheet: Worksheet, units: Units) -> Forecast? {
   day = forecast.make(sheet) catch missing {
     ui.label("No forecast yet.")
     ui.label(missing.message, style: caution)
     return none
   }
 
-  expected = "Expected".pad_end(outlook_label_width)
-    + wording.summary(day.expected, day.still_warming_at, form.units)
-  cooler = wording.cooler_title(form.units).pad_end(outlook_label_width)
-    + wording.summary(day.cooler, day.still_warming_at, form.units)
-  ui.label(expected, style: Style { color: :green, bold: true })
-  ui.label(cooler, style: Style { color: :cyan })
+  [expected, cooler] = wording.headlines(day, units)
+  headline(expected, Style { color: :green, bold: true })
+  headline(cooler, Style { color: :cyan })
   day
+}
+
+fn headline(line: Headline, style: Style) {
+  ui.label(line.label.pad_end(headline_label_width) + line.text, style: style)
 }
 
 // This has a line of its own, so that no other message can hide it.

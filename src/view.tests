@@ -5,7 +5,6 @@ import ./samples {
   Weather, Winds, height_symbol, printed_climb, printed_estimate, printed_height, printed_hour,
   printed_temperature, sheet_of, summer_date, summer_day,
 }
-import ./units { Units }
 import ./worksheet { Level }
 
 with Fs, Disk, FileInfo, FileControl = FakeDisk.new()
@@ -288,10 +287,14 @@ test "the screen gives each hour's forecast, in the units that it names" (
     expect shown[6] == printed_climb(row.expected.climb, units, "-", "?")
   }
 
-  no_lift = "no usable lift{day.still_warming_at.map(hour => " by {printed_hour(hour)}") else ""}"
   for (line, summary) in [(screen.lines()[1], day.expected), (screen.lines()[2], day.cooler)] {
+    by = summary.still_warming_at.map(hour => " by {printed_hour(hour)}") else ""
     expect line.trim_end().ends_with(match summary.best {
-      :absent => if summary.limit is some(:wind) { "too windy to soar" } else { no_lift }
+      :absent => if summary.limit is some(:wind) {
+        "too windy to soar"
+      } else {
+        "no usable lift{by}"
+      }
       :at(best) => "usable to {printed_height(best, units)} {symbol}"
       :unknown => "height unknown"
     })

@@ -1,11 +1,12 @@
 // The forecast in words, as both the screen and the briefing give it.
 import ./bubble { Climb, Estimate, Limit }
+import ./forecast { Forecast }
 import ./heating { Minute }
 import ./hourly
 import ./outlook { Outlook }
 import ./soaring { Window }
 import ./units { Celsius, Units }
-import ./worksheet { Hour, Level, Worksheet }
+import ./worksheet { Level, Worksheet }
 
 // Air this close to its dew point may hold a layer of cloud, whatever the bubble does.
 const damp_spread: Celsius = 1
@@ -36,27 +37,38 @@ pub fn cooler_title(units: Units) -> Text {
   "{units.difference_with_unit(hourly.cooler_drop)} cooler"
 }
 
-pub fn summary(day: Outlook, still_warming_at: Hour?, units: Units) -> Text {
+// One line at the top of the screen and of the briefing.
+pub data Headline { label: Text, text: Text }
+
+// The expected day's line, and then the cooler day's.
+pub fn headlines(day: Forecast, units: Units) -> [Headline; 2] {
+  [
+    Headline { label: "Expected", text: summary(day.expected, units) },
+    Headline { label: cooler_title(units), text: summary(day.cooler, units) },
+  ]
+}
+
+fn summary(day: Outlook, units: Units) -> Text {
   times = match day.soaring {
     :possible(times) => window(times)
-    :impossible => verdict(day.limit, still_warming_at)
+    :impossible => verdict(day)
     :unknown => "start and end unknown"
   }
 
   match day.best {
-    :absent => verdict(day.limit, still_warming_at)
+    :absent => times  // That's the verdict, since such a day can't be soared.
     :at(best) => "{times}, usable to {units.height_with_unit(best)}"
     :unknown => "{times}, height unknown"
   }
 }
 
 // More warmth would raise the top and the cloud base, so those are only judged up to the last hour.
-fn verdict(limit: Limit?, still_warming_at: Hour?) -> Text {
-  if still_warming_at is some(hour) and limit is not some(:airspace | :wind) {
-    return "{reason(limit)} by {clock(hour * 60)}"
+fn verdict(day: Outlook) -> Text {
+  if day.still_warming_at is some(hour) and day.limit is not some(:airspace | :wind) {
+    return "{reason(day.limit)} by {clock(hour * 60)}"
   }
 
-  reason(limit)
+  reason(day.limit)
 }
 
 // Why a day can't be soared.

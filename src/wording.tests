@@ -1,5 +1,4 @@
 import ./bubble { Thermal }
-import ./forecast
 import ./samples { Weather, Winds, printed_hour, sheet_of, summer_day }
 import ./units { Celsius, Height, Metres, Speed, Temperature }
 import ./wind
@@ -16,7 +15,6 @@ const midday = Window {
 test "an outlook gives the start, the end and the best height" {
   expect summary(
     Outlook { soaring: :possible(midday), best: :at(1500), limit: :cloud, climb: :at(2.2) },
-    none,
     :aviation,
   ) == "09:45 to 17:00, usable to 4921 ft"
 }
@@ -25,12 +23,10 @@ test "an outlook says what isn't known" {
   vague = Window { ..midday, is_start_open: true, is_end_open: true, has_break: true }
   expect summary(
     Outlook { soaring: :possible(vague), best: :unknown, limit: none, climb: :unknown },
-    none,
     :metric,
   ) == "09:45 or before to 17:00 or later with gaps, height unknown"
   expect summary(
     Outlook { soaring: :unknown, best: :unknown, limit: none, climb: :unknown },
-    none,
     :metric,
   ) == "start and end unknown, height unknown"
 }
@@ -38,23 +34,17 @@ test "an outlook says what isn't known" {
 test "a poor day is called one" {
   expect summary(
     Outlook { soaring: :impossible, best: :at(250), limit: :top, climb: :at(0) },
-    none,
     :metric,
   ) == "too weak to soar, usable to 250 m"
   expect summary(
     Outlook { soaring: :impossible, best: :absent, limit: none, climb: :absent },
-    none,
     :metric,
   ) == "no usable lift"
 }
 
 // The lines for the expected and the cooler day.
 fn outlooks(sheet: Worksheet) -> List<Text> {
-  day = forecast.make(sheet)
-  [
-    summary(day.expected, day.still_warming_at, :metric),
-    summary(day.cooler, day.still_warming_at, :metric),
-  ]
+  headlines(forecast.make(sheet), :metric).map(line => line.text)
 }
 
 test "a strong day under a low ceiling isn't called weak" {
@@ -184,10 +174,9 @@ test "a day that can't be soared names what limits its best height" (
     (day.cooler, calm.cooler, day.hours.map(row => row.cooler)),
   ] {
     if cap == sheet.levels[0].height and if_calm.best is not :absent {
-      expect summary(one_day, day.still_warming_at, :metric) == "too windy to soar"
+      expect summary(one_day, :metric) == "too windy to soar"
     } else if one_day.soaring is :impossible {
-      expect summary(one_day, day.still_warming_at, :metric)
-        .starts_with(plain_reason(thermals, sheet.ceiling, cap))
+      expect summary(one_day, :metric).starts_with(plain_reason(thermals, sheet.ceiling, cap))
     }
   }
 }
