@@ -1,14 +1,14 @@
 // The briefing, as plain text that fits in 80 columns and can be pinned up or mailed.
 import time
 import unicode
-import ./bubble { Estimate, Sounding }
+import ./bubble { Sounding }
 import ./cells { Column }
 import ./forecast { Forecast }
 import ./heating
 import ./hourly { HourForecast }
 import ./soaring
 import ./units { Height, Units, bearing_text }
-import ./wind
+import ./wind { Wind }
 import ./wording
 import ./worksheet { Level, Worksheet }
 
@@ -65,7 +65,7 @@ fn hourly_table(sheet: Worksheet, day: Forecast, units: Units) -> Text {
       wording.estimate(row.expected.cloud_base, units),
       wording.estimate(row.expected.usable, units),
       limit(row, day.sounding, sheet.ceiling),
-      strongest_wind(sheet, row.expected.usable, day.sounding.lid(sheet.ceiling), units),
+      wind_text(row.strongest_wind(sheet, day.sounding), units),
       wording.estimate(row.cooler.usable, units),
       change(row, units),
     ])
@@ -78,14 +78,8 @@ fn limit(row: HourForecast, sounding: Sounding, ceiling: Height?) -> Str {
   if row.is_cooling { "cooling" } else { sounding.limit(row.expected, ceiling)?.name else "" }
 }
 
-fn strongest_wind(sheet: Worksheet, usable: Estimate, lid: Height?, units: Units) -> Text {
-  top = match usable {
-    :absent => sheet.levels[0].height
-    :at(height) => height
-    :unknown => lid else sheet.levels[sheet.levels.size - 1].height
-  }
-
-  strongest = wind.strongest(sheet, top) else return ""
+fn wind_text(found: Wind?, units: Units) -> Text {
+  strongest = found else return ""
   prefix = if strongest.from is some(bearing) { "{bearing_text(bearing)}/" } else { "" }
   prefix + units.speed_text(strongest.speed)
 }

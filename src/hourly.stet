@@ -2,7 +2,7 @@
 import ./bubble { Climb, Sounding, StartTemperature, Thermal }
 import ./heating { Minute, ground_temperature, has_cooled }
 import ./units { Celsius, Height, Temperature }
-import ./wind
+import ./wind { Wind }
 import ./worksheet { Hour, Worksheet, hours_in_day }
 
 // How much lower every ground temperature is on the cooler day.
@@ -28,6 +28,18 @@ pub fn HourForecast.thermal(self, day: DayKind) -> Thermal {
   claim if day is :cooler { result == @cooler }
 
   if day is :cooler { @cooler } else { @expected }
+}
+
+// The strongest wind up to the expected usable height. If that's unknown, it's the strongest as
+// high as a pilot might get, and if there's none, it's the ground's.
+pub fn HourForecast.strongest_wind(self, sheet: Worksheet, sounding: Sounding) -> Wind? {
+  top = match @expected.usable {
+    :absent => sounding.ground()
+    :at(height) => height
+    :unknown => sounding.lid(sheet.ceiling) else sheet.levels[sheet.levels.size - 1].height
+  }
+
+  wind.strongest(sheet, top)
 }
 
 // Every hour from the first that was entered to the last.
