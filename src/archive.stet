@@ -58,7 +58,7 @@ pub fn Archive.holds(self, sheet: Worksheet, units: Units) -> Bool {
 pub fn Archive.save(edit self, sheet: Worksheet, units: Units) {
   claim if succeeds { @holds(sheet, units) }
 
-  @sheet.save(@folder, sheet, sheet_file(sheet)) catch failure {
+  @sheet.save(sheet, sheet_file(sheet)) catch failure {
     // The worksheet's failure is the one to report, but it needn't hold up the units.
     @save_units(units) catch _also {}
     fail failure
@@ -69,9 +69,7 @@ pub fn Archive.save(edit self, sheet: Worksheet, units: Units) {
 
 fn Archive.save_units(edit self, units: Units) {
   settings = Settings { units }
-  if not @settings.holds(settings) {
-    @settings.save(@folder, settings, json.encode(settings) + "\n")
-  }
+  if not @settings.holds(settings) { @settings.save(settings, json.encode(settings) + "\n") }
 }
 
 // The forecaster can carry on after a failure, so this keeps it to be shown.

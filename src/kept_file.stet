@@ -5,6 +5,8 @@ import json { Json }
 import system
 
 pub type KeptFile<T: Json + Owned + Equal + Copy> {
+  path: Path,
+  // What messages call it.
   name: Text,
   // What was last read or saved.
   pub readonly value: T,
@@ -40,10 +42,11 @@ pub fn open<T: Json + Owned + Equal + Copy>(folder: Path, name: Str, take blank:
       and (result.contents is not none or result.value == blank)
   }
 
-  contents = file_changes.snapshot("{folder}/{name}").bytes
-  bytes = contents else return KeptFile { name, value: blank, contents: none }
+  path: Path = "{folder}/{name}"
+  contents = file_changes.snapshot(path).bytes
+  bytes = contents else return KeptFile { path, name, value: blank, contents: none }
   value = json.decode_saved<T>(bytes) catch error { fail Damaged { name, error } }
-  KeptFile { name, value, contents }
+  KeptFile { path, name, value, contents }
 }
 
 // This goes by the latest save, and doesn't look at the file.
@@ -55,7 +58,7 @@ pub fn KeptFile.holds(self, value: T) -> Bool {
 }
 
 // Looks at the file, and writes `text` unless `value` is already there.
-pub fn KeptFile.save(edit self, folder: Path, value: T, text: Str) {
+pub fn KeptFile.save(edit self, value: T, text: Str) {
   proved require stands_for(text.bytes, value)
 
   // **A value only counts as saved if this call wrote it or found it there.** With no file, that
@@ -87,9 +90,8 @@ pub fn KeptFile.save(edit self, folder: Path, value: T, text: Str) {
 
   was_saved = @holds(value)
   @is_in_doubt = true
-  path: Path = "{folder}/{@name}"
   {
-    found = file_changes.snapshot(path)
+    found = file_changes.snapshot(@path)
     if found.bytes is some(bytes) {
       if not @may_replace(bytes, value) { fail Changed { name: @name } }
       @contents = bytes
@@ -98,7 +100,7 @@ pub fn KeptFile.save(edit self, folder: Path, value: T, text: Str) {
     has_gone = found.bytes is none and @contents is not none
     if has_gone or not was_saved {
       @attempt = text.bytes
-      found.replace_if_unchanged(path, text)
+      found.replace_if_unchanged(@path, text)
       @contents = @attempt.take()
     }
   } catch io.Error { reason: :changed | :is_folder | :not_file, .. } {

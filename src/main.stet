@@ -107,7 +107,7 @@ fn save_at_exit(edit app: App) {
   claim app.archive.sheet.holds(app.form.sheet)
     or (fails and any Console.print(text) returned _ { text == archive.sheet_file(app.form.sheet) })
 
-  claim any KeptFile<Worksheet>.save(_, _, sheet, _) returned _ { sheet == app.form.sheet }
+  claim any KeptFile<Worksheet>.save(_, sheet, _) returned _ { sheet == app.form.sheet }
     or (fails and Console.print returned _)
 
   app.archive.save(app.form.sheet, app.form.units) catch e {
