@@ -2,7 +2,7 @@
 import io
 import json { Json }
 import time
-import ./briefing
+import ./briefing_file { BriefingFile }
 import ./kept_file { Changed, KeptFile }
 import ./units { Units }
 import ./worksheet { Worksheet }
@@ -13,14 +13,10 @@ data Settings { units: Units }
 Settings is Json { is_saved = true }
 
 pub type Archive {
-  folder: Path,
   pub readonly date: time.Date,
   pub readonly sheet: KeptFile<Worksheet>,
   settings: KeptFile<Settings>,
-  // The briefing as it was last read or saved.
-  briefing_text: Text?,
-  // Its file has since gone or changed, or a save that failed may have replaced it.
-  is_briefing_in_doubt: Bool = false,
+  pub briefing: BriefingFile,
   // Why the latest autosave failed, if it did.
   pub readonly autosave_failure: Text? = none,
 }
@@ -28,24 +24,12 @@ pub type Archive {
 pub fn Archive.open(folder: Path, date: time.Date) -> Archive {
   claim never uses files except [files.read]
   claim if succeeds {
-    kept_file.open never failed _ and read_briefing never failed _
+    kept_file.open never failed _ and briefing_file.open never failed _
   }
 
   sheet = kept_file.open(folder, "{date}.json", Worksheet.new())
   settings = kept_file.open(folder, "settings.json", Settings { units: :metric })
-  Archive { folder, date, sheet, settings, briefing_text: read_briefing(folder, date) }
-}
-
-pub fn briefing_name(date: time.Date) -> Text { "{date}.txt" }
-
-fn read_briefing(folder: Path, date: time.Date) -> Text? {
-  claim if succeeds and result is none { io.read failed io.Error { reason: :missing, .. } }
-
-  bytes = io.read("{folder}/{briefing_name(date)}") catch io.Error { reason: :missing, .. } {
-    return none
-  }
-
-  bytes.utf8_lossy()
+  Archive { date, sheet, settings, briefing: briefing_file.open(folder, date) }
 }
 
 pub fn Archive.units(self) -> Units { @settings.value.units }
@@ -81,51 +65,6 @@ pub fn Archive.autosave(edit self, sheet: Worksheet, units: Units) {
       io.Error(error) => "{error.reason}"
     }
   }
-
-  @check_briefing()
-}
-
-// Notices if the briefing's file has gone, changed or appeared.
-pub fn Archive.check_briefing(edit self) {
-  found = read_briefing(@folder, @date) catch _unreadable { none }
-  if @briefing_text is none {
-    @briefing_text = found
-  } else if @briefing_text != found {
-    @is_briefing_in_doubt = true
-  }
-}
-
-// Fails with what's missing if there's no forecast yet.
-pub fn Archive.save_briefing(edit self, sheet: Worksheet, units: Units) {
-  text = briefing.write(@date, sheet, units)
-  if @briefing_text != text { @is_briefing_in_doubt = true }
-  path: Path = "{@folder}/{briefing_name(@date)}"
-  io.save(path, text) catch e {
-    // The day's first save can fail and still leave a file.
-    if @briefing_text is none and may_exist(path) { @briefing_text = text }
-    fail e
-  }
-
-  @briefing_text = text
-  @is_briefing_in_doubt = false
-}
-
-fn may_exist(path: Path) -> Bool {
-  io.exists(path) catch _unknown { true }
-}
-
-pub type BriefingState = unsaved | current | out_of_date
-
-// A briefing that was saved in other units is still current.
-pub fn Archive.briefing_state(self, sheet: Worksheet) -> BriefingState {
-  saved = @briefing_text else return :unsaved
-  if @is_briefing_in_doubt { return :out_of_date }
-  for units in Units.all {
-    text = briefing.write(@date, sheet, units) catch _missing { break }
-    if text == saved { return :current }
-  }
-
-  :out_of_date
 }
 
 pub fn sheet_file(sheet: Worksheet) -> Text {

@@ -1,7 +1,6 @@
 // Saving the briefing, and knowing whether the saved one still matches the worksheet.
 import server/scenarios { main_host, read_file, set_disk_fault, wait, write_file }
 import ./archive
-import ./briefing
 import ./keystrokes { right, up }
 import ./samples { summer_date, summer_day }
 import ./scenes {

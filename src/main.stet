@@ -11,6 +11,7 @@ import time
 import zone
 import extra/term_ui as ui
 import ./archive { Archive }
+import ./briefing_file { BriefingFile }
 import ./kept_file { Damaged, KeptFile }
 import ./view { App }
 import ./worksheet { Worksheet }
@@ -31,7 +32,7 @@ claim never uses files except [
 ]
 
 // Only the briefing is saved without a look at what it replaces.
-claim never uses io.save except [Archive.save_briefing]
+claim never uses io.save except [BriefingFile.save]
 claim never uses Snapshot.replace_if_unchanged except [KeptFile.save]
 
 // Forecasts the day's thermals from the morning's readings.
@@ -135,9 +136,9 @@ fn print_warnings(edit app: App) {
     io.print_error("thermal: the number that was being typed wasn't stored")
   }
 
-  app.archive.check_briefing()
-  if app.archive.briefing_state(app.form.sheet) is :out_of_date {
-    name = archive.briefing_name(app.archive.date)
+  app.archive.briefing.check()
+  if app.archive.briefing.status(app.form.sheet) is :out_of_date {
+    name = app.archive.briefing.name()
     io.print_error("thermal: {name} doesn't match the worksheet any more")
   }
 }

@@ -2,7 +2,7 @@
 import io
 import extra/term_ui as ui
 import extra/tui { Event, Run, Style }
-import ./archive { Archive, briefing_name }
+import ./archive { Archive }
 import ./briefing
 import ./chart
 import ./forecast { Forecast, Missing }
@@ -36,7 +36,7 @@ pub fn App.new(take archive: Archive) -> App {
 pub fn show(edit app: App) {
   ui.intercept_keys(event => app.handle(event))
   if not app.archive.holds(app.form.sheet, app.form.units) and ui.every("save", save_interval) {
-    app.autosave()
+    app.save_and_check_files()
   }
 
   sheet = app.form.preview()
@@ -76,12 +76,12 @@ fn App.handle(edit self, event: Event) -> Bool {
     :key(:escape, _) => @is_reading_briefing = false
     :key(:char('s'), :plain) => {
       @notice = @save_briefing()
-      @autosave()
+      @save_and_check_files()
     }
     :key(:char('q'), :plain) => ui.quit()
     // The widgets suspend the program, and no timer runs until it's resumed.
     :key(:char('z'), :ctrl) => {
-      @autosave()
+      @save_and_check_files()
       return false
     }
     else => return false
@@ -90,10 +90,14 @@ fn App.handle(edit self, event: Event) -> Bool {
   true
 }
 
-fn App.autosave(edit self) { @archive.autosave(@form.sheet, @form.units) }
+// Saves the worksheet and the units, and notices any change to the briefing's file.
+fn App.save_and_check_files(edit self) {
+  @archive.autosave(@form.sheet, @form.units)
+  @archive.briefing.check()
+}
 
 fn App.save_briefing(edit self) -> Run {
-  @archive.save_briefing(@form.sheet, @form.units) catch e {
+  @archive.briefing.save(@form.sheet, @form.units) catch e {
     reason: Text = match e {
       Missing(missing) => missing.message
       io.Error(error) => "{error.reason}"
@@ -102,7 +106,7 @@ fn App.save_briefing(edit self) -> Run {
     return Run { text: "Briefing not saved: {reason}", style: alarm }
   }
 
-  Run { text: "Saved the briefing as {briefing_name(@archive.date)}.", style: good }
+  Run { text: "Saved the briefing as {@archive.briefing.name()}.", style: good }
 }
 
 // Once a number is begun, every character goes into it. So "1,5" or "M05" is refused as a whole,
@@ -132,7 +136,7 @@ fn title_line(archive: Archive, sheet: Worksheet) {
   ui.row(gap: 1, () => {
     ui.label("Morning Thermal Worksheet for {archive.date}", style: Style { bold: true })
     ui.spacer()
-    match archive.briefing_state(sheet) {
+    match archive.briefing.status(sheet) {
       :unsaved => ui.label("briefing not saved", style: Style { dim: true })
       :current => ui.label("briefing saved", style: good)
       :out_of_date => ui.label("saved briefing is out of date", style: caution)
