@@ -2,22 +2,16 @@
 import ./units { Unreadable, Units, bearing_text, read_bearing }
 import ./worksheet { Conflict, Hour, Level, Worksheet, hours_in_day }
 
-pub table Column | title: Str {
-  height         | "Height"
-  temperature    | "Temp"
-  dew_point      | "Dew"
-  wind_from      | "From"
-  wind_speed     | "Wind"
-}
+pub type Column = height | temperature | dew_point | wind_from | wind_speed
 
-// `new_level` is the blank row below the levels, where typing a height adds one.
-pub type Cell = ceiling | wind_limit | level(row: Size, column: Column) | new_level | hour(Hour)
+// `add_row` is the blank row, labelled Add, below the levels, where typing a height adds one.
+pub type Cell = ceiling | wind_limit | level(row: Size, column: Column) | add_row | hour(Hour)
 
 pub data Refusal { message: Text }
 
 // The first cell of a row of the readings, which may be the blank one.
 pub fn row_start(sheet: Worksheet, row: Size) -> Cell {
-  if row < sheet.levels.size { :level(row, :height) } else { :new_level }
+  if row < sheet.levels.size { :level(row, :height) } else { :add_row }
 }
 
 // Returns what the cell holds, or an empty text if it's blank.
@@ -26,7 +20,7 @@ pub fn Cell.text(self, sheet: Worksheet, units: Units) -> Text {
     :ceiling => sheet.ceiling.map(height => units.height_text(height))
     :wind_limit => sheet.wind_limit.map(speed => units.speed_text(speed))
     :level(row, column) => column.text(sheet.levels[row], units)
-    :new_level => none
+    :add_row => none
     :hour(hour) => sheet.ground_temperatures[hour].map(value => units.temperature_text(value))
   }
 
@@ -58,7 +52,7 @@ pub fn Cell.store(self, edit sheet: Worksheet, typed: Str, units: Units) -> Cell
   claim if fails { sheet == old sheet }
   claim self is :ceiling or sheet.ceiling == old sheet.ceiling
   claim self is :wind_limit or sheet.wind_limit == old sheet.wind_limit
-  claim self is :level(_, _) | :new_level or sheet.levels == old sheet.levels
+  claim self is :level(_, _) | :add_row or sheet.levels == old sheet.levels
   claim every hour in 0..hours_in_day {
     self == :hour(hour) or sheet.ground_temperatures[hour] == (old sheet.ground_temperatures)[hour]
   }
@@ -92,7 +86,7 @@ pub fn Cell.store(self, edit sheet: Worksheet, typed: Str, units: Units) -> Cell
       and sheet.levels.without(moved) == (old sheet.levels).without(row)
   }
 
-  claim if succeeds and self is :new_level {
+  claim if succeeds and self is :add_row {
     result is :level(added, _)
       and sheet.levels[added] == Level { height: units.read_height(typed) }
       and sheet.levels.without(added) == old sheet.levels
@@ -106,7 +100,7 @@ pub fn Cell.store(self, edit sheet: Worksheet, typed: Str, units: Units) -> Cell
         level = column.with_value(sheet.levels[row], typed, units)
         return :level(sheet.replace_level(row, level), column)
       }
-      :new_level => return :level(sheet.add_level(units.read_height(typed)), :height)
+      :add_row => return :level(sheet.add_level(units.read_height(typed)), :height)
       :hour(hour) => sheet.ground_temperatures[hour] = units.read_temperature(typed)
     }
   } catch e {
@@ -179,7 +173,7 @@ pub fn Cell.erase(self, edit sheet: Worksheet) -> Cell {
     :level(row, column) => succeeds
       and sheet.levels.without(row) == (old sheet.levels).without(row)
       and column.is_only_change((old sheet.levels)[row], sheet.levels[row])
-    :ceiling | :wind_limit | :new_level | :hour(_) => succeeds and sheet.levels == old sheet.levels
+    :ceiling | :wind_limit | :add_row | :hour(_) => succeeds and sheet.levels == old sheet.levels
   }
 
   match self {
@@ -195,7 +189,7 @@ pub fn Cell.erase(self, edit sheet: Worksheet) -> Cell {
     } catch conflict {
       fail Refusal { message: conflict.message }
     }
-    :new_level => {}
+    :add_row => {}
     :hour(hour) => sheet.ground_temperatures[hour] = none
   }
 

@@ -47,13 +47,13 @@ test "an erased wind limit is blank again" {
 
 test "a height puts its row in order" {
   var sheet = summer_day()
-  expect Cell.new_level.store(edit sheet, "750", :metric) == :level(2, :height)
+  expect Cell.add_row.store(edit sheet, "750", :metric) == :level(2, :height)
   expect Cell.level(2, :height).store(edit sheet, "4000", :metric) == :level(5, :height)
 }
 
 test "erasing a height removes its row, unless it's the ground" {
   var sheet = summer_day()
-  expect Cell.level(4, :height).erase(edit sheet) is :new_level
+  expect Cell.level(4, :height).erase(edit sheet) is :add_row
   expect Cell.level(1, :height).erase(edit sheet) == :level(1, :height)
   expect Cell.level(0, :height).erase(edit sheet) fails Refusal { .. }
   expect sheet.levels.map(level => level.height) == [150, 1000, 2000]
@@ -65,7 +65,7 @@ test "a refusal says why" {
     message: "That has to be a whole number from 0 to 360.",
   }
 
-  expect Cell.new_level.store(edit sheet, "500", :metric) fails Refusal {
+  expect Cell.add_row.store(edit sheet, "500", :metric) fails Refusal {
     message: "There's already a reading at that height.",
   }
 }

@@ -58,7 +58,7 @@ test "every kind of edit changes the chart" {
     (Cell.level(2, :dew_point), "3"),
     (Cell.level(2, :wind_from), "180"),
     (Cell.level(2, :wind_speed), "21"),
-    (Cell.new_level, "4000"),
+    (Cell.add_row, "4000"),
     (Cell.hour(15), "22"),
   )
 

@@ -61,7 +61,7 @@ pub fn Form.apply(edit self, action: Action) {
   // **Enter never leads from a new reading into an old one.** It only leaves for the hours, from an
   // empty Add row.
   claim if action is :move(:next) and (old self).is_adding() {
-    if old @cursor is :new_level and (old @entry).is_empty() {
+    if old @cursor is :add_row and (old @entry).is_empty() {
       @cursor is :hour(_)
     } else {
       @is_adding()
@@ -132,7 +132,7 @@ fn Form.erase(edit self) {
 
 // Whether the cursor is on the Add row, or on the reading that was begun there.
 fn Form.is_adding(self) -> Bool {
-  :level(row, _) = @cursor else return @cursor is :new_level
+  :level(row, _) = @cursor else return @cursor is :add_row
   @sheet.levels.get(row) is some(level) and @unfinished == level.height
 }
 
@@ -159,7 +159,7 @@ fn Form.undo(edit self) {
 fn Form.go(edit self, move: Move) {
   if move is :next and @cursor is :level(_, :wind_speed) and @is_adding() {
     @unfinished = none
-    @go_to(:new_level)
+    @go_to(:add_row)
   } else {
     @go_to(@destination(move))
   }
@@ -181,19 +181,19 @@ fn Form.destination(self, move: Move) -> Cell {
     (:level(0, _), :up) => :ceiling
     (:level(row, column), :up) => :level(row - 1, column)
     (:level(row, column), :down) if row + 1 < @sheet.levels.size => :level(row + 1, column)
-    (:level(_, _), :down) => :new_level
+    (:level(_, _), :down) => :add_row
     (:level(row, :wind_speed), :next) => row_start(@sheet, row + 1)
     (:level(row, column), :left) => :level(row, Column.all.get(Int(column) - 1) else column)
     (:level(row, column), :right | :next) =>
       :level(row, Column.all.get(Int(column) + 1) else column)
     (:level(_, _), :section) => :hour(@last_hour)
 
-    (:new_level, :up) if @sheet.levels.is_empty() => :ceiling
-    (:new_level, :up) => :level(@sheet.levels.size - 1, :height)
-    (:new_level, :down | :next | :section) => :hour(@last_hour)
-    (:new_level, :left | :right) => :new_level
+    (:add_row, :up) if @sheet.levels.is_empty() => :ceiling
+    (:add_row, :up) => :level(@sheet.levels.size - 1, :height)
+    (:add_row, :down | :next | :section) => :hour(@last_hour)
+    (:add_row, :left | :right) => :add_row
 
-    (:hour(_), :up) => :new_level
+    (:hour(_), :up) => :add_row
     (:hour(_), :down) => @cursor
     (:hour(hour), :left) => :hour(max(hour - 1, 0))
     (:hour(hour), :right | :next) => :hour(min(hour + 1, hours_in_day - 1))

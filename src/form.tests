@@ -26,7 +26,7 @@ test "a whole worksheet is filled in with numbers and Enter" {
   expect form.sheet == sheet_of(levels, [(9, 14), (11, 21.5)])
 }
 
-test "the cursor follows a new level to its place" {
+test "the cursor follows a new reading to its place" {
   var form = Form.new(sheet_of([Level { height: 0 }, Level { height: 900 }], []), :metric)
   form.type_in(",,,,,,,,,,400,7,")
   expect form.sheet.levels[1] == Level { height: 400, temperature: 7 }

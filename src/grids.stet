@@ -35,9 +35,10 @@ pub fn readings(form: Form) {
 
 fn heading(column: Column, units: Units) -> Text {
   match column {
-    :height | :wind_from => column.title
+    :height => "Height"
     :temperature => "Air {units.temperature_symbol}"
     :dew_point => "Dew {units.temperature_symbol}"
+    :wind_from => "From"
     :wind_speed => units.speed_symbol
   }
 }
@@ -57,7 +58,7 @@ fn level_rows(form: Form, room: Size) {
   count = form.sheet.levels.size
   current = match form.cursor {
     :level(row, _) => row
-    :new_level => count
+    :add_row => count
     :ceiling | :wind_limit | :hour(_) => 0
   }
 
@@ -78,7 +79,7 @@ fn level_rows(form: Form, room: Size) {
     row_cells = if row < count {
       Column.all.map(column => Cell.level(row, column))
     } else {
-      [:new_level]
+      [:add_row]
     }
 
     line([label(name, label_width)] + row_cells.map(cell => input(form, cell, cell_width)))
