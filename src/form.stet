@@ -1,22 +1,19 @@
 // The form as it's being filled in: the worksheet, the cursor and the number that's half typed.
-import ./cells { Cell, Column, row_start }
-import ./units { Height, Units }
-import ./worksheet { Hour, Worksheet, hours_in_day }
+import ./cursor { Cursor, Move }
+import ./units { Units }
+import ./worksheet { Hour, Worksheet }
 
 pub const usual_first_hour = 9
-
-// `next` follows the order in which the form is filled in, and `section` skips to its next part.
-pub type Move = up | down | left | right | next | section
 
 pub type Action = type_char(Char) | backspace | cancel | erase | undo | move(Move) | switch_units
 
 // The form as it was just before an edit.
-type Snapshot { sheet: Worksheet, cursor: Cell, unfinished: Height? }
+type Snapshot { sheet: Worksheet, cursor: Cursor }
 
 pub type Form {
   pub readonly sheet: Worksheet,
   pub readonly units: Units,
-  pub readonly cursor: Cell,
+  pub readonly cursor: Cursor,
   // What's been typed at the cursor and isn't stored yet. It always starts empty, so a value that
   // was rounded for display is never read back.
   pub readonly entry: Text = "",
@@ -24,15 +21,13 @@ pub type Form {
   pub readonly refusal: Text? = none,
   // Where the cursor goes when it comes back to the hours.
   last_hour: Hour,
-  // The height of the reading that was added last, until Enter leaves its last cell.
-  unfinished: Height? = none,
   history: List<Frozen<Snapshot>> = [],
 }
 
 pub fn Form.new(take sheet: Worksheet, units: Units) -> Form {
   last_hour =
     sheet.ground_temperatures.find_where(entered => entered is not none) else usual_first_hour
-  Form { cursor: row_start(sheet, 0), sheet, units, last_hour }
+  Form { cursor: Cursor.new(sheet), sheet, units, last_hour }
 }
 
 pub fn Form.apply(edit self, action: Action) {
@@ -60,11 +55,11 @@ pub fn Form.apply(edit self, action: Action) {
 
   // **Enter never leads from a new reading into an old one.** It only leaves for the hours, from an
   // empty Add row.
-  claim if action is :move(:next) and (old self).is_adding() {
-    if old @cursor is :add_row and (old @entry).is_empty() {
-      @cursor is :hour(_)
+  claim if action is :move(:next) and (old @cursor).is_on_new_reading(old @sheet) {
+    if old @cursor.cell is :add_row and (old @entry).is_empty() {
+      @cursor.cell is :hour(_)
     } else {
-      @is_adding()
+      @cursor.is_on_new_reading(@sheet)
     }
   }
 
@@ -80,9 +75,11 @@ pub fn Form.apply(edit self, action: Action) {
     :cancel => @entry.clear()
     :erase => if @entry.is_empty() { @erase() } else { @entry.clear() }
     :undo => if @entry.is_empty() { @undo() } else { @entry.clear() }
-    :move(move) => if @store_entry() { @go(move) }
+    :move(move) => if @store_entry() { @cursor.go(move, @sheet, @last_hour) }
     :switch_units => if @entry.is_empty() { @units = @units.next() }
   }
+
+  if @cursor.cell is :hour(hour) { @last_hour = hour }
 }
 
 // The worksheet as it would be if the entry were stored now, so that the forecast can follow each
@@ -93,13 +90,13 @@ pub fn Form.preview(self) -> Worksheet {
 
 fn Form.with_entry(self) -> Worksheet {
   var draft = copy @sheet
-  if not @entry.is_empty() { _ = @cursor.store(edit draft, @entry, @units) }
+  if not @entry.is_empty() { _ = @cursor.cell.store(edit draft, @entry, @units) }
   draft
 }
 
 spec fn Form.with_cursor_erased(self) -> Worksheet {
   var draft = copy @sheet
-  _ = @cursor.erase(edit draft) catch _refusal { return @sheet }
+  _ = @cursor.cell.erase(edit draft) catch _refusal { return @sheet }
   draft
 }
 
@@ -107,13 +104,11 @@ spec fn Form.with_cursor_erased(self) -> Worksheet {
 fn Form.store_entry(edit self) -> Bool {
   if @entry.is_empty() { return true }
   before = @snapshot()
-  was_adding = @is_adding()
-  @cursor = @cursor.store(edit @sheet, @entry, @units) catch refusal {
+  @cursor.store(edit @sheet, @entry, @units) catch refusal {
     @refusal = refusal.message
     return false
   }
 
-  if was_adding and @cursor is :level(row, _) { @unfinished = @sheet.levels[row].height }
   @remember(before)
   @entry.clear()
   true
@@ -121,24 +116,15 @@ fn Form.store_entry(edit self) -> Bool {
 
 fn Form.erase(edit self) {
   before = @snapshot()
-  @cursor = @cursor.erase(edit @sheet) catch refusal {
+  @cursor.erase(edit @sheet) catch refusal {
     @refusal = refusal.message
     return
   }
 
-  if not @sheet.levels.any(level => @unfinished == level.height) { @unfinished = none }
   @remember(before)
 }
 
-// Whether the cursor is on the Add row, or on the reading that was begun there.
-fn Form.is_adding(self) -> Bool {
-  :level(row, _) = @cursor else return @cursor is :add_row
-  @sheet.levels.get(row) is some(level) and @unfinished == level.height
-}
-
-fn Form.snapshot(self) -> Snapshot {
-  Snapshot { sheet: @sheet, cursor: @cursor, unfinished: @unfinished }
-}
+fn Form.snapshot(self) -> Snapshot { Snapshot { sheet: @sheet, cursor: @cursor } }
 
 fn Form.remember(edit self, take before: Snapshot) {
   if before.sheet != @sheet { @history.push(Frozen.of(before)) }
@@ -151,52 +137,5 @@ fn Form.undo(edit self) {
   }
 
   @sheet = before.sheet
-  @unfinished = before.unfinished
-  @go_to(before.cursor)
-}
-
-// A new reading may have been sorted in among the old ones, which mustn't be typed over next.
-fn Form.go(edit self, move: Move) {
-  if move is :next and @cursor is :level(_, :wind_speed) and @is_adding() {
-    @unfinished = none
-    @go_to(:add_row)
-  } else {
-    @go_to(@destination(move))
-  }
-}
-
-fn Form.go_to(edit self, cell: Cell) {
-  @cursor = cell
-  if cell is :hour(hour) { @last_hour = hour }
-}
-
-// The cursor stays where it is at an edge of the form.
-fn Form.destination(self, move: Move) -> Cell {
-  match (@cursor, move) {
-    (:ceiling | :wind_limit, :down | :next | :section) => row_start(@sheet, 0)
-    (:ceiling | :wind_limit, :left) => :ceiling
-    (:ceiling | :wind_limit, :right) => :wind_limit
-    (:ceiling | :wind_limit, :up) => @cursor
-
-    (:level(0, _), :up) => :ceiling
-    (:level(row, column), :up) => :level(row - 1, column)
-    (:level(row, column), :down) if row + 1 < @sheet.levels.size => :level(row + 1, column)
-    (:level(_, _), :down) => :add_row
-    (:level(row, :wind_speed), :next) => row_start(@sheet, row + 1)
-    (:level(row, column), :left) => :level(row, Column.all.get(Int(column) - 1) else column)
-    (:level(row, column), :right | :next) =>
-      :level(row, Column.all.get(Int(column) + 1) else column)
-    (:level(_, _), :section) => :hour(@last_hour)
-
-    (:add_row, :up) if @sheet.levels.is_empty() => :ceiling
-    (:add_row, :up) => :level(@sheet.levels.size - 1, :height)
-    (:add_row, :down | :next | :section) => :hour(@last_hour)
-    (:add_row, :left | :right) => :add_row
-
-    (:hour(_), :up) => :add_row
-    (:hour(_), :down) => @cursor
-    (:hour(hour), :left) => :hour(max(hour - 1, 0))
-    (:hour(hour), :right | :next) => :hour(min(hour + 1, hours_in_day - 1))
-    (:hour(_), :section) => :ceiling
-  }
+  @cursor = before.cursor
 }

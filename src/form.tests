@@ -1,3 +1,4 @@
+import ./cells { Cell, Column }
 import ./samples { sheet_of, summer_day }
 import ./units { Celsius, KmPerHour, Metres }
 import ./worksheet { Level }
@@ -12,7 +13,7 @@ fn Form.type_in(edit self, text: Str) {
 fn cursor_after(moves: [Move]) -> Cell {
   var form = Form.new(summer_day(), :metric)
   for move in moves { form.apply(:move(move)) }
-  form.cursor
+  form.cursor.cell
 }
 
 test "a whole worksheet is filled in with numbers and Enter" {
@@ -30,7 +31,7 @@ test "the cursor follows a new reading to its place" {
   var form = Form.new(sheet_of([Level { height: 0 }, Level { height: 900 }], []), :metric)
   form.type_in(",,,,,,,,,,400,7,")
   expect form.sheet.levels[1] == Level { height: 400, temperature: 7 }
-  expect form.cursor == :level(1, :dew_point)
+  expect form.cursor.cell == :level(1, :dew_point)
 }
 
 test "readings can be typed from the top down" {
@@ -45,7 +46,7 @@ test "an old reading isn't taken for a new one that was removed from its height"
   form.type_in(",".repeat(25) + "700,")
   for action in [Action.move(:left), :erase] { form.apply(action) }
   form.type_in("700,,,,,")
-  expect form.cursor == :level(3, :height)
+  expect form.cursor.cell == :level(3, :height)
 }
 
 test "the arrows stop at the edges, and Tab goes round the sections" {
@@ -71,7 +72,7 @@ test "the wind limit is to the right of the ceiling, and is left in the same way
 test "an entry that's refused stays to be corrected" {
   var form = Form.new(summer_day(), :metric)
   form.type_in(",125,")
-  expect form.entry == "125" and form.cursor == :level(0, :temperature)
+  expect form.entry == "125" and form.cursor.cell == :level(0, :temperature)
   expect form.refusal is not none and form.sheet == summer_day()
 
   form.apply(:backspace)
@@ -105,7 +106,7 @@ test "undo brings back a row that was erased, and puts the cursor on it" {
     form.apply(action)
   }
 
-  expect form.sheet == summer_day() and form.cursor == :level(1, :height)
+  expect form.sheet == summer_day() and form.cursor.cell == :level(1, :height)
   form.apply(:undo)
   expect form.refusal == "There's nothing to undo."
 }
@@ -125,7 +126,7 @@ test "the cursor is always on the form, and what's stored is what was previewed"
       :act(action) => form.apply(action)
     }
 
-    if form.cursor is :level(row, _) { expect row < form.sheet.levels.size }
+    if form.cursor.cell is :level(row, _) { expect row < form.sheet.levels.size }
     if step is :act(:move(_)) { expect form.sheet == previewed }
   }
 }
@@ -191,7 +192,7 @@ fn Form.type_reading(edit self, reading: NewReading) {
   }
 
   @type_in("{reading.height},")
-  if reading.detour is :look_at_hours and @cursor is :level(row, _) {
+  if reading.detour is :look_at_hours and @cursor.cell is :level(row, _) {
     @apply(:move(:section))
     for _ in row..=@sheet.levels.size { @apply(:move(:up)) }
     @apply(:move(:right))
@@ -220,7 +221,7 @@ test "adding readings, in any order, never changes one that's already there" (
   for _ in 0..3 { form.apply(:move(:section)) }
   for row in 0..levels.size {
     for column in Column.all {
-      expect form.cursor == :level(row, column)
+      expect form.cursor.cell == :level(row, column)
       form.apply(:move(:next))
     }
   }

@@ -56,7 +56,7 @@ fn limits_row(form: Form) {
 
 fn level_rows(form: Form, room: Size) {
   count = form.sheet.levels.size
-  current = match form.cursor {
+  current = match form.cursor.cell {
     :level(row, _) => row
     :add_row => count
     :ceiling | :wind_limit | :hour(_) => 0
@@ -144,7 +144,7 @@ fn has_temperature(hours: [Temperature?]) -> Bool { hours.any(entered => entered
 fn first_hour(form: Form, room: Int) -> Int {
   entered = form.sheet.ground_temperatures.find_where(temperature => temperature is not none)
   morning = min(entered else usual_first_hour, usual_first_hour)
-  :hour(hour) = form.cursor else return morning
+  :hour(hour) = form.cursor.cell else return morning
   min(max(morning, hour - room + 1), hour)
 }
 
@@ -183,7 +183,7 @@ fn output(text: Str, style: Style) -> Run { Run { text: text.pad_start(hour_widt
 
 // A cell that can be typed in. While it's blank, it shows the placeholder dimmed.
 fn input(form: Form, cell: Cell, width: Size, placeholder: Str = "·") -> Run {
-  is_selected = cell == form.cursor
+  is_selected = cell == form.cursor.cell
   if is_selected and not form.entry.is_empty() {
     return Run { text: form.entry.last_bytes(width).pad_start(width), style: being_typed }
   }

@@ -156,7 +156,7 @@ fn briefing_page(app: App) {
 // `sheet` includes the number that's being typed.
 fn form_page(form: Form, sheet: Worksheet) {
   day = headlines(sheet, form.units)
-  selected_hour: Hour? = if form.cursor is :hour(hour) { hour } else { none }
+  selected_hour: Hour? = if form.cursor.cell is :hour(hour) { hour } else { none }
   ui.row(height: :fill, gap: 1, () => {
     grids.readings(form)
     ui.canvas((edit frame) => chart.draw(edit frame, sheet, day, selected_hour, form.units))

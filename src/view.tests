@@ -80,7 +80,7 @@ test "readings that are typed one after another leave the old ones alone" {
   }
 
   expect screen.contains("Expected       10:15 to 15:45, usable to 818 m")
-  expect form.sheet.levels.size == 6 and form.cursor is :add_row
+  expect form.sheet.levels.size == 6 and form.cursor.cell is :add_row
 
   // The reading at 500 m is an old one by now.
   frame = frame_after(edit form, "{up.repeat(5)}{right.repeat(4)}\r")
@@ -90,7 +90,7 @@ test "readings that are typed one after another leave the old ones alone" {
 test "only the reading that was added last is new, and only until Enter leaves it" {
   var form = Form.new(summer_day(), :metric)
   _ = frame_after(edit form, "{down.repeat(5)}700\r12\r{down.repeat(4)}1500\r8\r\t\t\r")
-  expect form.cursor == :level(0, :height)
+  expect form.cursor.cell == :level(0, :height)
 
   through_a_row = "\r".repeat(5)
   for height in ["500", "700", "1000", "1500"] {
@@ -98,7 +98,7 @@ test "only the reading that was added last is new, and only until Enter leaves i
   }
 
   _ = frame_after(edit form, through_a_row)
-  expect form.cursor is :add_row
+  expect form.cursor.cell is :add_row
   expect ui.highlighted_text(frame_after(edit form, up.repeat(3))).trim() == "1500"
   expect ui.highlighted_text(frame_after(edit form, through_a_row)).trim() == "2000"
   expect form.sheet.levels.map(level => level.height) == [150, 500, 700, 1000, 1500, 2000, 3000]
