@@ -3,12 +3,28 @@ import json
 import server/scenarios {
   HostProcess, main_host, move_clock, read_file, run_command, wait, write_file,
 }
+import ./briefing
 import ./keystrokes { backspace, ctrl_c, ctrl_z, left, right, up }
+import ./samples { summer_date, summer_day }
 import ./scenes {
   arguments, briefing_path, has_left_screen, has_said, launch, press, quit, saved_ground, screen,
   sheet_path, with_summer_day,
 }
 import ./worksheet { Worksheet }
+
+test "README's example goes from a blank form to a saved briefing" with scenarios {
+  readings = "150 12 10 240 5 500 14 8 250 15 1000 11 6 260 20 2000 4 1 270 30 3000 2 -12 280 45 "
+  scenarios.run(main, autostart: false, () => {
+    app = launch("club --date 2027-06-12")
+    app.type_text(readings.replace(" ", "\r"))
+    app.type_text("\t14\r\r\r21\r\r\r24\r\r\r\r16\r")
+    press(app, "\t1800\rs", "Saved the briefing as 2027-06-12.txt.")
+    press(app, "b", "THERMAL BRIEFING FOR 2027-06-12")
+    quit(app)
+    expect read_file("club/2027-06-12.json") == archive.sheet_file(summer_day())
+    expect read_file("club/2027-06-12.txt") == briefing.write(summer_date(), summer_day(), :metric)
+  })
+}
 
 test "today's worksheet is there again after a restart" with scenarios {
   scenarios.run(main, autostart: false, settings: ["TZ=UTC"], () => {
