@@ -89,10 +89,8 @@ pub fn rows(sheet: Worksheet, sounding: Sounding) -> List<HourForecast> {
 pub fn thermal_at(sheet: Worksheet, sounding: Sounding, day: DayKind, minute: Minute) -> Thermal {
   temperature = ground_temperature(sheet, minute) else return no_bubble
   if heating.is_cooling(sheet, minute) { return no_bubble }
-  sounding.thermal(
-    if day is :cooler { temperature - cooler_drop } else { temperature },
-    sheet.ceiling,
-  )
+  drop: Celsius = if day is :cooler { cooler_drop } else { 0 }
+  sounding.thermal(temperature - drop, sheet.ceiling)
 }
 
 // The rest is for claims.

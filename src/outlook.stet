@@ -19,6 +19,7 @@ pub data Outlook {
   still_warming_at: Hour? = none,
 }
 
+// `hours` are the worksheet's rows, as `hourly.rows` gives them.
 pub fn of(sheet: Worksheet, sounding: Sounding, hours: [HourForecast], day: DayKind) -> Outlook {
   proved require sheet.levels.first()?.height == sounding.ground()
   proved require sounding.wind_cap == wind.cap(sheet)
@@ -71,6 +72,7 @@ pub fn of(sheet: Worksheet, sounding: Sounding, hours: [HourForecast], day: DayK
     still_warming_at: heating.still_warming_at(sheet),
   }
 
+  // The limit is the warmest hour's, and that hour's bubble decides if the day can be soared.
   prove names_limit(sheet, outlook, best)
   proof soaring.needs_a_usable_height(sheet, sounding, day, warmest.temperature)
   proof soaring.impossible_is_shallow(sheet, sounding, day, warmest.hour * 60)
@@ -136,6 +138,7 @@ spec fn is_fairly_blamed(sheet: Worksheet, outlook: Outlook) -> Bool {
   }
 }
 
+// The warmest hour is the day's best for height, so its thermal can stand for the day.
 proof fn warmest_is_highest(
   sheet: Worksheet,
   sounding: Sounding,
